@@ -1,0 +1,152 @@
+// The one loop that serves every session. Each round takes a few requests from each session that
+// has some, saves them together, and then queues what has to be sent, in the order it happened.
+import conns { Conns }
+import logging
+import net
+import tasks
+import server/state_machine
+import ./engine { Engine }
+import ./protocol { Ending }
+import ./session { Action, Session }
+
+const limits = conns.Limits {
+  max_unsent_bytes: 16 << 20,
+  max_connections: 10_000,
+  idle_timeout: forever,  // A station may be silent for months. TCP keepalive drops a dead one.
+  write_timeout: 30s,
+}
+
+// These keep a round short, so that a client with a lot to say can't hold up the others.
+const max_sessions_per_round = 256
+const max_requests_per_turn = 8
+
+const save_timeout = 30s
+const goodbye_timeout = 2s
+
+type SessionId = Int
+
+data Step { id: SessionId, action: Action }
+
+type Hub {
+  sockets: Conns<SessionId>,
+  sessions: Map<SessionId, Session> = Map(),
+  // The sessions that may have requests to take, in turn. Their sockets aren't read meanwhile.
+  ready: Deque<SessionId> = Deque(),
+  last_id: SessionId = 0,
+}
+
+// Serves the clients of `listener` until this task is canceled.
+pub fn serve(listener: net.Conn) {
+  var hub = Hub { sockets: Conns<SessionId>.new(limits) }
+  while tasks.yield_now() {
+    tasks.limit_waits(hub.time_to_wait(), () => hub.sockets.wait_and_accept([listener.id()]))
+
+    // A round that has begun is finished, so a shutdown leaves no request in doubt.
+    tasks.uncanceled(save_timeout, () => {
+      while hub.sockets.next() is some(event) { hub.handle(event) }
+      hub.run_round()
+    })
+  }
+
+  tasks.uncanceled(goodbye_timeout, () => hub.shut_down())
+}
+
+fn Hub.time_to_wait(self) -> Duration {
+  if @ready.is_empty() { forever } else { 0s }
+}
+
+fn Hub.handle(edit self, take event: conns.Event<SessionId>) {
+  match take event {
+    :accepted(socket, _) => {
+      @last_id += 1
+      if @sockets.add(@last_id, socket) { @sessions[@last_id] = Session() }
+    }
+    :data(id, bytes) => {
+      edit session = @sessions.get(id) else return
+      session.receive(bytes)
+      @mark_ready(id)
+    }
+    :read_closed(id) => {
+      edit session = @sessions.get(id) else return
+      session.end_input()
+      @mark_ready(id)
+    }
+    :writable(_) => {}  // This only follows a full buffer, and that has ended the session.
+    :closed(id, _) => _ = @sessions.swap_remove(id)
+  }
+}
+
+fn Hub.mark_ready(edit self, id: SessionId) {
+  @sockets.pause(id, true)
+  @ready.push_back(id)
+}
+
+fn Hub.run_round(edit self) {
+  var steps = List<Step>()
+  for _ in 0..min(@ready.size, max_sessions_per_round) {
+    if @ready.pop_front() is some(id) { @take_turn(id, edit steps) }
+  }
+
+  calls = steps.filter_map(step => if step.action is :call(call) { call } else { none })
+  replies = if calls.is_empty() { [] } else { state_machine.call_all(Engine, calls) }
+  var replies_used = 0
+  for step in steps {
+    match step.action {
+      :reply(text) => @send(step.id, text)
+      :end(ending) => @end(step.id, ending)
+      :finish => @close(step.id)
+      :call(_) => {
+        @deliver(step.id, replies[replies_used])
+        replies_used += 1
+      }
+    }
+  }
+}
+
+fn Hub.take_turn(edit self, id: SessionId, edit steps: List<Step>) {
+  for _ in 0..max_requests_per_turn {
+    edit session = @sessions.get(id) else return
+    action = session.next_action() else return @sockets.pause(id, false)
+    steps.push(Step { id, action })
+  }
+
+  @ready.push_back(id)
+}
+
+fn Hub.deliver(edit self, id: SessionId, reply: engine.Reply) {
+  match reply {
+    :answered(:reissued) => @send(id, protocol.ok)
+    :refused(_) => panic("no command is refused")
+    :looked_up(:plan(plan)) => @send(id, protocol.plan_listing(plan))
+    :failed(cause) => {
+      logging.error("request failed", [("cause", "{cause}")])
+      if cause.had_no_effect() { @send(id, protocol.not_saved) } else { @end(id, :unavailable) }
+    }
+  }
+}
+
+fn Hub.send(edit self, id: SessionId, text: Str) {
+  if @sockets.send(id, text) is :full {
+    _ = @sessions.swap_remove(id)
+    @sockets.abort(id)
+  }
+}
+
+fn Hub.end(edit self, id: SessionId, ending: Ending) {
+  @send(id, protocol.goodbye(ending))
+  @close(id)
+}
+
+fn Hub.close(edit self, id: SessionId) {
+  _ = @sessions.swap_remove(id)
+  @sockets.pause(id, false)
+  @sockets.close(id)
+}
+
+fn Hub.shut_down(edit self) {
+  for id in @sessions.keys() { @end(id, :shutdown) }
+  while not @sockets.is_empty() and not tasks.is_canceled() {
+    @sockets.wait()
+    while @sockets.next() is not none {}
+  }
+}
