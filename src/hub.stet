@@ -5,6 +5,7 @@ import logging
 import net
 import tasks
 import server/state_machine
+import ./callers { Callers }
 import ./engine { Engine }
 import ./protocol { Ending }
 import ./session { Action, Session }
@@ -20,6 +21,7 @@ const limits = conns.Limits {
 const max_sessions_per_round = 256
 const max_requests_per_turn = 8
 
+const hello_timeout = 10s
 const save_timeout = 30s
 const goodbye_timeout = 2s
 
@@ -27,17 +29,21 @@ type SessionId = Int
 
 data Step { id: SessionId, action: Action }
 
+data HelloDeadline { id: SessionId, at: MonotonicTime }
+
 type Hub {
+  callers: Callers,
   sockets: Conns<SessionId>,
   sessions: Map<SessionId, Session> = Map(),
   // The sessions that may have requests to take, in turn. Their sockets aren't read meanwhile.
   ready: Deque<SessionId> = Deque(),
+  hello_deadlines: Deque<HelloDeadline> = Deque(),  // soonest first
   last_id: SessionId = 0,
 }
 
 // Serves the clients of `listener` until this task is canceled.
-pub fn serve(listener: net.Conn) {
-  var hub = Hub { sockets: Conns<SessionId>.new(limits) }
+pub fn serve(listener: net.Conn, take callers: Callers) {
+  var hub = Hub { callers, sockets: Conns<SessionId>.new(limits) }
   while tasks.yield_now() {
     tasks.limit_waits(hub.time_to_wait(), () => hub.sockets.wait_and_accept([listener.id()]))
 
@@ -45,6 +51,7 @@ pub fn serve(listener: net.Conn) {
     tasks.uncanceled(save_timeout, () => {
       while hub.sockets.next() is some(event) { hub.handle(event) }
       hub.run_round()
+      hub.end_strangers()
     })
   }
 
@@ -52,15 +59,14 @@ pub fn serve(listener: net.Conn) {
 }
 
 fn Hub.time_to_wait(self) -> Duration {
-  if @ready.is_empty() { forever } else { 0s }
+  if not @ready.is_empty() { return 0s }
+  deadline = @hello_deadlines.first() else return forever
+  deadline.at - Clock.monotonic()
 }
 
 fn Hub.handle(edit self, take event: conns.Event<SessionId>) {
   match take event {
-    :accepted(socket, _) => {
-      @last_id += 1
-      if @sockets.add(@last_id, socket) { @sessions[@last_id] = Session() }
-    }
+    :accepted(socket, _) => @admit(socket)
     :data(id, bytes) => {
       edit session = @sessions.get(id) else return
       session.receive(bytes)
@@ -74,6 +80,14 @@ fn Hub.handle(edit self, take event: conns.Event<SessionId>) {
     :writable(_) => {}  // This only follows a full buffer, and that has ended the session.
     :closed(id, _) => _ = @sessions.swap_remove(id)
   }
+}
+
+fn Hub.admit(edit self, take socket: net.Conn) {
+  @last_id += 1
+  session = Session(socket.id())
+  if not @sockets.add(@last_id, socket) { panic("a client is only accepted if there's room") }
+  @sessions[@last_id] = session
+  @hello_deadlines.push_back(HelloDeadline { id: @last_id, at: Clock.monotonic() + hello_timeout })
 }
 
 fn Hub.mark_ready(edit self, id: SessionId) {
@@ -92,6 +106,7 @@ fn Hub.run_round(edit self) {
   var replies_used = 0
   for step in steps {
     match step.action {
+      :signed_in(_) => @send(step.id, protocol.ok)
       :reply(text) => @send(step.id, text)
       :end(ending) => @end(step.id, ending)
       :finish => @close(step.id)
@@ -106,7 +121,7 @@ fn Hub.run_round(edit self) {
 fn Hub.take_turn(edit self, id: SessionId, edit steps: List<Step>) {
   for _ in 0..max_requests_per_turn {
     edit session = @sessions.get(id) else return
-    action = session.next_action() else return @sockets.pause(id, false)
+    action = session.next_action(@callers) else return @sockets.pause(id, false)
     steps.push(Step { id, action })
   }
 
@@ -122,6 +137,16 @@ fn Hub.deliver(edit self, id: SessionId, reply: engine.Reply) {
       logging.error("request failed", [("cause", "{cause}")])
       if cause.had_no_effect() { @send(id, protocol.not_saved) } else { @end(id, :unavailable) }
     }
+  }
+}
+
+// Ends the sessions that haven't signed in on time, so that they can't use up the connections.
+fn Hub.end_strangers(edit self) {
+  now = Clock.monotonic()
+  while @hello_deadlines.first() is some(deadline) and deadline.at <= now {
+    id = deadline.id
+    _ = @hello_deadlines.pop_front()
+    if @sessions.get(id) is some(session) and session.caller is none { @end(id, :no_hello) }
   }
 }
 

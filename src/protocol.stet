@@ -4,7 +4,9 @@ import ./units { Khz, Name }
 
 pub const max_line_size = 512
 
-pub type Request =
+pub type Request = hello(token: Text) | engineer(EngineerRequest)
+
+pub type EngineerRequest =
   | begin_plan(spacing: Khz)
   | add_block(area: Name, block: Block)
   | commit_plan
@@ -13,18 +15,23 @@ pub type Request =
 // Why the server ends a session.
 pub table Ending  | word: Str {
   bad_request     | "bad-request"
+  bad_token       | "bad-token"
+  not_allowed     | "not-allowed"
   out_of_order    | "out-of-order"
   too_many_blocks | "too-many-blocks"
+  no_hello        | "no-hello"
   unavailable     | "unavailable"
   shutdown        | "shutdown"
 }
 
 pub fn parse(line: [u8]) -> Request? {
   match (try line.utf8()).words().list() {
-    ["PLAN", spacing] => :begin_plan(try parse_khz(spacing))
-    ["BLOCK", area, low, high] => :add_block(try Name.of(area), try parse_block(low, high))
-    ["COMMIT"] => :commit_plan
-    ["SHOW"] => :show_plan
+    ["HELLO", token] => :hello(token)
+    ["PLAN", spacing] => :engineer(:begin_plan(try parse_khz(spacing)))
+    ["BLOCK", area, low, high] =>
+      :engineer(:add_block(try Name.of(area), try parse_block(low, high)))
+    ["COMMIT"] => :engineer(:commit_plan)
+    ["SHOW"] => :engineer(:show_plan)
     else => none
   }
 }

@@ -1,19 +1,23 @@
 // One client's side of the conversation: it turns the bytes that arrive into actions for the hub.
-// Nothing here waits or touches a socket.
+// Nothing here waits, and nothing reads or writes a socket.
+import net
 import streams
+import ./callers { Caller, Callers }
 import ./engine
 import ./plan { Plan }
-import ./protocol { Ending, Request }
+import ./protocol { Ending, EngineerRequest }
 
 const max_blocks = 10_000
 
 // `finish` ends the session of a client that has nothing more to send.
-pub type Action = reply(Text) | call(engine.Call) | end(Ending) | finish
+pub type Action = signed_in(Caller) | reply(Text) | call(engine.Call) | end(Ending) | finish
 
 // A plan that's still being sent. It has no effect until it's committed.
 data Draft { plan: Plan, block_count: Size = 0 }
 
 pub type Session {
+  pub readonly caller: Caller? = none,
+  socket: net.ConnId,
   input: List<u8> = [],
   lines: streams.LineReader = streams.LineReader.new_fail_fast(protocol.max_line_size),
   has_input_ended: Bool = false,
@@ -21,7 +25,7 @@ pub type Session {
   draft: Draft? = none,
 }
 
-pub fn Session.new() -> Session { Session {} }
+pub fn Session.new(socket: net.ConnId) -> Session { Session { socket } }
 
 pub fn Session.receive(edit self, bytes: [u8]) { @input.extend(bytes) }
 
@@ -29,14 +33,14 @@ pub fn Session.end_input(edit self) { @has_input_ended = true }
 
 // Returns none if there's nothing to do until more input arrives. Nothing follows a mistake, so a
 // COMMIT that was sent after a bad BLOCK can't put part of a plan in force.
-pub fn Session.next_action(edit self) -> Action? {
+pub fn Session.next_action(edit self, callers: Callers) -> Action? {
   if @is_over { return none }
-  action = try @read_action()
+  action = try @read_action(callers)
   @is_over = action is :end(_) | :finish
   action
 }
 
-fn Session.read_action(edit self) -> Action? {
+fn Session.read_action(edit self, callers: Callers) -> Action? {
   // A last line with no line break may have been cut short, so the reader is never told to yield
   // it.
   has_line = @lines.next_from_buffer(edit @input, ended: false) catch _ {
@@ -47,26 +51,43 @@ fn Session.read_action(edit self) -> Action? {
     return if @has_input_ended { :finish } else { none }
   }
 
-  request = protocol.parse(@lines.line()) else return :end(:bad_request)
-  @act_on(request)
+  match protocol.parse(@lines.line()) else return :end(:bad_request) {
+    :hello(token) => @sign_in(callers, token)
+    :engineer(request) => {
+      if @caller is not some(:engineer(_)) { return :end(:not_allowed) }
+      engineer_action(edit @draft, request)
+    }
+  }
 }
 
-fn Session.act_on(edit self, request: Request) -> Action {
+fn Session.sign_in(edit self, callers: Callers, token: Str) -> Action {
+  if @caller is not none { return :end(:out_of_order) }
+  match callers.identify(@socket, token) {
+    :valid(caller) => {
+      @caller = caller
+      :signed_in(caller)
+    }
+    :invalid => :end(:bad_token)
+    :try_later => :end(:unavailable)
+  }
+}
+
+fn engineer_action(edit open_draft: Draft?, request: EngineerRequest) -> Action {
   match request {
     :begin_plan(spacing) => {
-      if @draft is not none { return :end(:out_of_order) }
-      @draft = Draft { plan: Plan { spacing } }
+      if open_draft is not none { return :end(:out_of_order) }
+      open_draft = Draft { plan: Plan { spacing } }
       :reply(protocol.ok)
     }
     :add_block(area, block) => {
-      edit draft = @draft else return :end(:out_of_order)
+      edit draft = open_draft else return :end(:out_of_order)
       if draft.block_count >= max_blocks { return :end(:too_many_blocks) }
       draft.plan.blocks.get_or_insert(area, []).push(block)
       draft.block_count += 1
       :reply(protocol.ok)
     }
     :commit_plan => {
-      draft = @draft.take() else return :end(:out_of_order)
+      draft = open_draft.take() else return :end(:out_of_order)
       :call(:execute(:reissue(draft.plan)))
     }
     :show_plan => :call(:look_up(:plan))

@@ -12,3 +12,10 @@ pub type Khz = Int where 0 <= it <= top_of_radio_spectrum
 // The name of an area, a station or a carrier. It's always one word of the protocol.
 pub type Name = Text
   where 1 <= it.size <= max_name_size and it.bytes.all(c => name_characters.has(c))
+
+// Stations in different areas may have the same name.
+pub data Station { area: Name, name: Name }
+
+pub Station is Shown {
+  fn text(self) -> Text { "{@area}/{@name}" }
+}

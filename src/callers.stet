@@ -1,0 +1,46 @@
+// Who may sign in, and as what. It all comes from the operator's token file.
+import net
+import server/auth_throttle
+import server/config
+import ./units { Name, Station }
+
+const station_role = 1
+const engineer_role = 2
+
+pub type Caller = station(Station) | engineer(name: Text)
+
+pub type Callers { tokens: config.Tokens, by_name: Map<Text, Caller> }
+
+// Each line of the file is `AREA/STATION 1 TOKEN` or `ENGINEER 2 TOKEN`.
+pub fn load(file: Path) -> Callers {
+  tokens = config.tokens_from_file(file)
+  var by_name = Map<Text, Caller>()
+  for name in tokens.names_with(station_role) {
+    station = parse_station(name) else fail config.invalid("--tokens", "{name} isn't AREA/STATION")
+    by_name[name] = :station(station)
+  }
+
+  for name in tokens.names_with(engineer_role) {
+    if by_name.has(name) { fail config.invalid("--tokens", "{name} has two roles") }
+    by_name[name] = :engineer(name)
+  }
+
+  for name in tokens.names() {
+    if not by_name.has(name) { fail config.invalid("--tokens", "{name} needs role 1 or 2") }
+  }
+
+  Callers { tokens, by_name }
+}
+
+fn parse_station(text: Str) -> Station? {
+  (area, name) = text.cut('/')
+  Station { area: try Name.of(area), name: try Name.of(try name) }
+}
+
+pub fn Callers.identify(self, socket: net.Conn, token: Str) -> auth_throttle.Outcome<Caller> {
+  match auth_throttle.verify_token_text(socket, token, @tokens) {
+    :valid(name) => :valid(@by_name.get(name) else panic("`load` gave every name a role"))
+    :invalid => :invalid
+    :try_later => :try_later
+  }
+}
