@@ -1,7 +1,7 @@
 // The carriers of one area, which have to keep clear of each other. The register checks them
 // against the plan.
 import ./carrier { Carrier }
-import ./plan { Breach }
+import ./plan { Breach, Plan }
 import ./units { Name }
 
 // These bound the work of a request, which looks at each carrier in its area.
@@ -11,15 +11,25 @@ pub const max_carriers_per_area = 10_000
 // Each station chooses the names of its own carriers.
 pub data CarrierId { station: Name, name: Name }
 
+pub data Revocation { carrier: Carrier, breach: Breach }
+
+pub type Revocations = Map<CarrierId, Revocation>
+
 pub type Refusal =
   | breach(Breach)
   | overlap
   | name_in_use
+  | revoked
   | unknown_carrier
   | station_full
   | area_full
 
-pub type Area { pub readonly accepted: Map<CarrierId, Carrier> = Map() }
+pub type Area {
+  pub readonly accepted: Map<CarrierId, Carrier> = Map(),
+  // A revocation stays here until its station drops the carrier, so it can always be sent again.
+  pub readonly revoked: Revocations = Map(),
+}
+  claim every id, _ in @revoked { not @accepted.has(id) }
   // No two accepted carriers overlap.
   claim every id, carrier in @accepted {
     every other_id, other in @accepted { not carrier.overlaps(other) or id == other_id }
@@ -34,11 +44,13 @@ pub spec fn Area.is_clear(self, id: CarrierId, carrier: Carrier) -> Bool {
 
 pub fn Area.count_for(self, station: Name) -> Int {
   @accepted.count((id, _) => id.station == station)
+    + @revoked.count((id, _) => id.station == station)
 }
 
 pub spec fn Area.can_announce(self, id: CarrierId, carrier: Carrier) -> Bool {
   @accepted.get(id) == carrier
     or (not @accepted.has(id)
+      and not @revoked.has(id)
       and @is_clear(id, carrier)
       and @count_for(id.station) < max_carriers_per_station
       and @accepted.size < max_carriers_per_area)
@@ -52,6 +64,9 @@ pub fn Area.announce(edit self, id: CarrierId, carrier: Carrier) {
     other == id or @accepted.get(other) == (old @accepted).get(other)
   }
 
+  claim identical(@revoked, old @revoked)
+
+  if @revoked.has(id) { fail Refusal.revoked }
   if @accepted.get(id) is some(current) {
     if current == carrier { return }
     fail Refusal.name_in_use
@@ -69,11 +84,16 @@ pub fn Area.retune(edit self, id: CarrierId, carrier: Carrier) {
     other == id or @accepted.get(other) == (old @accepted).get(other)
   }
 
+  claim identical(@revoked, old @revoked)
+
+  if @revoked.has(id) { fail Refusal.revoked }
   if not @accepted.has(id) { fail Refusal.unknown_carrier }
   @place(id, carrier)
 }
 
 fn Area.place(edit self, id: CarrierId, carrier: Carrier) {
+  proved require not @revoked.has(id)
+
   if @accepted.any((other_id, other) => carrier.overlaps(other) and other_id != id) {
     fail Refusal.overlap
   }
@@ -81,12 +101,46 @@ fn Area.place(edit self, id: CarrierId, carrier: Carrier) {
   @accepted[id] = carrier
 }
 
+// Forgets a carrier that its station has switched off, whether by choice or because it was revoked.
 pub fn Area.drop(edit self, id: CarrierId) {
-  claim succeeds == (old @accepted).has(id)
-  claim not @accepted.has(id)
+  claim succeeds == ((old @accepted).has(id) or (old @revoked).has(id))
+  claim not @accepted.has(id) and not @revoked.has(id)
   claim every other: CarrierId {
     other == id or @accepted.get(other) == (old @accepted).get(other)
   }
 
-  if @accepted.swap_remove(id) is none { fail Refusal.unknown_carrier }
+  claim every other: CarrierId {
+    other == id or @revoked.get(other) == (old @revoked).get(other)
+  }
+
+  if not @accepted.has(id) and not @revoked.has(id) { fail Refusal.unknown_carrier }
+  @accepted.swap_remove(id)
+  @revoked.swap_remove(id)
+}
+
+// The revocation that `plan` calls for, if this area, under `name`, has accepted such a carrier.
+pub spec fn Area.revocation_due(self, name: Name, plan: Plan, id: CarrierId) -> Revocation? {
+  carrier = try @accepted.get(id)
+  Revocation { carrier, breach: try plan.breach(name, carrier) }
+}
+
+// Revokes the carriers that break `plan`, and returns them. `name` is this area's.
+pub fn Area.enforce(edit self, name: Name, plan: Plan) -> Revocations {
+  claim every id: CarrierId { result.get(id) == (old self).revocation_due(name, plan, id) }
+  claim every id: CarrierId {
+    if result.has(id) {
+      not @accepted.has(id) and @revoked.get(id) == result.get(id)
+    } else {
+      @accepted.get(id) == (old @accepted).get(id) and @revoked.get(id) == (old @revoked).get(id)
+    }
+  }
+
+  var due: Revocations = Map()
+  for id, carrier in @accepted {
+    if plan.breach(name, carrier) is some(breach) { due[id] = Revocation { carrier, breach } }
+  }
+
+  @accepted.retain((id, _) => not due.has(id))
+  for id, revocation in due { @revoked[id] = revocation }
+  due
 }

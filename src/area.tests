@@ -1,3 +1,4 @@
+import ./plan { Block }
 import ./units { Khz }
 
 fn id(station: Name, name: Name) -> CarrierId { CarrierId { station, name } }
@@ -41,4 +42,36 @@ test "a station at its limit can still retune, and leaves room for the others" {
   expect area.announce(id("hill", "more"), at(9000)) fails :station_full
   area.retune(id("hill", "c0"), at(9000))
   area.announce(id("quay", "a"), at(100))
+}
+
+// A plan that allows the carriers of `at` whose uplinks are from `low` + 5 upward.
+fn plan_from(low: Khz) -> Plan {
+  Plan { spacing: 1_000_000, blocks: Map.of_pairs([("north", [Block { low, high: 2_000_000 }])]) }
+}
+
+test "a revoked carrier frees its spectrum at once, and its name when it's dropped" {
+  var area = Area()
+  area.announce(id("hill", "a"), at(100))
+  area.announce(id("hill", "b"), at(110))
+  expect area.enforce("north", plan_from(105))
+    == Map.of_pairs([(id("hill", "a"), Revocation { carrier: at(100), breach: :outside_blocks })])
+  expect area.accepted.keys() == [id("hill", "b")]
+
+  // A plan that would allow it again doesn't bring it back.
+  expect area.enforce("north", plan_from(0)).is_empty()
+  area.announce(id("quay", "a"), at(100))
+  expect area.announce(id("hill", "a"), at(200)) fails :revoked
+  expect area.retune(id("hill", "a"), at(200)) fails :revoked
+
+  area.drop(id("hill", "a"))
+  area.announce(id("hill", "a"), at(200))
+}
+
+test "revoked carriers count toward a station's limit until they're dropped" {
+  var area = Area()
+  for i in 0..256 { area.announce(id("hill", "c{i}"), at(100 + 10 * i)) }
+  expect area.enforce("north", Plan {}).size == 256
+  expect area.announce(id("hill", "more"), at(100)) fails :station_full
+  area.drop(id("hill", "c0"))
+  area.announce(id("hill", "more"), at(100))
 }
