@@ -1,5 +1,6 @@
 // The carriers of one area, which have to keep clear of each other. The register checks them
 // against the plan.
+import bytes { Bytes }
 import ./carrier { Carrier }
 import ./plan { Breach, Plan }
 import ./units { Name }
@@ -28,12 +29,14 @@ pub type Area {
   pub readonly accepted: Map<CarrierId, Carrier> = Map(),
   // A revocation stays here until its station drops the carrier, so it can always be sent again.
   pub readonly revoked: Revocations = Map(),
-}
+} where accepted.size <= max_carriers_per_area
   claim every id, _ in @revoked { not @accepted.has(id) }
   // No two accepted carriers overlap.
   claim every id, carrier in @accepted {
     every other_id, other in @accepted { not carrier.overlaps(other) or id == other_id }
   }
+
+pub Area is Bytes
 
 pub fn Area.new() -> Area { Area {} }
 
@@ -124,23 +127,51 @@ pub spec fn Area.revocation_due(self, name: Name, plan: Plan, id: CarrierId) -> 
   Revocation { carrier, breach: try plan.breach(name, carrier) }
 }
 
+// Whether this is the area `before` with just those revocations made that `plan` calls for, and
+// `made` lists them.
+pub spec fn Area.is_enforced(
+  self,
+  before: Area,
+  name: Name,
+  plan: Plan,
+  made: Revocations,
+) -> Bool {
+  every id: CarrierId {
+    made.get(id) == before.revocation_due(name, plan, id)
+      and if made.has(id) {
+        not @accepted.has(id) and @revoked.get(id) == made.get(id)
+      } else {
+        @accepted.get(id) == before.accepted.get(id) and @revoked.get(id) == before.revoked.get(id)
+      }
+  }
+}
+
 // Revokes the carriers that break `plan`, and returns them. `name` is this area's.
 pub fn Area.enforce(edit self, name: Name, plan: Plan) -> Revocations {
-  claim every id: CarrierId { result.get(id) == (old self).revocation_due(name, plan, id) }
-  claim every id: CarrierId {
-    if result.has(id) {
-      not @accepted.has(id) and @revoked.get(id) == result.get(id)
-    } else {
-      @accepted.get(id) == (old @accepted).get(id) and @revoked.get(id) == (old @revoked).get(id)
-    }
-  }
+  claim @is_enforced(old self, name, plan, result)
 
   var due: Revocations = Map()
   for id, carrier in @accepted {
+    invariant every other: CarrierId {
+      due.get(other) == if _rest.has(other) { none } else { @revocation_due(name, plan, other) }
+    }
+
     if plan.breach(name, carrier) is some(breach) { due[id] = Revocation { carrier, breach } }
   }
 
   @accepted.retain((id, _) => not due.has(id))
-  for id, revocation in due { @revoked[id] = revocation }
+  for id, revocation in due {
+    invariant every other: CarrierId {
+      @revoked.get(other)
+        == if due.has(other) and not _rest.has(other) {
+          due.get(other)
+        } else {
+          (old @revoked).get(other)
+        }
+    }
+
+    @revoked[id] = revocation
+  }
+
   due
 }

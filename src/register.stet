@@ -1,0 +1,117 @@
+// All that the server saves: the current plan, and each area's declarations.
+import bytes { Bytes }
+import ./area { Area, CarrierId, Refusal, Revocation, Revocations }
+import ./carrier { Carrier }
+import ./plan { Plan }
+import ./units { Name, Station }
+
+pub type Register { pub readonly plan: Plan = Plan {}, pub readonly areas: Map<Name, Area> = Map() }
+  // The current plan allows every accepted carrier.
+  claim every name, area in @areas {
+    every _, carrier in area.accepted { @plan.breach(name, carrier) is none }
+  }
+
+pub Register is Bytes
+
+pub fn Register.new() -> Register { Register {} }
+
+pub spec fn Register.accepted(self, area: Name, id: CarrierId) -> Carrier? {
+  (try @areas.get(area)).accepted.get(id)
+}
+
+pub spec fn Register.revoked(self, area: Name, id: CarrierId) -> Revocation? {
+  (try @areas.get(area)).revoked.get(id)
+}
+
+// Whether the plan, and every carrier but this one, are as they were in `before`.
+pub spec fn Register.differs_only_at(self, before: Register, area: Name, id: CarrierId) -> Bool {
+  identical(@plan, before.plan) and every other_area: Name {
+    every other: CarrierId {
+      (other_area == area and other == id)
+        or (@accepted(other_area, other) == before.accepted(other_area, other)
+          and @revoked(other_area, other) == before.revoked(other_area, other))
+    }
+  }
+}
+
+pub fn Register.announce(edit self, area: Name, id: CarrierId, carrier: Carrier) {
+  claim succeeds
+    == (old @plan.breach(area, carrier) is none
+      and ((old @areas).get(area) is not some(before) or before.can_announce(id, carrier)))
+  claim if succeeds { @accepted(area, id) == carrier } else { @areas == old @areas }
+  claim @differs_only_at(old self, area, id)
+
+  if @plan.breach(area, carrier) is some(breach) { fail Refusal.breach(breach) }
+  @areas.get_or_insert(area, Area()).announce(id, carrier)
+}
+
+pub fn Register.retune(edit self, area: Name, id: CarrierId, carrier: Carrier) {
+  claim succeeds
+    == (old @plan.breach(area, carrier) is none
+      and (old @areas).get(area) is some(before)
+      and before.accepted.has(id)
+      and before.is_clear(id, carrier))
+  claim if succeeds { @accepted(area, id) == carrier } else { @areas == old @areas }
+  claim @differs_only_at(old self, area, id)
+
+  if @plan.breach(area, carrier) is some(breach) { fail Refusal.breach(breach) }
+  edit found = @areas.get(area) else fail Refusal.unknown_carrier
+  found.retune(id, carrier)
+}
+
+pub fn Register.drop(edit self, area: Name, id: CarrierId) {
+  claim succeeds
+    == ((old self).accepted(area, id) is not none or (old self).revoked(area, id) is not none)
+  claim @accepted(area, id) is none and @revoked(area, id) is none
+  claim @differs_only_at(old self, area, id)
+
+  edit found = @areas.get(area) else fail Refusal.unknown_carrier
+  found.drop(id)
+}
+
+// Puts a plan in force, and returns the carriers that it revoked in each area.
+pub fn Register.reissue(edit self, plan: Plan) -> Map<Name, Revocations> {
+  claim identical(@plan, plan)
+
+  // A carrier that breaks the plan is revoked and reported, with the reason. Any other is left as
+  // it was, and so is an earlier revocation.
+  claim every area: Name {
+    every id: CarrierId {
+      if (old self).accepted(area, id) is some(carrier)
+          and plan.breach(area, carrier) is some(breach) {
+        @accepted(area, id) is none
+          and @revoked(area, id) == Revocation { carrier, breach }
+          and reported(result, area, id) == @revoked(area, id)
+      } else {
+        @accepted(area, id) == (old self).accepted(area, id)
+          and @revoked(area, id) == (old self).revoked(area, id)
+          and reported(result, area, id) is none
+      }
+    }
+  }
+
+  var revoked = Map<Name, Revocations>()
+  for name, edit area in @areas {
+    invariant every other: Name { @areas.has(other) == (old @areas).has(other) }
+    invariant every other: Name {
+      revoked.has(other) == (@areas.has(other) and not _rest.has(other))
+    }
+
+    invariant every other, before in old @areas {
+      if _rest.has(other) {
+        identical(@areas[other], before)
+      } else {
+        @areas[other].is_enforced(before, other, plan, revoked[other])
+      }
+    }
+
+    revoked[name] = area.enforce(name, plan)
+  }
+
+  @plan = plan
+  revoked
+}
+
+pub spec fn reported(revoked: Map<Name, Revocations>, area: Name, id: CarrierId) -> Revocation? {
+  (try revoked.get(area)).get(id)
+}
