@@ -5,6 +5,7 @@ import logging
 import net
 import tasks
 import server/state_machine
+import ./audit
 import ./callers { Callers }
 import ./engine { Engine }
 import ./protocol { Ending }
@@ -110,8 +111,8 @@ fn Hub.run_round(edit self) {
       :reply(text) => @send(step.id, text)
       :end(ending) => @end(step.id, ending)
       :finish => @close(step.id)
-      :call(_) => {
-        @deliver(step.id, replies[replies_used])
+      :call(call) => {
+        @deliver(step.id, call, replies[replies_used])
         replies_used += 1
       }
     }
@@ -128,14 +129,25 @@ fn Hub.take_turn(edit self, id: SessionId, edit steps: List<Step>) {
   @ready.push_back(id)
 }
 
-fn Hub.deliver(edit self, id: SessionId, reply: engine.Reply) {
+fn Hub.deliver(edit self, id: SessionId, call: engine.Call, reply: engine.Reply) {
   match reply {
-    :answered(:reissued) => @send(id, protocol.ok)
-    :refused(_) => panic("no command is refused")
+    :answered(answer) => {
+      if call is :execute(command) { audit.answered(command, answer) }
+      match answer {
+        :declared => @send(id, protocol.ok)
+        :reissued(revoked) =>
+          @send(id, protocol.reissued(revoked.map((_, each) => each.size).sum()))
+      }
+    }
+    :refused(refusal) => {
+      if call is :execute(command) { audit.refused(command, refusal) }
+      @send(id, protocol.refused(refusal))
+    }
     :looked_up(:plan(plan)) => @send(id, protocol.plan_listing(plan))
+    :looked_up(:carriers(carriers)) => @send(id, protocol.carrier_listing(carriers))
     :failed(cause) => {
       logging.error("request failed", [("cause", "{cause}")])
-      if cause.had_no_effect() { @send(id, protocol.not_saved) } else { @end(id, :unavailable) }
+      if cause.had_no_effect() { @send(id, protocol.try_later) } else { @end(id, :unavailable) }
     }
   }
 }

@@ -1,4 +1,5 @@
 // These tests run the real main on a simulated network, disk and clock.
+import tasks
 import server/scenarios { checkpoint, power_loss, send_sigterm, start, wait, write_bytes }
 
 with scenarios
@@ -21,6 +22,18 @@ fn with_server(scenario: fn()) {
   })
 }
 
+// The same, with a plan in force and each station signed in on the connection of its name.
+fn with_stations(scenario: fn()) {
+  with_server(() => {
+    expect load_plan("PLAN 50\nBLOCK north 100 200\nBLOCK south 100 200") == "OK 0"
+    for name in ["hill", "quay", "farm"] { expect send(name, hello(name)) == "OK\n" }
+    scenario()
+  })
+}
+
+// Returns the last line of the reply.
+fn load_plan(lines: Str) -> Text { send("ann", "{lines}\nCOMMIT\n").lines().last() else "" }
+
 fn hello(name: Str) -> Text { "HELLO secret-token-of-{name}\n" }
 
 // Sends text on the named connection, which stays open, and returns what arrives within a second.
@@ -41,7 +54,7 @@ test "a plan takes effect when it's committed, and outlasts a power failure" {
   with_server(() => {
     expect send("ann", "PLAN 50\nBLOCK north 100 200\r\nBLOCK south 1") == "OK\nOK\n"
     expect send("bob", "SHOW\n") == "OK 1\nPLAN 0\n"
-    expect send("ann", "00 300\nCOMMIT\n") == "OK\nOK\n"
+    expect send("ann", "00 300\nCOMMIT\n") == "OK\nOK 0\n"
 
     power_loss()
     start([])
@@ -107,5 +120,78 @@ test "a shutdown says goodbye, and doesn't wait for an idle client" {
     expect since.exit_codes() == [0]
     expect checkpoint().at - since.at < 3000
     expect receive("ann") == "BYE shutdown\n"
+  })
+}
+
+// ## Declarations
+
+test "a station announces, retunes and drops carriers, which outlast a restart" {
+  with_stations(() => {
+    expect send("hill", "ANNOUNCE c 105 155 10\nANNOUNCE b 115 165 10\nANNOUNCE a 125 175 10\n")
+      == "OK\nOK\nOK\n"
+    expect send("hill", "RETUNE c 190 140 5\nDROP b\n") == "OK\nOK\n"
+
+    // A shutdown leaves a snapshot, and a power failure leaves commands to run again.
+    if each(true, false) { send_sigterm() } else { power_loss() }
+    start([])
+    expect send("hill again", hello("hill") + "LIST\n")
+      == "OK\nOK 2\nCARRIER a 125 175 10\nCARRIER c 190 140 5\n"
+    expect send("quay again", hello("quay") + "ANNOUNCE a 125 175 10\nLIST\n")
+      == "OK\nERR overlap\nOK 0\n"
+  })
+}
+
+test "a refusal says why, changes nothing and leaves the session open" {
+  with_stations(() => {
+    expect send("hill", "ANNOUNCE a 105 155 10\nANNOUNCE b 125 175 10\n") == "OK\nOK\n"
+    expect send("hill", "ANNOUNCE c 140 191 10\n") == "ERR wrong-spacing\n"
+    expect send("hill", "RETUNE a 146 196 10\n") == "ERR outside-blocks\n"
+    expect send("hill", "RETUNE a 116 166 10\n") == "ERR overlap\n"
+    expect send("hill", "ANNOUNCE a 140 190 10\n") == "ERR name-in-use\n"
+    expect send("quay", "DROP a\nRETUNE a 140 190 10\n") == "ERR unknown-carrier\n".repeat(2)
+    expect send("hill", "LIST\n") == "OK 2\nCARRIER a 105 155 10\nCARRIER b 125 175 10\n"
+  })
+}
+
+test "nothing is licensed until a plan is loaded" {
+  with_server(() => {
+    expect send("hill", hello("hill") + "ANNOUNCE a 105 105 10\n") == "OK\nERR unlicensed-area\n"
+  })
+}
+
+test "only a station can declare, and only a carrier that has a width" {
+  with_stations(() => {
+    expect_last_reply("stranger", "ANNOUNCE a 105 155 10\n", "BYE not-allowed\n")
+    expect_last_reply("bob", "ANNOUNCE a 105 155 10\n", "BYE not-allowed\n")
+    expect_last_reply("hill", "ANNOUNCE a 105 155 0\n", "BYE bad-request\n")
+  })
+}
+
+test "when stations ask for the same spectrum at once, one in each area gets it" {
+  with_stations(() => {
+    replies = simulate(
+      only: [],
+      () => tasks.map(["hill", "quay", "farm"], name => send(name, "ANNOUNCE a 105 155 10\n")),
+    )
+    expect replies[..2].sorted() == ["ERR overlap\n", "OK\n"]
+    expect replies[2] == "OK\n"
+  })
+}
+
+test "declarations, refusals and revocations are logged with their station and carrier" {
+  with_stations(() => {
+    since = checkpoint()
+    _ = send("hill", "ANNOUNCE a 105 155 10\nRETUNE a 105 156 10\nRETUNE a 106 156 10\n")
+    _ = load_plan("PLAN 50")
+    _ = send("hill", "DROP a\n")
+    which = `station="north/hill" carrier="a"`
+    expect since.log_lines() == [
+      "info: announced {which} uplink=105 downlink=155 bandwidth=10",
+      "info: refused {which} uplink=105 downlink=156 bandwidth=10 reason=\"wrong-spacing\"",
+      "info: retuned {which} uplink=106 downlink=156 bandwidth=10",
+      "info: plan loaded engineer=\"ann\" spacing=50 areas=0",
+      "warn: revoked {which} uplink=106 downlink=156 bandwidth=10 reason=\"unlicensed-area\"",
+      "info: dropped {which}",
+    ]
   })
 }

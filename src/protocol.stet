@@ -1,10 +1,15 @@
 // Reads requests from lines, and writes what's sent back. README.md describes the protocol.
-import ./plan { Block, Plan }
+import ./area { CarrierId, Refusal }
+import ./carrier { Bandwidth, Carrier }
+import ./engine { Change }
+import ./plan { Block, Breach, Plan }
 import ./units { Khz, Name }
 
 pub const max_line_size = 512
 
-pub type Request = hello(token: Text) | engineer(EngineerRequest)
+pub type Request = hello(token: Text) | station(StationRequest) | engineer(EngineerRequest)
+
+pub type StationRequest = declare(name: Name, change: Change) | list
 
 pub type EngineerRequest =
   | begin_plan(spacing: Khz)
@@ -27,12 +32,30 @@ pub table Ending  | word: Str {
 pub fn parse(line: [u8]) -> Request? {
   match (try line.utf8()).words().list() {
     ["HELLO", token] => :hello(token)
+    ["ANNOUNCE", name, uplink, downlink, bandwidth] =>
+      parse_declaration(name, :announce(try parse_carrier(uplink, downlink, bandwidth)))
+    ["RETUNE", name, uplink, downlink, bandwidth] =>
+      parse_declaration(name, :retune(try parse_carrier(uplink, downlink, bandwidth)))
+    ["DROP", name] => parse_declaration(name, :drop)
+    ["LIST"] => :station(:list)
     ["PLAN", spacing] => :engineer(:begin_plan(try parse_khz(spacing)))
     ["BLOCK", area, low, high] =>
       :engineer(:add_block(try Name.of(area), try parse_block(low, high)))
     ["COMMIT"] => :engineer(:commit_plan)
     ["SHOW"] => :engineer(:show_plan)
     else => none
+  }
+}
+
+fn parse_declaration(name: Str, change: Change) -> Request? {
+  :station(:declare(try Name.of(name), change))
+}
+
+fn parse_carrier(uplink: Str, downlink: Str, bandwidth: Str) -> Carrier? {
+  Carrier {
+    uplink: try parse_khz(uplink),
+    downlink: try parse_khz(downlink),
+    bandwidth: try Bandwidth.of(try parse_khz(bandwidth)),
   }
 }
 
@@ -45,7 +68,29 @@ fn parse_block(low_word: Str, high_word: Str) -> Block? {
 }
 
 pub const ok = "OK\n"
-pub const not_saved = "ERR not-saved\n"
+pub const try_later = "ERR try-later\n"
+
+pub table breach_word(breach: Breach) -> Str {
+  :unlicensed_area => "unlicensed-area"
+  :wrong_spacing   => "wrong-spacing"
+  :outside_blocks  => "outside-blocks"
+}
+
+pub fn refusal_word(refusal: Refusal) -> Str {
+  match refusal {
+    :breach(breach) => breach_word(breach)
+    :overlap => "overlap"
+    :name_in_use => "name-in-use"
+    :revoked => "revoked"
+    :unknown_carrier => "unknown-carrier"
+    :station_full => "station-full"
+    :area_full => "area-full"
+  }
+}
+
+pub fn refused(refusal: Refusal) -> Text { "ERR {refusal_word(refusal)}\n" }
+
+pub fn reissued(revoked_count: Int) -> Text { "OK {revoked_count}\n" }
 
 pub fn goodbye(ending: Ending) -> Text { "BYE {ending.word}\n" }
 
@@ -57,6 +102,14 @@ pub fn plan_listing(plan: Plan) -> Text {
   }
 
   listing(lines)
+}
+
+pub fn carrier_listing(carriers: Map<CarrierId, Carrier>) -> Text {
+  listing(carriers.map((id, carrier) => "CARRIER {describe(id.name, carrier)}\n").sorted())
+}
+
+fn describe(name: Name, carrier: Carrier) -> Text {
+  "{name} {carrier.uplink} {carrier.downlink} {carrier.bandwidth}"
 }
 
 fn listing(lines: [Text]) -> Text { "OK {lines.size}\n" + lines.join("") }

@@ -34,6 +34,15 @@ pub spec fn Register.differs_only_at(self, before: Register, area: Name, id: Car
   }
 }
 
+pub fn Register.carriers_of(self, station: Station) -> Map<CarrierId, Carrier> {
+  claim every id: CarrierId {
+    result.get(id) == if id.station == station.name { @accepted(station.area, id) } else { none }
+  }
+
+  area = @areas.get(station.area) else return Map()
+  area.accepted.filter((id, _) => id.station == station.name)
+}
+
 pub fn Register.announce(edit self, area: Name, id: CarrierId, carrier: Carrier) {
   claim succeeds
     == (old @plan.breach(area, carrier) is none

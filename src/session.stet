@@ -53,9 +53,16 @@ fn Session.read_action(edit self, callers: Callers) -> Action? {
 
   match protocol.parse(@lines.line()) else return :end(:bad_request) {
     :hello(token) => @sign_in(callers, token)
+    :station(request) => {
+      some(:station(station)) = @caller else return :end(:not_allowed)
+      match request {
+        :declare(name, change) => :call(:execute(:declare(station, name, change)))
+        :list => :call(:look_up(:carriers(station)))
+      }
+    }
     :engineer(request) => {
-      if @caller is not some(:engineer(_)) { return :end(:not_allowed) }
-      engineer_action(edit @draft, request)
+      some(:engineer(engineer)) = @caller else return :end(:not_allowed)
+      engineer_action(engineer, edit @draft, request)
     }
   }
 }
@@ -72,7 +79,7 @@ fn Session.sign_in(edit self, callers: Callers, token: Str) -> Action {
   }
 }
 
-fn engineer_action(edit open_draft: Draft?, request: EngineerRequest) -> Action {
+fn engineer_action(engineer: Str, edit open_draft: Draft?, request: EngineerRequest) -> Action {
   match request {
     :begin_plan(spacing) => {
       if open_draft is not none { return :end(:out_of_order) }
@@ -88,7 +95,7 @@ fn engineer_action(edit open_draft: Draft?, request: EngineerRequest) -> Action 
     }
     :commit_plan => {
       draft = open_draft.take() else return :end(:out_of_order)
-      :call(:execute(:reissue(draft.plan)))
+      :call(:execute(:reissue(engineer, draft.plan)))
     }
     :show_plan => :call(:look_up(:plan))
   }

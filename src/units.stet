@@ -1,4 +1,5 @@
 // The numbers and names that the rest of the program is built from.
+import bytes { Bytes }
 
 const top_of_radio_spectrum = 3_000_000_000  // 3 THz
 const max_name_size = 32
@@ -15,6 +16,8 @@ pub type Name = Text
 
 // Stations in different areas may have the same name.
 pub data Station { area: Name, name: Name }
+
+pub Station is Bytes
 
 pub Station is Shown {
   fn text(self) -> Text { "{@area}/{@name}" }

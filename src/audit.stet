@@ -1,0 +1,59 @@
+// Logs what became of each command, once that's on disk.
+import logging
+import ./area { Refusal }
+import ./carrier { Carrier }
+import ./engine { Answer, Change, Command }
+import ./protocol
+import ./units { Name, Station }
+
+type Fields = List<(LogLine, LogLine)>
+
+pub fn answered(command: Command, answer: Answer) {
+  match command {
+    :declare(_, _, :announce(_)) => logging.info("announced", command_fields(command))
+    :declare(_, _, :retune(_)) => logging.info("retuned", command_fields(command))
+    :declare(_, _, :drop) => logging.info("dropped", command_fields(command))
+    :reissue(_, _) => logging.info("plan loaded", command_fields(command))
+  }
+
+  :reissued(revoked) = answer else return
+  for area, revocations in revoked {
+    for id, revocation in revocations {
+      var fields = name_fields(Station { area, name: id.station }, id.name)
+      fields.append(tuning_fields(revocation.carrier))
+      fields.push(("reason", "{protocol.breach_word(revocation.breach)}"))
+      logging.warn("revoked", fields)
+    }
+  }
+}
+
+pub fn refused(command: Command, refusal: Refusal) {
+  var fields = command_fields(command)
+  fields.push(("reason", "{protocol.refusal_word(refusal)}"))
+  logging.info("refused", fields)
+}
+
+fn command_fields(command: Command) -> Fields {
+  match command {
+    :declare(station, name, :announce(carrier) | :retune(carrier)) =>
+      name_fields(station, name) + tuning_fields(carrier)
+    :declare(station, name, :drop) => name_fields(station, name)
+    :reissue(engineer, plan) => [
+      ("engineer", "{engineer}"),
+      ("spacing", "{plan.spacing}"),
+      ("areas", "{plan.blocks.size}"),
+    ]
+  }
+}
+
+fn name_fields(station: Station, name: Name) -> Fields {
+  [("station", "{station}"), ("carrier", "{name}")]
+}
+
+fn tuning_fields(carrier: Carrier) -> Fields {
+  [
+    ("uplink", "{carrier.uplink}"),
+    ("downlink", "{carrier.downlink}"),
+    ("bandwidth", "{carrier.bandwidth}"),
+  ]
+}
