@@ -18,9 +18,9 @@ pub type Command =
 
 pub Command is Bytes
 
-pub type Query = plan | carriers(Station)
+pub type Query = plan | carriers(Station) | revocations(Station)
 pub type Answer = declared | reissued(revoked: Map<Name, Revocations>)
-pub type QueryResult = plan(Plan) | carriers(Map<CarrierId, Carrier>)
+pub type QueryResult = plan(Plan) | carriers(Map<CarrierId, Carrier>) | revocations(Revocations)
 
 pub type Call = state_machine.Call<Command, Query>
 pub type Reply = state_machine.Reply<Answer, Refusal, QueryResult>
@@ -48,6 +48,7 @@ fn look_up(state: Register, query: Query) -> QueryResult {
   match query {
     :plan => :plan(state.plan)
     :carriers(station) => :carriers(state.carriers_of(station))
+    :revocations(station) => :revocations(state.revocations_of(station))
   }
 }
 

@@ -1,15 +1,18 @@
 // The one loop that serves every session. Each round takes a few requests from each session that
 // has some, saves them together, and then queues what has to be sent, in the order it happened.
 import conns { Conns }
+import error
 import logging
 import net
 import tasks
 import server/state_machine
+import ./area { Revocations }
 import ./audit
 import ./callers { Callers }
 import ./engine { Engine }
 import ./protocol { Ending }
 import ./session { Action, Session }
+import ./units { Name, Station }
 
 const limits = conns.Limits {
   max_unsent_bytes: 16 << 20,
@@ -32,10 +35,15 @@ data Step { id: SessionId, action: Action }
 
 data HelloDeadline { id: SessionId, at: MonotonicTime }
 
+// A station's one session. It gets no new revocations until it has caught up with the saved ones,
+// which include any that were made meanwhile, so that none is sent twice.
+data Link { id: SessionId, has_caught_up: Bool = false }
+
 type Hub {
   callers: Callers,
   sockets: Conns<SessionId>,
   sessions: Map<SessionId, Session> = Map(),
+  links: Map<Station, Link> = Map(),
   // The sessions that may have requests to take, in turn. Their sockets aren't read meanwhile.
   ready: Deque<SessionId> = Deque(),
   hello_deadlines: Deque<HelloDeadline> = Deque(),  // soonest first
@@ -79,7 +87,7 @@ fn Hub.handle(edit self, take event: conns.Event<SessionId>) {
       @mark_ready(id)
     }
     :writable(_) => {}  // This only follows a full buffer, and that has ended the session.
-    :closed(id, _) => _ = @sessions.swap_remove(id)
+    :closed(id, _) => @forget(id)
   }
 }
 
@@ -123,10 +131,25 @@ fn Hub.take_turn(edit self, id: SessionId, edit steps: List<Step>) {
   for _ in 0..max_requests_per_turn {
     edit session = @sessions.get(id) else return
     action = session.next_action(@callers) else return @sockets.pause(id, false)
-    steps.push(Step { id, action })
+    if action is :signed_in(:station(station)) {
+      @link(station, id, edit steps)
+    } else {
+      steps.push(Step { id, action })
+    }
   }
 
   @ready.push_back(id)
+}
+
+// A station that signs in again replaces its old session, which may be dead without our knowing.
+// The reply to HELLO waits for the station's saved revocations.
+fn Hub.link(edit self, station: Station, id: SessionId, edit steps: List<Step>) {
+  if @links.put(station, Link { id }) is some(replaced) {
+    @sessions[replaced.id].stop()
+    steps.push(Step { id: replaced.id, action: :end(:replaced) })
+  }
+
+  steps.push(Step { id, action: :call(:look_up(:revocations(station))) })
 }
 
 fn Hub.deliver(edit self, id: SessionId, call: engine.Call, reply: engine.Reply) {
@@ -135,8 +158,10 @@ fn Hub.deliver(edit self, id: SessionId, call: engine.Call, reply: engine.Reply)
       if call is :execute(command) { audit.answered(command, answer) }
       match answer {
         :declared => @send(id, protocol.ok)
-        :reissued(revoked) =>
+        :reissued(revoked) => {
+          @notify(revoked)
           @send(id, protocol.reissued(revoked.map((_, each) => each.size).sum()))
+        }
       }
     }
     :refused(refusal) => {
@@ -145,9 +170,41 @@ fn Hub.deliver(edit self, id: SessionId, call: engine.Call, reply: engine.Reply)
     }
     :looked_up(:plan(plan)) => @send(id, protocol.plan_listing(plan))
     :looked_up(:carriers(carriers)) => @send(id, protocol.carrier_listing(carriers))
-    :failed(cause) => {
-      logging.error("request failed", [("cause", "{cause}")])
-      if cause.had_no_effect() { @send(id, protocol.try_later) } else { @end(id, :unavailable) }
+    :looked_up(:revocations(revocations)) => {
+      :look_up(:revocations(station)) = call else panic("a result answers its own query")
+      @catch_up(id, station, revocations)
+    }
+    :failed(cause) => @report_failure(id, call, cause)
+  }
+}
+
+fn Hub.report_failure(edit self, id: SessionId, call: engine.Call, cause: error.Error) {
+  logging.error("request failed", [("cause", "{cause}")])
+  is_sign_in = call is :look_up(:revocations(_))
+  if cause.had_no_effect() and not is_sign_in { return @send(id, protocol.try_later) }
+  @end(id, :unavailable)
+
+  // The plan may yet take effect, and then nobody would hear of its revocations. Signing in again
+  // brings each station up to date.
+  if call is :execute(:reissue(_, _)) {
+    for link in @links.values() { @end(link.id, :unavailable) }
+  }
+}
+
+fn Hub.catch_up(edit self, id: SessionId, station: Station, revocations: Revocations) {
+  if edit @links.get(station) is some(link) and link.id == id { link.has_caught_up = true }
+  @send(id, protocol.ok)
+  for carrier_id, revocation in revocations {
+    @send(id, protocol.notice(carrier_id.name, revocation))
+  }
+}
+
+// Tells the stations that are online. The others are told when they next sign in.
+fn Hub.notify(edit self, revoked: Map<Name, Revocations>) {
+  for area, revocations in revoked {
+    for carrier_id, revocation in revocations {
+      link = @links.get(Station { area, name: carrier_id.station }) else continue
+      if link.has_caught_up { @send(link.id, protocol.notice(carrier_id.name, revocation)) }
     }
   }
 }
@@ -164,7 +221,7 @@ fn Hub.end_strangers(edit self) {
 
 fn Hub.send(edit self, id: SessionId, text: Str) {
   if @sockets.send(id, text) is :full {
-    _ = @sessions.swap_remove(id)
+    @forget(id)
     @sockets.abort(id)
   }
 }
@@ -175,9 +232,15 @@ fn Hub.end(edit self, id: SessionId, ending: Ending) {
 }
 
 fn Hub.close(edit self, id: SessionId) {
-  _ = @sessions.swap_remove(id)
+  @forget(id)
   @sockets.pause(id, false)
   @sockets.close(id)
+}
+
+fn Hub.forget(edit self, id: SessionId) {
+  session = @sessions.swap_remove(id) else return
+  some(:station(station)) = session.caller else return
+  if @links.get(station)?.id == id { @links.swap_remove(station) }
 }
 
 fn Hub.shut_down(edit self) {

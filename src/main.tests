@@ -1,6 +1,8 @@
 // These tests run the real main on a simulated network, disk and clock.
 import tasks
-import server/scenarios { checkpoint, power_loss, send_sigterm, start, wait, write_bytes }
+import server/scenarios {
+  checkpoint, close, power_loss, send_sigterm, set_disk_fault, start, wait, write_bytes,
+}
 
 with scenarios
 
@@ -193,5 +195,93 @@ test "declarations, refusals and revocations are logged with their station and c
       "warn: revoked {which} uplink=106 downlink=156 bandwidth=10 reason=\"unlicensed-area\"",
       "info: dropped {which}",
     ]
+  })
+}
+
+// ## Revocations
+
+// It no longer has room for a carrier at 105 in the north.
+const narrower_plan = "PLAN 50\nBLOCK north 110 200\nBLOCK south 100 200"
+const notice = "REVOKED a 105 155 10 outside-blocks\n"
+
+test "a new plan revokes just the carriers that break it, and tells just their stations" {
+  with_stations(() => {
+    expect send("hill", "ANNOUNCE a 105 155 10\nANNOUNCE b 115 165 10\n") == "OK\nOK\n"
+    expect send("quay", "ANNOUNCE a 125 175 10\n") == "OK\n"
+    expect send("farm", "ANNOUNCE a 105 155 10\n") == "OK\n"
+
+    expect load_plan(narrower_plan) == "OK 1"
+    expect ["hill", "quay", "farm"].map(name => receive(name)) == [notice, "", ""]
+    expect send("hill", "LIST\n") == "OK 1\nCARRIER b 115 165 10\n"
+
+    // The same plan again has nothing more to revoke.
+    expect load_plan(narrower_plan) == "OK 0"
+    expect load_plan("PLAN 40\nBLOCK north 100 200") == "OK 3"
+    expect receive("hill") == "REVOKED b 115 165 10 wrong-spacing\n"
+    expect receive("quay") == "REVOKED a 125 175 10 wrong-spacing\n"
+    expect receive("farm") == "REVOKED a 105 155 10 unlicensed-area\n"
+  })
+}
+
+test "a revocation is sent at each sign-in, even after a restart, until the carrier is dropped" {
+  with_stations(() => {
+    expect send("hill", "ANNOUNCE a 105 155 10\n") == "OK\n"
+    close("hill")
+    expect load_plan(narrower_plan) == "OK 1"
+    expect send("second", hello("hill")) == "OK\n" + notice
+
+    if each(true, false) { send_sigterm() } else { power_loss() }
+    start([])
+    expect send("third", hello("hill")) == "OK\n" + notice
+    expect send("third", "RETUNE a 115 165 10\nDROP a\n") == "ERR revoked\nOK\n"
+    expect send("fourth", hello("hill") + "ANNOUNCE a 115 165 10\n") == "OK\nOK\n"
+  })
+}
+
+test "a station's new session replaces its old one, and gets its revocations" {
+  with_stations(() => {
+    expect send("second", hello("hill") + "ANNOUNCE a 105 155 10\n") == "OK\nOK\n"
+    expect_last_reply("hill", "", "BYE replaced\n")
+    expect load_plan(narrower_plan) == "OK 1"
+    expect receive("second") == notice
+  })
+}
+
+test "a carrier that's announced as the plan changes is refused, or accepted and then revoked" {
+  with_stations(() => {
+    (reply, count) = simulate(
+      only: [],
+      () => tasks.all(
+        () => send("hill", "ANNOUNCE a 105 155 10\n"),
+        () => load_plan(narrower_plan),
+      ),
+    )
+    expect (reply + receive("hill"), count) is ("ERR outside-blocks\n", "OK 0")
+      | ("OK\nREVOKED a 105 155 10 outside-blocks\n", "OK 1")
+  })
+}
+
+test "a station that signs in during the same save as a new plan hears of a revocation once" {
+  with_stations(() => {
+    expect send("hill", "ANNOUNCE a 105 155 10\n") == "OK\n"
+    close("hill")
+    expect send("second", "") == ""
+
+    // While the server waits for a slow save, both of the other requests arrive, in either order.
+    set_disk_fault(:slow(500ms))
+    (hello_delay, plan_delay) = each((100ms, 200ms), (200ms, 100ms))
+    (_, first, _) = tasks.all(
+      () => send("farm", "ANNOUNCE a 105 155 10\n"),
+      () => {
+        wait(hello_delay)
+        send("second", hello("hill"))
+      },
+      () => {
+        wait(plan_delay)
+        load_plan(narrower_plan)
+      },
+    )
+    wait(5s)
+    expect first + receive("second") == "OK\n" + notice
   })
 }

@@ -1,5 +1,5 @@
 // Reads requests from lines, and writes what's sent back. README.md describes the protocol.
-import ./area { CarrierId, Refusal }
+import ./area { CarrierId, Refusal, Revocation }
 import ./carrier { Bandwidth, Carrier }
 import ./engine { Change }
 import ./plan { Block, Breach, Plan }
@@ -25,6 +25,7 @@ pub table Ending  | word: Str {
   out_of_order    | "out-of-order"
   too_many_blocks | "too-many-blocks"
   no_hello        | "no-hello"
+  replaced        | "replaced"
   unavailable     | "unavailable"
   shutdown        | "shutdown"
 }
@@ -91,6 +92,10 @@ pub fn refusal_word(refusal: Refusal) -> Str {
 pub fn refused(refusal: Refusal) -> Text { "ERR {refusal_word(refusal)}\n" }
 
 pub fn reissued(revoked_count: Int) -> Text { "OK {revoked_count}\n" }
+
+pub fn notice(name: Name, revocation: Revocation) -> Text {
+  "REVOKED {describe(name, revocation.carrier)} {breach_word(revocation.breach)}\n"
+}
 
 pub fn goodbye(ending: Ending) -> Text { "BYE {ending.word}\n" }
 

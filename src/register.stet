@@ -43,6 +43,15 @@ pub fn Register.carriers_of(self, station: Station) -> Map<CarrierId, Carrier> {
   area.accepted.filter((id, _) => id.station == station.name)
 }
 
+pub fn Register.revocations_of(self, station: Station) -> Revocations {
+  claim every id: CarrierId {
+    result.get(id) == if id.station == station.name { @revoked(station.area, id) } else { none }
+  }
+
+  area = @areas.get(station.area) else return Map()
+  area.revoked.filter((id, _) => id.station == station.name)
+}
+
 pub fn Register.announce(edit self, area: Name, id: CarrierId, carrier: Carrier) {
   claim succeeds
     == (old @plan.breach(area, carrier) is none

@@ -31,6 +31,9 @@ pub fn Session.receive(edit self, bytes: [u8]) { @input.extend(bytes) }
 
 pub fn Session.end_input(edit self) { @has_input_ended = true }
 
+// Takes no more requests, even those that have already arrived.
+pub fn Session.stop(edit self) { @is_over = true }
+
 // Returns none if there's nothing to do until more input arrives. Nothing follows a mistake, so a
 // COMMIT that was sent after a bad BLOCK can't put part of a plan in force.
 pub fn Session.next_action(edit self, callers: Callers) -> Action? {
