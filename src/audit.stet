@@ -1,6 +1,7 @@
-// Logs what became of each command, once that's on disk.
+// Logs what became of each command, once that's on disk, and why the server ended a session.
 import logging
 import ./area { Refusal }
+import ./callers { Caller }
 import ./carrier { Carrier }
 import ./engine { Answer, Change, Command }
 import ./protocol
@@ -31,6 +32,17 @@ pub fn refused(command: Command, refusal: Refusal) {
   var fields = command_fields(command)
   fields.push(("reason", "{protocol.refusal_word(refusal)}"))
   logging.info("refused", fields)
+}
+
+pub fn disconnected(caller: Caller?, reason: Str) {
+  var fields: Fields = match caller {
+    some(:station(station)) => [("station", "{station}")]
+    some(:engineer(name)) => [("engineer", "{name}")]
+    none => []
+  }
+
+  fields.push(("reason", "{reason}"))
+  logging.info("disconnected", fields)
 }
 
 fn command_fields(command: Command) -> Fields {

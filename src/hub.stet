@@ -14,12 +14,16 @@ import ./protocol { Ending }
 import ./session { Action, Session }
 import ./units { Name, Station }
 
+// A client is disconnected if it leaves more than `max_unsent_bytes` unread, or reads nothing for
+// `write_timeout`. There's room for a turn's largest replies and all of a station's revocations.
 const limits = conns.Limits {
-  max_unsent_bytes: 16 << 20,
+  max_unsent_bytes: 256 << 10,
   max_connections: 10_000,
   idle_timeout: forever,  // A station may be silent for months. TCP keepalive drops a dead one.
   write_timeout: 30s,
 }
+
+const max_unsent_bytes_for_engineer = 16 << 20  // The listing of a plan can be large.
 
 // These keep a round short, so that a client with a lot to say can't hold up the others.
 const max_sessions_per_round = 256
@@ -87,7 +91,10 @@ fn Hub.handle(edit self, take event: conns.Event<SessionId>) {
       @mark_ready(id)
     }
     :writable(_) => {}  // This only follows a full buffer, and that has ended the session.
-    :closed(id, _) => @forget(id)
+    :closed(id, reason) => {
+      if reason is :write_timeout { @log_end(id, "too-slow") }
+      @forget(id)
+    }
   }
 }
 
@@ -115,7 +122,10 @@ fn Hub.run_round(edit self) {
   var replies_used = 0
   for step in steps {
     match step.action {
-      :signed_in(_) => @send(step.id, protocol.ok)
+      :signed_in(_) => {  // This is an engineer, since `link` gives a station other steps.
+        @sockets.set_max_unsent(step.id, max_unsent_bytes_for_engineer)
+        @send(step.id, protocol.ok)
+      }
       :reply(text) => @send(step.id, text)
       :end(ending) => @end(step.id, ending)
       :finish => @close(step.id)
@@ -221,12 +231,14 @@ fn Hub.end_strangers(edit self) {
 
 fn Hub.send(edit self, id: SessionId, text: Str) {
   if @sockets.send(id, text) is :full {
+    @log_end(id, "too-slow")
     @forget(id)
     @sockets.abort(id)
   }
 }
 
 fn Hub.end(edit self, id: SessionId, ending: Ending) {
+  @log_end(id, ending.word)
   @send(id, protocol.goodbye(ending))
   @close(id)
 }
@@ -235,6 +247,10 @@ fn Hub.close(edit self, id: SessionId) {
   @forget(id)
   @sockets.pause(id, false)
   @sockets.close(id)
+}
+
+fn Hub.log_end(self, id: SessionId, reason: Str) {
+  if @sessions.get(id) is some(session) { audit.disconnected(session.caller, reason) }
 }
 
 fn Hub.forget(edit self, id: SessionId) {
