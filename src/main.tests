@@ -285,3 +285,85 @@ test "a station that signs in during the same save as a new plan hears of a revo
     expect first + receive("second") == "OK\n" + notice
   })
 }
+
+// ## Failures
+
+test "a full disk refuses changes, and the sessions carry on" {
+  with_stations(() => {
+    expect send("hill", "ANNOUNCE a 105 155 10\n") == "OK\n"
+    set_disk_fault(:full)
+    _ = write_bytes("ann", "{narrower_plan}\n", 1s)
+    expect write_bytes("ann", "COMMIT\n", 30s).bytes() == "ERR try-later\n"
+    expect send("hill", "DROP a\nLIST\n") == "ERR try-later\nOK 1\nCARRIER a 105 155 10\n"
+
+    set_disk_fault(:ok)
+    wait(1m)
+    expect load_plan(narrower_plan) == "OK 1"
+    expect receive("hill") == notice
+  })
+}
+
+test "a stalled disk delays a plan, and loses none of its revocations" {
+  with_stations(() => {
+    expect send("hill", "ANNOUNCE a 105 155 10\n") == "OK\n"
+    set_disk_fault(:slow(40s))
+    _ = load_plan(narrower_plan)
+    wait(30s)
+    expect receive("ann") == "OK\nOK\nOK\nOK 1\n"
+    expect receive("hill") == notice
+  })
+}
+
+test "if it's unknown whether a plan was saved, every station has to sign in again" {
+  with_stations(() => {
+    expect send("hill", "ANNOUNCE a 105 155 10\n") == "OK\n"
+    _ = send("ann", "{narrower_plan}\n")
+    set_disk_fault(:error)
+    expect write_bytes("ann", "COMMIT\n", 2m).bytes() == "BYE unavailable\n"
+    expect_last_reply("hill", "", "BYE unavailable\n")
+  })
+}
+
+test "a shutdown waits for a plan that's being saved, and sends its revocations" {
+  with_stations(() => {
+    expect send("hill", "ANNOUNCE a 105 155 10\n") == "OK\n"
+    set_disk_fault(:slow(2s))
+    _ = load_plan(narrower_plan)
+    send_sigterm()
+    expect receive("hill") == notice + "BYE shutdown\n"
+  })
+}
+
+// This runs many times, with a crash, a power failure, a full disk or a failed sync at each write.
+test "whatever fails, a plan and its revocations are kept together, and the station hears the truth" {
+  with_stations(() => {
+    expect send("hill", "ANNOUNCE a 105 155 10\nANNOUNCE b 115 165 10\n") == "OK\nOK\n"
+    reply = simulate(() => load_plan(narrower_plan))
+    wait(1m)
+    heard = write_bytes("hill", "", 1s)
+    was_told = heard.bytes().starts_with(notice)
+
+    is_in_force = send("ann again", hello("ann") + "SHOW\n").contains("BLOCK north 110 200")
+    standing = send("hill again", hello("hill") + "LIST\n")
+    if is_in_force {
+      expect standing == "OK\n{notice}OK 1\nCARRIER b 115 165 10\n"
+      expect was_told or heard.is_closed()
+      expect reply != "ERR try-later"
+    } else {
+      expect standing == "OK\nOK 2\nCARRIER a 105 155 10\nCARRIER b 115 165 10\n"
+      expect not was_told and reply != "OK 1"
+    }
+  })
+}
+
+test "whatever fails, a retune happens whole or not at all, and a confirmed one is kept" {
+  with_stations(() => {
+    expect send("hill", "ANNOUNCE a 105 155 10\n") == "OK\n"
+    reply = simulate(() => send("hill", "RETUNE a 110 160 20\n"))
+    wait(1m)
+    standing = send("hill again", hello("hill") + "LIST\n")
+    was_kept = standing == "OK\nOK 1\nCARRIER a 110 160 20\n"
+    was_dropped = standing == "OK\nOK 1\nCARRIER a 105 155 10\n"
+    expect (was_kept and reply != "ERR try-later\n") or (was_dropped and reply != "OK\n")
+  })
+}
