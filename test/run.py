@@ -1,0 +1,159 @@
+#!/usr/bin/env python3
+"""Runs the built server on real sockets, at the largest sizes that its limits allow.
+
+The test runner starts this in an empty folder, with PROGRAM and PORT set.
+"""
+import os
+import resource
+import socket
+import subprocess
+import time
+from contextlib import contextmanager
+
+PORT = int(os.environ["PORT"])
+MAX_BLOCKS = 10_000
+MAX_PER_STATION = 256
+MAX_PER_AREA = 10_000
+MAX_CONNECTIONS = 10_000
+SPACING = 1_000_000
+
+CITY = [f"city/s{i}" for i in range(40)]
+RURAL = [f"rural-{i % 100}/s{i}" for i in range(MAX_CONNECTIONS - 10)]
+
+
+def command(port):
+    return [os.environ["PROGRAM"], "--listen", f"127.0.0.1:{port}", "--tokens", "tokens"]
+
+
+@contextmanager
+def running_server():
+    with open("log", "a") as log:
+        server = subprocess.Popen(command(PORT), stdout=subprocess.PIPE, stderr=log)
+    try:
+        assert server.stdout.readline().startswith(b"listening"), open("log").read()[-2000:]
+        yield server
+    finally:
+        server.kill()
+        server.wait()
+
+
+def stop(server):
+    server.terminate()
+    assert server.wait(60) == 0
+
+
+@contextmanager
+def timed(what):
+    start = time.monotonic()
+    yield
+    print(f"{what}: {time.monotonic() - start:.2f} s", flush=True)
+
+
+class Client:
+    def __init__(self, name):
+        self.socket = socket.create_connection(("127.0.0.1", PORT), timeout=60)
+        self.input = self.socket.makefile()
+        assert self.ask(f"HELLO secret-token-of-{name}") == ["OK"]
+
+    def send(self, *lines):
+        self.socket.sendall("".join(f"{line}\n" for line in lines).encode())
+
+    def read(self, count):
+        return [self.input.readline().rstrip("\n") for _ in range(count)]
+
+    def ask(self, *lines):
+        self.send(*lines)
+        return self.read(len(lines))
+
+    def load_plan(self, blocks):
+        return self.ask(f"PLAN {SPACING}", *blocks, "COMMIT")[-1]
+
+
+def carrier(number):
+    uplink = 1000 + 10 * number
+    return f"{number:032} {uplink} {uplink + SPACING} 10"
+
+
+def full_area():
+    """Fills an area, under a plan of the most blocks, of which only the last fits a carrier."""
+    decoys = [f"BLOCK city {i} {i + 1}" for i in range(MAX_BLOCKS - 1)]
+    narrower = decoys + ["BLOCK city 1005 2000000"]
+    with running_server():
+        ann = Client("ann")
+        with timed("load the largest plan"):
+            assert ann.load_plan(decoys + ["BLOCK city 0 2000000"]) == "OK 0"
+        with timed("fill an area"):
+            stations = [Client(name) for name in CITY]
+            for i, station in enumerate(stations):
+                numbers = range(i * MAX_PER_STATION, min((i + 1) * MAX_PER_STATION, MAX_PER_AREA))
+                assert set(station.ask(*(f"ANNOUNCE {carrier(n)}" for n in numbers))) == {"OK"}
+        assert stations[0].ask(f"ANNOUNCE {carrier(MAX_PER_AREA)}") == ["ERR station-full"]
+        assert stations[-1].ask(f"ANNOUNCE {carrier(MAX_PER_AREA)}") == ["ERR area-full"]
+        with timed("reissue the largest plan"):
+            assert ann.load_plan(narrower) == "OK 1"
+        assert stations[0].read(1) == [f"REVOKED {carrier(0)} outside-blocks"]
+
+        too_large = [f"PLAN {SPACING}"] + narrower + ["BLOCK city 1 2"]
+        assert ann.ask(*too_large)[-1] == "BYE too-many-blocks"
+        assert subprocess.run(command(0), capture_output=True, timeout=60).returncode == 3
+
+    # That server was killed. The next one stops cleanly, so the last starts from a snapshot.
+    for source in ["a kill", "a shutdown"]:
+        with timed(f"start, check and stop after {source}"), running_server() as server:
+            ann, station = Client("ann"), Client(CITY[0])
+            assert ann.ask("SHOW") == [f"OK {MAX_BLOCKS + 1}"]
+            assert ann.read(MAX_BLOCKS + 1) == [f"PLAN {SPACING}"] + narrower
+            assert station.read(1) == [f"REVOKED {carrier(0)} outside-blocks"]
+            assert station.ask("LIST") == ["OK 255"]
+            assert station.read(255) == [f"CARRIER {carrier(n)}" for n in range(1, 256)]
+            stop(server)
+
+
+def station_that_never_reads():
+    with running_server() as server:
+        deaf, other = Client(CITY[1]), Client(CITY[2])
+        try:
+            for _ in range(1000):
+                deaf.send(*["LIST"] * 50)
+                assert other.ask("DROP nothing") == ["ERR unknown-carrier"]
+        except ConnectionError:
+            pass
+        else:
+            raise AssertionError("a station that never reads is still connected")
+
+        with timed("revoke a full area"):
+            assert Client("ann").load_plan([]) == f"OK {MAX_PER_AREA - 1}"
+        assert other.read(256) == [f"REVOKED {carrier(n)} unlicensed-area" for n in range(512, 768)]
+        stop(server)
+    assert 'station="city/s1" reason="too-slow"' in open("log").read()
+
+
+def many_stations():
+    """Connects nearly as many stations as the server takes, if this machine has the descriptors."""
+    descriptors = resource.getrlimit(resource.RLIMIT_NOFILE)[1]
+    resource.setrlimit(resource.RLIMIT_NOFILE, (descriptors, descriptors))
+    with running_server() as server:
+        ann = Client("ann")
+        assert ann.load_plan([f"BLOCK rural-{i} 0 2000000" for i in range(100)]) == "OK 0"
+        names = RURAL[: descriptors - 200]
+        with timed(f"sign in {len(names)} stations"):
+            stations = [Client(name) for name in names]
+        with timed("announce a carrier at each"):
+            for i, station in enumerate(stations):
+                station.send(f"ANNOUNCE {carrier(i)}")
+            assert all(station.read(1) == ["OK"] for station in stations)
+        with timed("revoke them all"):
+            assert ann.load_plan([]) == f"OK {len(stations)}"
+            for i, station in enumerate(stations):
+                assert station.read(1) == [f"REVOKED {carrier(i)} unlicensed-area"]
+        stop(server)
+    assert open("log").read().count('revoked station="rural-') == len(stations)
+
+
+with open("tokens", "w") as file:
+    file.write("ann 2 secret-token-of-ann\n")
+    file.writelines(f"{name} 1 secret-token-of-{name}\n" for name in CITY + RURAL)
+
+full_area()
+station_that_never_reads()
+many_stations()
