@@ -59,12 +59,13 @@ pub fn serve(listener: net.Conn, take callers: Callers) {
   var hub = Hub { callers, sockets: Conns<SessionId>.new(limits) }
   while tasks.yield_now() {
     tasks.limit_waits(hub.time_to_wait(), () => hub.sockets.wait_and_accept([listener.id()]))
+    last_read = Clock.monotonic()
 
     // A round that has begun is finished, so a shutdown leaves no request in doubt.
     tasks.uncanceled(save_timeout, () => {
       while hub.sockets.next() is some(event) { hub.handle(event) }
       hub.run_round()
-      hub.end_strangers()
+      hub.end_strangers(last_read)
     })
   }
 
@@ -219,10 +220,10 @@ fn Hub.notify(edit self, revoked: Map<Name, Revocations>) {
   }
 }
 
-// Ends the sessions that haven't signed in on time, so that they can't use up the connections.
-fn Hub.end_strangers(edit self) {
-  now = Clock.monotonic()
-  while @hello_deadlines.first() is some(deadline) and deadline.at <= now {
+// Ends the sessions that didn't sign in on time, so that they can't use up the connections. It
+// goes by when the sockets were last read, since a HELLO may have arrived during a slow save.
+fn Hub.end_strangers(edit self, last_read: MonotonicTime) {
+  while @hello_deadlines.first() is some(deadline) and deadline.at <= last_read {
     id = deadline.id
     _ = @hello_deadlines.pop_front()
     if @sessions.get(id) is some(session) and session.caller is none { @end(id, :no_hello) }

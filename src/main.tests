@@ -367,3 +367,20 @@ test "whatever fails, a retune happens whole or not at all, and a confirmed one 
     expect (was_kept and reply != "ERR try-later\n") or (was_dropped and reply != "OK\n")
   })
 }
+
+test "a stalled disk doesn't cost a client its time to sign in" {
+  with_stations(() => {
+    expect send("second", "") == ""
+    set_disk_fault(:slow(20s))
+    _ = tasks.all(
+      () => send("farm", "ANNOUNCE a 105 155 10\n"),
+      () => {
+        wait(200ms)
+        send("second", hello("bob"))
+      },
+    )
+    wait(20s)
+    expect receive("second") == "OK\n"
+    expect send("second", "PLAN 50\n") == "OK\n"
+  })
+}
