@@ -1,9 +1,10 @@
 // Logs what became of each command, once that's on disk, and why the server ended a session.
+import error
 import logging
 import ./area { Refusal }
 import ./callers { Caller }
 import ./carrier { Carrier }
-import ./engine { Answer, Change, Command }
+import ./engine { Answer, Call, Change, Command }
 import ./protocol
 import ./units { Name, Station }
 
@@ -32,6 +33,12 @@ pub fn refused(command: Command, refusal: Refusal) {
   var fields = command_fields(command)
   fields.push(("reason", "{protocol.refusal_word(refusal)}"))
   logging.info("refused", fields)
+}
+
+pub fn failed(call: Call, cause: error.Error) {
+  var fields: Fields = if call is :execute(command) { command_fields(command) } else { [] }
+  fields.push(("cause", "{cause}"))
+  logging.error(if cause.had_no_effect() { "failed" } else { "outcome unknown" }, fields)
 }
 
 pub fn disconnected(caller: Caller?, reason: Str) {

@@ -2,7 +2,6 @@
 // has some, saves them together, and then queues what has to be sent, in the order it happened.
 import conns { Conns }
 import error
-import logging
 import net
 import tasks
 import server/state_machine
@@ -190,7 +189,7 @@ fn Hub.deliver(edit self, id: SessionId, call: engine.Call, reply: engine.Reply)
 }
 
 fn Hub.report_failure(edit self, id: SessionId, call: engine.Call, cause: error.Error) {
-  logging.error("request failed", [("cause", "{cause}")])
+  audit.failed(call, cause)
   is_sign_in = call is :look_up(:revocations(_))
   if cause.had_no_effect() and not is_sign_in { return @send(id, protocol.try_later) }
   @end(id, :unavailable)

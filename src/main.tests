@@ -291,10 +291,12 @@ test "a station that signs in during the same save as a new plan hears of a revo
 test "a full disk refuses changes, and the sessions carry on" {
   with_stations(() => {
     expect send("hill", "ANNOUNCE a 105 155 10\n") == "OK\n"
+    since = checkpoint()
     set_disk_fault(:full)
     _ = write_bytes("ann", "{narrower_plan}\n", 1s)
     expect write_bytes("ann", "COMMIT\n", 30s).bytes() == "ERR try-later\n"
     expect send("hill", "DROP a\nLIST\n") == "ERR try-later\nOK 1\nCARRIER a 105 155 10\n"
+    expect since.was_logged(`error: failed station="north/hill" carrier="a"`)
 
     set_disk_fault(:ok)
     wait(1m)
