@@ -15,3 +15,20 @@
 5. Whatever the server has confirmed is still so after a restart, and a request that it refused changes nothing.
 6. A station that doesn't read never holds up the others.
 7. Only an engineer changes the plan, and only a station announces, retunes or drops its own carriers.
+
+## Other rules
+- Carriers whose edges only touch don't overlap, and a carrier may reach a block's edge. An odd bandwidth puts the edges on half a kilohertz, and nothing is rounded in a carrier's favour.
+- An uplink that overlaps another carrier's downlink counts as an overlap, and so do two carriers of one station.
+- An area's blocks may overlap, and blocks that touch aren't joined into one.
+- Before the first plan, nothing is licensed. A plan with no blocks is allowed, and revokes everything.
+- If a carrier breaks the plan in several ways, the reason is the first of: area, spacing, blocks. A request is checked against the plan before anything else.
+- A revoked carrier stays revoked, even if a later plan would allow it. It counts toward its station's 256 until it's dropped, and isn't in `LIST`, which is sorted by name.
+- Announcing a carrier again with the same numbers succeeds, and changes nothing.
+- A station's carriers stay declared while it's offline. Only it can drop them, so it should do that before it's removed from the token file or moved to another area.
+- A station has one session, and a new one replaces the old. The token file is only read at the start.
+- A draft belongs to its session, and is gone after `COMMIT`, whatever the reply. If two engineers commit, the later plan stands.
+- If it's unknown whether a new plan was saved, every station is disconnected, so that it learns of any revocations by signing in again.
+- A client is too slow once 256 KiB of output (16 MiB for an engineer) is waiting beyond what the system's socket buffers hold, or once output has waited there for 30 s with none being read.
+- A client has 10 s to sign in, and may then be silent for any length of time. Past 10,000 connections, new clients wait.
+- A name has 1 to 32 letters, digits, `-`, `_` or `.`, and case matters. A number is from 0 to 3,000,000,000, a bandwidth is at least 1, and a block's low edge is below its high one. A plan has at most 10,000 blocks. A line has at most 512 bytes, ends in LF or CR LF, and can't be blank.
+- The log isn't the record. Its lines are dropped if they aren't read in time, and a crash just after a save can lose that change's lines.
