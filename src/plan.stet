@@ -35,10 +35,11 @@ pub spec fn Plan.has_spacing_of(self, carrier: Carrier) -> Bool {
 pub fn Plan.breach(self, area: Name, carrier: Carrier) -> Breach? {
   claim (result is none) == (@has_spacing_of(carrier) and @has_block_for(area, carrier))
 
-  // The reason that's given is a true one.
-  claim if result is some(:unlicensed_area) { not @blocks.has(area) }
-  claim if result is some(:wrong_spacing) { not @has_spacing_of(carrier) }
-  claim if result is some(:outside_blocks) { not @has_block_for(area, carrier) }
+  // The reason is the first that's true of: area, spacing, blocks.
+  claim (result == :unlicensed_area) == not @blocks.has(area)
+  claim (result == :wrong_spacing) == (@blocks.has(area) and not @has_spacing_of(carrier))
+  claim (result == :outside_blocks)
+    == (@blocks.has(area) and @has_spacing_of(carrier) and not @has_block_for(area, carrier))
 
   // An allowed carrier never transmits on a frequency that isn't licensed for its area.
   claim every slice: Int {

@@ -28,3 +28,8 @@ test "both halves have to be in the same block, wherever it's listed" {
 }
 
 test "an area with no blocks isn't licensed" { expect breach([], 110, 160, 10) == :unlicensed_area }
+
+test "the reason for several breaches is the first of: area, spacing, blocks" {
+  expect breach([], 500, 501, 10) == :unlicensed_area
+  expect breach([(100, 200)], 500, 501, 10) == :wrong_spacing
+}
