@@ -59,9 +59,23 @@ pub spec fn Area.can_announce(self, id: CarrierId, carrier: Carrier) -> Bool {
       and @accepted.size < max_carriers_per_area)
 }
 
+// Whether a refusal of this carrier says something true. The area doesn't judge breaches.
+pub spec fn Area.justifies(self, refusal: Refusal, id: CarrierId, carrier: Carrier) -> Bool {
+  match refusal {
+    :breach(_) => false
+    :overlap => not @is_clear(id, carrier)
+    :name_in_use => @accepted.get(id) is some(current) and current != carrier
+    :revoked => @revoked.has(id)
+    :unknown_carrier => not @accepted.has(id) and not @revoked.has(id)
+    :station_full => @count_for(id.station) >= max_carriers_per_station
+    :area_full => @accepted.size >= max_carriers_per_area
+  }
+}
+
 // Announcing the same carrier again succeeds, so a station that missed the reply can repeat itself.
 pub fn Area.announce(edit self, id: CarrierId, carrier: Carrier) {
   claim succeeds == (old self).can_announce(id, carrier)
+  claim if fails refusal { (old self).justifies(refusal, id, carrier) }
   claim if succeeds { @accepted.get(id) == carrier } else { identical(self, old self) }
   claim every other: CarrierId {
     other == id or @accepted.get(other) == (old @accepted).get(other)
@@ -82,6 +96,7 @@ pub fn Area.announce(edit self, id: CarrierId, carrier: Carrier) {
 
 pub fn Area.retune(edit self, id: CarrierId, carrier: Carrier) {
   claim succeeds == ((old @accepted).has(id) and (old self).is_clear(id, carrier))
+  claim if fails refusal { (old self).justifies(refusal, id, carrier) }
   claim if succeeds { @accepted.get(id) == carrier } else { identical(self, old self) }
   claim every other: CarrierId {
     other == id or @accepted.get(other) == (old @accepted).get(other)
@@ -107,6 +122,7 @@ fn Area.place(edit self, id: CarrierId, carrier: Carrier) {
 // Forgets a carrier that its station has switched off, whether by choice or because it was revoked.
 pub fn Area.drop(edit self, id: CarrierId) {
   claim succeeds == ((old @accepted).has(id) or (old @revoked).has(id))
+  claim if fails { fails :unknown_carrier }
   claim not @accepted.has(id) and not @revoked.has(id)
   claim every other: CarrierId {
     other == id or @accepted.get(other) == (old @accepted).get(other)

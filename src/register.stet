@@ -34,6 +34,20 @@ pub spec fn Register.differs_only_at(self, before: Register, area: Name, id: Car
   }
 }
 
+// Whether a refusal of this carrier says something true. A breach of the plan comes before all
+// else.
+pub spec fn Register.justifies(
+  self,
+  refusal: Refusal,
+  area: Name,
+  id: CarrierId,
+  carrier: Carrier,
+) -> Bool {
+  if @plan.breach(area, carrier) is some(breach) { return refusal == :breach(breach) }
+  found = @areas.get(area) else return refusal == :unknown_carrier
+  found.justifies(refusal, id, carrier)
+}
+
 pub fn Register.carriers_of(self, station: Station) -> Map<CarrierId, Carrier> {
   claim every id: CarrierId {
     result.get(id) == if id.station == station.name { @accepted(station.area, id) } else { none }
@@ -56,6 +70,7 @@ pub fn Register.announce(edit self, area: Name, id: CarrierId, carrier: Carrier)
   claim succeeds
     == (old @plan.breach(area, carrier) is none
       and ((old @areas).get(area) is not some(before) or before.can_announce(id, carrier)))
+  claim if fails refusal { (old self).justifies(refusal, area, id, carrier) }
   claim if succeeds { @accepted(area, id) == carrier } else { @areas == old @areas }
   claim @differs_only_at(old self, area, id)
 
@@ -69,6 +84,7 @@ pub fn Register.retune(edit self, area: Name, id: CarrierId, carrier: Carrier) {
       and (old @areas).get(area) is some(before)
       and before.accepted.has(id)
       and before.is_clear(id, carrier))
+  claim if fails refusal { (old self).justifies(refusal, area, id, carrier) }
   claim if succeeds { @accepted(area, id) == carrier } else { @areas == old @areas }
   claim @differs_only_at(old self, area, id)
 
@@ -80,6 +96,7 @@ pub fn Register.retune(edit self, area: Name, id: CarrierId, carrier: Carrier) {
 pub fn Register.drop(edit self, area: Name, id: CarrierId) {
   claim succeeds
     == ((old self).accepted(area, id) is not none or (old self).revoked(area, id) is not none)
+  claim if fails { fails :unknown_carrier }
   claim @accepted(area, id) is none and @revoked(area, id) is none
   claim @differs_only_at(old self, area, id)
 
