@@ -29,6 +29,34 @@ pub shared port Engine =
   state_machine.Machine<Register, Command, Query, Answer, Refusal, QueryResult>
 
 fn execute(edit state: Register, command: Command) -> Answer fails Refusal {
+  // A new plan is never refused, and its answer lists just what it revoked.
+  claim if command is :reissue(_, plan) {
+    succeeds and result is :reissued(revoked) and state.is_reissued(old state, plan, revoked)
+  }
+
+  // A declaration is about the station's own carrier in its own area, and changes nothing else.
+  claim if command is :declare(Station { area, name: station }, name, change) {
+    id = CarrierId { station, name }
+    state.differs_only_at(old state, area, id) and (fails or result is :declared) and match change {
+      :announce(carrier) => succeeds == (old state).can_announce(area, id, carrier)
+      :retune(carrier) => succeeds == (old state).can_retune(area, id, carrier)
+      :drop => succeeds == (old state).knows(area, id) and not state.knows(area, id)
+    }
+  }
+
+  claim if command
+      is :declare(Station { area, name: station }, name, :announce(carrier) | :retune(carrier)) {
+    id = CarrierId { station, name }
+    if fails refusal {
+      (old state).justifies(refusal, area, id, carrier)
+    } else {
+      state.accepted(area, id) == carrier
+    }
+  }
+
+  // The state machine undoes nothing after a refusal.
+  claim if fails { state == old state }
+
   match command {
     :declare(station, name, change) => {
       id = CarrierId { station: station.name, name }
@@ -45,6 +73,23 @@ fn execute(edit state: Register, command: Command) -> Answer fails Refusal {
 }
 
 fn look_up(state: Register, query: Query) -> QueryResult {
+  claim if query is :plan { result is :plan(plan) and identical(plan, state.plan) }
+
+  // A station is given all of its own, and none of another's, even one of the same name.
+  claim if query is :carriers(station) {
+    result is :carriers(carriers) and every id: CarrierId {
+      carriers.get(id)
+        == if id.station == station.name { state.accepted(station.area, id) } else { none }
+    }
+  }
+
+  claim if query is :revocations(station) {
+    result is :revocations(revocations) and every id: CarrierId {
+      revocations.get(id)
+        == if id.station == station.name { state.revoked(station.area, id) } else { none }
+    }
+  }
+
   match query {
     :plan => :plan(state.plan)
     :carriers(station) => :carriers(state.carriers_of(station))

@@ -66,10 +66,13 @@ pub fn Register.revocations_of(self, station: Station) -> Revocations {
   area.revoked.filter((id, _) => id.station == station.name)
 }
 
+pub spec fn Register.can_announce(self, area: Name, id: CarrierId, carrier: Carrier) -> Bool {
+  @plan.breach(area, carrier) is none
+    and (@areas.get(area) is not some(found) or found.can_announce(id, carrier))
+}
+
 pub fn Register.announce(edit self, area: Name, id: CarrierId, carrier: Carrier) {
-  claim succeeds
-    == (old @plan.breach(area, carrier) is none
-      and ((old @areas).get(area) is not some(before) or before.can_announce(id, carrier)))
+  claim succeeds == (old self).can_announce(area, id, carrier)
   claim if fails refusal { (old self).justifies(refusal, area, id, carrier) }
   claim if succeeds { @accepted(area, id) == carrier } else { @areas == old @areas }
   claim @differs_only_at(old self, area, id)
@@ -78,12 +81,15 @@ pub fn Register.announce(edit self, area: Name, id: CarrierId, carrier: Carrier)
   @areas.get_or_insert(area, Area()).announce(id, carrier)
 }
 
+pub spec fn Register.can_retune(self, area: Name, id: CarrierId, carrier: Carrier) -> Bool {
+  @plan.breach(area, carrier) is none
+    and @areas.get(area) is some(found)
+    and found.accepted.has(id)
+    and found.is_clear(id, carrier)
+}
+
 pub fn Register.retune(edit self, area: Name, id: CarrierId, carrier: Carrier) {
-  claim succeeds
-    == (old @plan.breach(area, carrier) is none
-      and (old @areas).get(area) is some(before)
-      and before.accepted.has(id)
-      and before.is_clear(id, carrier))
+  claim succeeds == (old self).can_retune(area, id, carrier)
   claim if fails refusal { (old self).justifies(refusal, area, id, carrier) }
   claim if succeeds { @accepted(area, id) == carrier } else { @areas == old @areas }
   claim @differs_only_at(old self, area, id)
@@ -93,37 +99,46 @@ pub fn Register.retune(edit self, area: Name, id: CarrierId, carrier: Carrier) {
   found.retune(id, carrier)
 }
 
+pub spec fn Register.knows(self, area: Name, id: CarrierId) -> Bool {
+  @accepted(area, id) is not none or @revoked(area, id) is not none
+}
+
 pub fn Register.drop(edit self, area: Name, id: CarrierId) {
-  claim succeeds
-    == ((old self).accepted(area, id) is not none or (old self).revoked(area, id) is not none)
+  claim succeeds == (old self).knows(area, id)
   claim if fails { fails :unknown_carrier }
-  claim @accepted(area, id) is none and @revoked(area, id) is none
+  claim not @knows(area, id)
   claim @differs_only_at(old self, area, id)
 
   edit found = @areas.get(area) else fail Refusal.unknown_carrier
   found.drop(id)
 }
 
-// Puts a plan in force, and returns the carriers that it revoked in each area.
-pub fn Register.reissue(edit self, plan: Plan) -> Map<Name, Revocations> {
-  claim identical(@plan, plan)
-
-  // A carrier that breaks the plan is revoked and reported, with the reason. Any other is left as
-  // it was, and so is an earlier revocation.
-  claim every area: Name {
+// Whether this is `before` with `plan` in force. A carrier that breaks the plan is revoked, and is
+// in `report` with the reason. Any other is left as it was, and so is an earlier revocation.
+pub spec fn Register.is_reissued(
+  self,
+  before: Register,
+  plan: Plan,
+  report: Map<Name, Revocations>,
+) -> Bool {
+  identical(@plan, plan) and every area: Name {
     every id: CarrierId {
-      if (old self).accepted(area, id) is some(carrier)
-          and plan.breach(area, carrier) is some(breach) {
+      if before.accepted(area, id) is some(carrier) and plan.breach(area, carrier) is some(breach) {
         @accepted(area, id) is none
           and @revoked(area, id) == Revocation { carrier, breach }
-          and reported(result, area, id) == @revoked(area, id)
+          and reported(report, area, id) == @revoked(area, id)
       } else {
-        @accepted(area, id) == (old self).accepted(area, id)
-          and @revoked(area, id) == (old self).revoked(area, id)
-          and reported(result, area, id) is none
+        @accepted(area, id) == before.accepted(area, id)
+          and @revoked(area, id) == before.revoked(area, id)
+          and reported(report, area, id) is none
       }
     }
   }
+}
+
+// Puts a plan in force, and returns the carriers that it revoked in each area.
+pub fn Register.reissue(edit self, plan: Plan) -> Map<Name, Revocations> {
+  claim @is_reissued(old self, plan, result)
 
   var revoked = Map<Name, Revocations>()
   for name, edit area in @areas {
