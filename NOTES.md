@@ -28,6 +28,7 @@
 - A station has one session, and a new one replaces the old. The token file is only read at the start.
 - A draft belongs to its session, and is gone after `COMMIT`, whatever the reply. If two engineers commit, the later plan stands.
 - If it's unknown whether a new plan was saved, every station is disconnected, so that it learns of any revocations by signing in again.
+- When memory is short, `ANNOUNCE` gets `try-later`, even a repeated one. Retunes, drops and new plans still go through.
 - A client is too slow once 256 KiB of output (16 MiB for an engineer) is waiting beyond what the system's socket buffers hold, or once output has waited there for 30 s with none being read.
 - A client has 10 s to sign in, and may then be silent for any length of time. Past 10,000 connections, new clients wait.
 - A name has 1 to 32 letters, digits, `-`, `_` or `.`, and case matters. A number is from 0 to 3,000,000,000, a bandwidth is at least 1, and a block's low edge is below its high one. A plan has at most 10,000 blocks. A line has at most 512 bytes, ends in LF or CR LF, and can't be blank.
