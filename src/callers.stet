@@ -10,6 +10,15 @@ const engineer_role = 2
 pub type Caller = station(Station) | engineer(name: Text)
 
 pub type Callers { tokens: config.Tokens, by_name: Map<Text, Caller> }
+  claim every name, caller in @by_name { caller.is_named(name) }
+
+// Whether this is who the token file means by `name`.
+spec fn Caller.is_named(self, name: Str) -> Bool {
+  match self {
+    :station(station) => name.bytes == station.area.bytes + ['/'] + station.name.bytes
+    :engineer(engineer) => name == engineer
+  }
+}
 
 // Each line of the file is `AREA/STATION 1 TOKEN` or `ENGINEER 2 TOKEN`.
 pub fn load(file: Path) -> Callers {
@@ -38,6 +47,12 @@ fn parse_station(text: Str) -> Station? {
 }
 
 pub fn Callers.identify(self, socket: net.Conn, token: Str) -> auth_throttle.Outcome<Caller> {
+  claim if result is :valid(caller) {
+    any auth_throttle.verify_token_text(_, given, _) returned outcome {
+      given == token and outcome is :valid(name) and caller.is_named(name)
+    }
+  }
+
   match auth_throttle.verify_token_text(socket, token, @tokens) {
     :valid(name) => :valid(@by_name.get(name) else panic("`load` gave every name a role"))
     :invalid => :invalid

@@ -5,7 +5,7 @@ import streams
 import ./callers { Caller, Callers }
 import ./engine
 import ./plan { Plan }
-import ./protocol { Ending, EngineerRequest }
+import ./protocol { Ending, EngineerRequest, Request }
 
 const max_blocks = 10_000
 
@@ -21,8 +21,21 @@ pub type Session {
   input: List<u8> = [],
   lines: streams.LineReader = streams.LineReader.new_fail_fast(protocol.max_line_size),
   has_input_ended: Bool = false,
-  is_over: Bool = false,
+  pub readonly is_over: Bool = false,
   draft: Draft? = none,
+}
+  // A client never becomes someone else, and a session that's over stays over.
+  claim every method { old @caller is none or @caller == old @caller }
+  claim every method { @is_over or not old @is_over }
+
+// Only an engineer reaches the plan, and a station reaches only its own carriers.
+pub spec fn may_call(caller: Caller?, call: engine.Call) -> Bool {
+  match call {
+    :execute(:reissue(engineer, _)) => caller == :engineer(engineer)
+    :look_up(:plan) => caller is some(:engineer(_))
+    :execute(:declare(station, _, _)) => caller == :station(station)
+    :look_up(:carriers(station) | :revocations(station)) => caller == :station(station)
+  }
 }
 
 pub fn Session.new(socket: net.ConnId) -> Session { Session { socket } }
@@ -37,6 +50,18 @@ pub fn Session.stop(edit self) { @is_over = true }
 // Returns none if there's nothing to do until more input arrives. Nothing follows a mistake, so a
 // COMMIT that was sent after a bad BLOCK can't put part of a plan in force.
 pub fn Session.next_action(edit self, callers: Callers) -> Action? {
+  claim if result is some(:call(call)) { may_call(@caller, call) }
+
+  // The only way to become someone is by a token that's theirs.
+  claim if result is some(:signed_in(caller)) {
+    old @caller is none and @caller == caller and Callers.identify returned :valid(caller)
+  } else {
+    @caller == old @caller
+  }
+
+  claim if old @is_over { result is none }
+  claim @is_over == (old @is_over or result is some(:end(_) | :finish))
+
   if @is_over { return none }
   action = try @read_action(callers)
   @is_over = action is :end(_) | :finish
@@ -54,18 +79,38 @@ fn Session.read_action(edit self, callers: Callers) -> Action? {
     return if @has_input_ended { :finish } else { none }
   }
 
-  match protocol.parse(@lines.line()) else return :end(:bad_request) {
+  request = protocol.parse(@lines.line()) else return :end(:bad_request)
+  @action_for(callers, request)
+}
+
+fn Session.action_for(edit self, callers: Callers, request: Request) -> Action {
+  // A station's request is passed on as it was made, in that station's name.
+  claim if @caller is some(:station(station)) and request is :station(asked) {
+    match asked {
+      :declare(name, change) => result == :call(:execute(:declare(station, name, change)))
+      :list => result == :call(:look_up(:carriers(station)))
+    }
+  }
+
+  // An engineer's COMMIT passes on the whole draft.
+  claim if @caller is some(:engineer(engineer))
+      and request is :engineer(:commit_plan)
+      and old @draft is some(draft) {
+    result == :call(:execute(:reissue(engineer, draft.plan))) and @draft is none
+  }
+
+  match request {
     :hello(token) => @sign_in(callers, token)
-    :station(request) => {
+    :station(asked) => {
       some(:station(station)) = @caller else return :end(:not_allowed)
-      match request {
+      match asked {
         :declare(name, change) => :call(:execute(:declare(station, name, change)))
         :list => :call(:look_up(:carriers(station)))
       }
     }
-    :engineer(request) => {
+    :engineer(asked) => {
       some(:engineer(engineer)) = @caller else return :end(:not_allowed)
-      engineer_action(engineer, edit @draft, request)
+      engineer_action(engineer, edit @draft, asked)
     }
   }
 }
