@@ -224,8 +224,13 @@ fn Hub.notify(edit self, revoked: Map<Name, Revocations>) {
 fn Hub.end_strangers(edit self, last_read: MonotonicTime) {
   while @hello_deadlines.first() is some(deadline) and deadline.at <= last_read {
     id = deadline.id
+    if @sessions.get(id) is some(session) and session.caller is none {
+      // Its HELLO may have been read, and be waiting for a turn in a later round.
+      if @ready.any(waiting => waiting == id) { return }
+      @end(id, :no_hello)
+    }
+
     _ = @hello_deadlines.pop_front()
-    if @sessions.get(id) is some(session) and session.caller is none { @end(id, :no_hello) }
   }
 }
 

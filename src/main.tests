@@ -386,3 +386,18 @@ test "a stalled disk doesn't cost a client its time to sign in" {
     expect send("second", "PLAN 50\n") == "OK\n"
   })
 }
+
+test "waiting for a turn doesn't cost a client its time to sign in" {
+  with_stations(() => {
+    crowd = List.filled_by(300, i => "client {i}")
+    for name in crowd + ["silent", "unfinished"] { _ = write_bytes(name, "", 1ms) }
+    set_disk_fault(:slow(20s))
+    _ = write_bytes("farm", "ANNOUNCE a 105 155 10\n", 10ms)
+    for name in crowd { _ = write_bytes(name, hello("bob"), 1ms) }
+    _ = write_bytes("unfinished", "HEL", 1ms)
+
+    wait(21s)
+    expect crowd.map(name => receive(name)) == List.filled(300, Text("OK\n"))
+    for name in ["silent", "unfinished"] { expect_last_reply(name, "", "BYE no-hello\n") }
+  })
+}
