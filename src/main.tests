@@ -52,6 +52,21 @@ fn expect_last_reply(connection: Str, text: Str, expected: Str) {
   expect reply.is_closed()
 }
 
+// Sends each text on its connection during a slow save, so that the server finds them all at once.
+// It needs `with_stations`, and leaves the replies to be received.
+fn send_together(texts: [(Str, Str)]) {
+  set_disk_fault(:slow(1s))
+  _ = write_bytes("farm", "ANNOUNCE slow 105 155 10\n", 10ms)
+  for (connection, text) in texts { _ = write_bytes(connection, text, 1ms) }
+  set_disk_fault(:ok)
+  wait(5s)
+}
+
+// Announces carriers that are 1 kHz wide, with uplinks from 101 upward.
+fn announcements(count: Size) -> Text {
+  List.filled_by(count, i => "ANNOUNCE c{101 + i} {101 + i} {151 + i} 1\n").join("")
+}
+
 test "a plan takes effect when it's committed, and outlasts a power failure" {
   with_server(() => {
     expect send("ann", "PLAN 50\nBLOCK north 100 200\r\nBLOCK south 1") == "OK\nOK\n"
@@ -180,6 +195,16 @@ test "when stations ask for the same spectrum at once, one in each area gets it"
   })
 }
 
+test "a station with a lot to say lets another have a turn after eight requests" {
+  with_stations(() => {
+    // The other asks for the same spectrum as the talker's ninth request. Either may go first.
+    (talker, other) = each(("hill", "quay"), ("quay", "hill"))
+    send_together([(talker, announcements(40)), (other, "ANNOUNCE a 109 159 1\n")])
+    expect receive(other) == "OK\n"
+    expect receive(talker) == "OK\n".repeat(8) + "ERR overlap\n" + "OK\n".repeat(31)
+  })
+}
+
 test "declarations, refusals and revocations are logged with their station and carrier" {
   with_stations(() => {
     since = checkpoint()
@@ -244,6 +269,25 @@ test "a station's new session replaces its old one, and gets its revocations" {
     expect_last_reply("hill", "", "BYE replaced\n")
     expect load_plan(narrower_plan) == "OK 1"
     expect receive("second") == notice
+  })
+}
+
+test "a replaced session's waiting requests aren't run" {
+  with_stations(() => {
+    // The order in which the two connected decides which has the first turn.
+    (earlier, later) = each(("old", "new"), ("new", "old"))
+    for name in [earlier, later] { expect send(name, "") == "" }
+    expect send("old", hello("hill")) == "OK\n"
+
+    send_together([("old", announcements(40)), ("new", hello("hill") + "LIST\n")])
+    replies = receive("old")
+    confirmed = replies.count("OK\n")
+    expect confirmed < 40 and replies == "OK\n".repeat(confirmed) + "BYE replaced\n"
+
+    // The new session sees just what was confirmed to the old, and nothing changes behind its back.
+    listing = "OK {confirmed}\n" + announcements(confirmed).replace("ANNOUNCE", "CARRIER")
+    expect receive("new") == "OK\n" + listing
+    expect send("new", "LIST\n") == listing
   })
 }
 
@@ -323,6 +367,24 @@ test "if it's unknown whether a plan was saved, every station has to sign in aga
     set_disk_fault(:error)
     expect write_bytes("ann", "COMMIT\n", 2m).bytes() == "BYE unavailable\n"
     expect_last_reply("hill", "", "BYE unavailable\n")
+  })
+}
+
+test "a station whose revocations can't be looked up isn't signed in, and is told on its return" {
+  with_stations(() => {
+    expect send("hill", "ANNOUNCE a 105 155 10\n") == "OK\n"
+    close("hill")
+    expect load_plan(narrower_plan) == "OK 1"
+
+    // After a save has failed, so do look-ups.
+    set_disk_fault(:error)
+    expect write_bytes("farm", "ANNOUNCE a 105 155 10\n", 2m).bytes() == "BYE unavailable\n"
+    expect send("quay", "LIST\n") == "ERR try-later\n"
+    expect_last_reply("second", hello("hill"), "BYE unavailable\n")
+
+    set_disk_fault(:ok)
+    wait(1m)
+    expect send("third", hello("hill")) == "OK\n" + notice
   })
 }
 

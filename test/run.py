@@ -111,6 +111,17 @@ def full_area():
             stop(server)
 
 
+def longest_listing():
+    """An engineer has room for a whole turn's listings of the longest plan, at 600 KB each."""
+    blocks = [f"BLOCK {i:032} 2999999999 3000000000" for i in range(MAX_BLOCKS)]
+    listing = [f"OK {MAX_BLOCKS + 1}", f"PLAN {SPACING}"] + blocks
+    with running_server("--data", "longest"):
+        ann = Client("ann")
+        assert ann.load_plan(blocks) == "OK 0"
+        ann.send(*["SHOW"] * 8)
+        assert ann.read(8 * len(listing)) == 8 * listing
+
+
 def station_that_never_reads():
     with running_server() as server:
         deaf, other = Client(CITY[1]), Client(CITY[2])
@@ -193,6 +204,7 @@ with open("tokens", "w") as file:
     file.writelines(f"{name} 1 secret-token-of-{name}\n" for name in CITY + RURAL)
 
 full_area()
+longest_listing()
 station_that_never_reads()
 many_stations()
 short_of_memory()
