@@ -10,7 +10,7 @@ import ./audit
 import ./callers { Callers }
 import ./engine { Engine }
 import ./protocol { Ending }
-import ./session { Action, Session }
+import ./session { Action, Session, may_call }
 import ./units { Name, Station }
 
 // A client is disconnected if it leaves more than `max_unsent_bytes` unread, or reads nothing for
@@ -52,9 +52,27 @@ type Hub {
   hello_deadlines: Deque<HelloDeadline> = Deque(),  // soonest first
   last_id: SessionId = 0,
 }
+  claim every id, _ in @sessions { id <= @last_id }
+  // A station's link leads to a session that signed in as that station.
+  claim every station, link in @links { @sessions.get(link.id)?.caller == :station(station) }
+  // No other session of that station can still make a request.
+  claim every id, session in @sessions {
+    if session.caller is some(:station(station)) and not session.is_over {
+      @links.get(station)?.id == id
+    }
+  }
+
+// Whether a step asks the engine only for what its own session's caller may.
+spec fn Step.is_allowed(self, sessions: Map<SessionId, Session>) -> Bool {
+  if @action is :call(call) {
+    sessions.get(@id) is some(session) and may_call(session.caller, call)
+  }
+}
 
 // Serves the clients of `listener` until this task is canceled.
 pub fn serve(listener: net.Conn, take callers: Callers) {
+  claim never uses Engine except [Hub.call_engine]
+
   var hub = Hub { callers, sockets: Conns<SessionId>.new(limits) }
   while tasks.yield_now() {
     tasks.limit_waits(hub.time_to_wait(), () => hub.sockets.wait_and_accept([listener.id()]))
@@ -117,12 +135,11 @@ fn Hub.run_round(edit self) {
     if @ready.pop_front() is some(id) { @take_turn(id, edit steps) }
   }
 
-  calls = steps.filter_map(step => if step.action is :call(call) { call } else { none })
-  replies = if calls.is_empty() { [] } else { state_machine.call_all(Engine, calls) }
+  replies = @call_engine(steps)
   var replies_used = 0
   for step in steps {
     match step.action {
-      :signed_in(_) => {  // This is an engineer, since `link` gives a station other steps.
+      :signed_in(_) => {  // This is an engineer, since `link_station` gives a station other steps.
         @sockets.set_max_unsent(step.id, max_unsent_bytes_for_engineer)
         @send(step.id, protocol.ok)
       }
@@ -137,12 +154,25 @@ fn Hub.run_round(edit self) {
   }
 }
 
+// Returns a reply for each step that's a call, in order.
+fn Hub.call_engine(self, steps: [Step]) -> List<engine.Reply> {
+  proved require every step in steps { step.is_allowed(@sessions) }
+
+  calls = steps.filter_map(step => if step.action is :call(call) { call } else { none })
+  if calls.is_empty() { [] } else { state_machine.call_all(Engine, calls) }
+}
+
 fn Hub.take_turn(edit self, id: SessionId, edit steps: List<Step>) {
+  proved require every step in steps { step.is_allowed(@sessions) }
+  claim every step in steps { step.is_allowed(@sessions) }
+
   for _ in 0..max_requests_per_turn {
+    invariant every step in steps { step.is_allowed(@sessions) }
+
     edit session = @sessions.get(id) else return
     action = session.next_action(@callers) else return @sockets.pause(id, false)
     if action is :signed_in(:station(station)) {
-      @link(station, id, edit steps)
+      link_station(edit @links, edit @sessions, station, id, edit steps)
     } else {
       steps.push(Step { id, action })
     }
@@ -153,9 +183,15 @@ fn Hub.take_turn(edit self, id: SessionId, edit steps: List<Step>) {
 
 // A station that signs in again replaces its old session, which may be dead without our knowing.
 // The reply to HELLO waits for the station's saved revocations.
-fn Hub.link(edit self, station: Station, id: SessionId, edit steps: List<Step>) {
-  if @links.put(station, Link { id }) is some(replaced) {
-    @sessions[replaced.id].stop()
+fn link_station(
+  edit links: Map<Station, Link>,
+  edit sessions: Map<SessionId, Session>,
+  station: Station,
+  id: SessionId,
+  edit steps: List<Step>,
+) {
+  if links.put(station, Link { id }) is some(replaced) {
+    sessions[replaced.id].stop()
     steps.push(Step { id: replaced.id, action: :end(:replaced) })
   }
 
