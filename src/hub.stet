@@ -5,7 +5,7 @@ import error
 import net
 import tasks
 import server/state_machine
-import ./area { Revocations }
+import ./area { CarrierId, Revocation, Revocations }
 import ./audit
 import ./callers { Callers }
 import ./engine { Engine }
@@ -199,6 +199,16 @@ fn link_station(
 }
 
 fn Hub.deliver(edit self, id: SessionId, call: engine.Call, reply: engine.Reply) {
+  claim if reply is :answered(:reissued(revoked)) {
+    every area, revocations in revoked { @has_told_all(area, revocations) }
+  }
+
+  // A station that signs in either catches up or is disconnected.
+  claim if call is :look_up(:revocations(station))
+      and reply is :looked_up(:revocations(_)) | :failed(_) {
+    if @links.get(station) is some(link) and link.id == id { link.has_caught_up }
+  }
+
   match reply {
     :answered(answer) => {
       if call is :execute(command) { audit.answered(command, answer) }
@@ -225,6 +235,12 @@ fn Hub.deliver(edit self, id: SessionId, call: engine.Call, reply: engine.Reply)
 }
 
 fn Hub.report_failure(edit self, id: SessionId, call: engine.Call, cause: error.Error) {
+  // No station stays online if it may have missed a revocation.
+  claim if call is :look_up(:revocations(_)) { not @sessions.has(id) }
+  claim if call is :execute(:reissue(_, _)) and not cause.had_no_effect() {
+    every station: Station { not @links.has(station) }
+  }
+
   audit.failed(call, cause)
   is_sign_in = call is :look_up(:revocations(_))
   if cause.had_no_effect() and not is_sign_in { return @send(id, protocol.try_later) }
@@ -233,11 +249,21 @@ fn Hub.report_failure(edit self, id: SessionId, call: engine.Call, cause: error.
   // The plan may yet take effect, and then nobody would hear of its revocations. Signing in again
   // brings each station up to date.
   if call is :execute(:reissue(_, _)) {
-    for link in @links.values() { @end(link.id, :unavailable) }
+    online = copy @links
+    for _, link in online {
+      invariant every station, remaining in @links { _rest.get(station) == remaining }
+
+      @end(link.id, :unavailable)
+    }
   }
 }
 
 fn Hub.catch_up(edit self, id: SessionId, station: Station, revocations: Revocations) {
+  claim if @links.get(station) is some(link) and link.id == id { link.has_caught_up }
+  claim every carrier_id, revocation in revocations {
+    Hub.send(id: id, text: protocol.notice(carrier_id.name, revocation)) called
+  }
+
   if edit @links.get(station) is some(link) and link.id == id { link.has_caught_up = true }
   @send(id, protocol.ok)
   for carrier_id, revocation in revocations {
@@ -245,10 +271,43 @@ fn Hub.catch_up(edit self, id: SessionId, station: Station, revocations: Revocat
   }
 }
 
+// Whether the carrier's station has been sent this revocation, if it's online and has caught up.
+spec fn Hub.has_told(self, area: Name, carrier_id: CarrierId, revocation: Revocation) -> Bool {
+  if @links.get(Station { area, name: carrier_id.station }) is some(link) and link.has_caught_up {
+    Hub.send(id: link.id, text: protocol.notice(carrier_id.name, revocation)) called
+  }
+}
+
+spec fn Hub.has_told_all(self, area: Name, revocations: Revocations) -> Bool {
+  every carrier_id, revocation in revocations { @has_told(area, carrier_id, revocation) }
+}
+
 // Tells the stations that are online. The others are told when they next sign in.
 fn Hub.notify(edit self, revoked: Map<Name, Revocations>) {
+  claim every area, revocations in revoked { @has_told_all(area, revocations) }
+
+  // No session is told to switch off a carrier because of another station's revocation.
+  claim before Hub.send(hub, id, text) {
+    hub.sessions.get(id)?.caller is some(:station(station))
+      and revoked.get(station.area) is some(revocations)
+      and any carrier_id, revocation in revocations {
+        carrier_id.station == station.name and text == protocol.notice(carrier_id.name, revocation)
+      }
+  }
+
   for area, revocations in revoked {
+    invariant every other, theirs in revoked { _rest.has(other) or @has_told_all(other, theirs) }
+
+    spec areas_left = _rest
     for carrier_id, revocation in revocations {
+      invariant every other, theirs in revoked {
+        other == area or areas_left.has(other) or @has_told_all(other, theirs)
+      }
+
+      invariant every other, theirs in revocations {
+        _rest.has(other) or @has_told(area, other, theirs)
+      }
+
       link = @links.get(Station { area, name: carrier_id.station }) else continue
       if link.has_caught_up { @send(link.id, protocol.notice(carrier_id.name, revocation)) }
     }
@@ -271,6 +330,8 @@ fn Hub.end_strangers(edit self, last_read: MonotonicTime) {
 }
 
 fn Hub.send(edit self, id: SessionId, text: Str) {
+  claim every station, link in @links { (old @links).get(station) == link }
+
   if @sockets.send(id, text) is :full {
     @log_end(id, "too-slow")
     @forget(id)
