@@ -3,6 +3,7 @@ import tasks
 import server/scenarios {
   checkpoint, close, power_loss, send_sigterm, set_disk_fault, start, wait, write_bytes,
 }
+import ./server_model { Licence, Model, Request, Tuning, Who }
 
 with scenarios
 
@@ -14,6 +15,7 @@ const tokens = """
   north/hill 1 secret-token-of-hill
   north/quay 1 secret-token-of-quay
   south/farm 1 secret-token-of-farm
+  south/hill 1 secret-token-of-south-hill
   """
 
 // Starts the server, with two engineers signed in on the connections "ann" and "bob".
@@ -248,6 +250,24 @@ test "a new plan revokes just the carriers that break it, and tells just their s
   })
 }
 
+test "stations of the same name in different areas share no session, carrier or revocation" {
+  with_stations(() => {
+    expect send("hill", "ANNOUNCE a 105 155 10\n") == "OK\n"
+    expect send("south", hello("south-hill") + "LIST\nDROP a\nANNOUNCE a 104 154 8\n")
+      == "OK\nOK 0\nERR unknown-carrier\nOK\n"
+
+    expect load_plan(narrower_plan) == "OK 1"
+    expect [receive("hill"), receive("south")] == [notice, ""]
+    expect send("south again", hello("south-hill") + "LIST\n") == "OK\nOK 1\nCARRIER a 104 154 8\n"
+
+    // One's leaving doesn't cut the other off.
+    close("hill")
+    expect load_plan("PLAN 50") == "OK 1"
+    expect send("south again", "DROP a\n") == "REVOKED a 104 154 8 unlicensed-area\nOK\n"
+    expect send("hill again", hello("hill")) == "OK\n" + notice
+  })
+}
+
 test "a revocation is sent at each sign-in, even after a restart, until the carrier is dropped" {
   with_stations(() => {
     expect send("hill", "ANNOUNCE a 105 155 10\n") == "OK\n"
@@ -461,5 +481,80 @@ test "waiting for a turn doesn't cost a client its time to sign in" {
     wait(21s)
     expect crowd.map(name => receive(name)) == List.filled(300, Text("OK\n"))
     for name in ["silent", "unfinished"] { expect_last_reply(name, "", "BYE no-hello\n") }
+  })
+}
+
+// ## Against a model
+
+type Step =
+  | ask(Who, Request)
+  | reissue(Licence)
+  | sign_in(Who)
+  | leave(Who)
+  | restart(is_clean: Bool)
+
+type Steps = List<Step> where it.size <= 24
+
+// The model, and the connection of each station that's online.
+data World { model: Model = Model {}, online: Map<Who, Text> = Map(), sign_ins: Int = 0 }
+
+// Sends a line, and returns the lines that have arrived.
+fn ask(connection: Str, line: Str) -> List<Text> {
+  send(connection, "{line}\n").lines().map(each => Text(each))
+}
+
+fn World.sign_in(edit self, who: Who) {
+  @sign_ins += 1
+  connection = "{who.user} {@sign_ins}"
+  heard = ask(connection, hello(who.user).trim())
+  expect heard[..1] + heard[1..].sorted() == ["OK"] + @model.notices_for(who)
+  if @online.put(who, connection) is some(replaced) {
+    expect_last_reply(replaced, "", "BYE replaced\n")
+  }
+}
+
+fn World.take_step(edit self, step: Step) {
+  match step {
+    :ask(who, request) => {
+      if not @online.has(who) { @sign_in(who) }
+      expect ask(@online[who], request.line()) == [@model.ask(who, request)]
+    }
+    :reissue(licence) => {
+      notices = @model.reissue(licence)
+      expect load_plan(licence.lines().join("\n")) == "OK {notices.size}"
+      for who, connection in @online {
+        expect receive(connection).lines().sorted().join("\n")
+          == notices.filter(each => each.0 == who).map(each => each.1).sorted().join("\n")
+      }
+    }
+    :sign_in(who) => @sign_in(who)
+    :leave(who) => if @online.swap_remove(who) is some(connection) { close(connection) }
+    :restart(is_clean) => {
+      if is_clean { send_sigterm() } else { power_loss() }
+      start([])
+      @online.clear()
+      close("ann")
+      plan = @model.licence.lines()
+      expect ask("ann", hello("ann") + "SHOW") == ["OK", "OK {plan.size}"] + plan
+    }
+  }
+}
+
+test "every station hears what a plain model says, through new plans and restarts" (steps: Steps) {
+  with_server(() => {
+    var world = World {}
+    world.take_step(:reissue(world.model.licence))
+
+    // Each station starts with a carrier, so that even a short run has something to revoke.
+    for slot, who in Who.all {
+      world.take_step(:ask(who, :announce(:a, Tuning { slot, shape: :touching })))
+    }
+
+    for step in steps + Who.all.map(who => Step.sign_in(who)) {
+      world.take_step(step)
+      for who, connection in world.online {
+        expect ask(connection, "LIST") == world.model.listing_for(who)
+      }
+    }
   })
 }

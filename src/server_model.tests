@@ -1,0 +1,127 @@
+// What each client should hear, by README.md and NOTES.md. It shares no code with the server.
+// main.tests takes generated steps on both.
+
+// Two stations share a name, and two share an area. `user` is what main.tests signs in as.
+pub table Who | area: Str | user: Str {
+  north_hill  | "north"   | "hill"
+  south_hill  | "south"   | "south-hill"
+  north_quay  | "north"   | "quay"
+}
+
+// The world is small, so that steps often meet at a name, an edge or another carrier.
+pub type Label = a | b
+pub type Slot = Int where 0 <= it <= 4
+
+pub table Shape | spacing: Int | bandwidth: Int {
+  narrow        | 50           | 2
+  touching      | 50           | 10
+  wide          | 50           | 11
+  close         | 20           | 10
+}
+
+pub data Tuning { slot: Slot, shape: Shape }
+
+// An area that's licensed has one block, from the lower edge of a slot up to 200.
+pub data Licence { is_close: Bool, north: Slot?, south: Slot? }
+
+pub type Request = announce(Label, Tuning) | retune(Label, Tuning) | drop(Label)
+
+fn Tuning.uplink(self) -> Int { 105 + 10 * @slot }
+fn Tuning.downlink(self) -> Int { @uplink() + @shape.spacing }
+fn Tuning.words(self) -> Text { "{@uplink()} {@downlink()} {@shape.bandwidth}" }
+
+// The half-kilohertz slices that it takes up.
+fn Tuning.slices(self) -> List<Int> {
+  [@uplink(), @downlink()].flat_map(
+    centre => List.filled_by(2 * @shape.bandwidth, i => 2 * centre - @shape.bandwidth + i)
+  )
+}
+
+pub fn Request.line(self) -> Text {
+  match self {
+    :announce(label, tuning) => "ANNOUNCE {label.name} {tuning.words()}"
+    :retune(label, tuning) => "RETUNE {label.name} {tuning.words()}"
+    :drop(label) => "DROP {label.name}"
+  }
+}
+
+fn Licence.spacing(self) -> Int {
+  if @is_close { 20 } else { 50 }
+}
+
+fn Licence.low_edge(self, area: Str) -> Int? {
+  100 + 10 * (try if area == "north" { @north } else { @south })
+}
+
+pub fn Licence.lines(self) -> List<Text> {
+  ["PLAN {@spacing()}"]
+    + ["north", "south"].filter_map(area => @low_edge(area).map(low => "BLOCK {area} {low} 200"))
+}
+
+fn Licence.objection(self, who: Who, tuning: Tuning) -> Text? {
+  low = @low_edge(who.area) else return "unlicensed-area"
+  if tuning.shape.spacing != @spacing() { return "wrong-spacing" }
+  if tuning.slices().all(slice => low <= slice / 2 < 200) { none } else { "outside-blocks" }
+}
+
+pub data Model {
+  licence: Licence = Licence { is_close: false, north: 0, south: 0 },
+  on_air: Map<(Who, Label), Tuning> = Map(),
+  notices: Map<(Who, Label), Text> = Map(),  // of the revoked carriers that haven't been dropped
+}
+
+// Returns the reply.
+pub fn Model.ask(edit self, who: Who, request: Request) -> Text {
+  match request {
+    :announce(label, tuning) | :retune(label, tuning) => {
+      key = (who, label)
+      if @licence.objection(who, tuning) is some(reason) { return "ERR {reason}" }
+      if @notices.has(key) { return "ERR revoked" }
+      if request is :retune(_, _) {
+        if not @on_air.has(key) { return "ERR unknown-carrier" }
+      } else if @on_air.has(key) and @on_air[key] != tuning {
+        return "ERR name-in-use"
+      }
+
+      for other, theirs in @on_air {
+        if other == key or other.0.area != who.area { continue }
+        if theirs.slices().any(slice => tuning.slices().has(slice)) { return "ERR overlap" }
+      }
+
+      @on_air[key] = tuning
+    }
+    :drop(label) => {
+      key = (who, label)
+      if not @on_air.has(key) and not @notices.has(key) { return "ERR unknown-carrier" }
+      @on_air.swap_remove(key)
+      @notices.swap_remove(key)
+    }
+  }
+
+  "OK"
+}
+
+// Returns the new notices, and who each is for.
+pub fn Model.reissue(edit self, licence: Licence) -> List<(Who, Text)> {
+  @licence = licence
+  var made = List<(Who, Text)>()
+  for (who, label), tuning in copy @on_air {
+    reason = licence.objection(who, tuning) else continue
+    @on_air.swap_remove((who, label))
+    @notices[(who, label)] = "REVOKED {label.name} {tuning.words()} {reason}"
+    made.push((who, @notices[(who, label)]))
+  }
+
+  made
+}
+
+pub fn Model.notices_for(self, who: Who) -> List<Text> {
+  Label.all.filter_map(label => @notices.get((who, label)))
+}
+
+pub fn Model.listing_for(self, who: Who) -> List<Text> {
+  lines = Label.all.filter_map(
+    label => @on_air.get((who, label)).map(tuning => "CARRIER {label.name} {tuning.words()}")
+  )
+  ["OK {lines.size}"] + lines
+}
