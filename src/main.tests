@@ -108,6 +108,33 @@ test "only an engineer who has signed in can load a plan" {
   })
 }
 
+test "a token is never logged, saved or sent back, even from a line that's refused" {
+  with_stations(() => {
+    since = checkpoint()
+    expect send("second", hello("hill") + "ANNOUNCE a 105 155 10\n") == "OK\nOK\n"
+    expect send("third", hello("ann") + "PLAN 50\nCOMMIT\n") == "OK\nOK\nOK 1\n"
+    expect_last_reply("mistyped", hello("hil"), "BYE bad-token\n")
+    expect_last_reply("malformed", hello("hill now"), "BYE bad-request\n")
+    expect_last_reply("quay", hello("quay"), "BYE out-of-order\n")
+    send_sigterm()
+
+    expect since.was_logged("bad-token")
+    expect since.places_reached("secret-token") == []
+    expect scenarios.count_files_containing("secret-token") == 1  // the token file
+  })
+}
+
+test "two engineers' drafts don't mix, and the later commit stands" {
+  with_stations(() => {
+    expect send("ann", "PLAN 50\nBLOCK north 1 2\n") == "OK\nOK\n"
+    expect send("bob", "PLAN 60\nBLOCK south 3 4\n") == "OK\nOK\n"
+    expect send("ann", "BLOCK north 5 6\n") == "OK\n"
+    expect send("bob", "COMMIT\nSHOW\n") == "OK 0\nOK 2\nPLAN 60\nBLOCK south 3 4\n"
+    expect send("ann", "COMMIT\n") == "OK 0\n"
+    expect send("bob", "SHOW\n") == "OK 3\nPLAN 50\nBLOCK north 1 2\nBLOCK north 5 6\n"
+  })
+}
+
 test "a client has ten seconds to sign in, and may then be silent for as long as it likes" {
   with_server(() => {
     expect send("stranger", "HEL") == ""
@@ -125,6 +152,9 @@ test "the server won't start if the token file leaves it unclear what someone is
     "hill 1 secret-token-of-hill\n",
     "north/hill 3 secret-token-of-hill\n",
     "north/hill 1 secret-token-of-hill\nnorth/hill 2 secret-token-of-ann\n",
+    "north/hill 1 secret-token-of-both\nann 2 secret-token-of-both\n",
+    "north/hill/top 1 secret-token-of-hill\n",
+    "/hill 1 secret-token-of-hill\n",
   )
   scenarios.run(main, autostart: false, files: [("tokens", file)], () => {
     expect scenarios.start_command(settings.join(" ")).wait_for_exit(5s) == 2
@@ -449,6 +479,29 @@ test "whatever fails, a retune happens whole or not at all, and a confirmed one 
     was_kept = standing == "OK\nOK 1\nCARRIER a 110 160 20\n"
     was_dropped = standing == "OK\nOK 1\nCARRIER a 105 155 10\n"
     expect (was_kept and reply != "ERR try-later\n") or (was_dropped and reply != "OK\n")
+  })
+}
+
+test "whatever fails, each reply to requests that were sent together is true of its own request" {
+  with_stations(() => {
+    expect send("hill", "ANNOUNCE a 105 155 10\n") == "OK\n"
+    requests = "ANNOUNCE b 115 165 10\nRETUNE b 115 166 10\nDROP a\nANNOUNCE c 125 175 10\n"
+    heard = simulate(() => send("hill", requests))
+    wait(1m)
+    replies = (heard + receive("hill")).lines()
+    standing = send("hill again", hello("hill") + "LIST\n")
+    expect standing.starts_with("OK\nOK ")
+
+    was_done = [
+      standing.contains("CARRIER b 115 165 10"),
+      standing.contains("CARRIER b 115 166 10"),
+      not standing.contains("CARRIER a"),
+      standing.contains("CARRIER c 125 175 10"),
+    ]
+    expect not was_done[1]
+    for at, reply in replies {
+      if not reply.starts_with("BYE") { expect (reply == "OK") == was_done[at] }
+    }
   })
 }
 
