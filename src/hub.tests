@@ -80,6 +80,30 @@ test "a client that has finished sending is answered, and its unfinished line is
   expect lines_of(heard, "hill") == List.filled(21, Text("OK")) + ["(ended)"]
 }
 
+test "a flood of requests isn't read faster than it's answered, so it can't fill memory" {
+  // Replies are counted as they leave, so a write that the network delayed would look like a
+  // backlog.
+  fake_net.Network.set_faults(fake_net.no_faults)
+  line = "LIST".pad_end(499) + "\n"
+  flood = client("hill", "hill", 100, [send(0, line.repeat(2000))])
+  run = with_peers(
+    5s,
+    [],
+    [flood],
+    (_, _) => [],
+    () => run_server() catch e { panic("the server failed: {e}") },
+  )
+
+  var bytes_read = 0, replies = 0
+  for event in run.traffic.filter(each => each.side is :server) {
+    if event.kind is :received(bytes, _) { bytes_read += bytes.size }
+    if event.kind is :sent(bytes) { replies += bytes.count(byte => byte == '\n') }
+    expect bytes_read - replies * line.size <= (64 << 10) + line.size  // one read and a part line
+  }
+
+  expect replies == 2001
+}
+
 fn long_name(number: Int) -> Text { "carrier-{number.zero_pad(24)}" }
 
 // Each second, hill declares 250 carriers and quay one, and then a new plan revokes them all. Hill

@@ -380,6 +380,23 @@ test "a station that signs in during the same save as a new plan hears of a revo
   })
 }
 
+test "a station that signs in just before a new plan and again just after hears of it once" {
+  with_stations(() => {
+    expect send("hill", "ANNOUNCE a 105 155 10\n") == "OK\n"
+
+    // The plan's turn comes between the two sign-ins.
+    texts = [
+      ("second", hello("hill")),
+      ("third", hello("ann") + "{narrower_plan}\nCOMMIT\n"),
+      ("fourth", hello("hill")),
+    ]
+    for (connection, _) in texts { expect send(connection, "") == "" }
+    send_together(texts.map(((connection, text)) => (connection, text[..])))
+    expect receive("second") == "OK\nBYE replaced\n"
+    expect receive("fourth") == "OK\n" + notice
+  })
+}
+
 // ## Failures
 
 test "a full disk refuses changes, and the sessions carry on" {

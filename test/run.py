@@ -15,6 +15,7 @@ MAX_BLOCKS = 10_000
 MAX_PER_STATION = 256
 MAX_PER_AREA = 10_000
 MAX_CONNECTIONS = 10_000
+REQUESTS_PER_TURN = 8
 SPACING = 1_000_000
 
 CITY = [f"city/s{i}" for i in range(40)]
@@ -111,15 +112,23 @@ def full_area():
             stop(server)
 
 
-def longest_listing():
-    """An engineer has room for a whole turn's listings of the longest plan, at 600 KB each."""
+def longest_listings():
+    """A client has room for a whole turn's replies, even when their lines are the longest."""
     blocks = [f"BLOCK {i:032} 2999999999 3000000000" for i in range(MAX_BLOCKS)]
-    listing = [f"OK {MAX_BLOCKS + 1}", f"PLAN {SPACING}"] + blocks
+    plan = [f"OK {MAX_BLOCKS + 1}", f"PLAN {SPACING}"] + blocks
+    uplinks = range(1_000_000_000, 3_000_000_000, 2 * SPACING)[:MAX_PER_STATION]
+    carriers = [f"{uplink:032} {uplink} {uplink + SPACING} {SPACING}" for uplink in uplinks]
     with running_server("--data", "longest"):
-        ann = Client("ann")
-        assert ann.load_plan(blocks) == "OK 0"
-        ann.send(*["SHOW"] * 8)
-        assert ann.read(8 * len(listing)) == 8 * listing
+        ann, station = Client("ann"), Client(CITY[0])
+        assert ann.load_plan(["BLOCK city 0 3000000000"]) == "OK 0"
+        assert set(station.ask(*(f"ANNOUNCE {each}" for each in carriers))) == {"OK"}
+        station.send(*["LIST"] * REQUESTS_PER_TURN)
+        listing = [f"OK {MAX_PER_STATION}"] + [f"CARRIER {each}" for each in carriers]
+        assert station.read(REQUESTS_PER_TURN * len(listing)) == REQUESTS_PER_TURN * listing
+
+        assert ann.load_plan(blocks) == f"OK {MAX_PER_STATION}"
+        ann.send(*["SHOW"] * REQUESTS_PER_TURN)
+        assert ann.read(REQUESTS_PER_TURN * len(plan)) == REQUESTS_PER_TURN * plan
 
 
 def station_that_never_reads():
@@ -204,7 +213,7 @@ with open("tokens", "w") as file:
     file.writelines(f"{name} 1 secret-token-of-{name}\n" for name in CITY + RURAL)
 
 full_area()
-longest_listing()
+longest_listings()
 station_that_never_reads()
 many_stations()
 short_of_memory()
