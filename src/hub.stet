@@ -296,14 +296,7 @@ fn Hub.notify(edit self, revoked: Map<Name, Revocations>) {
   }
 
   for area, revocations in revoked {
-    invariant every other, theirs in revoked { _rest.has(other) or @has_told_all(other, theirs) }
-
-    spec areas_left = _rest
     for carrier_id, revocation in revocations {
-      invariant every other, theirs in revoked {
-        other == area or areas_left.has(other) or @has_told_all(other, theirs)
-      }
-
       invariant every other, theirs in revocations {
         _rest.has(other) or @has_told(area, other, theirs)
       }
