@@ -30,6 +30,8 @@
 - If it's unknown whether a new plan was saved, every station is disconnected, so that it learns of any revocations by signing in again.
 - When memory is short, `ANNOUNCE` gets `try-later`, even a repeated one. Retunes, drops and new plans still go through.
 - A client is too slow once 256 KiB of output (16 MiB for an engineer) is waiting beyond what the system's socket buffers hold, or once output has waited there for 30 s with none being read.
-- A client has 10 s to sign in, and may then be silent for any length of time. Past 10,000 connections, new clients wait.
-- A name has 1 to 32 letters, digits, `-`, `_` or `.`, and case matters. A number is from 0 to 3,000,000,000, a bandwidth is at least 1, and a block's low edge is below its high one. A plan has at most 10,000 blocks. A line has at most 512 bytes, ends in LF or CR LF, and can't be blank.
+- Clients take turns, of at most 8 requests each.
+- A station whose revocations can't be looked up as it signs in gets `BYE unavailable`.
+- A client has 10 s to send its `HELLO`, however long the server takes to get to it, and may then be silent for any length of time. Past 10,000 connections, new clients wait.
+- A name has 1 to 32 letters, digits, `-`, `_` or `.`, and case matters. A number is from 0 to 3,000,000,000, a bandwidth is at least 1, and a block's low edge is below its high one. A plan has at most 10,000 blocks. A line ends in LF or CR LF, has at most 512 bytes with that ending, and can't be blank. It may have extra spaces or tabs around its words, and a number may have leading zeros.
 - The log isn't the record. Its lines are dropped if they aren't read in time, and a crash just after a save can lose that change's lines.
