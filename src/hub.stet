@@ -203,6 +203,16 @@ fn Hub.deliver(edit self, id: SessionId, call: engine.Call, reply: engine.Reply)
     every area, revocations in revoked { @has_told_all(area, revocations) }
   }
 
+  claim if reply is :looked_up(:revocations(revocations)) {
+    Hub.catch_up(id: id, revocations: revocations) called
+  }
+
+  claim if reply is :failed(cause)
+      and call is :execute(:reissue(_, _))
+      and not cause.had_no_effect() {
+    every station: Station { not @links.has(station) }
+  }
+
   // A station that signs in either catches up or is disconnected.
   claim if call is :look_up(:revocations(station))
       and reply is :looked_up(:revocations(_)) | :failed(_) {
