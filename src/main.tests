@@ -161,6 +161,21 @@ test "the server won't start if the token file leaves it unclear what someone is
   })
 }
 
+test "a token doesn't get the role of another token with the same name" {
+  file = "ann 2 secret-token-of-ann\nann 0 secret-token-of-old\n"
+  scenarios.run(main, settings: settings, files: [("tokens", file)], () => {
+    expect_last_reply("old", hello("old") + "PLAN 50\nCOMMIT\n", "BYE bad-token\n")
+    expect send("ann", hello("ann") + "SHOW\n") == "OK\nOK 1\nPLAN 0\n"
+  })
+}
+
+test "an engineer may have two tokens, as while one takes the place of the other" {
+  file = "ann 2 secret-token-of-old\nann 2 secret-token-of-new\n"
+  scenarios.run(main, settings: settings, files: [("tokens", file)], () => {
+    for name in ["old", "new"] { expect send(name, hello(name) + "PLAN 50\n") == "OK\nOK\n" }
+  })
+}
+
 test "a shutdown says goodbye, and doesn't wait for an idle client" {
   with_server(() => {
     expect send("ann", "PLAN 50\n") == "OK\n"
