@@ -26,6 +26,7 @@
 - Announcing a carrier again with the same numbers succeeds, and changes nothing.
 - A station's carriers stay declared while it's offline. Only it can drop them, so it should do that before it's removed from the token file or moved to another area.
 - A station has one session, and a new one replaces the old. The token file is only read at the start.
+- A name may have several tokens. The server won't start if a name has both role 1 and role 2, or neither. A token with any other role gets `BYE bad-token`.
 - A draft belongs to its session, and is gone after `COMMIT`, whatever the reply. If two engineers commit, the later plan stands.
 - If it's unknown whether a new plan was saved, every station is disconnected, so that it learns of any revocations by signing in again.
 - When memory is short, `ANNOUNCE` gets `try-later`, even a repeated one. Retunes, drops and new plans still go through.
