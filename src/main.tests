@@ -569,6 +569,26 @@ test "waiting for a turn doesn't cost a client its time to sign in" {
   })
 }
 
+test "a HELLO that arrives in two pieces is on time, though the second isn't read until later" {
+  with_stations(() => {
+    crowd = List.filled_by(300, i => "client {i}")
+    for name in crowd + ["split"] { _ = write_bytes(name, "", 1ms) }
+
+    // The first piece is read after one slow save, and waits behind the crowd during the next.
+    set_disk_fault(:slow(2s))
+    _ = write_bytes("farm", "ANNOUNCE a 105 155 10\n", 10ms)
+    _ = write_bytes("farm", "DROP a\n", 1ms)
+    for name in crowd { _ = write_bytes(name, hello("bob"), 1ms) }
+    _ = write_bytes("split", "HELLO ", 1ms)
+    set_disk_fault(:slow(20s))
+    wait(3s)
+    _ = write_bytes("split", "secret-token-of-bob\n", 1ms)
+
+    wait(1m)
+    expect receive("split") == "OK\n"
+  })
+}
+
 // ## Against a model
 
 type Step =

@@ -5,9 +5,11 @@ The test runner starts this in an empty folder, with PROGRAM and PORT set.
 """
 import os
 import resource
+import signal
 import socket
 import subprocess
 import time
+from collections import Counter
 from contextlib import contextmanager
 
 PORT = int(os.environ["PORT"])
@@ -16,6 +18,7 @@ MAX_PER_STATION = 256
 MAX_PER_AREA = 10_000
 MAX_CONNECTIONS = 10_000
 REQUESTS_PER_TURN = 8
+HELLO_SECONDS = 10
 SPACING = 1_000_000
 
 CITY = [f"city/s{i}" for i in range(40)]
@@ -172,6 +175,20 @@ def many_stations():
     assert open("log").read().count('revoked station="rural-') == len(stations)
 
 
+def sign_ins_during_a_pause():
+    """Each HELLO is on time, though the whole server is paused until they'd all be late."""
+    with running_server("--data", "paused") as server:
+        sockets = [socket.create_connection(("127.0.0.1", PORT), timeout=60) for _ in range(200)]
+        Client("ann")  # The others have been accepted once this has signed in.
+        server.send_signal(signal.SIGSTOP)
+        for each, name in zip(sockets, RURAL):
+            each.sendall(f"HELLO secret-token-of-{name}\n".encode())
+        time.sleep(HELLO_SECONDS + 1)
+        server.send_signal(signal.SIGCONT)
+        replies = Counter(each.makefile().readline() for each in sockets)
+        assert replies == {"OK\n": len(sockets)}, replies
+
+
 def fill_memory():
     """Announces carriers at one station after another until one is refused, and counts them."""
     accepted = 0
@@ -216,4 +233,5 @@ full_area()
 longest_listings()
 station_that_never_reads()
 many_stations()
+sign_ins_during_a_pause()
 short_of_memory()
