@@ -320,6 +320,13 @@ fn Hub.notify(edit self, revoked: Map<Name, Revocations>) {
 // Ends the sessions that didn't sign in on time, so that they can't use up the connections. It
 // goes by when the sockets were last read, since a HELLO may have arrived during a slow save.
 fn Hub.end_strangers(edit self, last_read: MonotonicTime) {
+  // Nobody is turned away while the server has yet to look at something that they sent.
+  claim before Hub.end(hub, id, _) {
+    not hub.ready.any(waiting => waiting == id)
+      and hub.sessions.get(id) is some(session)
+      and last net.Net.peek(session.socket) returned :quiet | :broken
+  }
+
   while @hello_deadlines.first() is some(deadline) and deadline.at <= last_read {
     id = deadline.id
     if @sessions.get(id) is some(session) and session.caller is none {

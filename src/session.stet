@@ -17,7 +17,7 @@ data Draft { plan: Plan, block_count: Size = 0 }
 
 pub type Session {
   pub readonly caller: Caller? = none,
-  socket: net.ConnId,
+  pub readonly socket: net.ConnId,
   input: List<u8> = [],
   lines: streams.LineReader = streams.LineReader.new_fail_fast(protocol.max_line_size),
   has_input_ended: Bool = false,
