@@ -76,13 +76,12 @@ pub fn serve(listener: net.Conn, take callers: Callers) {
   var hub = Hub { callers, sockets: Conns<SessionId>.new(limits) }
   while tasks.yield_now() {
     tasks.limit_waits(hub.time_to_wait(), () => hub.sockets.wait_and_accept([listener.id()]))
-    last_read = Clock.monotonic()
 
     // A round that has begun is finished, so a shutdown leaves no request in doubt.
     tasks.uncanceled(save_timeout, () => {
       while hub.sockets.next() is some(event) { hub.handle(event) }
       hub.run_round()
-      hub.end_strangers(last_read)
+      hub.end_strangers()
     })
   }
 
@@ -317,9 +316,8 @@ fn Hub.notify(edit self, revoked: Map<Name, Revocations>) {
   }
 }
 
-// Ends the sessions that didn't sign in on time, so that they can't use up the connections. It
-// goes by when the sockets were last read, since a HELLO may have arrived during a slow save.
-fn Hub.end_strangers(edit self, last_read: MonotonicTime) {
+// Ends the sessions that didn't sign in on time, so that they can't use up the connections.
+fn Hub.end_strangers(edit self) {
   // Nobody is turned away while the server has yet to look at something that they sent.
   claim before Hub.end(hub, id, _) {
     not hub.ready.any(waiting => waiting == id)
@@ -327,11 +325,16 @@ fn Hub.end_strangers(edit self, last_read: MonotonicTime) {
       and last net.Net.peek(session.socket) returned :quiet | :broken
   }
 
-  while @hello_deadlines.first() is some(deadline) and deadline.at <= last_read {
+  now = Clock.monotonic()
+  while @hello_deadlines.first() is some(deadline) and deadline.at <= now {
     id = deadline.id
     if @sessions.get(id) is some(session) and session.caller is none {
-      // Its HELLO may have been read, and be waiting for a turn in a later round.
-      if @ready.any(waiting => waiting == id) { return }
+      // Its HELLO may be waiting for a turn, or still be in its socket. It can't put its end off
+      // for long by sending more, since a line that's too long ends it too.
+      if @ready.any(waiting => waiting == id) or net.Net.peek(session.socket) is :has_input {
+        return
+      }
+
       @end(id, :no_hello)
     }
 

@@ -147,6 +147,16 @@ test "a client has ten seconds to sign in, and may then be silent for as long as
   })
 }
 
+test "a stranger doesn't gain time by sending a byte now and then" {
+  with_server(() => {
+    since = checkpoint()
+    var reply = List<u8>()
+    while reply.is_empty() { reply = write_bytes("stranger", " ", 50ms).bytes() }
+    expect reply == "BYE no-hello\n"
+    expect 10_000 <= checkpoint().at - since.at < 10_200
+  })
+}
+
 test "the server won't start if the token file leaves it unclear what someone is" {
   file = each(
     "hill 1 secret-token-of-hill\n",
