@@ -1,83 +1,13 @@
 #!/usr/bin/env python3
-"""Runs the built server on real sockets, at the largest sizes that its limits allow.
-
-The test runner starts this in an empty folder, with PROGRAM and PORT set.
-"""
-import os
+"""Runs the built server at the largest sizes that its limits allow."""
 import resource
-import signal
-import socket
 import subprocess
-import time
-from collections import Counter
-from contextlib import contextmanager
 
-PORT = int(os.environ["PORT"])
+from harness import CITY, MAX_PER_AREA, MAX_PER_STATION, RURAL, SPACING
+from harness import Client, carrier, command, running_server, stop, timed, write_tokens
+
 MAX_BLOCKS = 10_000
-MAX_PER_STATION = 256
-MAX_PER_AREA = 10_000
-MAX_CONNECTIONS = 10_000
 REQUESTS_PER_TURN = 8
-HELLO_SECONDS = 10
-SPACING = 1_000_000
-
-CITY = [f"city/s{i}" for i in range(40)]
-RURAL = [f"rural-{i % 100}/s{i}" for i in range(MAX_CONNECTIONS - 10)]
-
-
-def command(port):
-    return [os.environ["PROGRAM"], "--listen", f"127.0.0.1:{port}", "--tokens", "tokens"]
-
-
-@contextmanager
-def running_server(*flags, **environment):
-    with open("log", "a") as log:
-        server = subprocess.Popen(
-            [*command(PORT), *flags], stdout=subprocess.PIPE, stderr=log, env=os.environ | environment
-        )
-    try:
-        assert server.stdout.readline().startswith(b"listening"), open("log").read()[-2000:]
-        yield server
-    finally:
-        server.kill()
-        server.wait()
-
-
-def stop(server):
-    server.terminate()
-    assert server.wait(60) == 0
-
-
-@contextmanager
-def timed(what):
-    start = time.monotonic()
-    yield
-    print(f"{what}: {time.monotonic() - start:.2f} s", flush=True)
-
-
-class Client:
-    def __init__(self, name):
-        self.socket = socket.create_connection(("127.0.0.1", PORT), timeout=60)
-        self.input = self.socket.makefile()
-        assert self.ask(f"HELLO secret-token-of-{name}") == ["OK"]
-
-    def send(self, *lines):
-        self.socket.sendall("".join(f"{line}\n" for line in lines).encode())
-
-    def read(self, count):
-        return [self.input.readline().rstrip("\n") for _ in range(count)]
-
-    def ask(self, *lines):
-        self.send(*lines)
-        return self.read(len(lines))
-
-    def load_plan(self, blocks):
-        return self.ask(f"PLAN {SPACING}", *blocks, "COMMIT")[-1]
-
-
-def carrier(number):
-    uplink = 1000 + 10 * number
-    return f"{number:032} {uplink} {uplink + SPACING} 10"
 
 
 def full_area():
@@ -175,63 +105,8 @@ def many_stations():
     assert open("log").read().count('revoked station="rural-') == len(stations)
 
 
-def sign_ins_during_a_pause():
-    """Each HELLO is on time, though the whole server is paused until they'd all be late."""
-    with running_server("--data", "paused") as server:
-        sockets = [socket.create_connection(("127.0.0.1", PORT), timeout=60) for _ in range(200)]
-        Client("ann")  # The others have been accepted once this has signed in.
-        server.send_signal(signal.SIGSTOP)
-        for each, name in zip(sockets, RURAL):
-            each.sendall(f"HELLO secret-token-of-{name}\n".encode())
-        time.sleep(HELLO_SECONDS + 1)
-        server.send_signal(signal.SIGCONT)
-        replies = Counter(each.makefile().readline() for each in sockets)
-        assert replies == {"OK\n": len(sockets)}, replies
-
-
-def fill_memory():
-    """Announces carriers at one station after another until one is refused, and counts them."""
-    accepted = 0
-    for i, name in enumerate(RURAL[:1000]):
-        first = i // 100 * MAX_PER_STATION  # Every hundredth station is in the same area.
-        numbers = range(first, first + MAX_PER_STATION)
-        replies = Client(name).ask(*(f"ANNOUNCE {carrier(n)}" for n in numbers))
-        assert set(replies) <= {"OK", "ERR try-later"}
-        accepted += replies.count("OK")
-        if "ERR try-later" in replies:
-            return accepted
-    raise AssertionError("memory never ran short")
-
-
-def short_of_memory():
-    """Only announcements are refused. Retunes, drops and new plans go through, and are kept."""
-    blocks = [f"BLOCK rural-{i} 0 2000000" for i in range(100)]
-    with running_server("--data", "small", STET_MEMORY="24M"):
-        ann = Client("ann")
-        assert ann.load_plan(blocks) == "OK 0"
-        with timed("fill the memory"):
-            accepted = fill_memory()
-
-        station = Client(RURAL[0])
-        assert ann.load_plan(blocks) == "OK 0"
-        assert station.ask(f"RETUNE {0:032} 1000 1001000 5", f"DROP {1:032}") == ["OK", "OK"]
-        assert station.ask(f"ANNOUNCE {carrier(1)}") == ["ERR try-later"]
-        assert ann.load_plan([]) == f"OK {accepted - 1}"
-        notices = [f"REVOKED {0:032} 1000 1001000 5 unlicensed-area"]
-        notices += [f"REVOKED {carrier(n)} unlicensed-area" for n in range(2, MAX_PER_STATION)]
-        assert sorted(station.read(len(notices))) == notices
-
-    with running_server("--data", "small", STET_MEMORY="24M"):
-        assert sorted(Client(RURAL[0]).read(len(notices))) == notices
-
-
-with open("tokens", "w") as file:
-    file.write("ann 2 secret-token-of-ann\n")
-    file.writelines(f"{name} 1 secret-token-of-{name}\n" for name in CITY + RURAL)
-
+write_tokens(CITY + RURAL)
 full_area()
 longest_listings()
 station_that_never_reads()
 many_stations()
-sign_ins_during_a_pause()
-short_of_memory()

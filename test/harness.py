@@ -1,0 +1,79 @@
+"""What the scripts share, to run the built server and talk to it on real sockets.
+
+The test runner starts each script in an empty folder, with PROGRAM and PORT set.
+"""
+import os
+import socket
+import subprocess
+import time
+from contextlib import contextmanager
+
+PORT = int(os.environ["PORT"])
+MAX_PER_STATION = 256
+MAX_PER_AREA = 10_000
+MAX_CONNECTIONS = 10_000
+SPACING = 1_000_000
+
+CITY = [f"city/s{i}" for i in range(40)]
+RURAL = [f"rural-{i % 100}/s{i}" for i in range(MAX_CONNECTIONS - 10)]
+
+
+def write_tokens(stations):
+    with open("tokens", "w") as file:
+        file.write("ann 2 secret-token-of-ann\n")
+        file.writelines(f"{name} 1 secret-token-of-{name}\n" for name in stations)
+
+
+def command(port):
+    return [os.environ["PROGRAM"], "--listen", f"127.0.0.1:{port}", "--tokens", "tokens"]
+
+
+@contextmanager
+def running_server(*flags, **environment):
+    with open("log", "a") as log:
+        server = subprocess.Popen(
+            [*command(PORT), *flags], stdout=subprocess.PIPE, stderr=log, env=os.environ | environment
+        )
+    try:
+        assert server.stdout.readline().startswith(b"listening"), open("log").read()[-2000:]
+        yield server
+    finally:
+        server.kill()
+        server.wait()
+
+
+def stop(server):
+    server.terminate()
+    assert server.wait(60) == 0
+
+
+@contextmanager
+def timed(what):
+    start = time.monotonic()
+    yield
+    print(f"{what}: {time.monotonic() - start:.2f} s", flush=True)
+
+
+class Client:
+    def __init__(self, name):
+        self.socket = socket.create_connection(("127.0.0.1", PORT), timeout=60)
+        self.input = self.socket.makefile()
+        assert self.ask(f"HELLO secret-token-of-{name}") == ["OK"]
+
+    def send(self, *lines):
+        self.socket.sendall("".join(f"{line}\n" for line in lines).encode())
+
+    def read(self, count):
+        return [self.input.readline().rstrip("\n") for _ in range(count)]
+
+    def ask(self, *lines):
+        self.send(*lines)
+        return self.read(len(lines))
+
+    def load_plan(self, blocks):
+        return self.ask(f"PLAN {SPACING}", *blocks, "COMMIT")[-1]
+
+
+def carrier(number):
+    uplink = 1000 + 10 * number
+    return f"{number:032} {uplink} {uplink + SPACING} 10"

@@ -1,0 +1,43 @@
+#!/usr/bin/env python3
+"""Runs the built server with too little memory."""
+from harness import MAX_PER_STATION, RURAL, Client, carrier, running_server, timed, write_tokens
+
+
+def fill_memory():
+    """Announces carriers at one station after another until one is refused, and counts them."""
+    accepted = 0
+    for i, name in enumerate(RURAL[:1000]):
+        first = i // 100 * MAX_PER_STATION  # Every hundredth station is in the same area.
+        numbers = range(first, first + MAX_PER_STATION)
+        replies = Client(name).ask(*(f"ANNOUNCE {carrier(n)}" for n in numbers))
+        assert set(replies) <= {"OK", "ERR try-later"}
+        accepted += replies.count("OK")
+        if "ERR try-later" in replies:
+            return accepted
+    raise AssertionError("memory never ran short")
+
+
+def short_of_memory():
+    """Only announcements are refused. Retunes, drops and new plans go through, and are kept."""
+    blocks = [f"BLOCK rural-{i} 0 2000000" for i in range(100)]
+    with running_server("--data", "small", STET_MEMORY="24M"):
+        ann = Client("ann")
+        assert ann.load_plan(blocks) == "OK 0"
+        with timed("fill the memory"):
+            accepted = fill_memory()
+
+        station = Client(RURAL[0])
+        assert ann.load_plan(blocks) == "OK 0"
+        assert station.ask(f"RETUNE {0:032} 1000 1001000 5", f"DROP {1:032}") == ["OK", "OK"]
+        assert station.ask(f"ANNOUNCE {carrier(1)}") == ["ERR try-later"]
+        assert ann.load_plan([]) == f"OK {accepted - 1}"
+        notices = [f"REVOKED {0:032} 1000 1001000 5 unlicensed-area"]
+        notices += [f"REVOKED {carrier(n)} unlicensed-area" for n in range(2, MAX_PER_STATION)]
+        assert sorted(station.read(len(notices))) == notices
+
+    with running_server("--data", "small", STET_MEMORY="24M"):
+        assert sorted(Client(RURAL[0]).read(len(notices))) == notices
+
+
+write_tokens(RURAL)
+short_of_memory()
