@@ -39,5 +39,25 @@ def short_of_memory():
         assert sorted(Client(RURAL[0]).read(len(notices))) == notices
 
 
+def emptied_after_running_short():
+    """Once the revoked carriers have been dropped, their room is there for new ones."""
+    blocks = [f"BLOCK rural-{i} 0 2000000" for i in range(100)]
+    with running_server("--data", "emptied", STET_MEMORY="24M"):
+        ann = Client("ann")
+        assert ann.load_plan(blocks) == "OK 0"
+        accepted = fill_memory()
+        assert ann.load_plan([]) == f"OK {accepted}"
+        for name in RURAL[: accepted // MAX_PER_STATION + 1]:
+            station = Client(name)
+            station.send("LIST")
+            notices = list(iter(lambda: station.read(1)[0], "OK 0"))
+            assert set(station.ask(*(f"DROP {notice.split()[1]}" for notice in notices))) <= {"OK"}
+
+        assert ann.load_plan(blocks) == "OK 0"
+        accepted_again = fill_memory()
+        assert accepted_again >= 0.9 * accepted, (accepted, accepted_again)
+
+
 write_tokens(RURAL)
 short_of_memory()
+emptied_after_running_short()
