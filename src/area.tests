@@ -1,3 +1,4 @@
+import sim
 import ./plan { Block }
 import ./units { Khz }
 
@@ -74,4 +75,40 @@ test "revoked carriers count toward a station's limit until they're dropped" {
   expect area.announce(id("hill", "more"), at(100)) fails :station_full
   area.drop(id("hill", "c0"))
   area.announce(id("hill", "more"), at(100))
+}
+
+// ## Memory
+
+type Count = Int where 0 <= it <= 250
+
+// Each step is about the carriers that are numbered below its count.
+type Step = announce(Count) | revoke(Count) | drop(Count)
+type Steps = List<Step> where it.size <= 6
+
+fn Area.take_step(edit self, step: Step) {
+  match step {
+    :announce(count) => for i in 0..count {
+      @announce(id("hill", "c{i}"), at(100 + 10 * i)) catch :revoked {}
+    }
+    :revoke(count) => _ = @enforce("north", plan_from(95 + 10 * count))
+    :drop(count) => for i in 0..count {
+      @drop(id("hill", "c{i}")) catch :unknown_carrier {}
+    }
+  }
+}
+
+// A copy of a Map gets a table of the same size, so this shows spare room too.
+fn memory_of(area: Area) -> Int {
+  var copies = List<Area>()
+  copies.reserve(1)
+  sim.bytes_allocated(() => copies.push(area))
+}
+
+test "an area's memory depends on what it holds, and not on what it once held" (steps: Steps) {
+  var area = Area()
+  for step in [Step.announce(250)] + steps {
+    area.take_step(step)
+    loaded = bytes.try_decode<Area>(bytes.encode(area)) else panic("an area reads back")
+    expect memory_of(area) <= memory_of(loaded) * 5 / 4 + 256
+  }
 }
