@@ -133,8 +133,16 @@ pub fn Area.drop(edit self, id: CarrierId) {
   }
 
   if not @accepted.has(id) and not @revoked.has(id) { fail Refusal.unknown_carrier }
-  @accepted.swap_remove(id)
-  @revoked.swap_remove(id)
+  remove_and_shrink(edit @accepted, id)
+  remove_and_shrink(edit @revoked, id)
+}
+
+// A Map keeps its room as it empties, and that would count against new carriers when memory is
+// short. Shrinking visits every entry, so it's only done as the size passes a power of two.
+fn remove_and_shrink<T>(edit entries: Map<CarrierId, T>, id: CarrierId) {
+  if entries.swap_remove(id) is not none and entries.size.count_ones() <= 1 {
+    entries.shrink_to_fit()
+  }
 }
 
 // The revocation that `plan` calls for, if this area, under `name`, has accepted such a carrier.
@@ -176,6 +184,7 @@ pub fn Area.enforce(edit self, name: Name, plan: Plan) -> Revocations {
   }
 
   @accepted.retain((id, _) => not due.has(id))
+  if not due.is_empty() { @accepted.shrink_to_fit() }
   for id, revocation in due {
     invariant every other: CarrierId {
       @revoked.get(other)
