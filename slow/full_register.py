@@ -1,0 +1,44 @@
+#!/usr/bin/env python3
+"""Stops and starts the built server with 250 full areas, which takes nearly 10,000 stations.
+
+It takes a few minutes, so the gate doesn't run it. After `stet build`, run it in an empty folder,
+with PROGRAM set to the whole path of tmp/main and PORT to a free port.
+"""
+import os
+import sys
+import time
+
+sys.path.insert(0, os.path.join(os.path.dirname(__file__), "..", "test"))
+from harness import MAX_PER_STATION, Client, carrier, running_server, stop, timed, write_tokens
+
+AREAS = [[f"area-{area}/s{i}" for i in range(39)] for area in range(250)]
+
+
+def carriers_of(position):
+    first = position * MAX_PER_STATION
+    return [carrier(n) for n in range(first, first + MAX_PER_STATION)]
+
+
+write_tokens(name for names in AREAS for name in names)
+with running_server() as server:
+    assert Client("ann").load_plan([f"BLOCK area-{i} 0 2000000" for i in range(len(AREAS))]) == "OK 0"
+    with timed("fill the areas"):
+        for names in AREAS:
+            stations = [Client(name) for name in names]
+            for i, station in enumerate(stations):
+                station.send(*(f"ANNOUNCE {each}" for each in carriers_of(i)))
+            assert all(set(station.read(MAX_PER_STATION)) == {"OK"} for station in stations)
+    with timed("stop"):
+        stop(server)
+
+# Without that snapshot, another release won't start on the data.
+assert "couldn't save a last snapshot" not in open("log").read()
+
+began = time.monotonic()
+with running_server():
+    seconds = time.monotonic() - began
+    print(f"start: {seconds:.2f} s")
+    assert seconds < 20
+    station = Client(AREAS[-1][-1])
+    assert station.ask("LIST") == [f"OK {MAX_PER_STATION}"]
+    assert station.read(MAX_PER_STATION) == [f"CARRIER {each}" for each in carriers_of(38)]
