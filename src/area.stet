@@ -2,6 +2,7 @@
 // against the plan.
 import bytes { Bytes }
 import ./carrier { Carrier }
+import ./overlaps { are_apart }
 import ./plan { Breach, Plan }
 import ./units { Name }
 
@@ -37,6 +38,23 @@ pub type Area {
   }
 
 pub Area is Bytes
+
+pub data SavedArea { accepted: Map<CarrierId, Carrier> = Map(), revoked: Revocations = Map() }
+
+// Without this, a reader would test Area's claims as they're written, on every two carriers.
+pub Area is StandIn {
+  fn stand_in(self) -> SavedArea { SavedArea { accepted: @accepted, revoked: @revoked } }
+
+  fn from_stand_in(take saved: SavedArea) -> Area? {
+    SavedArea { accepted, revoked } = take saved
+    if accepted.size > max_carriers_per_area { return none }
+    if revoked.any((id, _) => accepted.has(id)) or not are_apart(accepted) { return none }
+    Area { accepted, revoked }
+  }
+}
+
+// That quicker test never refuses an area that was saved, and loses nothing of it.
+pub proof fn area_loads_as_saved(area: Area) { claim Area.from_stand_in(area.stand_in()) == area }
 
 pub fn Area.new() -> Area { Area {} }
 

@@ -1,3 +1,4 @@
+import codec
 import sim
 import ./plan { Block }
 import ./units { Khz }
@@ -75,6 +76,34 @@ test "revoked carriers count toward a station's limit until they're dropped" {
   expect area.announce(id("hill", "more"), at(100)) fails :station_full
   area.drop(id("hill", "c0"))
   area.announce(id("hill", "more"), at(100))
+}
+
+// ## Saving
+
+test "an area is saved and read as the first release did" {
+  var area = Area()
+  area.announce(id("hill", "a"), at(100))
+  area.announce(id("quay", "b"), at(110))
+  _ = area.enforce("north", plan_from(105))
+
+  hex = "82802a12b26282df30c48241624471756179830106a53842ee0a1aae420f186e6282df30c48241"
+    + "614468696c6c823b8bd3cbc0b556830106a53842ee0a1aa4420f1864"
+  expect codec.hex(bytes.encode(area)) == hex
+  expect bytes.try_decode<Area>(codec.from_hex(hex) else []) == area
+}
+
+test "a saved area isn't loaded if it breaks a rule" {
+  var saved = SavedArea {}
+  for i in 0..10_000 { saved.accepted[id("s{i}", "a")] = at(100 + 10 * i) }
+  expect Area.from_stand_in(saved)?.accepted == saved.accepted
+
+  match each(1, 2, 3) {
+    1 => saved.accepted[id("s0", "a")] = at(101)
+    2 => saved.accepted[id("one-more", "a")] = at(90)
+    else => saved.revoked[id("s0", "a")] = Revocation { carrier: at(90), breach: :wrong_spacing }
+  }
+
+  expect Area.from_stand_in(saved) is none
 }
 
 // ## Memory

@@ -19,19 +19,26 @@ def cost_of_a_restart(stations_per_area):
     write_tokens(names)
     with running_server(*flags) as server:
         assert Client("ann").load_plan([f"BLOCK area-{i} 0 2000000" for i in range(STATIONS)]) == "OK 0"
-        for i, name in enumerate(names):
+        stations = [Client(name) for name in names]
+        for i, station in enumerate(stations):
             numbers = range(i * MAX_PER_STATION, (i + 1) * MAX_PER_STATION)
-            assert set(Client(name).ask(*(f"ANNOUNCE {carrier(n)}" for n in numbers))) == {"OK"}
+            station.send(*(f"ANNOUNCE {carrier(n)}" for n in numbers))
+        assert all(set(station.read(MAX_PER_STATION)) == {"OK"} for station in stations)
+        stations.clear()
         stop(server)
 
-    before = cpu_seconds_of_servers()
-    with running_server(*flags) as server:
-        assert Client(names[0]).ask(f"DROP {0:032}") == ["OK"]
-        stop(server)
-    return cpu_seconds_of_servers() - before
+    costs = []
+    for number in range(3):  # The least of these has the least of the machine's noise in it.
+        before = cpu_seconds_of_servers()
+        with running_server(*flags) as server:
+            assert Client(names[0]).ask(f"DROP {number:032}") == ["OK"]
+            stop(server)
+        costs.append(cpu_seconds_of_servers() - before)
+    return min(costs)
 
 
 in_small_areas = cost_of_a_restart(stations_per_area=1)
 for stations_per_area in [13, 39]:
     cost = cost_of_a_restart(stations_per_area)
+    print(f"{stations_per_area} stations to an area: {cost / in_small_areas:.1f} times the cost")
     assert cost < 3 * in_small_areas, f"{cost:.2f} s, against {in_small_areas:.2f} s in small areas"
