@@ -422,6 +422,19 @@ test "a station that signs in just before a new plan and again just after hears 
   })
 }
 
+test "a client whose output has waited unread for 30 s is logged as too slow" {
+  with_stations(() => {
+    expect load_plan("PLAN 50" + "\nBLOCK north 100 200".repeat(1000)) == "OK 0"
+    since = checkpoint()
+    _ = write_bytes("bob", "SHOW\n".repeat(50), 0s)
+    line = `disconnected engineer="bob" reason="too-slow"`
+    wait(29s)
+    expect not since.was_logged(line)
+    wait(2s)
+    expect since.was_logged(line)
+  })
+}
+
 // ## Failures
 
 test "a full disk refuses changes, and the sessions carry on" {
