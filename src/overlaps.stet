@@ -54,6 +54,7 @@ fn halves_of(carriers: Map<CarrierId, Carrier>) -> List<Half> {
   halves
 }
 
+// Each half is only compared with those that start inside it.
 fn has_clash(halves: [Half]) -> Bool {
   proved require halves.sorted((a, b) => a.start < b.start)
   claim result == any half in halves {
