@@ -1,4 +1,5 @@
 // These tests run the real main on a simulated network, disk and clock.
+import codec
 import tasks
 import server/scenarios {
   checkpoint, close, power_loss, send_sigterm, set_disk_fault, start, wait, write_bytes,
@@ -432,6 +433,45 @@ test "a client whose output has waited unread for 30 s is logged as too slow" {
     expect not since.was_logged(line)
     wait(2s)
     expect since.was_logged(line)
+  })
+}
+
+// ## Data from an earlier release
+
+// The two files that the last release without WITHDRAW left at a clean stop, in hex.
+const old_file_0 =
+  "0a2d2d2d2d2d2d2d2d2d2d2d2d2d2d2d2d2d2d2d2d2d2d2d2d2d2d2d2d2d2d2d2d2d2d2d2d2d2d2d2d2d2d2d"
+    + "2d2d2d2d2d2d2d2d2d2d2d2d2d2d2d2d2d2d2d0a"
+
+const old_file_1 =
+  "0a0a0a0a0a0a0a0a0a0a0a0a0a0a0a0a0a0a0a0a0a0a0a0a0a0a0a0a0a0a0a0a0a0a0a0a0a0a0a0a0a0a0a0a"
+    + "0a0a33373333363237373333202332203330300a0a3330313736393137373820302053824406d97064456e6f"
+    + "72746882802a12b26482df30c48241634468696c6c830106a53842eefb4a18a5187382df30c4824161447175"
+    + "6179830106a53842eefb4a18af187d6482df30c48241614468696c6c823b8bd3cbc0800d830106a53842eefb"
+    + "4a1891186982df30c48241624468696c6c823b8bd3cbc0b556830106a53842eefb4a189b186945736f757468"
+    + "82802a12b2606282df30c48241614468696c6c823b8bd3cbc0f2ae830106a53842eefb4a189b1869822d61ce"
+    + "b7183262456e6f727468a102d0252084186e18c80a0a323138343231333439362031200a"
+
+fn with_old_data(scenario: fn()) {
+  file_0 = codec.from_hex(old_file_0) else panic("it's hex")
+  file_1 = codec.from_hex(old_file_1) else panic("it's hex")
+  scenarios.run(
+    main,
+    settings: settings,
+    files: [("tokens", tokens), ("data/state_machine.0", file_0), ("data/state_machine.1", file_1)],
+    () => scenario(),
+  )
+}
+
+const old_notices = "REVOKED a 105 145 10 wrong-spacing\nREVOKED b 105 155 10 outside-blocks\n"
+
+test "what an earlier release saved opens with its plan, carriers and revocations" {
+  with_old_data(() => {
+    expect send("ann", hello("ann") + "SHOW\n") == "OK\nOK 2\nPLAN 50\nBLOCK north 110 200\n"
+    expect send("hill", hello("hill") + "LIST\n") == "OK\n{old_notices}OK 1\nCARRIER c 115 165 10\n"
+    expect send("quay", hello("quay") + "LIST\n") == "OK\nOK 1\nCARRIER a 125 175 10\n"
+    expect send("south", hello("south-hill") + "LIST\n")
+      == "OK\nREVOKED a 105 155 10 unlicensed-area\nOK 0\n"
   })
 }
 
