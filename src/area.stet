@@ -3,7 +3,7 @@
 import bytes { Bytes }
 import ./carrier { Carrier }
 import ./overlaps { are_apart }
-import ./plan { Breach, Plan }
+import ./plan { Breach, Plan, Reason }
 import ./units { Name }
 
 // These bound the work of a request, which looks at each carrier in its area.
@@ -13,7 +13,9 @@ pub const max_carriers_per_area = 10_000
 // Each station chooses the names of its own carriers.
 pub data CarrierId { station: Name, name: Name }
 
-pub data Revocation { carrier: Carrier, breach: Breach }
+pub data Revocation { carrier: Carrier, reason: Reason }
+
+pub Revocation is Bytes { reason as "breach" }  // the name that earlier releases saved it under
 
 pub type Revocations = Map<CarrierId, Revocation>
 
@@ -166,7 +168,7 @@ fn remove_and_shrink<T>(edit entries: Map<CarrierId, T>, id: CarrierId) {
 // The revocation that `plan` calls for, if this area, under `name`, has accepted such a carrier.
 pub spec fn Area.revocation_due(self, name: Name, plan: Plan, id: CarrierId) -> Revocation? {
   carrier = try @accepted.get(id)
-  Revocation { carrier, breach: try plan.breach(name, carrier) }
+  Revocation { carrier, reason: try plan.breach(name, carrier) }
 }
 
 // Whether this is the area `before` with just those revocations made that `plan` calls for, and
@@ -198,7 +200,9 @@ pub fn Area.enforce(edit self, name: Name, plan: Plan) -> Revocations {
       due.get(other) == if _rest.has(other) { none } else { @revocation_due(name, plan, other) }
     }
 
-    if plan.breach(name, carrier) is some(breach) { due[id] = Revocation { carrier, breach } }
+    if plan.breach(name, carrier) is some(breach) {
+      due[id] = Revocation { carrier, reason: breach }
+    }
   }
 
   @accepted.retain((id, _) => not due.has(id))

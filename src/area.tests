@@ -56,7 +56,7 @@ test "a revoked carrier frees its spectrum at once, and its name when it's dropp
   area.announce(id("hill", "a"), at(100))
   area.announce(id("hill", "b"), at(110))
   expect area.enforce("north", plan_from(105))
-    == Map.of_pairs([(id("hill", "a"), Revocation { carrier: at(100), breach: :outside_blocks })])
+    == Map.of_pairs([(id("hill", "a"), Revocation { carrier: at(100), reason: :outside_blocks })])
   expect area.accepted.keys() == [id("hill", "b")]
 
   // A plan that would allow it again doesn't bring it back.
@@ -100,7 +100,7 @@ test "a saved area isn't loaded if it breaks a rule" {
   match each(1, 2, 3) {
     1 => saved.accepted[id("s0", "a")] = at(101)
     2 => saved.accepted[id("one-more", "a")] = at(90)
-    else => saved.revoked[id("s0", "a")] = Revocation { carrier: at(90), breach: :wrong_spacing }
+    else => saved.revoked[id("s0", "a")] = Revocation { carrier: at(90), reason: :wrong_spacing }
   }
 
   expect Area.from_stand_in(saved) is none

@@ -23,7 +23,7 @@ pub fn answered(command: Command, answer: Answer) {
     for id, revocation in revocations {
       var fields = name_fields(Station { area, name: id.station }, id.name)
       fields.append(tuning_fields(revocation.carrier))
-      fields.push(("reason", "{protocol.breach_word(revocation.breach)}"))
+      fields.push(("reason", "{protocol.reason_word(revocation.reason)}"))
       logging.warn("revoked", fields)
     }
   }

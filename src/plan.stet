@@ -11,8 +11,11 @@ pub data Plan { spacing: Khz = 0, blocks: Map<Name, List<Block>> = Map() }
 
 pub Plan is Bytes
 
+// Why a carrier is revoked: it breaks the plan, or an engineer has withdrawn it.
+pub type Reason = unlicensed_area | wrong_spacing | outside_blocks | withdrawn
+
 // How a carrier breaks a plan.
-pub type Breach = unlicensed_area | wrong_spacing | outside_blocks
+pub type Breach = Reason where it is not :withdrawn
 
 // The spec's words: each half spans its centre plus and minus half its bandwidth. Both sides are
 // doubled to keep the halves of an odd bandwidth exact.

@@ -2,7 +2,7 @@
 import ./area { CarrierId, Refusal, Revocation }
 import ./carrier { Bandwidth, Carrier }
 import ./engine { Change }
-import ./plan { Block, Breach, Plan }
+import ./plan { Block, Plan, Reason }
 import ./units { Khz, Name }
 
 pub const max_line_size = 512
@@ -71,15 +71,16 @@ fn parse_block(low_word: Str, high_word: Str) -> Block? {
 pub const ok = "OK\n"
 pub const try_later = "ERR try-later\n"
 
-pub table breach_word(breach: Breach) -> Str {
+pub table reason_word(reason: Reason) -> Str {
   :unlicensed_area => "unlicensed-area"
   :wrong_spacing   => "wrong-spacing"
   :outside_blocks  => "outside-blocks"
+  :withdrawn       => "withdrawn"
 }
 
 pub fn refusal_word(refusal: Refusal) -> Str {
   match refusal {
-    :breach(breach) => breach_word(breach)
+    :breach(breach) => reason_word(breach)
     :overlap => "overlap"
     :name_in_use => "name-in-use"
     :revoked => "revoked"
@@ -94,7 +95,7 @@ pub fn refused(refusal: Refusal) -> Text { "ERR {refusal_word(refusal)}\n" }
 pub fn reissued(revoked_count: Int) -> Text { "OK {revoked_count}\n" }
 
 pub fn notice(name: Name, revocation: Revocation) -> Text {
-  "REVOKED {describe(name, revocation.carrier)} {breach_word(revocation.breach)}\n"
+  "REVOKED {describe(name, revocation.carrier)} {reason_word(revocation.reason)}\n"
 }
 
 pub fn goodbye(ending: Ending) -> Text { "BYE {ending.word}\n" }

@@ -125,7 +125,7 @@ pub spec fn Register.is_reissued(
     every id: CarrierId {
       if before.accepted(area, id) is some(carrier) and plan.breach(area, carrier) is some(breach) {
         @accepted(area, id) is none
-          and @revoked(area, id) == Revocation { carrier, breach }
+          and @revoked(area, id) == Revocation { carrier, reason: breach }
           and reported(report, area, id) == @revoked(area, id)
       } else {
         @accepted(area, id) == before.accepted(area, id)
