@@ -171,6 +171,17 @@ pub spec fn Area.revocation_due(self, name: Name, plan: Plan, id: CarrierId) -> 
   Revocation { carrier, reason: try plan.breach(name, carrier) }
 }
 
+// Whether this is the area `before` with just the revocations in `made` added.
+pub spec fn Area.has_revoked(self, before: Area, made: Revocations) -> Bool {
+  every id: CarrierId {
+    if made.has(id) {
+      not @accepted.has(id) and @revoked.get(id) == made.get(id)
+    } else {
+      @accepted.get(id) == before.accepted.get(id) and @revoked.get(id) == before.revoked.get(id)
+    }
+  }
+}
+
 // Whether this is the area `before` with just those revocations made that `plan` calls for, and
 // `made` lists them.
 pub spec fn Area.is_enforced(
@@ -180,14 +191,8 @@ pub spec fn Area.is_enforced(
   plan: Plan,
   made: Revocations,
 ) -> Bool {
-  every id: CarrierId {
-    made.get(id) == before.revocation_due(name, plan, id)
-      and if made.has(id) {
-        not @accepted.has(id) and @revoked.get(id) == made.get(id)
-      } else {
-        @accepted.get(id) == before.accepted.get(id) and @revoked.get(id) == before.revoked.get(id)
-      }
-  }
+  @has_revoked(before, made)
+    and every id: CarrierId { made.get(id) == before.revocation_due(name, plan, id) }
 }
 
 // Revokes the carriers that break `plan`, and returns them. `name` is this area's.
@@ -205,8 +210,37 @@ pub fn Area.enforce(edit self, name: Name, plan: Plan) -> Revocations {
     }
   }
 
+  @revoke(due)
+  due
+}
+
+// Revokes all of a station's accepted carriers, and returns them.
+pub fn Area.withdraw(edit self, station: Name) -> Revocations {
+  claim @has_revoked(old self, result)
+  claim every id: CarrierId {
+    result.get(id)
+      == if id.station == station and (old @accepted).get(id) is some(carrier) {
+        Revocation { carrier, reason: :withdrawn }
+      } else {
+        none
+      }
+  }
+
+  var due: Revocations = Map()
+  for id, carrier in @accepted {
+    if id.station == station { due[id] = Revocation { carrier, reason: :withdrawn } }
+  }
+
+  @revoke(due)
+  due
+}
+
+fn Area.revoke(edit self, due: Revocations) {
+  claim @has_revoked(old self, due)
+
+  if due.is_empty() { return }
   @accepted.retain((id, _) => not due.has(id))
-  if not due.is_empty() { @accepted.shrink_to_fit() }
+  @accepted.shrink_to_fit()
   for id, revocation in due {
     invariant every other: CarrierId {
       @revoked.get(other)
@@ -219,6 +253,4 @@ pub fn Area.enforce(edit self, name: Name, plan: Plan) -> Revocations {
 
     @revoked[id] = revocation
   }
-
-  due
 }

@@ -78,6 +78,24 @@ test "revoked carriers count toward a station's limit until they're dropped" {
   area.announce(id("hill", "more"), at(100))
 }
 
+test "a withdrawal revokes one station's accepted carriers, and an earlier reason stands" {
+  var area = Area()
+  area.announce(id("hill", "a"), at(100))
+  area.announce(id("hill", "b"), at(110))
+  area.announce(id("quay", "b"), at(120))
+  earlier = area.enforce("north", plan_from(105))
+
+  withdrawn = Revocation { carrier: at(110), reason: :withdrawn }
+  expect area.withdraw("hill") == Map.of_pairs([(id("hill", "b"), withdrawn)])
+  expect area.withdraw("hill").is_empty()
+  expect area.accepted.keys() == [id("quay", "b")]
+  expect area.revoked[id("hill", "a")] == earlier[id("hill", "a")]
+
+  // A plan that it would break doesn't change the reason either.
+  expect area.enforce("north", Plan {}).keys() == [id("quay", "b")]
+  expect area.revoked[id("hill", "b")] == withdrawn
+}
+
 // ## Saving
 
 test "an area is saved and read as the first release did" {
@@ -110,8 +128,8 @@ test "a saved area isn't loaded if it breaks a rule" {
 
 type Count = Int where 0 <= it <= 250
 
-// Each step is about the carriers that are numbered below its count.
-type Step = announce(Count) | revoke(Count) | drop(Count)
+// A step with a count is about the carriers that are numbered below it.
+type Step = announce(Count) | revoke(Count) | drop(Count) | withdraw
 type Steps = List<Step> where it.size <= 6
 
 fn Area.take_step(edit self, step: Step) {
@@ -123,6 +141,7 @@ fn Area.take_step(edit self, step: Step) {
     :drop(count) => for i in 0..count {
       @drop(id("hill", "c{i}")) catch :unknown_carrier {}
     }
+    :withdraw => _ = @withdraw("hill")
   }
 }
 

@@ -162,6 +162,43 @@ pub fn Register.reissue(edit self, plan: Plan) -> Map<Name, Revocations> {
   revoked
 }
 
+// Whether this is `before` with each of the station's accepted carriers revoked as withdrawn, and
+// in `report`. The plan, every other carrier and every earlier revocation are as they were.
+pub spec fn Register.is_withdrawn(
+  self,
+  before: Register,
+  station: Station,
+  report: Map<Name, Revocations>,
+) -> Bool {
+  identical(@plan, before.plan) and every area: Name {
+    every id: CarrierId {
+      if area == station.area
+          and id.station == station.name
+          and before.accepted(area, id) is some(carrier) {
+        @accepted(area, id) is none
+          and @revoked(area, id) == Revocation { carrier, reason: :withdrawn }
+          and reported(report, area, id) == @revoked(area, id)
+      } else {
+        @accepted(area, id) == before.accepted(area, id)
+          and @revoked(area, id) == before.revoked(area, id)
+          and reported(report, area, id) is none
+      }
+    }
+  }
+}
+
+// Revokes a station's accepted carriers, and returns them by area, as `reissue` does.
+pub fn Register.withdraw(edit self, station: Station) -> Map<Name, Revocations> {
+  claim @is_withdrawn(old self, station, result)
+
+  var revoked = Map<Name, Revocations>()
+  if edit @areas.get(station.area) is some(area) {
+    revoked[station.area] = area.withdraw(station.name)
+  }
+
+  revoked
+}
+
 pub spec fn reported(revoked: Map<Name, Revocations>, area: Name, id: CarrierId) -> Revocation? {
   (try revoked.get(area)).get(id)
 }

@@ -18,6 +18,7 @@ type Step =
   | retune(Holder, Tuning)
   | drop(Holder)
   | reissue(Spacing, List<Grant>)
+  | withdraw(Place, Mast)
 
 fn Holder.area(self) -> Name { @place.name }
 fn Holder.id(self) -> CarrierId { CarrierId { station: @mast.name, name: @label.name } }
@@ -84,6 +85,14 @@ fn Model.apply(edit self, step: Step) -> Bool {
 
       true
     }
+    :withdraw(place, mast) => {
+      for label in Label.all {
+        holder = Holder { place, mast, label }
+        if @on_air.swap_remove(holder) is some(tuning) { @revoked[holder] = tuning }
+      }
+
+      true
+    }
   }
 }
 
@@ -100,6 +109,7 @@ fn Register.apply(edit self, step: Step) {
 
       _ = @reissue(plan)
     }
+    :withdraw(place, mast) => _ = @withdraw(Station { area: place.name, name: mast.name })
   }
 }
 
@@ -131,4 +141,10 @@ test "the register agrees with a plain model, and reads back as it was saved" (s
   }
 
   expect bytes.try_decode<Register>(bytes.encode(register)) == register
+}
+
+test "a withdrawal in an unknown area leaves nothing behind, so it can't use up memory" {
+  var register = Register()
+  expect register.withdraw(Station { area: "west", name: "nobody" }).is_empty()
+  expect register == Register()
 }
