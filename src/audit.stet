@@ -16,9 +16,10 @@ pub fn answered(command: Command, answer: Answer) {
     :declare(_, _, :retune(_)) => logging.info("retuned", command_fields(command))
     :declare(_, _, :drop) => logging.info("dropped", command_fields(command))
     :reissue(_, _) => logging.info("plan loaded", command_fields(command))
+    :withdraw(_, _) => logging.info("withdrawn", command_fields(command))
   }
 
-  :reissued(revoked) = answer else return
+  :revoked(revoked) = answer else return
   for area, revocations in revoked {
     for id, revocation in revocations {
       var fields = name_fields(Station { area, name: id.station }, id.name)
@@ -62,6 +63,7 @@ fn command_fields(command: Command) -> Fields {
       ("spacing", "{plan.spacing}"),
       ("areas", "{plan.blocks.size}"),
     ]
+    :withdraw(engineer, station) => [("engineer", "{engineer}"), ("station", "{station}")]
   }
 }
 

@@ -4,7 +4,7 @@ import server/auth
 import server/auth_throttle
 import server/config
 import server/credentials
-import ./units { Name, Station }
+import ./units { Station, parse_station }
 
 const station_role = 1
 const engineer_role = 2
@@ -51,11 +51,6 @@ pub fn load(file: Path) -> Callers {
   }
 
   Callers { tokens, by_name }
-}
-
-fn parse_station(text: Str) -> Station? {
-  (area, name) = text.cut('/')
-  Station { area: try Name.of(area), name: try Name.of(try name) }
 }
 
 pub fn Callers.identify(self, socket: net.Conn, token: Str) -> auth_throttle.Outcome<Caller> {

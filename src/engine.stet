@@ -15,11 +15,12 @@ pub type Change = announce(Carrier) | retune(Carrier) | drop
 pub type Command =
   | declare(station: Station, name: Name, change: Change)
   | reissue(engineer: Text, plan: Plan)
+  | withdraw(engineer: Text, station: Station)
 
 pub Command is Bytes
 
 pub type Query = plan | carriers(Station) | revocations(Station)
-pub type Answer = declared | reissued(revoked: Map<Name, Revocations>)
+pub type Answer = declared | revoked(by_area: Map<Name, Revocations>)
 pub type QueryResult = plan(Plan) | carriers(Map<CarrierId, Carrier>) | revocations(Revocations)
 
 pub type Call = state_machine.Call<Command, Query>
@@ -31,7 +32,12 @@ pub shared port Engine =
 fn execute(edit state: Register, command: Command) -> Answer fails Refusal {
   // A new plan is never refused, and its answer lists just what it revoked.
   claim if command is :reissue(_, plan) {
-    succeeds and result is :reissued(revoked) and state.is_reissued(old state, plan, revoked)
+    succeeds and result is :revoked(revoked) and state.is_reissued(old state, plan, revoked)
+  }
+
+  // Nor is a withdrawal, which revokes just the named station's accepted carriers.
+  claim if command is :withdraw(_, station) {
+    succeeds and result is :revoked(revoked) and state.is_withdrawn(old state, station, revoked)
   }
 
   // A declaration is about the station's own carrier in its own area, and changes nothing else.
@@ -68,7 +74,8 @@ fn execute(edit state: Register, command: Command) -> Answer fails Refusal {
 
       :declared
     }
-    :reissue(_, plan) => :reissued(state.reissue(plan))
+    :reissue(_, plan) => :revoked(state.reissue(plan))
+    :withdraw(_, station) => :revoked(state.withdraw(station))
   }
 }
 
@@ -97,7 +104,8 @@ fn look_up(state: Register, query: Query) -> QueryResult {
   }
 }
 
-// When memory is short, only announcements are refused. A new plan has to go through even then.
+// When memory is short, only announcements are refused. A new plan or a withdrawal has to go
+// through even then.
 fn may_grow(command: Command) -> Bool { command is :declare(_, _, :announce(_)) }
 
 // Loads the register from `folder`, and keeps it there for as long as `serve` runs.

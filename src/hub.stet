@@ -198,7 +198,7 @@ fn link_station(
 }
 
 fn Hub.deliver(edit self, id: SessionId, call: engine.Call, reply: engine.Reply) {
-  claim if reply is :answered(:reissued(revoked)) {
+  claim if reply is :answered(:revoked(revoked)) {
     every area, revocations in revoked { @has_told_all(area, revocations) }
   }
 
@@ -223,9 +223,9 @@ fn Hub.deliver(edit self, id: SessionId, call: engine.Call, reply: engine.Reply)
       if call is :execute(command) { audit.answered(command, answer) }
       match answer {
         :declared => @send(id, protocol.ok)
-        :reissued(revoked) => {
+        :revoked(revoked) => {
           @notify(revoked)
-          @send(id, protocol.reissued(revoked.map((_, each) => each.size).sum()))
+          @send(id, protocol.revoked(revoked.map((_, each) => each.size).sum()))
         }
       }
     }

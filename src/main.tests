@@ -48,6 +48,13 @@ fn send(connection: Str, text: Str) -> Text {
 
 fn receive(connection: Str) -> Text { send(connection, "") }
 
+// Signs in on a new connection, and returns the notices that follow the reply.
+fn sign_in(connection: Str, name: Str) -> Text {
+  heard = send(connection, hello(name))
+  expect heard.starts_with("OK\n")
+  heard.trim_prefix("OK\n")
+}
+
 // Sends text, and expects the server to answer it and then close the connection.
 fn expect_last_reply(connection: Str, text: Str, expected: Str) {
   reply = write_bytes(connection, text, 1s)
@@ -436,6 +443,96 @@ test "a client whose output has waited unread for 30 s is logged as too slow" {
   })
 }
 
+// ## Withdrawals
+
+// Notices that come together may be in any order.
+fn expect_lines(text: Str, expected: [Str]) {
+  expect text.lines().sorted().join("\n") == expected.sorted().join("\n")
+}
+
+test "the six cases that WITHDRAW was specified by, in order on one server" {
+  with_server(() => {
+    expect load_plan("PLAN 45000\nBLOCK north 880000 935000\nBLOCK south 880000 935000") == "OK 0"
+    for name in ["hill", "quay", "south-hill"] { expect send(name, hello(name)) == "OK\n" }
+
+    // 1. It revokes one station's carriers, and frees their spectrum.
+    expect send("hill", "ANNOUNCE a 882500 927500 5000\nANNOUNCE b 888000 933000 200\n")
+      == "OK\nOK\n"
+    expect send("south-hill", "ANNOUNCE a 882500 927500 5000\n") == "OK\n"
+    expect send("quay", "ANNOUNCE q 889000 934000 200\n") == "OK\n"
+    expect send("quay", "ANNOUNCE r 882500 927500 5000\n") == "ERR overlap\n"
+    expect send("ann", "WITHDRAW north/hill\n") == "OK 2\n"
+    expect_lines(receive("hill"), [
+      "REVOKED a 882500 927500 5000 withdrawn",
+      "REVOKED b 888000 933000 200 withdrawn",
+    ])
+    expect send("hill", "LIST\n") == "OK 0\n"
+    expect send("south-hill", "LIST\n") == "OK 1\nCARRIER a 882500 927500 5000\n"
+    expect send("quay", "LIST\n") == "OK 1\nCARRIER q 889000 934000 200\n"
+    expect send("quay", "ANNOUNCE r 882500 927500 5000\n") == "OK\n"
+
+    // 2. It can be repeated, and is no ban.
+    expect send("ann", "WITHDRAW north/hill\nWITHDRAW west/nobody\n") == "OK 0\nOK 0\n"
+    for name in ["hill", "quay", "south-hill"] { expect receive(name) == "" }
+    expect send("hill", "ANNOUNCE b 888000 933000 200\nDROP b\nANNOUNCE b 888000 933000 200\n")
+      == "ERR revoked\nOK\nOK\n"
+
+    // 3. An offline station is told after a restart, and an earlier reason stands.
+    expect send("hill", "ANNOUNCE c 886000 931000 200\n") == "OK\n"
+    close("hill")
+    expect load_plan("PLAN 45000\nBLOCK north 880000 932000\nBLOCK south 880000 935000") == "OK 2"
+    expect send("ann", "WITHDRAW north/hill\n") == "OK 1\n"
+    scenarios.kill()
+    start([])
+    hills_notices: List<Str> = [
+      "REVOKED a 882500 927500 5000 withdrawn",
+      "REVOKED b 888000 933000 200 outside-blocks",
+      "REVOKED c 886000 931000 200 withdrawn",
+    ]
+    expect_lines(sign_in("hill 2", "hill"), hills_notices)
+
+    // 4. The station needn't be in the token file.
+    send_sigterm()
+    scenarios.write_file("tokens", tokens.replace("north/quay 1 secret-token-of-quay\n", ""))
+    start([])
+    expect_last_reply("quay 3", hello("quay"), "BYE bad-token\n")
+    expect_lines(sign_in("hill 3", "hill"), hills_notices)
+    for name in ["ann", "south-hill"] { expect sign_in("{name} 3", name) == "" }
+    expect send("hill 3", "ANNOUNCE d 882500 927500 5000\n") == "ERR overlap\n"
+    expect send("ann 3", "WITHDRAW north/quay\n") == "OK 1\n"
+    expect send("hill 3", "ANNOUNCE d 882500 927500 5000\n") == "OK\n"
+
+    // 5. It doesn't wait for an open draft, or change it.
+    expect send("ann 3", "PLAN 45000\nBLOCK north 880000 935000\nWITHDRAW south/hill\nCOMMIT\n")
+      == "OK\nOK\nOK 1\nOK 0\n"
+    expect receive("south-hill 3") == "REVOKED a 882500 927500 5000 withdrawn\n"
+    expect send("ann 3", "SHOW\n") == "OK 2\nPLAN 45000\nBLOCK north 880000 935000\n"
+
+    // 6. It needs an engineer, and a station's whole name.
+    expect_last_reply("south-hill 3", "WITHDRAW north/hill\n", "BYE not-allowed\n")
+    for rest in ["hill", "north/", "north hill", "north/hill/d"] {
+      expect_last_reply("ann {rest}", hello("ann") + "WITHDRAW {rest}\n", "OK\nBYE bad-request\n")
+    }
+
+    expect send("hill 3", "LIST\n") == "OK 1\nCARRIER d 882500 927500 5000\n"
+  })
+}
+
+test "a withdrawal is logged with its engineer and station, and so is each revocation" {
+  with_stations(() => {
+    expect send("hill", "ANNOUNCE a 105 155 10\nANNOUNCE b 115 165 10\n") == "OK\nOK\n"
+    since = checkpoint()
+    expect send("bob", "WITHDRAW north/hill\nWITHDRAW west/nobody\n") == "OK 2\nOK 0\n"
+    revoked = `warn: revoked station="north/hill"`
+    expect since.log_lines() == [
+      `info: withdrawn engineer="bob" station="north/hill"`,
+      revoked + ` carrier="a" uplink=105 downlink=155 bandwidth=10 reason="withdrawn"`,
+      revoked + ` carrier="b" uplink=115 downlink=165 bandwidth=10 reason="withdrawn"`,
+      `info: withdrawn engineer="bob" station="west/nobody"`,
+    ]
+  })
+}
+
 // ## Data from an earlier release
 
 // The two files that the last release without WITHDRAW left at a clean stop, in hex.
@@ -472,6 +569,15 @@ test "what an earlier release saved opens with its plan, carriers and revocation
     expect send("quay", hello("quay") + "LIST\n") == "OK\nOK 1\nCARRIER a 125 175 10\n"
     expect send("south", hello("south-hill") + "LIST\n")
       == "OK\nREVOKED a 105 155 10 unlicensed-area\nOK 0\n"
+  })
+}
+
+test "a carrier that an earlier release saved can be withdrawn, beside its older revocations" {
+  with_old_data(() => {
+    expect send("ann", hello("ann") + "WITHDRAW north/hill\n") == "OK\nOK 1\n"
+    if each(true, false) { send_sigterm() } else { power_loss() }
+    start([])
+    expect sign_in("hill", "hill") == old_notices + "REVOKED c 115 165 10 withdrawn\n"
   })
 }
 

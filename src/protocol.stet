@@ -3,7 +3,7 @@ import ./area { CarrierId, Refusal, Revocation }
 import ./carrier { Bandwidth, Carrier }
 import ./engine { Change }
 import ./plan { Block, Plan, Reason }
-import ./units { Khz, Name }
+import ./units { Khz, Name, Station, parse_station }
 
 pub const max_line_size = 512
 
@@ -16,6 +16,7 @@ pub type EngineerRequest =
   | add_block(area: Name, block: Block)
   | commit_plan
   | show_plan
+  | withdraw(Station)
 
 // Why the server ends a session.
 pub table Ending  | word: Str {
@@ -44,6 +45,7 @@ pub fn parse(line: [u8]) -> Request? {
       :engineer(:add_block(try Name.of(area), try parse_block(low, high)))
     ["COMMIT"] => :engineer(:commit_plan)
     ["SHOW"] => :engineer(:show_plan)
+    ["WITHDRAW", station] => :engineer(:withdraw(try parse_station(station)))
     else => none
   }
 }
@@ -92,7 +94,7 @@ pub fn refusal_word(refusal: Refusal) -> Str {
 
 pub fn refused(refusal: Refusal) -> Text { "ERR {refusal_word(refusal)}\n" }
 
-pub fn reissued(revoked_count: Int) -> Text { "OK {revoked_count}\n" }
+pub fn revoked(count: Int) -> Text { "OK {count}\n" }
 
 pub fn notice(name: Name, revocation: Revocation) -> Text {
   "REVOKED {describe(name, revocation.carrier)} {reason_word(revocation.reason)}\n"

@@ -29,13 +29,25 @@ test "every engineer's request is read as it was written" (
   expect parse("SHOW") == :engineer(:show_plan)
 }
 
+test "a withdrawal is read as it was written" (area: Spelling, name: Spelling) {
+  station = Station { area: spell(area), name: spell(name) }
+  expect parse("WITHDRAW {station.area}/{station.name}") == :engineer(:withdraw(station))
+}
+
+test "a withdrawal needs two names, joined by one slash" {
+  rest = each("a", "a/", "/b", "/", "a b", "a /b", "a/ b", "a//b", "a/b/", "a/b/c", "a/b c/d")
+  expect parse("WITHDRAW {rest}") is none
+}
+
 test "a token is read as it was written, though it needn't be a name" {
   token = each("t", "Ab+/=~:#", "x".repeat(100))
   expect parse("HELLO {token}") == :hello(token)
 }
 
 // The requests that have a name, with * in its place.
-const with_name: List<Str> = ["ANNOUNCE * 1 2 3", "RETUNE * 1 2 3", "DROP *", "BLOCK * 1 2"]
+const with_name: List<Str> = [
+  "ANNOUNCE * 1 2 3", "RETUNE * 1 2 3", "DROP *", "BLOCK * 1 2", "WITHDRAW */b", "WITHDRAW a/*",
+]
 
 test "a name has at most 32 characters" {
   line = each(with_name)
@@ -96,6 +108,7 @@ test "a request has just its own words, with any spaces or tabs around them" {
     "BLOCK a 1 2",
     "COMMIT",
     "SHOW",
+    "WITHDRAW a/b",
   )
   expect parse(line) is not none
   expect parse(" {line.replace(" ", " \t ")}\t") == parse(line)

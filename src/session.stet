@@ -28,10 +28,10 @@ pub type Session {
   claim every method { old @caller is none or @caller == old @caller }
   claim every method { @is_over or not old @is_over }
 
-// Only an engineer reaches the plan, and a station reaches only its own carriers.
+// Only an engineer reaches the plan or withdraws carriers, and a station reaches only its own.
 pub spec fn may_call(caller: Caller?, call: engine.Call) -> Bool {
   match call {
-    :execute(:reissue(engineer, _)) => caller == :engineer(engineer)
+    :execute(:reissue(engineer, _) | :withdraw(engineer, _)) => caller == :engineer(engineer)
     :look_up(:plan) => caller is some(:engineer(_))
     :execute(:declare(station, _, _)) => caller == :station(station)
     :look_up(:carriers(station) | :revocations(station)) => caller == :station(station)
@@ -99,6 +99,11 @@ fn Session.action_for(edit self, callers: Callers, request: Request) -> Action {
     result == :call(:execute(:reissue(engineer, draft.plan))) and @draft is none
   }
 
+  // An engineer's WITHDRAW is passed on at once, and leaves any draft as it was.
+  claim if @caller is some(:engineer(engineer)) and request is :engineer(:withdraw(station)) {
+    result == :call(:execute(:withdraw(engineer, station))) and identical(@draft, old @draft)
+  }
+
   match request {
     :hello(token) => @sign_in(callers, token)
     :station(asked) => {
@@ -146,5 +151,6 @@ fn engineer_action(engineer: Str, edit open_draft: Draft?, request: EngineerRequ
       :call(:execute(:reissue(engineer, draft.plan)))
     }
     :show_plan => :call(:look_up(:plan))
+    :withdraw(station) => :call(:execute(:withdraw(engineer, station)))
   }
 }

@@ -60,6 +60,7 @@ test "each request is for one role, and for nobody who hasn't signed in" {
     ("LIST\n", hill),
     ("PLAN 1\nBLOCK north 1 2\nCOMMIT\n", ann),
     ("SHOW\n", ann),
+    ("WITHDRAW north/hill\n", ann),
   )
   expect last_action(role + requests) is some(:call(_))
   for hello in ["", ann, hill].filter(hello => hello != role) {

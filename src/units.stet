@@ -22,3 +22,9 @@ pub Station is Bytes
 pub Station is Shown {
   fn text(self) -> Text { "{@area}/{@name}" }
 }
+
+// Reads `area/station`.
+pub fn parse_station(text: Str) -> Station? {
+  (area, name) = text.cut('/')
+  Station { area: try Name.of(area), name: try Name.of(try name) }
+}
