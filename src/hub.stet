@@ -212,6 +212,12 @@ fn Hub.deliver(edit self, id: SessionId, call: engine.Call, reply: engine.Reply)
     every station: Station { not @links.has(station) }
   }
 
+  claim if reply is :failed(cause)
+      and call is :execute(:withdraw(_, station))
+      and not cause.had_no_effect() {
+    not @links.has(station)
+  }
+
   // A station that signs in either catches up or is disconnected.
   claim if call is :look_up(:revocations(station))
       and reply is :looked_up(:revocations(_)) | :failed(_) {
@@ -250,13 +256,21 @@ fn Hub.report_failure(edit self, id: SessionId, call: engine.Call, cause: error.
     every station: Station { not @links.has(station) }
   }
 
+  claim if call is :execute(:withdraw(_, station)) and not cause.had_no_effect() {
+    not @links.has(station)
+  }
+
   audit.failed(call, cause)
   is_sign_in = call is :look_up(:revocations(_))
   if cause.had_no_effect() and not is_sign_in { return @send(id, protocol.try_later) }
   @end(id, :unavailable)
 
-  // The plan may yet take effect, and then nobody would hear of its revocations. Signing in again
-  // brings each station up to date.
+  // A withdrawal or a plan may yet take effect, and then nobody would hear of its revocations.
+  // Signing in again brings each station up to date.
+  if call is :execute(:withdraw(_, station)) and @links.get(station) is some(link) {
+    @end(link.id, :unavailable)
+  }
+
   if call is :execute(:reissue(_, _)) {
     online = copy @links
     for _, link in online {

@@ -293,6 +293,7 @@ test "declarations, refusals and revocations are logged with their station and c
 // It no longer has room for a carrier at 105 in the north.
 const narrower_plan = "PLAN 50\nBLOCK north 110 200\nBLOCK south 100 200"
 const notice = "REVOKED a 105 155 10 outside-blocks\n"
+const withdrawn = "REVOKED a 105 155 10 withdrawn\n"
 
 test "a new plan revokes just the carriers that break it, and tells just their stations" {
   with_stations(() => {
@@ -668,6 +669,58 @@ test "whatever fails, a plan and its revocations are kept together, and the stat
       expect standing == "OK\nOK 2\nCARRIER a 105 155 10\nCARRIER b 115 165 10\n"
       expect not was_told and reply != "OK 1"
     }
+  })
+}
+
+test "a withdrawal that a full disk refuses changes nothing, and disconnects nobody" {
+  with_stations(() => {
+    expect send("hill", "ANNOUNCE a 105 155 10\n") == "OK\n"
+    since = checkpoint()
+    set_disk_fault(:full)
+    expect write_bytes("ann", "WITHDRAW north/hill\n", 30s).bytes() == "ERR try-later\n"
+    expect send("hill", "LIST\n") == "OK 1\nCARRIER a 105 155 10\n"
+    expect since.was_logged(`error: failed engineer="ann" station="north/hill"`)
+
+    set_disk_fault(:ok)
+    wait(1m)
+    expect send("ann", "WITHDRAW north/hill\n") == "OK 1\n"
+    expect receive("hill") == withdrawn
+  })
+}
+
+test "if it's unknown whether a withdrawal was saved, just that station has to sign in again" {
+  with_stations(() => {
+    expect send("hill", "ANNOUNCE a 105 155 10\n") == "OK\n"
+    expect sign_in("south", "south-hill") == ""
+    set_disk_fault(:error)
+    expect write_bytes("ann", "WITHDRAW north/hill\n", 2m).bytes() == "BYE unavailable\n"
+    expect_last_reply("hill", "", "BYE unavailable\n")
+
+    set_disk_fault(:ok)
+    wait(1m)
+    for name in ["quay", "farm", "south"] { expect send(name, "LIST\n") == "OK 0\n" }
+  })
+}
+
+test "whatever fails, a withdrawal happens whole or not at all, and the station hears the truth" {
+  with_stations(() => {
+    expect send("hill", "ANNOUNCE a 105 155 10\nANNOUNCE b 115 165 10\n") == "OK\nOK\n"
+    expect send("quay", "ANNOUNCE a 125 175 10\n") == "OK\n"
+    reply = simulate(() => send("ann", "WITHDRAW north/hill\n"))
+    wait(1m)
+    heard = write_bytes("hill", "", 1s)
+    notices = withdrawn + "REVOKED b 115 165 10 withdrawn\n"
+
+    standing = send("hill again", hello("hill") + "LIST\n")
+    if standing == "OK\n{notices}OK 0\n" {
+      expect heard.bytes().starts_with(notices) or heard.is_closed()
+      expect reply != "ERR try-later\n"
+    } else {
+      expect standing == "OK\nOK 2\nCARRIER a 105 155 10\nCARRIER b 115 165 10\n"
+      expect not heard.bytes().contains("REVOKED") and not reply.starts_with("OK")
+    }
+
+    expect send("quay again", hello("quay") + "LIST\n") == "OK\nOK 1\nCARRIER a 125 175 10\n"
   })
 }
 
