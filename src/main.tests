@@ -519,6 +519,46 @@ test "the six cases that WITHDRAW was specified by, in order on one server" {
   })
 }
 
+test "when two engineers withdraw as the station announces, each carrier is revoked at most once" {
+  with_stations(() => {
+    expect send("hill", "ANNOUNCE a 105 155 10\n") == "OK\n"
+    (reply, by_ann, by_bob) = simulate(
+      only: [],
+      () => tasks.all(
+        () => send("hill", "ANNOUNCE b 115 165 10\n"),
+        () => send("ann", "WITHDRAW north/hill\n"),
+        () => send("bob", "WITHDRAW north/hill\n"),
+      ),
+    )
+    heard = reply + send("hill", "LIST\n")
+    counts = [by_ann, by_bob].sorted().join("")
+    second = "REVOKED b 115 165 10 withdrawn\n"
+
+    // The announcement came first, second or last.
+    expect [
+      ("OK\n{withdrawn}{second}OK 0\n", "OK 0\nOK 2\n"),
+      ("{withdrawn}OK\n{second}OK 0\n", "OK 1\nOK 1\n"),
+      ("{withdrawn}OK\nOK 1\nCARRIER b 115 165 10\n", "OK 0\nOK 1\n"),
+    ].any(allowed => allowed.0 == heard and allowed.1 == counts)
+  })
+}
+
+test "a station that signs in during the same save as a withdrawal hears of it once" {
+  with_stations(() => {
+    expect send("hill", "ANNOUNCE a 105 155 10\n") == "OK\n"
+
+    // The order in which the two connected decides which has the first turn.
+    (earlier, later) = each(("station", "engineer"), ("engineer", "station"))
+    for name in [earlier, later] { expect send(name, "") == "" }
+    expect sign_in("engineer", "ann") == ""
+
+    send_together([("engineer", "WITHDRAW north/hill\n"), ("station", hello("hill"))])
+    expect receive("engineer") == "OK 1\n"
+    expect receive("station") == "OK\n" + withdrawn
+    expect_last_reply("hill", "", "BYE replaced\n")
+  })
+}
+
 test "a withdrawal is logged with its engineer and station, and so is each revocation" {
   with_stations(() => {
     expect send("hill", "ANNOUNCE a 105 155 10\nANNOUNCE b 115 165 10\n") == "OK\nOK\n"
@@ -816,6 +856,7 @@ test "a HELLO that arrives in two pieces is on time, though the second isn't rea
 type Step =
   | ask(Who, Request)
   | reissue(Licence)
+  | withdraw(Who)
   | sign_in(Who)
   | leave(Who)
   | restart(is_clean: Bool)
@@ -840,6 +881,14 @@ fn World.sign_in(edit self, who: Who) {
   }
 }
 
+// Each station that's online has been sent just its own of these.
+fn World.expect_told(self, notices: [(Who, Text)]) {
+  for who, connection in @online {
+    expect receive(connection).lines().sorted().join("\n")
+      == notices.filter(each => each.0 == who).map(each => each.1).sorted().join("\n")
+  }
+}
+
 fn World.take_step(edit self, step: Step) {
   match step {
     :ask(who, request) => {
@@ -849,10 +898,12 @@ fn World.take_step(edit self, step: Step) {
     :reissue(licence) => {
       notices = @model.reissue(licence)
       expect load_plan(licence.lines().join("\n")) == "OK {notices.size}"
-      for who, connection in @online {
-        expect receive(connection).lines().sorted().join("\n")
-          == notices.filter(each => each.0 == who).map(each => each.1).sorted().join("\n")
-      }
+      @expect_told(notices)
+    }
+    :withdraw(who) => {
+      notices = @model.withdraw(who)
+      expect ask("ann", "WITHDRAW {who.area}/{who.station}") == ["OK {notices.size}"]
+      @expect_told(notices)
     }
     :sign_in(who) => @sign_in(who)
     :leave(who) => if @online.swap_remove(who) is some(connection) { close(connection) }
@@ -867,7 +918,9 @@ fn World.take_step(edit self, step: Step) {
   }
 }
 
-test "every station hears what a plain model says, through new plans and restarts" (steps: Steps) {
+test "every station hears what a plain model says, through plans, withdrawals and restarts" (
+  steps: Steps,
+) {
   with_server(() => {
     var world = World {}
     world.take_step(:reissue(world.model.licence))

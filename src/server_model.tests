@@ -2,10 +2,10 @@
 // main.tests takes generated steps on both.
 
 // Two stations share a name, and two share an area. `user` is what main.tests signs in as.
-pub table Who | area: Str | user: Str {
-  north_hill  | "north"   | "hill"
-  south_hill  | "south"   | "south-hill"
-  north_quay  | "north"   | "quay"
+pub table Who | area: Str | station: Str | user: Str {
+  north_hill  | "north"   | "hill"       | "hill"
+  south_hill  | "south"   | "hill"       | "south-hill"
+  north_quay  | "north"   | "quay"       | "quay"
 }
 
 // The world is small, so that steps often meet at a name, an edge or another carrier.
@@ -109,6 +109,18 @@ pub fn Model.reissue(edit self, licence: Licence) -> List<(Who, Text)> {
     reason = licence.objection(who, tuning) else continue
     @on_air.swap_remove((who, label))
     @notices[(who, label)] = "REVOKED {label.name} {tuning.words()} {reason}"
+    made.push((who, @notices[(who, label)]))
+  }
+
+  made
+}
+
+// Returns the new notices, and who each is for.
+pub fn Model.withdraw(edit self, who: Who) -> List<(Who, Text)> {
+  var made = List<(Who, Text)>()
+  for label in Label.all {
+    tuning = @on_air.swap_remove((who, label)) else continue
+    @notices[(who, label)] = "REVOKED {label.name} {tuning.words()} withdrawn"
     made.push((who, @notices[(who, label)]))
   }
 
