@@ -39,6 +39,21 @@ def short_of_memory():
         assert sorted(Client(RURAL[0]).read(len(notices))) == notices
 
 
+def withdrawn_when_short():
+    """Every station can be withdrawn once announcements are refused, and that's kept."""
+    notices = [f"REVOKED {carrier(n)} withdrawn" for n in range(MAX_PER_STATION)]
+    with running_server("--data", "withdrawn", STET_MEMORY="24M"):
+        ann = Client("ann")
+        assert ann.load_plan([f"BLOCK rural-{i} 0 2000000" for i in range(100)]) == "OK 0"
+        accepted = fill_memory()
+        full_stations, rest = divmod(accepted, MAX_PER_STATION)
+        replies = ann.ask(*(f"WITHDRAW {name}" for name in RURAL[: full_stations + 1]))
+        assert replies == [f"OK {MAX_PER_STATION}"] * full_stations + [f"OK {rest}"]
+
+    with running_server("--data", "withdrawn", STET_MEMORY="24M"):
+        assert sorted(Client(RURAL[0]).read(len(notices))) == notices
+
+
 def emptied_after_running_short():
     """Once the revoked carriers have been dropped, their room is there for new ones."""
     blocks = [f"BLOCK rural-{i} 0 2000000" for i in range(100)]
@@ -60,4 +75,5 @@ def emptied_after_running_short():
 
 write_tokens(RURAL)
 short_of_memory()
+withdrawn_when_short()
 emptied_after_running_short()

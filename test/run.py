@@ -45,6 +45,33 @@ def full_area():
             stop(server)
 
 
+def withdraw_a_full_area():
+    """Withdraws every station of a full area in one burst, with half of them offline."""
+    numbers = range(MAX_PER_AREA)
+    shares = [numbers[i : i + MAX_PER_STATION] for i in numbers[::MAX_PER_STATION]]
+    notices = [[f"REVOKED {carrier(n)} withdrawn" for n in share] for share in shares]
+    with running_server("--data", "withdrawn"):
+        ann, stations = Client("ann"), [Client(name) for name in CITY]
+        assert ann.load_plan(["BLOCK city 0 2000000"]) == "OK 0"
+        for station, share in zip(stations, shares):
+            assert set(station.ask(*(f"ANNOUNCE {carrier(n)}" for n in share))) == {"OK"}
+        del stations[len(CITY) // 2 :], station
+
+        with timed("withdraw a full area"):
+            replies = ann.ask(*(f"WITHDRAW {name}" for name in CITY))
+        assert replies == [f"OK {len(share)}" for share in shares]
+        for station, expected in zip(stations, notices):
+            assert sorted(station.read(len(expected))) == expected
+
+    for source in ["a kill", "a shutdown"]:
+        with running_server("--data", "withdrawn") as server:
+            for name, expected in zip(CITY, notices):
+                station = Client(name)
+                assert sorted(station.read(len(expected))) == expected, source
+                assert station.ask("LIST") == ["OK 0"], source
+            stop(server)
+
+
 def longest_listings():
     """A client has room for a whole turn's replies, even when their lines are the longest."""
     blocks = [f"BLOCK {i:032} 2999999999 3000000000" for i in range(MAX_BLOCKS)]
@@ -107,6 +134,7 @@ def many_stations():
 
 write_tokens(CITY + RURAL)
 full_area()
+withdraw_a_full_area()
 longest_listings()
 station_that_never_reads()
 many_stations()
