@@ -271,13 +271,17 @@ fn Hub.report_failure(edit self, id: SessionId, call: engine.Call, cause: error.
     @end(link.id, :unavailable)
   }
 
-  if call is :execute(:reissue(_, _)) {
-    online = copy @links
-    for _, link in online {
-      invariant every station, remaining in @links { _rest.get(station) == remaining }
+  if call is :execute(:reissue(_, _)) { @end_stations() }
+}
 
-      @end(link.id, :unavailable)
-    }
+fn Hub.end_stations(edit self) {
+  claim every station: Station { not @links.has(station) }
+
+  online = copy @links
+  for _, link in online {
+    invariant every station, remaining in @links { _rest.get(station) == remaining }
+
+    @end(link.id, :unavailable)
   }
 }
 
