@@ -10,8 +10,11 @@ None.
 4. A station is told of each of its revocations, withdrawn carriers included, and why, even if it was offline at the time or the server has restarted.
 5. Whatever the server has confirmed is still so after a restart, and a request that it refused changes nothing.
 6. A station that doesn't read never holds up the others.
-7. Only an engineer changes the plan or withdraws a station's carriers, and only a station announces, retunes or drops its own carriers.
+7. Only an engineer changes the plan or the proposal, tries a plan or withdraws a station's carriers, and only a station announces, retunes or drops its own carriers.
 8. A withdrawal revokes exactly the named station's accepted carriers, and leaves every other declaration and revocation as it was.
+9. Trying, proposing or cancelling a plan never changes the current plan, a declaration or a revocation.
+10. A station that has read all it was sent holds a warning for exactly those of its carriers that `ENACT` would revoke, even after being offline or a restart.
+11. `ENACT` revokes exactly the carriers at risk, and never more than its limit.
 
 ## Other rules
 - Both halves must be in the same block, so a paired licence is written as one block. Written as two, it licenses no carrier, and loading it revokes all of the area's without warning.
@@ -32,14 +35,20 @@ None.
 - Everyone signs in by the token file, which gives each station its area.
 - A station has one session, and a new one replaces the old. The token file is only read at the start.
 - A name may have several tokens. The server won't start if a name has both role 1 and role 2, or neither. A token with any other role gets `BYE bad-token`.
-- A draft belongs to its session, and is gone after `COMMIT`, whatever the reply. If two engineers commit, the later plan stands.
-- If it's unknown whether a new plan was saved, every station is disconnected, so that it learns of any revocations by signing in again. If that's unknown of a withdrawal, just the named station is. The engineer is disconnected in both cases.
-- When memory is short, from about 70% of the limit, `ANNOUNCE` gets `try-later`, even a repeated one. Retunes, drops, withdrawals and new plans still go through, and drops make room again.
+- A draft belongs to its session, and is gone after `COMMIT` or `PROPOSE`, whatever the reply. If two engineers commit, the later plan stands.
+- Announcements and retunes are judged by the current plan alone. A carrier at risk keeps its spectrum, and is in `LIST`.
+- `COMMIT` and `WITHDRAW` leave the proposal standing, so a later `ENACT` replaces a plan that was committed meanwhile.
+- `ENACT` loads whatever is proposed when it runs, whoever proposed it, and never the engineer's own draft. Its limit is the only check that this is the plan that was meant.
+- `IMPACT` sorts names by their bytes, as `LIST` does, so `North` comes before `east`. `IMPACT area` takes any valid name, licensed or not.
+- A retune to the same numbers sends no new `WARNING`. After `HELLO`, a station's revocations come before its warnings.
+- If it's unknown whether a `COMMIT`, `PROPOSE`, `CANCEL` or `ENACT` was saved, every station is disconnected, so that it learns of any revocations and warnings by signing in again. If that's unknown of a withdrawal, just the named station is. The engineer is disconnected in both cases.
+- When memory is short, from about 70% of the limit, `ANNOUNCE` gets `try-later`, even a repeated one. Retunes, drops, withdrawals, new plans, `PROPOSE`, `CANCEL` and `ENACT` still go through, and drops make room again.
 - The register is saved whole, which works up to about a quarter of the memory limit, and nothing stops it growing past that. README.md has the warning. A regional operator's register is far smaller.
 - A client is too slow once 256 KiB of output (16 MiB for an engineer) is waiting beyond what the system's socket buffers hold, or once output has waited there for 30 s with none being read.
 - Clients take turns, of at most 8 requests each.
-- A station whose revocations can't be looked up as it signs in gets `BYE unavailable`.
+- A station whose revocations and warnings can't be looked up as it signs in gets `BYE unavailable`.
 - A client has 10 s to send its `HELLO`, however long the server takes to get to it, and may then be silent for any length of time. Past 10,000 connections, new clients wait.
-- A name has 1 to 32 letters, digits, `-`, `_` or `.`, and case matters. A number is from 0 to 3,000,000,000, a bandwidth is at least 1, and a block's low edge is below its high one. A plan has at most 10,000 blocks. A line ends in LF or CR LF, has at most 512 bytes with that ending, and can't be blank. It may have extra spaces or tabs around its words, and a number may have leading zeros.
+- A name has 1 to 32 letters, digits, `-`, `_` or `.`, and case matters. A number, even `ENACT`'s limit, is from 0 to 3,000,000,000, a bandwidth is at least 1, and a block's low edge is below its high one. A plan has at most 10,000 blocks. A line ends in LF or CR LF, has at most 512 bytes with that ending, and can't be blank. It may have extra spaces or tabs around its words, and a number may have leading zeros.
 - The log has a line for each withdrawal, with the engineer and the station, even if it revokes nothing, and one for each revocation.
+- The log has a line for each `PROPOSE`, `CANCEL` and `ENACT`, with the engineer and any refusal. `IMPACT` and warnings aren't logged.
 - The log isn't the record. Its lines are dropped if they aren't read in time, and a crash just after a save can lose that change's lines.
