@@ -590,9 +590,17 @@ const old_file_1 =
     + "82802a12b2606282df30c48241614468696c6c823b8bd3cbc0f2ae830106a53842eefb4a189b1869822d61ce"
     + "b7183262456e6f727468a102d0252084186e18c80a0a323138343231333439362031200a"
 
-fn with_old_data(scenario: fn()) {
+// The second of those files from the last release without PROPOSE, whose first is the same.
+const file_1_with_withdrawal =
+  "0a0a0a0a0a0a0a0a0a0a0a0a0a0a0a0a0a0a0a0a0a0a0a0a0a0a0a0a0a0a0a0a0a0a0a0a0a0a0a0a0a0a0a0a"
+    + "0a0a33363337303637313434202332203139340a0a393535333436353220302053824406d97062456e6f7274"
+    + "6882802a12b26282df30c48241614468696c6c830106a53842eefb4a189b18696282df30c482416144717561"
+    + "79823b8bd3cbc09661830106a53842eefb4a18af187d822d61ceb7183262456e6f727468a102d02520841864"
+    + "18c80a0a323138343231333439362031200a"
+
+fn with_old_data(file_1_hex: Str, scenario: fn()) {
   file_0 = codec.from_hex(old_file_0) else panic("it's hex")
-  file_1 = codec.from_hex(old_file_1) else panic("it's hex")
+  file_1 = codec.from_hex(file_1_hex) else panic("it's hex")
   scenarios.run(
     main,
     settings: settings,
@@ -604,7 +612,7 @@ fn with_old_data(scenario: fn()) {
 const old_notices = "REVOKED a 105 145 10 wrong-spacing\nREVOKED b 105 155 10 outside-blocks\n"
 
 test "what an earlier release saved opens with its plan, carriers and revocations" {
-  with_old_data(() => {
+  with_old_data(old_file_1, () => {
     expect send("ann", hello("ann") + "SHOW\n") == "OK\nOK 2\nPLAN 50\nBLOCK north 110 200\n"
     expect send("hill", hello("hill") + "LIST\n") == "OK\n{old_notices}OK 1\nCARRIER c 115 165 10\n"
     expect send("quay", hello("quay") + "LIST\n") == "OK\nOK 1\nCARRIER a 125 175 10\n"
@@ -614,11 +622,19 @@ test "what an earlier release saved opens with its plan, carriers and revocation
 }
 
 test "a carrier that an earlier release saved can be withdrawn, beside its older revocations" {
-  with_old_data(() => {
+  with_old_data(old_file_1, () => {
     expect send("ann", hello("ann") + "WITHDRAW north/hill\n") == "OK\nOK 1\n"
     if each(true, false) { send_sigterm() } else { power_loss() }
     start([])
     expect sign_in("hill", "hill") == old_notices + "REVOKED c 115 165 10 withdrawn\n"
+  })
+}
+
+test "what the release before PROPOSE saved opens with its plan, carriers and withdrawals" {
+  with_old_data(file_1_with_withdrawal, () => {
+    expect send("ann", hello("ann") + "SHOW\n") == "OK\nOK 2\nPLAN 50\nBLOCK north 100 200\n"
+    expect send("hill", hello("hill") + "LIST\n") == "OK\nOK 1\nCARRIER a 105 155 10\n"
+    expect sign_in("quay", "quay") == "REVOKED a 125 175 10 withdrawn\n"
   })
 }
 
