@@ -195,9 +195,13 @@ pub spec fn Area.is_enforced(
     and every id: CarrierId { made.get(id) == before.revocation_due(name, plan, id) }
 }
 
-// Revokes the carriers that break `plan`, and returns them. `name` is this area's.
-pub fn Area.enforce(edit self, name: Name, plan: Plan) -> Revocations {
-  claim @is_enforced(old self, name, plan, result)
+pub fn Area.count_at_risk(self, name: Name, plan: Plan) -> Int {
+  @accepted.count((_, carrier) => plan.breach(name, carrier) is not none)
+}
+
+// Returns the revocations that `plan` would make. `name` is this area's.
+pub fn Area.at_risk(self, name: Name, plan: Plan) -> Revocations {
+  claim every id: CarrierId { result.get(id) == @revocation_due(name, plan, id) }
 
   var due: Revocations = Map()
   for id, carrier in @accepted {
@@ -210,6 +214,14 @@ pub fn Area.enforce(edit self, name: Name, plan: Plan) -> Revocations {
     }
   }
 
+  due
+}
+
+// Revokes the carriers that break `plan`, and returns them.
+pub fn Area.enforce(edit self, name: Name, plan: Plan) -> Revocations {
+  claim @is_enforced(old self, name, plan, result)
+
+  due = @at_risk(name, plan)
   @revoke(due)
   due
 }

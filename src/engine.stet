@@ -6,7 +6,7 @@ import server/state_machine
 import ./area { CarrierId, Refusal, Revocations }
 import ./carrier { Carrier }
 import ./plan { Plan }
-import ./register { Register }
+import ./register { Impact, Register }
 import ./units { Name, Station }
 
 // What a station does to one of its carriers.
@@ -19,9 +19,18 @@ pub type Command =
 
 pub Command is Bytes
 
-pub type Query = plan | carriers(Station) | revocations(Station)
+// `impact` is about one area or all of them, and judges by the engineer's draft if there is one.
+pub type Query = plan | impact(area: Name?, draft: Plan?) | carriers(Station) | revocations(Station)
+
 pub type Answer = declared | revoked(by_area: Map<Name, Revocations>)
-pub type QueryResult = plan(Plan) | carriers(Map<CarrierId, Carrier>) | revocations(Revocations)
+
+pub type QueryResult =
+  | plan(Plan)
+  | impact(by_area: Map<Name, Impact>)
+  | at_risk(area: Name, risks: Revocations)
+  | no_proposal
+  | carriers(Map<CarrierId, Carrier>)
+  | revocations(Revocations)
 
 pub type Call = state_machine.Call<Command, Query>
 pub type Reply = state_machine.Reply<Answer, Refusal, QueryResult>
@@ -99,6 +108,14 @@ fn look_up(state: Register, query: Query) -> QueryResult {
 
   match query {
     :plan => :plan(state.plan)
+    :impact(area, draft) => {
+      plan = draft else return :no_proposal
+      if area is some(name) {
+        :at_risk(name, state.at_risk(plan, name))
+      } else {
+        :impact(state.impact(plan))
+      }
+    }
     :carriers(station) => :carriers(state.carriers_of(station))
     :revocations(station) => :revocations(state.revocations_of(station))
   }

@@ -240,6 +240,9 @@ fn Hub.deliver(edit self, id: SessionId, call: engine.Call, reply: engine.Reply)
       @send(id, protocol.refused(refusal))
     }
     :looked_up(:plan(plan)) => @send(id, protocol.plan_listing(plan))
+    :looked_up(:impact(by_area)) => @send(id, protocol.impact_listing(by_area))
+    :looked_up(:at_risk(area, risks)) => @send(id, protocol.risk_listing(area, risks))
+    :looked_up(:no_proposal) => @send(id, protocol.no_proposal)
     :looked_up(:carriers(carriers)) => @send(id, protocol.carrier_listing(carriers))
     :looked_up(:revocations(revocations)) => {
       :look_up(:revocations(station)) = call else panic("a result answers its own query")

@@ -574,6 +574,34 @@ test "a withdrawal is logged with its engineer and station, and so is each revoc
   })
 }
 
+// ## Proposals
+
+// The same as `with_stations`, with carriers of which `narrower_plan` would revoke just hill's a.
+fn with_carriers(scenario: fn()) {
+  with_stations(() => {
+    expect send("hill", "ANNOUNCE a 105 155 10\nANNOUNCE b 115 165 10\n") == "OK\nOK\n"
+    expect send("farm", "ANNOUNCE a 105 155 10\n") == "OK\n"
+    scenario()
+  })
+}
+
+test "an engineer tries a draft as it grows, and nobody else hears of it" {
+  with_carriers(() => {
+    expect send("ann", "PLAN 50\nIMPACT\nBLOCK north 110 200\nIMPACT\n")
+      == "OK\nOK 2\nAREA north 2 2\nAREA south 1 1\nOK\nOK 2\nAREA north 1 2\nAREA south 1 1\n"
+    expect send("ann", "BLOCK south 100 200\nIMPACT north\nIMPACT south\nIMPACT west\n")
+      == "OK\nOK 1\nRISK north/hill a 105 155 10 outside-blocks\nOK 0\nOK 0\n"
+    expect send("bob", "IMPACT\nIMPACT north\n") == "ERR no-proposal\n".repeat(2)
+    expect [receive("hill"), receive("farm")] == ["", ""]
+
+    // The draft is still whole, and a carrier that's been revoked is no longer counted.
+    expect send("ann", "COMMIT\nIMPACT\n") == "OK 1\nERR no-proposal\n"
+    expect send("ann", "PLAN 40\nBLOCK north 100 200\nIMPACT\nIMPACT north\n")
+      == "OK\nOK\nOK 2\nAREA north 1 1\nAREA south 1 1\n"
+        + "OK 1\nRISK north/hill b 115 165 10 wrong-spacing\n"
+  })
+}
+
 // ## Data from an earlier release
 
 // The two files that the last release without WITHDRAW left at a clean stop, in hex.

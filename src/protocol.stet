@@ -1,8 +1,9 @@
 // Reads requests from lines, and writes what's sent back. README.md describes the protocol.
-import ./area { CarrierId, Refusal, Revocation }
+import ./area { CarrierId, Refusal, Revocation, Revocations }
 import ./carrier { Bandwidth, Carrier }
 import ./engine { Change }
 import ./plan { Block, Plan, Reason }
+import ./register { Impact }
 import ./units { Khz, Name, Station, parse_station }
 
 pub const max_line_size = 512
@@ -17,6 +18,7 @@ pub type EngineerRequest =
   | commit_plan
   | show_plan
   | withdraw(Station)
+  | impact(area: Name?)
 
 // Why the server ends a session.
 pub table Ending  | word: Str {
@@ -46,6 +48,8 @@ pub fn parse(line: [u8]) -> Request? {
     ["COMMIT"] => :engineer(:commit_plan)
     ["SHOW"] => :engineer(:show_plan)
     ["WITHDRAW", station] => :engineer(:withdraw(try parse_station(station)))
+    ["IMPACT"] => :engineer(:impact(none))
+    ["IMPACT", area] => :engineer(:impact(some(try Name.of(area))))
     else => none
   }
 }
@@ -72,6 +76,7 @@ fn parse_block(low_word: Str, high_word: Str) -> Block? {
 
 pub const ok = "OK\n"
 pub const try_later = "ERR try-later\n"
+pub const no_proposal = "ERR no-proposal\n"
 
 pub table reason_word(reason: Reason) -> Str {
   :unlicensed_area => "unlicensed-area"
@@ -97,7 +102,7 @@ pub fn refused(refusal: Refusal) -> Text { "ERR {refusal_word(refusal)}\n" }
 pub fn revoked(count: Int) -> Text { "OK {count}\n" }
 
 pub fn notice(name: Name, revocation: Revocation) -> Text {
-  "REVOKED {describe(name, revocation.carrier)} {reason_word(revocation.reason)}\n"
+  "REVOKED {describe_with_reason(name, revocation)}\n"
 }
 
 pub fn goodbye(ending: Ending) -> Text { "BYE {ending.word}\n" }
@@ -114,6 +119,25 @@ pub fn plan_listing(plan: Plan) -> Text {
 
 pub fn carrier_listing(carriers: Map<CarrierId, Carrier>) -> Text {
   listing(carriers.map((id, carrier) => "CARRIER {describe(id.name, carrier)}\n").sorted())
+}
+
+// Sorting the lines sorts by their names, since a space comes before any character of a name.
+pub fn impact_listing(by_area: Map<Name, Impact>) -> Text {
+  listing(
+    by_area.map((area, impact) => "AREA {area} {impact.at_risk} {impact.accepted}\n").sorted()
+  )
+}
+
+pub fn risk_listing(area: Name, risks: Revocations) -> Text {
+  listing(
+    risks
+      .map((id, risk) => "RISK {area}/{id.station} {describe_with_reason(id.name, risk)}\n")
+      .sorted()
+  )
+}
+
+fn describe_with_reason(name: Name, revocation: Revocation) -> Text {
+  "{describe(name, revocation.carrier)} {reason_word(revocation.reason)}"
 }
 
 fn describe(name: Name, carrier: Carrier) -> Text {

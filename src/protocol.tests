@@ -27,6 +27,8 @@ test "every engineer's request is read as it was written" (
   expect parse("BLOCK {area} {block.low} {block.high}") == :engineer(:add_block(area, block))
   expect parse("COMMIT") == :engineer(:commit_plan)
   expect parse("SHOW") == :engineer(:show_plan)
+  expect parse("IMPACT") == :engineer(:impact(none))
+  expect parse("IMPACT {area}") == :engineer(:impact(area))
 }
 
 test "a withdrawal is read as it was written" (area: Spelling, name: Spelling) {
@@ -47,6 +49,7 @@ test "a token is read as it was written, though it needn't be a name" {
 // The requests that have a name, with * in its place.
 const with_name: List<Str> = [
   "ANNOUNCE * 1 2 3", "RETUNE * 1 2 3", "DROP *", "BLOCK * 1 2", "WITHDRAW */b", "WITHDRAW a/*",
+  "IMPACT *",
 ]
 
 test "a name has at most 32 characters" {
@@ -125,4 +128,22 @@ test "a listing of carriers is sorted by name, even where one name begins anothe
   carriers = Map.of(names, name => (CarrierId { station: "hill", name }, carrier))
   expect carrier_listing(carriers)
     == "OK 6\n" + ["B", "a", "a-", "a.", "a0", "b"].map(name => "CARRIER {name} 1 2 3\n").join("")
+}
+
+test "an impact is sorted by area, or by station and then carrier, even where one name begins another" {
+  names: List<Name> = ["b", "a.", "a0", "a", "a-", "B"]
+  in_order = ["B", "a", "a-", "a.", "a0", "b"]
+  expect impact_listing(Map.of(names, name => (name, Impact { at_risk: 1, accepted: 2 })))
+    == "OK 6\n" + in_order.map(name => "AREA {name} 1 2\n").join("")
+
+  risk = Revocation {
+    carrier: Carrier { uplink: 1, downlink: 2, bandwidth: 3 },
+    reason: :wrong_spacing,
+  }
+
+  ids = names.flat_map(name => names.map(station => CarrierId { station, name }))
+  lines = in_order.flat_map(
+    station => in_order.map(name => "RISK x/{station} {name} 1 2 3 wrong-spacing\n")
+  )
+  expect risk_listing("x", Map.of(ids, id => (id, risk))) == "OK 36\n" + lines.join("")
 }

@@ -13,6 +13,9 @@ pub type Register { pub readonly plan: Plan = Plan {}, pub readonly areas: Map<N
 
 pub Register is Bytes
 
+// How many of an area's accepted carriers a plan would revoke.
+pub data Impact { at_risk: Int, accepted: Int }
+
 pub fn Register.new() -> Register { Register {} }
 
 pub spec fn Register.accepted(self, area: Name, id: CarrierId) -> Carrier? {
@@ -201,4 +204,31 @@ pub fn Register.withdraw(edit self, station: Station) -> Map<Name, Revocations> 
 
 pub spec fn reported(revoked: Map<Name, Revocations>, area: Name, id: CarrierId) -> Revocation? {
   (try revoked.get(area)).get(id)
+}
+
+// The revocation that `plan` would make of this carrier.
+pub spec fn Register.risk_under(self, plan: Plan, area: Name, id: CarrierId) -> Revocation? {
+  carrier = try @accepted(area, id)
+  Revocation { carrier, reason: try plan.breach(area, carrier) }
+}
+
+// Returns the revocations that `plan` would make in one area.
+pub fn Register.at_risk(self, plan: Plan, area: Name) -> Revocations {
+  claim every id: CarrierId { result.get(id) == @risk_under(plan, area, id) }
+
+  found = @areas.get(area) else return Map()
+  found.at_risk(area, plan)
+}
+
+// Has just the areas in which `plan` would revoke something.
+pub fn Register.impact(self, plan: Plan) -> Map<Name, Impact> {
+  var by_area = Map<Name, Impact>()
+  for name, area in @areas {
+    at_risk = area.count_at_risk(name, plan)
+    if at_risk > 0 {
+      by_area[name] = Impact { at_risk, accepted: area.accepted.size }
+    }
+  }
+
+  by_area
 }

@@ -32,7 +32,7 @@ pub type Session {
 pub spec fn may_call(caller: Caller?, call: engine.Call) -> Bool {
   match call {
     :execute(:reissue(engineer, _) | :withdraw(engineer, _)) => caller == :engineer(engineer)
-    :look_up(:plan) => caller is some(:engineer(_))
+    :look_up(:plan | :impact(_, _)) => caller is some(:engineer(_))
     :execute(:declare(station, _, _)) => caller == :station(station)
     :look_up(:carriers(station) | :revocations(station)) => caller == :station(station)
   }
@@ -152,5 +152,6 @@ fn engineer_action(engineer: Str, edit open_draft: Draft?, request: EngineerRequ
     }
     :show_plan => :call(:look_up(:plan))
     :withdraw(station) => :call(:execute(:withdraw(engineer, station)))
+    :impact(area) => :call(:look_up(:impact(area, open_draft?.plan)))
   }
 }

@@ -61,6 +61,7 @@ test "each request is for one role, and for nobody who hasn't signed in" {
     ("PLAN 1\nBLOCK north 1 2\nCOMMIT\n", ann),
     ("SHOW\n", ann),
     ("WITHDRAW north/hill\n", ann),
+    ("IMPACT\nIMPACT north\n", ann),
   )
   expect last_action(role + requests) is some(:call(_))
   for hello in ["", ann, hill].filter(hello => hello != role) {
