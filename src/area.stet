@@ -27,6 +27,7 @@ pub type Refusal =
   | unknown_carrier
   | station_full
   | area_full
+  | no_proposal
 
 pub type Area {
   pub readonly accepted: Map<CarrierId, Carrier> = Map(),
@@ -79,10 +80,10 @@ pub spec fn Area.can_announce(self, id: CarrierId, carrier: Carrier) -> Bool {
       and @accepted.size < max_carriers_per_area)
 }
 
-// Whether a refusal of this carrier says something true. The area doesn't judge breaches.
+// Whether a refusal of this carrier says something true. The area doesn't judge plans.
 pub spec fn Area.justifies(self, refusal: Refusal, id: CarrierId, carrier: Carrier) -> Bool {
   match refusal {
-    :breach(_) => false
+    :breach(_) | :no_proposal => false
     :overlap => not @is_clear(id, carrier)
     :name_in_use => @accepted.get(id) is some(current) and current != carrier
     :revoked => @revoked.has(id)

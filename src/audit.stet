@@ -5,6 +5,7 @@ import ./area { Refusal }
 import ./callers { Caller }
 import ./carrier { Carrier }
 import ./engine { Answer, Call, Change, Command }
+import ./plan { Plan }
 import ./protocol
 import ./units { Name, Station }
 
@@ -17,6 +18,8 @@ pub fn answered(command: Command, answer: Answer) {
     :declare(_, _, :drop) => logging.info("dropped", command_fields(command))
     :reissue(_, _) => logging.info("plan loaded", command_fields(command))
     :withdraw(_, _) => logging.info("withdrawn", command_fields(command))
+    :propose(_, _) => logging.info("plan proposed", command_fields(command))
+    :cancel(_) => logging.info("proposal canceled", command_fields(command))
   }
 
   :revoked(revoked) = answer else return
@@ -58,13 +61,17 @@ fn command_fields(command: Command) -> Fields {
     :declare(station, name, :announce(carrier) | :retune(carrier)) =>
       name_fields(station, name) + tuning_fields(carrier)
     :declare(station, name, :drop) => name_fields(station, name)
-    :reissue(engineer, plan) => [
-      ("engineer", "{engineer}"),
-      ("spacing", "{plan.spacing}"),
-      ("areas", "{plan.blocks.size}"),
-    ]
+    :reissue(engineer, plan) => plan_fields(engineer, plan)
     :withdraw(engineer, station) => [("engineer", "{engineer}"), ("station", "{station}")]
+
+    // These name their request, since a refusal's or a failure's line wouldn't otherwise show it.
+    :propose(engineer, plan) => plan_fields(engineer, plan) + [("request", "PROPOSE")]
+    :cancel(engineer) => [("engineer", "{engineer}"), ("request", "CANCEL")]
   }
+}
+
+fn plan_fields(engineer: Str, plan: Plan) -> Fields {
+  [("engineer", "{engineer}"), ("spacing", "{plan.spacing}"), ("areas", "{plan.blocks.size}")]
 }
 
 fn name_fields(station: Station, name: Name) -> Fields {

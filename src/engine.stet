@@ -16,13 +16,25 @@ pub type Command =
   | declare(station: Station, name: Name, change: Change)
   | reissue(engineer: Text, plan: Plan)
   | withdraw(engineer: Text, station: Station)
+  | propose(engineer: Text, plan: Plan)
+  | cancel(engineer: Text)
 
 pub Command is Bytes
 
-// `impact` is about one area or all of them, and judges by the engineer's draft if there is one.
-pub type Query = plan | impact(area: Name?, draft: Plan?) | carriers(Station) | revocations(Station)
+// `impact` is about one area or all of them, and judges by the engineer's draft if there is one, or
+// else by the proposal.
+pub type Query =
+  | plan
+  | proposal
+  | impact(area: Name?, draft: Plan?)
+  | carriers(Station)
+  | revocations(Station)
 
-pub type Answer = declared | revoked(by_area: Map<Name, Revocations>)
+pub type Answer =
+  | declared
+  | revoked(by_area: Map<Name, Revocations>)
+  | proposed(at_risk: Int)
+  | canceled
 
 pub type QueryResult =
   | plan(Plan)
@@ -47,6 +59,18 @@ fn execute(edit state: Register, command: Command) -> Answer fails Refusal {
   // Nor is a withdrawal, which revokes just the named station's accepted carriers.
   claim if command is :withdraw(_, station) {
     succeeds and result is :revoked(revoked) and state.is_withdrawn(old state, station, revoked)
+  }
+
+  // Neither of those touches the proposal.
+  claim if command is :reissue(_, _) | :withdraw(_, _) {
+    identical(state.proposal, old state.proposal)
+  }
+
+  // Proposing and cancelling change nothing but the proposal.
+  claim if command is :propose(_, plan) { succeeds and state.only_proposes(old state, plan) }
+  claim if command is :cancel(_) {
+    state.only_proposes(old state, none)
+      and if old state.proposal is none { fails :no_proposal } else { succeeds }
   }
 
   // A declaration is about the station's own carrier in its own area, and changes nothing else.
@@ -85,6 +109,15 @@ fn execute(edit state: Register, command: Command) -> Answer fails Refusal {
     }
     :reissue(_, plan) => :revoked(state.reissue(plan))
     :withdraw(_, station) => :revoked(state.withdraw(station))
+    :propose(_, plan) => {
+      state.propose(plan)
+      :proposed(state.count_at_risk(plan))
+    }
+    :cancel(_) => {
+      if state.proposal is none { fail Refusal.no_proposal }
+      state.propose(none)
+      :canceled
+    }
   }
 }
 
@@ -108,8 +141,9 @@ fn look_up(state: Register, query: Query) -> QueryResult {
 
   match query {
     :plan => :plan(state.plan)
+    :proposal => :plan(state.proposal else return :no_proposal)
     :impact(area, draft) => {
-      plan = draft else return :no_proposal
+      plan = draft else state.proposal else return :no_proposal
       if area is some(name) {
         :at_risk(name, state.at_risk(plan, name))
       } else {
@@ -121,8 +155,8 @@ fn look_up(state: Register, query: Query) -> QueryResult {
   }
 }
 
-// When memory is short, only announcements are refused. A new plan or a withdrawal has to go
-// through even then.
+// When memory is short, only announcements are refused. A new plan, a proposal or a withdrawal
+// has to go through even then.
 fn may_grow(command: Command) -> Bool { command is :declare(_, _, :announce(_)) }
 
 // Loads the register from `folder`, and keeps it there for as long as `serve` runs.

@@ -231,8 +231,10 @@ fn Hub.deliver(edit self, id: SessionId, call: engine.Call, reply: engine.Reply)
         :declared => @send(id, protocol.ok)
         :revoked(revoked) => {
           @notify(revoked)
-          @send(id, protocol.revoked(revoked.map((_, each) => each.size).sum()))
+          @send(id, protocol.counted(revoked.map((_, each) => each.size).sum()))
         }
+        :proposed(at_risk) => @send(id, protocol.counted(at_risk))
+        :canceled => @send(id, protocol.ok)
       }
     }
     :refused(refusal) => {
@@ -242,7 +244,7 @@ fn Hub.deliver(edit self, id: SessionId, call: engine.Call, reply: engine.Reply)
     :looked_up(:plan(plan)) => @send(id, protocol.plan_listing(plan))
     :looked_up(:impact(by_area)) => @send(id, protocol.impact_listing(by_area))
     :looked_up(:at_risk(area, risks)) => @send(id, protocol.risk_listing(area, risks))
-    :looked_up(:no_proposal) => @send(id, protocol.no_proposal)
+    :looked_up(:no_proposal) => @send(id, protocol.refused(:no_proposal))
     :looked_up(:carriers(carriers)) => @send(id, protocol.carrier_listing(carriers))
     :looked_up(:revocations(revocations)) => {
       :look_up(:revocations(station)) = call else panic("a result answers its own query")

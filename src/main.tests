@@ -39,6 +39,8 @@ fn with_stations(scenario: fn()) {
 // Returns the last line of the reply.
 fn load_plan(lines: Str) -> Text { send("ann", "{lines}\nCOMMIT\n").lines().last() else "" }
 
+fn propose(lines: Str) -> Text { send("ann", "{lines}\nPROPOSE\n").lines().last() else "" }
+
 fn hello(name: Str) -> Text { "HELLO secret-token-of-{name}\n" }
 
 // Sends text on the named connection, which stays open, and returns what arrives within a second.
@@ -602,6 +604,40 @@ test "an engineer tries a draft as it grows, and nobody else hears of it" {
   })
 }
 
+test "engineers share one proposal, which outlasts a restart and stands until it's canceled" {
+  with_carriers(() => {
+    expect send("bob", "PLAN 40\nPROPOSE\n") == "OK\nOK 3\n"
+    expect propose(narrower_plan) == "OK 1"
+    expect send("bob", "PLAN 50\nBLOCK north 0 200\nCOMMIT\nWITHDRAW north/quay\n")
+      == "OK\nOK\nOK 1\nOK 0\n"
+
+    if each(true, false) { send_sigterm() } else { power_loss() }
+    start([])
+    expect send("bob again", hello("bob") + "SHOW PROPOSED\nIMPACT\nIMPACT north\n")
+      == "OK\nOK 3\n{narrower_plan}\nOK 1\nAREA north 1 2\n"
+        + "OK 1\nRISK north/hill a 105 155 10 outside-blocks\n"
+    expect send("bob again", "CANCEL\n") == "OK\n"
+
+    power_loss()
+    start([])
+    expect send("ann again", hello("ann") + "SHOW PROPOSED\nIMPACT\nCANCEL\nSHOW\n")
+      == "OK\n" + "ERR no-proposal\n".repeat(3) + "OK 2\nPLAN 50\nBLOCK north 0 200\n"
+  })
+}
+
+test "what's done to the proposal is logged with its engineer and any refusal" {
+  with_carriers(() => {
+    since = checkpoint()
+    _ = propose(narrower_plan)
+    _ = send("bob", "IMPACT\nCANCEL\nCANCEL\n")
+    expect since.log_lines() == [
+      `info: plan proposed engineer="ann" spacing=50 areas=2 request=PROPOSE`,
+      `info: proposal canceled engineer="bob" request=CANCEL`,
+      `info: refused engineer="bob" request=CANCEL reason="no-proposal"`,
+    ]
+  })
+}
+
 // ## Data from an earlier release
 
 // The two files that the last release without WITHDRAW left at a clean stop, in hex.
@@ -661,6 +697,7 @@ test "a carrier that an earlier release saved can be withdrawn, beside its older
 test "what the release before PROPOSE saved opens with its plan, carriers and withdrawals" {
   with_old_data(file_1_with_withdrawal, () => {
     expect send("ann", hello("ann") + "SHOW\n") == "OK\nOK 2\nPLAN 50\nBLOCK north 100 200\n"
+    expect send("ann", "SHOW PROPOSED\n") == "ERR no-proposal\n"
     expect send("hill", hello("hill") + "LIST\n") == "OK\nOK 1\nCARRIER a 105 155 10\n"
     expect sign_in("quay", "quay") == "REVOKED a 125 175 10 withdrawn\n"
   })

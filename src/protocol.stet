@@ -19,6 +19,9 @@ pub type EngineerRequest =
   | show_plan
   | withdraw(Station)
   | impact(area: Name?)
+  | propose
+  | show_proposal
+  | cancel
 
 // Why the server ends a session.
 pub table Ending  | word: Str {
@@ -50,6 +53,9 @@ pub fn parse(line: [u8]) -> Request? {
     ["WITHDRAW", station] => :engineer(:withdraw(try parse_station(station)))
     ["IMPACT"] => :engineer(:impact(none))
     ["IMPACT", area] => :engineer(:impact(some(try Name.of(area))))
+    ["PROPOSE"] => :engineer(:propose)
+    ["SHOW", "PROPOSED"] => :engineer(:show_proposal)
+    ["CANCEL"] => :engineer(:cancel)
     else => none
   }
 }
@@ -76,7 +82,6 @@ fn parse_block(low_word: Str, high_word: Str) -> Block? {
 
 pub const ok = "OK\n"
 pub const try_later = "ERR try-later\n"
-pub const no_proposal = "ERR no-proposal\n"
 
 pub table reason_word(reason: Reason) -> Str {
   :unlicensed_area => "unlicensed-area"
@@ -94,12 +99,13 @@ pub fn refusal_word(refusal: Refusal) -> Str {
     :unknown_carrier => "unknown-carrier"
     :station_full => "station-full"
     :area_full => "area-full"
+    :no_proposal => "no-proposal"
   }
 }
 
 pub fn refused(refusal: Refusal) -> Text { "ERR {refusal_word(refusal)}\n" }
 
-pub fn revoked(count: Int) -> Text { "OK {count}\n" }
+pub fn counted(count: Int) -> Text { "OK {count}\n" }
 
 pub fn notice(name: Name, revocation: Revocation) -> Text {
   "REVOKED {describe_with_reason(name, revocation)}\n"

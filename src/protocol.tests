@@ -29,6 +29,9 @@ test "every engineer's request is read as it was written" (
   expect parse("SHOW") == :engineer(:show_plan)
   expect parse("IMPACT") == :engineer(:impact(none))
   expect parse("IMPACT {area}") == :engineer(:impact(area))
+  expect parse("PROPOSE") == :engineer(:propose)
+  expect parse("SHOW PROPOSED") == :engineer(:show_proposal)
+  expect parse("CANCEL") == :engineer(:cancel)
 }
 
 test "a withdrawal is read as it was written" (area: Spelling, name: Spelling) {
@@ -112,6 +115,8 @@ test "a request has just its own words, with any spaces or tabs around them" {
     "COMMIT",
     "SHOW",
     "WITHDRAW a/b",
+    "PROPOSE",
+    "CANCEL",
   )
   expect parse(line) is not none
   expect parse(" {line.replace(" ", " \t ")}\t") == parse(line)

@@ -1,11 +1,15 @@
-// All that the server saves: the current plan, and each area's declarations.
+// All that the server saves: the current plan, any proposed one, and each area's declarations.
 import bytes { Bytes }
 import ./area { Area, CarrierId, Refusal, Revocation, Revocations }
 import ./carrier { Carrier }
 import ./plan { Plan }
 import ./units { Name, Station }
 
-pub type Register { pub readonly plan: Plan = Plan {}, pub readonly areas: Map<Name, Area> = Map() }
+pub type Register {
+  pub readonly plan: Plan = Plan {},
+  pub readonly areas: Map<Name, Area> = Map(),
+  pub readonly proposal: Plan? = none,
+}
   // The current plan allows every accepted carrier.
   claim every name, area in @areas {
     every _, carrier in area.accepted { @plan.breach(name, carrier) is none }
@@ -26,15 +30,17 @@ pub spec fn Register.revoked(self, area: Name, id: CarrierId) -> Revocation? {
   (try @areas.get(area)).revoked.get(id)
 }
 
-// Whether the plan, and every carrier but this one, are as they were in `before`.
+// Whether the plan, the proposal and every carrier but this one, are as they were in `before`.
 pub spec fn Register.differs_only_at(self, before: Register, area: Name, id: CarrierId) -> Bool {
-  identical(@plan, before.plan) and every other_area: Name {
-    every other: CarrierId {
-      (other_area == area and other == id)
-        or (@accepted(other_area, other) == before.accepted(other_area, other)
-          and @revoked(other_area, other) == before.revoked(other_area, other))
+  identical(@plan, before.plan)
+    and identical(@proposal, before.proposal)
+    and every other_area: Name {
+      every other: CarrierId {
+        (other_area == area and other == id)
+          or (@accepted(other_area, other) == before.accepted(other_area, other)
+            and @revoked(other_area, other) == before.revoked(other_area, other))
+      }
     }
-  }
 }
 
 // Whether a refusal of this carrier says something true. A breach of the plan comes before all
@@ -142,6 +148,7 @@ pub spec fn Register.is_reissued(
 // Puts a plan in force, and returns the carriers that it revoked in each area.
 pub fn Register.reissue(edit self, plan: Plan) -> Map<Name, Revocations> {
   claim @is_reissued(old self, plan, result)
+  claim identical(@proposal, old @proposal)
 
   var revoked = Map<Name, Revocations>()
   for name, edit area in @areas {
@@ -193,6 +200,7 @@ pub spec fn Register.is_withdrawn(
 // Revokes a station's accepted carriers, and returns them by area, as `reissue` does.
 pub fn Register.withdraw(edit self, station: Station) -> Map<Name, Revocations> {
   claim @is_withdrawn(old self, station, result)
+  claim identical(@proposal, old @proposal)
 
   var revoked = Map<Name, Revocations>()
   if edit @areas.get(station.area) is some(area) {
@@ -231,4 +239,22 @@ pub fn Register.impact(self, plan: Plan) -> Map<Name, Impact> {
   }
 
   by_area
+}
+
+pub fn Register.count_at_risk(self, plan: Plan) -> Int {
+  @areas.map((name, area) => area.count_at_risk(name, plan)).sum()
+}
+
+// Whether this is `before` with `proposal` in place of its own, and nothing else changed.
+pub spec fn Register.only_proposes(self, before: Register, proposal: Plan?) -> Bool {
+  identical(@proposal, proposal)
+    and identical(@plan, before.plan)
+    and identical(@areas, before.areas)
+}
+
+// Replaces the proposal, or discards it.
+pub fn Register.propose(edit self, proposal: Plan?) {
+  claim @only_proposes(old self, proposal)
+
+  @proposal = proposal
 }

@@ -12,7 +12,7 @@ const max_blocks = 10_000
 // `finish` ends the session of a client that has nothing more to send.
 pub type Action = signed_in(Caller) | reply(Text) | call(engine.Call) | end(Ending) | finish
 
-// A plan that's still being sent. It has no effect until it's committed.
+// A plan that's still being sent. It has no effect until it's committed or proposed.
 data Draft { plan: Plan, block_count: Size = 0 }
 
 pub type Session {
@@ -28,11 +28,12 @@ pub type Session {
   claim every method { old @caller is none or @caller == old @caller }
   claim every method { @is_over or not old @is_over }
 
-// Only an engineer reaches the plan or withdraws carriers, and a station reaches only its own.
+// Only an engineer reaches a plan or withdraws carriers, and a station reaches only its own.
 pub spec fn may_call(caller: Caller?, call: engine.Call) -> Bool {
   match call {
     :execute(:reissue(engineer, _) | :withdraw(engineer, _)) => caller == :engineer(engineer)
-    :look_up(:plan | :impact(_, _)) => caller is some(:engineer(_))
+    :execute(:propose(engineer, _) | :cancel(engineer)) => caller == :engineer(engineer)
+    :look_up(:plan | :proposal | :impact(_, _)) => caller is some(:engineer(_))
     :execute(:declare(station, _, _)) => caller == :station(station)
     :look_up(:carriers(station) | :revocations(station)) => caller == :station(station)
   }
@@ -99,6 +100,13 @@ fn Session.action_for(edit self, callers: Callers, request: Request) -> Action {
     result == :call(:execute(:reissue(engineer, draft.plan))) and @draft is none
   }
 
+  // So does PROPOSE.
+  claim if @caller is some(:engineer(engineer))
+      and request is :engineer(:propose)
+      and old @draft is some(draft) {
+    result == :call(:execute(:propose(engineer, draft.plan))) and @draft is none
+  }
+
   // An engineer's WITHDRAW is passed on at once, and leaves any draft as it was.
   claim if @caller is some(:engineer(engineer)) and request is :engineer(:withdraw(station)) {
     result == :call(:execute(:withdraw(engineer, station))) and identical(@draft, old @draft)
@@ -153,5 +161,11 @@ fn engineer_action(engineer: Str, edit open_draft: Draft?, request: EngineerRequ
     :show_plan => :call(:look_up(:plan))
     :withdraw(station) => :call(:execute(:withdraw(engineer, station)))
     :impact(area) => :call(:look_up(:impact(area, open_draft?.plan)))
+    :propose => {
+      draft = open_draft.take() else return :end(:out_of_order)
+      :call(:execute(:propose(engineer, draft.plan)))
+    }
+    :show_proposal => :call(:look_up(:proposal))
+    :cancel => :call(:execute(:cancel(engineer)))
   }
 }

@@ -62,6 +62,9 @@ test "each request is for one role, and for nobody who hasn't signed in" {
     ("SHOW\n", ann),
     ("WITHDRAW north/hill\n", ann),
     ("IMPACT\nIMPACT north\n", ann),
+    ("PLAN 1\nPROPOSE\n", ann),
+    ("SHOW PROPOSED\n", ann),
+    ("CANCEL\n", ann),
   )
   expect last_action(role + requests) is some(:call(_))
   for hello in ["", ann, hill].filter(hello => hello != role) {
@@ -69,9 +72,15 @@ test "each request is for one role, and for nobody who hasn't signed in" {
   }
 }
 
-test "BLOCK and COMMIT need a draft, and COMMIT uses it up" {
-  before = each("", "PLAN 1\nCOMMIT\n")
-  expect last_action(ann + before + each("BLOCK north 1 2\n", "COMMIT\n")) == :end(:out_of_order)
+test "BLOCK, COMMIT and PROPOSE need a draft, and the last two use it up" {
+  before = each("", "PLAN 1\nCOMMIT\n", "PLAN 1\nPROPOSE\n")
+  expect last_action(ann + before + each("BLOCK north 1 2\n", "COMMIT\n", "PROPOSE\n"))
+    == :end(:out_of_order)
+}
+
+test "the other requests about a proposal leave a draft open" {
+  request = each("IMPACT", "IMPACT north", "SHOW PROPOSED", "CANCEL")
+  expect last_action("{ann}PLAN 1\n{request}\nCOMMIT\n") == commit(Plan { spacing: 1 })
 }
 
 test "a new draft has nothing of the one before" {
