@@ -20,6 +20,7 @@ pub fn answered(command: Command, answer: Answer) {
     :withdraw(_, _) => logging.info("withdrawn", command_fields(command))
     :propose(_, _) => logging.info("plan proposed", command_fields(command))
     :cancel(_) => logging.info("proposal canceled", command_fields(command))
+    :enact(_, _) => logging.info("proposal enacted", command_fields(command))
   }
 
   :revoked(revoked) = answer else return
@@ -67,6 +68,11 @@ fn command_fields(command: Command) -> Fields {
     // These name their request, since a refusal's or a failure's line wouldn't otherwise show it.
     :propose(engineer, plan) => plan_fields(engineer, plan) + [("request", "PROPOSE")]
     :cancel(engineer) => [("engineer", "{engineer}"), ("request", "CANCEL")]
+    :enact(engineer, limit) => [
+      ("engineer", "{engineer}"),
+      ("limit", "{limit}"),
+      ("request", "ENACT"),
+    ]
   }
 }
 

@@ -18,6 +18,7 @@ pub type Command =
   | withdraw(engineer: Text, station: Station)
   | propose(engineer: Text, plan: Plan)
   | cancel(engineer: Text)
+  | enact(engineer: Text, limit: Int)
 
 pub Command is Bytes
 
@@ -73,6 +74,22 @@ fn execute(edit state: Register, command: Command) -> Answer fails Refusal {
       and if old state.proposal is none { fails :no_proposal } else { succeeds }
   }
 
+  // Enacting loads the proposal as a new plan, and is refused only for a true reason.
+  claim if command is :enact(_, limit) {
+    if old state.proposal is some(plan) {
+      if (old state).count_at_risk(plan) > limit {
+        fails :over_limit
+      } else {
+        succeeds
+          and result is :revoked(revoked)
+          and state.is_reissued(old state, plan, revoked)
+          and state.proposal is none
+      }
+    } else {
+      fails :no_proposal
+    }
+  }
+
   // A declaration is about the station's own carrier in its own area, and changes nothing else.
   claim if command is :declare(Station { area, name: station }, name, change) {
     id = CarrierId { station, name }
@@ -118,6 +135,7 @@ fn execute(edit state: Register, command: Command) -> Answer fails Refusal {
       state.propose(none)
       :canceled
     }
+    :enact(_, limit) => :revoked(state.enact(limit))
   }
 }
 

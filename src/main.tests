@@ -625,15 +625,40 @@ test "engineers share one proposal, which outlasts a restart and stands until it
   })
 }
 
+test "the proposal is enacted only within the limit, which counts every area" {
+  with_carriers(() => {
+    plan = "PLAN 50\nBLOCK north 110 200"
+    expect propose(plan) == "OK 2"
+    expect send("bob", "ENACT 1\nIMPACT\n")
+      == "ERR over-limit\nOK 2\nAREA north 1 2\nAREA south 1 1\n"
+    expect send("bob", "ENACT {each(2, 3_000_000_000)}\n") == "OK 2\n"
+
+    if each(true, false) { send_sigterm() } else { power_loss() }
+    start([])
+    expect send("bob again", hello("bob") + "SHOW\nENACT 2\n")
+      == "OK\nOK 2\n{plan}\nERR no-proposal\n"
+    expect send("hill again", hello("hill") + "LIST\n")
+      == "OK\n{notice}OK 1\nCARRIER b 115 165 10\n"
+    expect sign_in("farm again", "farm") == "REVOKED a 105 155 10 unlicensed-area\n"
+  })
+}
+
 test "what's done to the proposal is logged with its engineer and any refusal" {
   with_carriers(() => {
     since = checkpoint()
     _ = propose(narrower_plan)
-    _ = send("bob", "IMPACT\nCANCEL\nCANCEL\n")
+    _ = send("bob", "IMPACT\nCANCEL\nCANCEL\nENACT 1\nPLAN 50\nBLOCK north 100 200\nPROPOSE\n")
+    _ = send("ann", "ENACT 0\nENACT 1\n")
     expect since.log_lines() == [
       `info: plan proposed engineer="ann" spacing=50 areas=2 request=PROPOSE`,
       `info: proposal canceled engineer="bob" request=CANCEL`,
       `info: refused engineer="bob" request=CANCEL reason="no-proposal"`,
+      `info: refused engineer="bob" limit=1 request=ENACT reason="no-proposal"`,
+      `info: plan proposed engineer="bob" spacing=50 areas=1 request=PROPOSE`,
+      `info: refused engineer="ann" limit=0 request=ENACT reason="over-limit"`,
+      `info: proposal enacted engineer="ann" limit=1 request=ENACT`,
+      `warn: revoked station="south/farm" carrier="a" uplink=105 downlink=155 bandwidth=10`
+        + ` reason="unlicensed-area"`,
     ]
   })
 }

@@ -22,6 +22,7 @@ pub type EngineerRequest =
   | propose
   | show_proposal
   | cancel
+  | enact(limit: Int)
 
 // Why the server ends a session.
 pub table Ending  | word: Str {
@@ -45,7 +46,7 @@ pub fn parse(line: [u8]) -> Request? {
       parse_declaration(name, :retune(try parse_carrier(uplink, downlink, bandwidth)))
     ["DROP", name] => parse_declaration(name, :drop)
     ["LIST"] => :station(:list)
-    ["PLAN", spacing] => :engineer(:begin_plan(try parse_khz(spacing)))
+    ["PLAN", spacing] => :engineer(:begin_plan(try parse_number(spacing)))
     ["BLOCK", area, low, high] =>
       :engineer(:add_block(try Name.of(area), try parse_block(low, high)))
     ["COMMIT"] => :engineer(:commit_plan)
@@ -56,6 +57,7 @@ pub fn parse(line: [u8]) -> Request? {
     ["PROPOSE"] => :engineer(:propose)
     ["SHOW", "PROPOSED"] => :engineer(:show_proposal)
     ["CANCEL"] => :engineer(:cancel)
+    ["ENACT", limit] => :engineer(:enact(try parse_number(limit)))
     else => none
   }
 }
@@ -66,17 +68,18 @@ fn parse_declaration(name: Str, change: Change) -> Request? {
 
 fn parse_carrier(uplink: Str, downlink: Str, bandwidth: Str) -> Carrier? {
   Carrier {
-    uplink: try parse_khz(uplink),
-    downlink: try parse_khz(downlink),
-    bandwidth: try Bandwidth.of(try parse_khz(bandwidth)),
+    uplink: try parse_number(uplink),
+    downlink: try parse_number(downlink),
+    bandwidth: try Bandwidth.of(try parse_number(bandwidth)),
   }
 }
 
-fn parse_khz(word: Str) -> Khz? { Khz.of(try word.parse_digits(10)) }
+// Every number in a request has the range of a frequency, even a count.
+fn parse_number(word: Str) -> Khz? { Khz.of(try word.parse_digits(10)) }
 
 fn parse_block(low_word: Str, high_word: Str) -> Block? {
-  low = try parse_khz(low_word)
-  high = try parse_khz(high_word)
+  low = try parse_number(low_word)
+  high = try parse_number(high_word)
   if low < high { Block { low, high } } else { none }
 }
 
@@ -100,6 +103,7 @@ pub fn refusal_word(refusal: Refusal) -> Str {
     :station_full => "station-full"
     :area_full => "area-full"
     :no_proposal => "no-proposal"
+    :over_limit => "over-limit"
   }
 }
 

@@ -32,6 +32,7 @@ test "every engineer's request is read as it was written" (
   expect parse("PROPOSE") == :engineer(:propose)
   expect parse("SHOW PROPOSED") == :engineer(:show_proposal)
   expect parse("CANCEL") == :engineer(:cancel)
+  expect parse("ENACT {spacing}") == :engineer(:enact(spacing))
 }
 
 test "a withdrawal is read as it was written" (area: Spelling, name: Spelling) {
@@ -82,6 +83,7 @@ test "a number is plain digits, up to 3,000,000,000" {
     "RETUNE a 1 2 *",
     "PLAN *",
     "BLOCK a 0 *",
+    "ENACT *",
   )
   expect parse(line.replace("*", "3000000000")) is not none
   expect parse(line.replace("*", "0".repeat(30) + "19")) == parse(line.replace("*", "19"))
@@ -117,6 +119,7 @@ test "a request has just its own words, with any spaces or tabs around them" {
     "WITHDRAW a/b",
     "PROPOSE",
     "CANCEL",
+    "ENACT 1",
   )
   expect parse(line) is not none
   expect parse(" {line.replace(" ", " \t ")}\t") == parse(line)

@@ -258,3 +258,22 @@ pub fn Register.propose(edit self, proposal: Plan?) {
 
   @proposal = proposal
 }
+
+// Puts the proposal in force, unless that would revoke more than `limit` carriers.
+pub fn Register.enact(edit self, limit: Int) -> Map<Name, Revocations> {
+  claim if fails { identical(self, old self) }
+  claim if old @proposal is some(plan) {
+    if (old self).count_at_risk(plan) > limit {
+      fails :over_limit
+    } else {
+      succeeds and @is_reissued(old self, plan, result) and @proposal is none
+    }
+  } else {
+    fails :no_proposal
+  }
+
+  plan = @proposal else fail Refusal.no_proposal
+  if @count_at_risk(plan) > limit { fail Refusal.over_limit }
+  @proposal = none
+  @reissue(plan)
+}

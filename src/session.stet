@@ -32,7 +32,8 @@ pub type Session {
 pub spec fn may_call(caller: Caller?, call: engine.Call) -> Bool {
   match call {
     :execute(:reissue(engineer, _) | :withdraw(engineer, _)) => caller == :engineer(engineer)
-    :execute(:propose(engineer, _) | :cancel(engineer)) => caller == :engineer(engineer)
+    :execute(:propose(engineer, _) | :cancel(engineer) | :enact(engineer, _)) =>
+      caller == :engineer(engineer)
     :look_up(:plan | :proposal | :impact(_, _)) => caller is some(:engineer(_))
     :execute(:declare(station, _, _)) => caller == :station(station)
     :look_up(:carriers(station) | :revocations(station)) => caller == :station(station)
@@ -112,6 +113,20 @@ fn Session.action_for(edit self, callers: Callers, request: Request) -> Action {
     result == :call(:execute(:withdraw(engineer, station))) and identical(@draft, old @draft)
   }
 
+  // So are CANCEL and ENACT.
+  claim if @caller is some(:engineer(engineer)) and request is :engineer(:cancel) {
+    result == :call(:execute(:cancel(engineer))) and identical(@draft, old @draft)
+  }
+
+  claim if @caller is some(:engineer(engineer)) and request is :engineer(:enact(limit)) {
+    result == :call(:execute(:enact(engineer, limit))) and identical(@draft, old @draft)
+  }
+
+  // Trying a plan only asks a question, which is about the draft if one is open.
+  claim if @caller is some(:engineer(_)) and request is :engineer(:impact(area)) {
+    result == :call(:look_up(:impact(area, (old @draft)?.plan))) and identical(@draft, old @draft)
+  }
+
   match request {
     :hello(token) => @sign_in(callers, token)
     :station(asked) => {
@@ -167,5 +182,6 @@ fn engineer_action(engineer: Str, edit open_draft: Draft?, request: EngineerRequ
     }
     :show_proposal => :call(:look_up(:proposal))
     :cancel => :call(:execute(:cancel(engineer)))
+    :enact(limit) => :call(:execute(:enact(engineer, limit)))
   }
 }

@@ -65,6 +65,7 @@ test "each request is for one role, and for nobody who hasn't signed in" {
     ("PLAN 1\nPROPOSE\n", ann),
     ("SHOW PROPOSED\n", ann),
     ("CANCEL\n", ann),
+    ("ENACT 0\n", ann),
   )
   expect last_action(role + requests) is some(:call(_))
   for hello in ["", ann, hill].filter(hello => hello != role) {
@@ -79,7 +80,7 @@ test "BLOCK, COMMIT and PROPOSE need a draft, and the last two use it up" {
 }
 
 test "the other requests about a proposal leave a draft open" {
-  request = each("IMPACT", "IMPACT north", "SHOW PROPOSED", "CANCEL")
+  request = each("IMPACT", "IMPACT north", "SHOW PROPOSED", "CANCEL", "ENACT 0")
   expect last_action("{ann}PLAN 1\n{request}\nCOMMIT\n") == commit(Plan { spacing: 1 })
 }
 
