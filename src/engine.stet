@@ -8,6 +8,7 @@ import ./carrier { Carrier }
 import ./plan { Plan }
 import ./register { Impact, Register }
 import ./units { Name, Station }
+import ./warning { Warnings }
 
 // What a station does to one of its carriers.
 pub type Change = announce(Carrier) | retune(Carrier) | drop
@@ -22,6 +23,13 @@ pub type Command =
 
 pub Command is Bytes
 
+// Whether it may give any station something to be told.
+pub fn Command.concerns_every_station(self) -> Bool {
+  claim result == (self is :reissue(_, _) | :propose(_, _) | :cancel(_) | :enact(_, _))
+
+  self is not :declare(_, _, _) | :withdraw(_, _)
+}
+
 // `impact` is about one area or all of them, and judges by the engineer's draft if there is one, or
 // else by the proposal.
 pub type Query =
@@ -34,8 +42,8 @@ pub type Query =
 pub type Answer =
   | declared
   | revoked(by_area: Map<Name, Revocations>)
-  | proposed(at_risk: Int)
-  | canceled
+  | proposed(at_risk: Int, warnings: Map<Name, Warnings>)
+  | canceled(warnings: Map<Name, Warnings>)
 
 pub type QueryResult =
   | plan(Plan)
@@ -126,14 +134,10 @@ fn execute(edit state: Register, command: Command) -> Answer fails Refusal {
     }
     :reissue(_, plan) => :revoked(state.reissue(plan))
     :withdraw(_, station) => :revoked(state.withdraw(station))
-    :propose(_, plan) => {
-      state.propose(plan)
-      :proposed(state.count_at_risk(plan))
-    }
+    :propose(_, plan) => :proposed(state.count_at_risk(plan), state.propose(plan))
     :cancel(_) => {
       if state.proposal is none { fail Refusal.no_proposal }
-      state.propose(none)
-      :canceled
+      :canceled(state.propose(none))
     }
     :enact(_, limit) => :revoked(state.enact(limit))
   }

@@ -12,6 +12,7 @@ import ./engine { Engine }
 import ./protocol { Ending }
 import ./session { Action, Session, may_call }
 import ./units { Name, Station }
+import ./warning { Warning, Warnings }
 
 // A client is disconnected if it leaves more than `max_unsent_bytes` unread, or reads nothing for
 // `write_timeout`. There's room for a turn's largest replies and all of a station's revocations.
@@ -202,12 +203,17 @@ fn Hub.deliver(edit self, id: SessionId, call: engine.Call, reply: engine.Reply)
     every area, revocations in revoked { @has_told_all(area, revocations) }
   }
 
+  claim if reply is :answered(:proposed(_, by_area) | :canceled(by_area)) {
+    every area, warnings in by_area { @has_warned_all(area, warnings) }
+  }
+
   claim if reply is :looked_up(:revocations(revocations)) {
     Hub.catch_up(id: id, revocations: revocations) called
   }
 
   claim if reply is :failed(cause)
-      and call is :execute(:reissue(_, _))
+      and call is :execute(command)
+      and command.concerns_every_station()
       and not cause.had_no_effect() {
     every station: Station { not @links.has(station) }
   }
@@ -233,8 +239,14 @@ fn Hub.deliver(edit self, id: SessionId, call: engine.Call, reply: engine.Reply)
           @notify(revoked)
           @send(id, protocol.counted(revoked.map((_, each) => each.size).sum()))
         }
-        :proposed(at_risk) => @send(id, protocol.counted(at_risk))
-        :canceled => @send(id, protocol.ok)
+        :proposed(at_risk, warnings) => {
+          @warn(warnings)
+          @send(id, protocol.counted(at_risk))
+        }
+        :canceled(warnings) => {
+          @warn(warnings)
+          @send(id, protocol.ok)
+        }
       }
     }
     :refused(refusal) => {
@@ -255,9 +267,11 @@ fn Hub.deliver(edit self, id: SessionId, call: engine.Call, reply: engine.Reply)
 }
 
 fn Hub.report_failure(edit self, id: SessionId, call: engine.Call, cause: error.Error) {
-  // No station stays online if it may have missed a revocation.
+  // No station stays online if it may have missed a revocation or a warning.
   claim if call is :look_up(:revocations(_)) { not @sessions.has(id) }
-  claim if call is :execute(:reissue(_, _)) and not cause.had_no_effect() {
+  claim if call is :execute(command)
+      and command.concerns_every_station()
+      and not cause.had_no_effect() {
     every station: Station { not @links.has(station) }
   }
 
@@ -270,13 +284,13 @@ fn Hub.report_failure(edit self, id: SessionId, call: engine.Call, cause: error.
   if cause.had_no_effect() and not is_sign_in { return @send(id, protocol.try_later) }
   @end(id, :unavailable)
 
-  // A withdrawal or a plan may yet take effect, and then nobody would hear of its revocations.
+  // The command may yet take effect, and then nobody would hear of its revocations or warnings.
   // Signing in again brings each station up to date.
   if call is :execute(:withdraw(_, station)) and @links.get(station) is some(link) {
     @end(link.id, :unavailable)
   }
 
-  if call is :execute(:reissue(_, _)) { @end_stations() }
+  if call is :execute(command) and command.concerns_every_station() { @end_stations() }
 }
 
 fn Hub.end_stations(edit self) {
@@ -335,6 +349,45 @@ fn Hub.notify(edit self, revoked: Map<Name, Revocations>) {
 
       link = @links.get(Station { area, name: carrier_id.station }) else continue
       if link.has_caught_up { @send(link.id, protocol.notice(carrier_id.name, revocation)) }
+    }
+  }
+}
+
+// Whether the carrier's station has been sent this warning, if it's online and has caught up.
+spec fn Hub.has_warned(self, area: Name, carrier_id: CarrierId, warning: Warning) -> Bool {
+  if @links.get(Station { area, name: carrier_id.station }) is some(link) and link.has_caught_up {
+    Hub.send(id: link.id, text: protocol.warning_line(carrier_id.name, warning)) called
+  }
+}
+
+spec fn Hub.has_warned_all(self, area: Name, warnings: Warnings) -> Bool {
+  every carrier_id, warning in warnings { @has_warned(area, carrier_id, warning) }
+}
+
+// Does for warnings what `notify` does for revocations.
+fn Hub.warn(edit self, by_area: Map<Name, Warnings>) {
+  claim every area, warnings in by_area { @has_warned_all(area, warnings) }
+
+  // No session is warned or cleared because of another station's carrier.
+  claim before Hub.send(hub, id, text) {
+    hub.sessions.get(id)?.caller is some(:station(station))
+      and by_area.get(station.area) is some(warnings)
+      and any carrier_id, warning in warnings {
+        carrier_id.station == station.name
+          and text == protocol.warning_line(carrier_id.name, warning)
+      }
+  }
+
+  for area, warnings in by_area {
+    for carrier_id, warning in warnings {
+      invariant every other, theirs in warnings {
+        _rest.has(other) or @has_warned(area, other, theirs)
+      }
+
+      link = @links.get(Station { area, name: carrier_id.station }) else continue
+      if link.has_caught_up {
+        @send(link.id, protocol.warning_line(carrier_id.name, warning))
+      }
     }
   }
 }

@@ -295,6 +295,7 @@ test "declarations, refusals and revocations are logged with their station and c
 // It no longer has room for a carrier at 105 in the north.
 const narrower_plan = "PLAN 50\nBLOCK north 110 200\nBLOCK south 100 200"
 const notice = "REVOKED a 105 155 10 outside-blocks\n"
+const warning = "WARNING a 105 155 10 outside-blocks\n"
 const withdrawn = "REVOKED a 105 155 10 withdrawn\n"
 
 test "a new plan revokes just the carriers that break it, and tells just their stations" {
@@ -625,6 +626,41 @@ test "engineers share one proposal, which outlasts a restart and stands until it
   })
 }
 
+test "a station is warned or cleared just when a proposal changes a carrier's risk" {
+  with_carriers(() => {
+    expect sign_in("south", "south-hill") == ""
+    expect propose(narrower_plan) == "OK 1"
+    expect ["hill", "quay", "farm", "south"].map(name => receive(name)) == [warning, "", "", ""]
+
+    // Another plan with the same reason is no news, but another reason is.
+    expect propose("PLAN 50\nBLOCK north 109 200\nBLOCK south 100 200") == "OK 1"
+    expect receive("hill") == ""
+    expect propose("PLAN 50\nBLOCK south 100 200") == "OK 2"
+    expect_lines(receive("hill"), [
+      "WARNING a 105 155 10 unlicensed-area",
+      "WARNING b 115 165 10 unlicensed-area",
+    ])
+    expect propose(narrower_plan) == "OK 1"
+    expect_lines(receive("hill"), [warning.trim(), "CLEARED b"])
+    expect send("bob", "CANCEL\n") == "OK\n"
+    expect ["hill", "quay", "farm", "south"].map(name => receive(name))
+      == ["CLEARED a\n", "", "", ""]
+  })
+}
+
+test "a carrier at risk that's revoked isn't cleared, then or later" {
+  (request, expected) = each(
+    ("ENACT 1\n", notice),
+    ("{narrower_plan}\nCOMMIT\n", notice),
+    ("WITHDRAW north/hill\n", withdrawn + "REVOKED b 115 165 10 withdrawn\n"),
+  )
+  with_carriers(() => {
+    expect propose(narrower_plan) == "OK 1"
+    _ = send("bob", request + "CANCEL\n")
+    expect receive("hill") == warning + expected
+  })
+}
+
 test "the proposal is enacted only within the limit, which counts every area" {
   with_carriers(() => {
     plan = "PLAN 50\nBLOCK north 110 200"
@@ -867,6 +903,35 @@ test "whatever fails, a withdrawal happens whole or not at all, and the station 
     }
 
     expect send("quay again", hello("quay") + "LIST\n") == "OK\nOK 1\nCARRIER a 125 175 10\n"
+  })
+}
+
+// Each of these changes the proposal, if that's `narrower_plan`.
+const proposal_changes: List<Str> = ["PROPOSE", "CANCEL", "ENACT 1"]
+
+test "a change to the proposal that a full disk refuses changes nothing, and disconnects nobody" {
+  request = each(proposal_changes)
+  with_carriers(() => {
+    expect propose(narrower_plan) == "OK 1"
+    expect send("bob", "PLAN 50\n") == "OK\n"
+    since = checkpoint()
+    set_disk_fault(:full)
+    expect write_bytes("bob", "{request}\n", 30s).bytes() == "ERR try-later\n"
+    expect send("ann", "SHOW PROPOSED\nIMPACT\n") == "OK 3\n{narrower_plan}\nOK 1\nAREA north 1 2\n"
+    expect send("hill", "DROP b\n") == warning + "ERR try-later\n"
+    expect since.was_logged(`error: failed engineer="bob"`)
+  })
+}
+
+test "if it's unknown whether a change to the proposal was saved, every station has to sign in again" {
+  request = each(proposal_changes)
+  with_carriers(() => {
+    expect propose(narrower_plan) == "OK 1"
+    expect send("bob", "PLAN 50\n") == "OK\n"
+    set_disk_fault(:error)
+    expect write_bytes("bob", "{request}\n", 2m).bytes() == "BYE unavailable\n"
+    expect_last_reply("hill", "", warning + "BYE unavailable\n")
+    for name in ["quay", "farm"] { expect_last_reply(name, "", "BYE unavailable\n") }
   })
 }
 

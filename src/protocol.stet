@@ -5,6 +5,7 @@ import ./engine { Change }
 import ./plan { Block, Plan, Reason }
 import ./register { Impact }
 import ./units { Khz, Name, Station, parse_station }
+import ./warning { Warning }
 
 pub const max_line_size = 512
 
@@ -113,6 +114,13 @@ pub fn counted(count: Int) -> Text { "OK {count}\n" }
 
 pub fn notice(name: Name, revocation: Revocation) -> Text {
   "REVOKED {describe_with_reason(name, revocation)}\n"
+}
+
+pub fn warning_line(name: Name, warning: Warning) -> Text {
+  match warning {
+    :at_risk(risk) => "WARNING {describe_with_reason(name, risk)}\n"
+    :cleared => "CLEARED {name}\n"
+  }
 }
 
 pub fn goodbye(ending: Ending) -> Text { "BYE {ending.word}\n" }

@@ -4,6 +4,7 @@ import ./area { Area, CarrierId, Refusal, Revocation, Revocations }
 import ./carrier { Carrier }
 import ./plan { Plan }
 import ./units { Name, Station }
+import ./warning { Warning, Warnings, brings_up_to_date, warnings_in }
 
 pub type Register {
   pub readonly plan: Plan = Plan {},
@@ -252,11 +253,31 @@ pub spec fn Register.only_proposes(self, before: Register, proposal: Plan?) -> B
     and identical(@areas, before.areas)
 }
 
-// Replaces the proposal, or discards it.
-pub fn Register.propose(edit self, proposal: Plan?) {
+// The revocation that enacting the proposal would make of this carrier.
+pub spec fn Register.risk(self, area: Name, id: CarrierId) -> Revocation? {
+  @risk_under(try @proposal, area, id)
+}
+
+pub spec fn warned(warnings: Map<Name, Warnings>, area: Name, id: CarrierId) -> Warning? {
+  (try warnings.get(area)).get(id)
+}
+
+// Replaces the proposal, or discards it, and returns the warnings that this calls for in each area.
+pub fn Register.propose(edit self, proposal: Plan?) -> Map<Name, Warnings> {
   claim @only_proposes(old self, proposal)
+  claim every area: Name {
+    every id: CarrierId {
+      brings_up_to_date(warned(result, area, id), (old self).risk(area, id), @risk(area, id))
+    }
+  }
+
+  var warnings = Map<Name, Warnings>()
+  for name, area in @areas {
+    warnings[name] = warnings_in(area, name, @proposal, proposal)
+  }
 
   @proposal = proposal
+  warnings
 }
 
 // Puts the proposal in force, unless that would revoke more than `limit` carriers.
