@@ -8,7 +8,7 @@ import ./carrier { Carrier }
 import ./plan { Plan }
 import ./register { Impact, Register }
 import ./units { Name, Station }
-import ./warning { Warnings }
+import ./warning { Warning, Warnings, warning_for }
 
 // What a station does to one of its carriers.
 pub type Change = announce(Carrier) | retune(Carrier) | drop
@@ -37,10 +37,10 @@ pub type Query =
   | proposal
   | impact(area: Name?, draft: Plan?)
   | carriers(Station)
-  | revocations(Station)
+  | notices(Station)  // what a station is told as it signs in
 
 pub type Answer =
-  | declared
+  | declared(Warning?)
   | revoked(by_area: Map<Name, Revocations>)
   | proposed(at_risk: Int, warnings: Map<Name, Warnings>)
   | canceled(warnings: Map<Name, Warnings>)
@@ -51,7 +51,7 @@ pub type QueryResult =
   | at_risk(area: Name, risks: Revocations)
   | no_proposal
   | carriers(Map<CarrierId, Carrier>)
-  | revocations(Revocations)
+  | notices(revocations: Revocations, risks: Revocations)
 
 pub type Call = state_machine.Call<Command, Query>
 pub type Reply = state_machine.Reply<Answer, Refusal, QueryResult>
@@ -101,11 +101,13 @@ fn execute(edit state: Register, command: Command) -> Answer fails Refusal {
   // A declaration is about the station's own carrier in its own area, and changes nothing else.
   claim if command is :declare(Station { area, name: station }, name, change) {
     id = CarrierId { station, name }
-    state.differs_only_at(old state, area, id) and (fails or result is :declared) and match change {
-      :announce(carrier) => succeeds == (old state).can_announce(area, id, carrier)
-      :retune(carrier) => succeeds == (old state).can_retune(area, id, carrier)
-      :drop => succeeds == (old state).knows(area, id) and not state.knows(area, id)
-    }
+    state.differs_only_at(old state, area, id)
+      and (fails or result is :declared(_))
+      and match change {
+        :announce(carrier) => succeeds == (old state).can_announce(area, id, carrier)
+        :retune(carrier) => succeeds == (old state).can_retune(area, id, carrier)
+        :drop => succeeds == (old state).knows(area, id) and not state.knows(area, id)
+      }
   }
 
   claim if command
@@ -124,13 +126,16 @@ fn execute(edit state: Register, command: Command) -> Answer fails Refusal {
   match command {
     :declare(station, name, change) => {
       id = CarrierId { station: station.name, name }
+      risk_before = state.risk_at(station.area, id)
       match change {
         :announce(carrier) => state.announce(station.area, id, carrier)
         :retune(carrier) => state.retune(station.area, id, carrier)
         :drop => state.drop(station.area, id)
       }
 
-      :declared
+      // A station needn't be told that a carrier which it has dropped is no longer at risk.
+      if change is :drop { return :declared(none) }
+      :declared(warning_for(risk_before, state.risk_at(station.area, id)))
     }
     :reissue(_, plan) => :revoked(state.reissue(plan))
     :withdraw(_, station) => :revoked(state.withdraw(station))
@@ -154,10 +159,11 @@ fn look_up(state: Register, query: Query) -> QueryResult {
     }
   }
 
-  claim if query is :revocations(station) {
-    result is :revocations(revocations) and every id: CarrierId {
-      revocations.get(id)
-        == if id.station == station.name { state.revoked(station.area, id) } else { none }
+  claim if query is :notices(station) {
+    result is :notices(revocations, risks) and every id: CarrierId {
+      is_own = id.station == station.name
+      revocations.get(id) == (if is_own { state.revoked(station.area, id) } else { none })
+        and risks.get(id) == (if is_own { state.risk(station.area, id) } else { none })
     }
   }
 
@@ -173,7 +179,7 @@ fn look_up(state: Register, query: Query) -> QueryResult {
       }
     }
     :carriers(station) => :carriers(state.carriers_of(station))
-    :revocations(station) => :revocations(state.revocations_of(station))
+    :notices(station) => :notices(state.revocations_of(station), state.risks_of(station))
   }
 }
 

@@ -39,8 +39,8 @@ data Step { id: SessionId, action: Action }
 
 data HelloDeadline { id: SessionId, at: MonotonicTime }
 
-// A station's one session. It gets no new revocations until it has caught up with the saved ones,
-// which include any that were made meanwhile, so that none is sent twice.
+// A station's one session. It gets no new revocations or warnings until it has caught up with the
+// saved state, which includes any that arose meanwhile, so that none is sent twice.
 data Link { id: SessionId, has_caught_up: Bool = false }
 
 type Hub {
@@ -182,7 +182,7 @@ fn Hub.take_turn(edit self, id: SessionId, edit steps: List<Step>) {
 }
 
 // A station that signs in again replaces its old session, which may be dead without our knowing.
-// The reply to HELLO waits for the station's saved revocations.
+// The reply to HELLO waits for the station's saved revocations and its risks.
 fn link_station(
   edit links: Map<Station, Link>,
   edit sessions: Map<SessionId, Session>,
@@ -195,7 +195,7 @@ fn link_station(
     steps.push(Step { id: replaced.id, action: :end(:replaced) })
   }
 
-  steps.push(Step { id, action: :call(:look_up(:revocations(station))) })
+  steps.push(Step { id, action: :call(:look_up(:notices(station))) })
 }
 
 fn Hub.deliver(edit self, id: SessionId, call: engine.Call, reply: engine.Reply) {
@@ -207,8 +207,12 @@ fn Hub.deliver(edit self, id: SessionId, call: engine.Call, reply: engine.Reply)
     every area, warnings in by_area { @has_warned_all(area, warnings) }
   }
 
-  claim if reply is :looked_up(:revocations(revocations)) {
-    Hub.catch_up(id: id, revocations: revocations) called
+  claim if call is :execute(:declare(_, name, _)) and reply is :answered(:declared(some(warning))) {
+    Hub.send(id: id, text: protocol.warning_line(name, warning)) called
+  }
+
+  claim if reply is :looked_up(:notices(revocations, risks)) {
+    Hub.catch_up(id: id, revocations: revocations, risks: risks) called
   }
 
   claim if reply is :failed(cause)
@@ -225,8 +229,8 @@ fn Hub.deliver(edit self, id: SessionId, call: engine.Call, reply: engine.Reply)
   }
 
   // A station that signs in either catches up or is disconnected.
-  claim if call is :look_up(:revocations(station))
-      and reply is :looked_up(:revocations(_)) | :failed(_) {
+  claim if call is :look_up(:notices(station))
+      and reply is :looked_up(:notices(_, _)) | :failed(_) {
     if @links.get(station) is some(link) and link.id == id { link.has_caught_up }
   }
 
@@ -234,7 +238,13 @@ fn Hub.deliver(edit self, id: SessionId, call: engine.Call, reply: engine.Reply)
     :answered(answer) => {
       if call is :execute(command) { audit.answered(command, answer) }
       match answer {
-        :declared => @send(id, protocol.ok)
+        :declared(warning) => {
+          @send(id, protocol.ok)
+          if warning is some(due) {
+            :execute(:declare(_, name, _)) = call else panic("a reply answers its own command")
+            @send(id, protocol.warning_line(name, due))
+          }
+        }
         :revoked(revoked) => {
           @notify(revoked)
           @send(id, protocol.counted(revoked.map((_, each) => each.size).sum()))
@@ -258,9 +268,9 @@ fn Hub.deliver(edit self, id: SessionId, call: engine.Call, reply: engine.Reply)
     :looked_up(:at_risk(area, risks)) => @send(id, protocol.risk_listing(area, risks))
     :looked_up(:no_proposal) => @send(id, protocol.refused(:no_proposal))
     :looked_up(:carriers(carriers)) => @send(id, protocol.carrier_listing(carriers))
-    :looked_up(:revocations(revocations)) => {
-      :look_up(:revocations(station)) = call else panic("a result answers its own query")
-      @catch_up(id, station, revocations)
+    :looked_up(:notices(revocations, risks)) => {
+      :look_up(:notices(station)) = call else panic("a result answers its own query")
+      @catch_up(id, station, revocations, risks)
     }
     :failed(cause) => @report_failure(id, call, cause)
   }
@@ -268,7 +278,7 @@ fn Hub.deliver(edit self, id: SessionId, call: engine.Call, reply: engine.Reply)
 
 fn Hub.report_failure(edit self, id: SessionId, call: engine.Call, cause: error.Error) {
   // No station stays online if it may have missed a revocation or a warning.
-  claim if call is :look_up(:revocations(_)) { not @sessions.has(id) }
+  claim if call is :look_up(:notices(_)) { not @sessions.has(id) }
   claim if call is :execute(command)
       and command.concerns_every_station()
       and not cause.had_no_effect() {
@@ -280,7 +290,7 @@ fn Hub.report_failure(edit self, id: SessionId, call: engine.Call, cause: error.
   }
 
   audit.failed(call, cause)
-  is_sign_in = call is :look_up(:revocations(_))
+  is_sign_in = call is :look_up(:notices(_))
   if cause.had_no_effect() and not is_sign_in { return @send(id, protocol.try_later) }
   @end(id, :unavailable)
 
@@ -304,16 +314,30 @@ fn Hub.end_stations(edit self) {
   }
 }
 
-fn Hub.catch_up(edit self, id: SessionId, station: Station, revocations: Revocations) {
+fn Hub.catch_up(
+  edit self,
+  id: SessionId,
+  station: Station,
+  revocations: Revocations,
+  risks: Revocations,
+) {
   claim if @links.get(station) is some(link) and link.id == id { link.has_caught_up }
   claim every carrier_id, revocation in revocations {
     Hub.send(id: id, text: protocol.notice(carrier_id.name, revocation)) called
+  }
+
+  claim every carrier_id, risk in risks {
+    Hub.send(id: id, text: protocol.warning_line(carrier_id.name, :at_risk(risk))) called
   }
 
   if edit @links.get(station) is some(link) and link.id == id { link.has_caught_up = true }
   @send(id, protocol.ok)
   for carrier_id, revocation in revocations {
     @send(id, protocol.notice(carrier_id.name, revocation))
+  }
+
+  for carrier_id, risk in risks {
+    @send(id, protocol.warning_line(carrier_id.name, :at_risk(risk)))
   }
 }
 

@@ -648,6 +648,44 @@ test "a station is warned or cleared just when a proposal changes a carrier's ri
   })
 }
 
+test "a warning that a station's own request causes follows that request's reply" {
+  with_carriers(() => {
+    expect propose(narrower_plan) == "OK 1"
+    expect receive("hill") == warning
+    turns: List<(Str, Str)> = [
+      ("RETUNE a 105 155 10", "OK"),
+      ("RETUNE a 105 155 8", "OK\nWARNING a 105 155 8 outside-blocks"),
+      ("RETUNE a 115 165 8", "ERR overlap"),
+      ("RETUNE a 125 175 10", "OK\nCLEARED a"),
+      ("RETUNE a 135 185 10", "OK"),
+      ("RETUNE b 105 155 10", "OK\nWARNING b 105 155 10 outside-blocks"),
+      ("DROP b", "OK"),
+      ("ANNOUNCE b 105 155 10", "OK\nWARNING b 105 155 10 outside-blocks"),
+      ("ANNOUNCE b 105 155 10", "OK"),
+      ("ANNOUNCE c 115 165 10", "OK"),
+    ]
+    expect send("hill", turns.map(turn => "{turn.0}\n").join(""))
+      == turns.map(turn => "{turn.1}\n").join("")
+    expect [receive("quay"), receive("farm")] == ["", ""]
+  })
+}
+
+test "a station is told of what's then at risk at each sign-in, after its revocations" {
+  with_carriers(() => {
+    close("hill")
+    expect propose("PLAN 50") == "OK 3"
+    expect load_plan("PLAN 50\nBLOCK north 100 160\nBLOCK south 100 200") == "OK 1"
+    expect propose(narrower_plan) == "OK 1"
+    revoked = "REVOKED b 115 165 10 outside-blocks\n"
+    expect sign_in("second", "hill") == revoked + warning
+
+    if each(true, false) { send_sigterm() } else { power_loss() }
+    start([])
+    expect sign_in("third", "hill") == revoked + warning
+    for name in ["quay", "farm", "south-hill"] { expect sign_in("{name} again", name) == "" }
+  })
+}
+
 test "a carrier at risk that's revoked isn't cleared, then or later" {
   (request, expected) = each(
     ("ENACT 1\n", notice),

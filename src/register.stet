@@ -4,7 +4,7 @@ import ./area { Area, CarrierId, Refusal, Revocation, Revocations }
 import ./carrier { Carrier }
 import ./plan { Plan }
 import ./units { Name, Station }
-import ./warning { Warning, Warnings, brings_up_to_date, warnings_in }
+import ./warning { Warning, Warnings, brings_up_to_date, risk_of, warnings_in }
 
 pub type Register {
   pub readonly plan: Plan = Plan {},
@@ -256,6 +256,26 @@ pub spec fn Register.only_proposes(self, before: Register, proposal: Plan?) -> B
 // The revocation that enacting the proposal would make of this carrier.
 pub spec fn Register.risk(self, area: Name, id: CarrierId) -> Revocation? {
   @risk_under(try @proposal, area, id)
+}
+
+pub fn Register.risk_at(self, area: Name, id: CarrierId) -> Revocation? {
+  claim result == @risk(area, id)
+
+  risk_of(try (try @areas.get(area)).accepted.get(id), area, @proposal)
+}
+
+pub fn Register.risks_of(self, station: Station) -> Revocations {
+  claim every id: CarrierId {
+    result.get(id) == if id.station == station.name { @risk(station.area, id) } else { none }
+  }
+
+  var risks: Revocations = Map()
+  if @proposal is none { return risks }  // This spares a sign-in a second search of the area.
+  for id, carrier in @carriers_of(station) {
+    if risk_of(carrier, station.area, @proposal) is some(risk) { risks[id] = risk }
+  }
+
+  risks
 }
 
 pub spec fn warned(warnings: Map<Name, Warnings>, area: Name, id: CarrierId) -> Warning? {

@@ -36,7 +36,7 @@ pub spec fn may_call(caller: Caller?, call: engine.Call) -> Bool {
       caller == :engineer(engineer)
     :look_up(:plan | :proposal | :impact(_, _)) => caller is some(:engineer(_))
     :execute(:declare(station, _, _)) => caller == :station(station)
-    :look_up(:carriers(station) | :revocations(station)) => caller == :station(station)
+    :look_up(:carriers(station) | :notices(station)) => caller == :station(station)
   }
 }
 
