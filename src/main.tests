@@ -737,6 +737,130 @@ test "what's done to the proposal is logged with its engineer and any refusal" {
   })
 }
 
+const first_plan = "PLAN 45000\nBLOCK north 880000 935000\nBLOCK south 880000 935000"
+const narrow_plan = "PLAN 45000\nBLOCK north 882000 935000\nBLOCK south 880000 935000"
+
+// Expects these lines, and no others, to have been sent to the three stations of the cases below.
+fn expect_sent(hill: [Str] = [], quay: [Str] = [], south_hill: [Str] = []) {
+  expect_lines(receive("hill"), hill)
+  expect_lines(receive("quay"), quay)
+  expect_lines(receive("south-hill"), south_hill)
+}
+
+// Signs in on a new connection with the name of an old one, and returns the notices that follow.
+fn return_as(name: Str) -> Text {
+  close(name)
+  sign_in(name, name)
+}
+
+test "the eight cases that proposals were specified by, in order on one server" {
+  with_server(() => {
+    expect load_plan(first_plan) == "OK 0"
+    for name in ["hill", "quay", "south-hill"] { expect sign_in(name, name) == "" }
+    expect send("hill", "ANNOUNCE b 885000 930000 200\nANNOUNCE a 880100 925100 200\n")
+      == "OK\nOK\n"
+    expect send("quay", "ANNOUNCE q 881000 926000 200\n") == "OK\n"
+    expect send("south-hill", "ANNOUNCE a 880100 925100 200\n") == "OK\n"
+
+    // 1. A draft is tried, and no station hears of it.
+    expect send("ann", "PLAN 45000\nBLOCK North 880000 935000\nBLOCK south 880000 935000\n")
+      == "OK\nOK\nOK\n"
+    expect send("ann", "IMPACT\n") == "OK 1\nAREA north 3 3\n"
+    expect send("ann", "IMPACT north\n")
+      == "OK 3\n"
+        + "RISK north/hill a 880100 925100 200 unlicensed-area\n"
+        + "RISK north/hill b 885000 930000 200 unlicensed-area\n"
+        + "RISK north/quay q 881000 926000 200 unlicensed-area\n"
+    expect send("ann", "IMPACT south\nIMPACT west\n") == "OK 0\nOK 0\n"
+    expect send("ann", "SHOW PROPOSED\nENACT 5\nCANCEL\n") == "ERR no-proposal\n".repeat(3)
+    expect send("bob", "IMPACT\n") == "ERR no-proposal\n"
+    expect send("ann", "BLOCK north 880000 935000\nIMPACT\n") == "OK\nOK 0\n"
+    expect return_as("ann") == ""
+    expect_sent()
+
+    // 2. A proposal warns, and changes nothing else.
+    warning_of_q = "WARNING q 881000 926000 200 outside-blocks"
+    expect propose(narrow_plan) == "OK 2"
+    expect_sent(hill: ["WARNING a 880100 925100 200 outside-blocks"], quay: [warning_of_q])
+    expect send("hill", "LIST\n")
+      == "OK 2\nCARRIER a 880100 925100 200\nCARRIER b 885000 930000 200\n"
+    expect send("quay", "LIST\n") == "OK 1\nCARRIER q 881000 926000 200\n"
+    expect send("south-hill", "LIST\n") == "OK 1\nCARRIER a 880100 925100 200\n"
+    expect send("ann", "SHOW\nSHOW PROPOSED\n") == "OK 3\n{first_plan}\nOK 3\n{narrow_plan}\n"
+    expect send("bob", "IMPACT\n") == "OK 1\nAREA north 2 3\n"
+    expect propose(narrow_plan) == "OK 2"
+    expect_sent()
+
+    // 3. A station's own requests warn and clear it.
+    announce_c = "ANNOUNCE c 880500 925500 200\n"
+    warning_of_c = "WARNING c 880500 925500 200 outside-blocks\n"
+    expect send("hill", "RETUNE a 881000 926000 200\n") == "ERR overlap\n"
+    expect send("hill", "RETUNE a 882000 927000 200\n")
+      == "OK\nWARNING a 882000 927000 200 outside-blocks\n"
+    expect send("hill", "RETUNE a 882100 927100 200\n") == "OK\nCLEARED a\n"
+    expect send("hill", announce_c) == "OK\n" + warning_of_c
+    expect send("hill", announce_c + "DROP c\n") == "OK\nOK\n"
+    expect_sent()
+
+    // 4. The proposal outlasts a kill, and can be canceled.
+    scenarios.kill()
+    start([])
+    for name in ["ann", "bob", "hill", "south-hill"] { expect return_as(name) == "" }
+    expect return_as("quay") == "{warning_of_q}\n"
+    expect send("ann", "ENACT 0\n") == "ERR over-limit\n"
+    expect send("bob", "CANCEL\n") == "OK\n"
+    expect_sent(quay: ["CLEARED q"])
+    expect send("ann", "SHOW PROPOSED\n") == "ERR no-proposal\n"
+
+    // 5. One proposal replaces another, while a station is offline.
+    close("south-hill")
+    expect propose(narrow_plan.replace("45000", "40000")) == "OK 4"
+    expect_lines(receive("hill"), [
+      "WARNING a 882100 927100 200 wrong-spacing",
+      "WARNING b 885000 930000 200 wrong-spacing",
+    ])
+    expect receive("quay") == "WARNING q 881000 926000 200 wrong-spacing\n"
+    expect send("ann", "IMPACT\n") == "OK 2\nAREA north 3 3\nAREA south 1 1\n"
+    expect send("bob", "{narrow_plan}\nPROPOSE\n") == "OK\nOK\nOK\nOK 1\n"
+    expect sign_in("south-hill", "south-hill") == ""
+    expect_sent(hill: ["CLEARED a", "CLEARED b"], quay: [warning_of_q])
+
+    // 6. COMMIT and WITHDRAW leave the proposal standing, and ENACT counts what's then at risk.
+    expect load_plan("PLAN 45000\nBLOCK north 880000 935000") == "OK 1"
+    expect_sent(south_hill: ["REVOKED a 880100 925100 200 unlicensed-area"])
+    expect send("ann", "SHOW PROPOSED\n") == "OK 3\n{narrow_plan}\n"
+    expect send("hill", announce_c) == "OK\n" + warning_of_c
+    expect send("ann", "ENACT 1\nWITHDRAW north/quay\n") == "ERR over-limit\nOK 1\n"
+    expect_sent(quay: ["REVOKED q 881000 926000 200 withdrawn"])
+    expect send("ann", "ENACT 1\n") == "OK 1\n"
+    expect_sent(hill: ["REVOKED c 880500 925500 200 outside-blocks"])
+    a_and_b = "CARRIER a 882100 927100 200\nCARRIER b 885000 930000 200\n"
+    expect send("hill", "LIST\n") == "OK 2\n" + a_and_b
+    expect send("ann", "SHOW\nENACT 1\n") == "OK 3\n{narrow_plan}\nERR no-proposal\n"
+
+    // 7. A proposal licenses nothing until it's enacted, and ENACT leaves a draft alone.
+    expect propose("PLAN 45000\nBLOCK north 882000 940000") == "OK 0"
+    expect send("hill", "ANNOUNCE e 892000 937000 200\n") == "ERR outside-blocks\n"
+    expect send("bob", "PLAN 1\nENACT 0\n") == "OK\nOK 0\n"
+    expect send("hill", "ANNOUNCE e 892000 937000 200\n") == "OK\n"
+    expect send("bob", "IMPACT\n") == "OK 1\nAREA north 3 3\n"
+    expect_sent()
+
+    // 8. The requests need an engineer, and their own words.
+    for line in ["PROPOSE", "SHOW PROPOSED", "IMPACT", "IMPACT north", "CANCEL", "ENACT 0"] {
+      _ = return_as("quay")
+      expect_last_reply("quay", "{line}\n", "BYE not-allowed\n")
+    }
+
+    expect_last_reply("no draft", hello("ann") + "PROPOSE\n", "OK\nBYE out-of-order\n")
+    for line in ["ENACT", "ENACT -1", "IMPACT north/hill", "CANCEL now", "SHOW proposed"] {
+      expect_last_reply("ann {line}", hello("ann") + "{line}\n", "OK\nBYE bad-request\n")
+    }
+
+    expect send("hill", "LIST\n") == "OK 3\n{a_and_b}CARRIER e 892000 937000 200\n"
+  })
+}
+
 // ## Data from an earlier release
 
 // The two files that the last release without WITHDRAW left at a clean stop, in hex.
