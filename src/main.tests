@@ -1186,10 +1186,16 @@ test "a HELLO that arrives in two pieces is on time, though the second isn't rea
 
 // ## Against a model
 
+type Limit = Int where 0 <= it <= 4
+
 type Step =
   | ask(Who, Request)
   | reissue(Licence)
   | withdraw(Who)
+  | try_draft(Licence)
+  | propose(Licence)
+  | cancel
+  | enact(limit: Limit)
   | sign_in(Who)
   | leave(Who)
   | restart(is_clean: Bool)
@@ -1222,11 +1228,16 @@ fn World.expect_told(self, notices: [(Who, Text)]) {
   }
 }
 
+const impact_requests = "IMPACT\nIMPACT north\nIMPACT south"
+
 fn World.take_step(edit self, step: Step) {
+  before = copy @model
   match step {
     :ask(who, request) => {
       if not @online.has(who) { @sign_in(who) }
-      expect ask(@online[who], request.line()) == [@model.ask(who, request)]
+      reply = @model.ask(who, request)
+      expect ask(@online[who], request.line())
+        == [reply] + @model.warnings_since(before).map(each => each.1)
     }
     :reissue(licence) => {
       notices = @model.reissue(licence)
@@ -1236,6 +1247,27 @@ fn World.take_step(edit self, step: Step) {
     :withdraw(who) => {
       notices = @model.withdraw(who)
       expect ask("ann", "WITHDRAW {who.area}/{who.station}") == ["OK {notices.size}"]
+      @expect_told(notices)
+    }
+    :try_draft(licence) => {
+      _ = ask("drafter", hello("bob") + licence.lines().join("\n"))
+      expect ask("drafter", impact_requests) == @model.impact_of(licence)
+      close("drafter")
+    }
+    :propose(licence) => {
+      @model.proposal = licence
+      expect propose(licence.lines().join("\n")) == "OK {@model.risks().size}"
+      @expect_told(@model.warnings_since(before))
+    }
+    :cancel => {
+      @model.proposal = none
+      expect ask("ann", "CANCEL")
+        == [if before.proposal is none { "ERR no-proposal" } else { "OK" }]
+      @expect_told(@model.warnings_since(before))
+    }
+    :enact(limit) => {
+      (reply, notices) = @model.enact(limit)
+      expect ask("ann", "ENACT {limit}") == [reply]
       @expect_told(notices)
     }
     :sign_in(who) => @sign_in(who)
@@ -1251,7 +1283,8 @@ fn World.take_step(edit self, step: Step) {
   }
 }
 
-test "every station hears what a plain model says, through plans, withdrawals and restarts" (
+test "every station hears what a plain model says, through plans, proposals, withdrawals and restarts" (
+  proposal: Licence?,
   steps: Steps,
 ) {
   with_server(() => {
@@ -1263,8 +1296,11 @@ test "every station hears what a plain model says, through plans, withdrawals an
       world.take_step(:ask(who, :announce(:a, Tuning { slot, shape: :touching })))
     }
 
+    if proposal is some(licence) { world.take_step(:propose(licence)) }
+
     for step in steps + Who.all.map(who => Step.sign_in(who)) {
       world.take_step(step)
+      expect ask("ann", impact_requests) == world.model.impact_of(world.model.proposal)
       for who, connection in world.online {
         expect ask(connection, "LIST") == world.model.listing_for(who)
       }

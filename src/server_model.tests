@@ -68,6 +68,7 @@ pub data Model {
   licence: Licence = Licence { is_close: false, north: 0, south: 0 },
   on_air: Map<(Who, Label), Tuning> = Map(),
   notices: Map<(Who, Label), Text> = Map(),  // of the revoked carriers that haven't been dropped
+  proposal: Licence? = none,
 }
 
 // Returns the reply.
@@ -127,8 +128,68 @@ pub fn Model.withdraw(edit self, who: Who) -> List<(Who, Text)> {
   made
 }
 
+// Returns the reply, and the new notices.
+pub fn Model.enact(edit self, limit: Int) -> (Text, List<(Who, Text)>) {
+  licence = @proposal else return ("ERR no-proposal", [])
+  if @risks().size > limit { return ("ERR over-limit", []) }
+  @proposal = none
+  made = @reissue(licence)
+  ("OK {made.size}", made)
+}
+
+// Each carrier that `licence` would revoke, as the words from its name to the reason.
+pub fn Model.risks_under(self, licence: Licence?) -> Map<(Who, Label), Text> {
+  var risks = Map<(Who, Label), Text>()
+  some(tried) = licence else return risks
+  for (who, label), tuning in @on_air {
+    reason = tried.objection(who, tuning) else continue
+    risks[(who, label)] = "{label.name} {tuning.words()} {reason}"
+  }
+
+  risks
+}
+
+pub fn Model.risks(self) -> Map<(Who, Label), Text> { @risks_under(@proposal) }
+
+// The WARNING and CLEARED lines for what has changed since `before`, and who each is for.
+pub fn Model.warnings_since(self, before: Model) -> List<(Who, Text)> {
+  var made = List<(Who, Text)>()
+  for key, _ in @on_air {
+    if @risks().get(key) is some(words) {
+      if before.risks().get(key) != words { made.push((key.0, "WARNING {words}")) }
+    } else if before.risks().has(key) {
+      made.push((key.0, "CLEARED {key.1.name}"))
+    }
+  }
+
+  made
+}
+
+// The replies to IMPACT, IMPACT north and IMPACT south.
+pub fn Model.impact_of(self, licence: Licence?) -> List<Text> {
+  if licence is none { return List.filled(3, Text("ERR no-proposal")) }
+  risks = @risks_under(licence)
+  var areas = List<Text>(), details = List<Text>()
+  for area in ["north", "south"] {
+    lines = Who.all
+      .filter(who => who.area == area)
+      .flat_map(
+        who => Label.all.filter_map(
+          label => risks.get((who, label)).map(words => "RISK {area}/{who.station} {words}")
+        )
+      )
+    details.append(["OK {lines.size}"] + lines)
+    accepted = @on_air.count((key, _) => key.0.area == area)
+    if not lines.is_empty() { areas.push("AREA {area} {lines.size} {accepted}") }
+  }
+
+  ["OK {areas.size}"] + areas + details
+}
+
+// What follows the reply to a HELLO.
 pub fn Model.notices_for(self, who: Who) -> List<Text> {
   Label.all.filter_map(label => @notices.get((who, label)))
+    + Label.all.filter_map(label => @risks().get((who, label)).map(words => "WARNING {words}"))
 }
 
 pub fn Model.listing_for(self, who: Who) -> List<Text> {
