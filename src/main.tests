@@ -737,6 +737,73 @@ test "what's done to the proposal is logged with its engineer and any refusal" {
   })
 }
 
+// The warnings that a station holds once it has read these lines, each from its carrier's name on.
+fn warnings_held(heard: Str) -> List<Text> {
+  var held = Map<Text, Text>()
+  for line in heard.lines() {
+    match line.words().list() {
+      ["WARNING", name, ..] => held[name] = line.trim_prefix("WARNING ")
+      ["CLEARED" | "REVOKED", name, ..] => held.swap_remove(name)
+      else => {}
+    }
+  }
+
+  held.values().sorted()
+}
+
+// What ENACT would revoke of north/hill's, in the same form.
+fn risks_of_hill() -> List<Text> {
+  heard = send("auditor", hello("bob") + "IMPACT north\n")
+  close("auditor")
+  expect heard.starts_with("OK\nOK ") or heard == "OK\nERR no-proposal\n"
+  heard.lines().filter_map(line => line.strip_prefix("RISK north/hill ").map(words => Text(words)))
+}
+
+test "when two engineers change the proposal as a station retunes, it ends up with the true warnings" {
+  request = each("CANCEL\n", "ENACT 1\n", "PLAN 50\nBLOCK north 120 200\nPROPOSE\n")
+  with_carriers(() => {
+    (heard, _, _) = simulate(
+      only: [],
+      () => tasks.all(
+        () => send("hill", "RETUNE a 125 175 10\nRETUNE b 104 154 8\n"),
+        () => propose(narrower_plan),
+        () => send("bob", request),
+      ),
+    )
+    expect warnings_held(heard + receive("hill")) == risks_of_hill()
+  })
+}
+
+test "a carrier that's announced as the proposal is enacted never takes it past the limit" {
+  with_stations(() => {
+    expect propose(narrower_plan) == "OK 0"
+    (heard, reply) = simulate(
+      only: [],
+      () => tasks.all(
+        () => send("hill", "ANNOUNCE a 105 155 10\n"),
+        () => send("bob", "ENACT 0\n"),
+      ),
+    )
+    expect (heard + receive("hill"), reply) is ("ERR outside-blocks\n", "OK 0\n")
+      | ("OK\nWARNING a 105 155 10 outside-blocks\n", "ERR over-limit\n")
+  })
+}
+
+test "a station that signs in during the same save as a proposal is warned once" {
+  with_carriers(() => {
+    // The order in which the two connected decides which has the first turn.
+    (earlier, later) = each(("station", "engineer"), ("engineer", "station"))
+    for name in [earlier, later] { expect send(name, "") == "" }
+    expect sign_in("engineer", "ann") == ""
+    expect send("farm", "DROP a\n") == "OK\n"
+    close("hill")
+
+    send_together([("engineer", "{narrower_plan}\nPROPOSE\n"), ("station", hello("hill"))])
+    expect receive("engineer") == "OK\nOK\nOK\nOK 1\n"
+    expect receive("station") == "OK\n" + warning
+  })
+}
+
 const first_plan = "PLAN 45000\nBLOCK north 880000 935000\nBLOCK south 880000 935000"
 const narrow_plan = "PLAN 45000\nBLOCK north 882000 935000\nBLOCK south 880000 935000"
 
@@ -1094,6 +1161,58 @@ test "if it's unknown whether a change to the proposal was saved, every station 
     expect write_bytes("bob", "{request}\n", 2m).bytes() == "BYE unavailable\n"
     expect_last_reply("hill", "", warning + "BYE unavailable\n")
     for name in ["quay", "farm"] { expect_last_reply(name, "", "BYE unavailable\n") }
+  })
+}
+
+test "whatever fails, a change to the proposal happens whole or not at all, and warnings are true" {
+  (request, confirmed, if_done) = each(
+    (
+      "PROPOSE",
+      "OK 3\n",
+      "OK\nOK 1\nPLAN 50\nOK 3\nPLAN 50\nBLOCK north 100 200\nBLOCK south 100 200\n",
+    ),
+    (
+      "CANCEL",
+      "OK\n",
+      "OK\nERR no-proposal\nOK 3\nPLAN 50\nBLOCK north 100 200\nBLOCK south 100 200\n",
+    ),
+    ("ENACT 1", "OK 1\n", "OK\nERR no-proposal\nOK 3\n{narrower_plan}\n"),
+  )
+  with_carriers(() => {
+    expect propose(narrower_plan) == "OK 1"
+    plans = hello("ann") + "SHOW PROPOSED\nSHOW\n"
+    if_not_done = send("before", plans)
+    expect send("bob", "PLAN 50\n") == "OK\n"
+    reply = simulate(() => send("bob", "{request}\n"))
+    wait(1m)
+    heard = write_bytes("hill", "", 1s)
+
+    standing = send("after", plans)
+    was_done = standing == if_done
+    expect if was_done {
+      reply != "ERR try-later\n"
+    } else {
+      standing == if_not_done and reply != confirmed
+    }
+
+    expect heard.is_closed() or warnings_held(heard.bytes().utf8_lossy()) == risks_of_hill()
+
+    notices = sign_in("hill again", "hill")
+    expect warnings_held(notices) == risks_of_hill()
+    expect notices.contains(notice) == (was_done and request == "ENACT 1")
+  })
+}
+
+test "whatever fails, a station that retunes into or out of risk holds the true warnings" {
+  with_carriers(() => {
+    expect propose(narrower_plan) == "OK 1"
+    first = receive("hill")
+    replies = simulate(() => write_bytes("hill", "RETUNE a 125 175 10\nRETUNE b 105 155 10\n", 1s))
+    wait(1m)
+    rest = write_bytes("hill", "", 1s)
+    heard = first + replies.bytes().utf8_lossy() + rest.bytes().utf8_lossy()
+    expect replies.is_closed() or rest.is_closed() or warnings_held(heard) == risks_of_hill()
+    expect warnings_held(sign_in("hill again", "hill")) == risks_of_hill()
   })
 }
 
