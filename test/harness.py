@@ -12,6 +12,8 @@ PORT = int(os.environ["PORT"])
 MAX_PER_STATION = 256
 MAX_PER_AREA = 10_000
 MAX_CONNECTIONS = 10_000
+MAX_BLOCKS = 10_000
+REQUESTS_PER_TURN = 8
 SPACING = 1_000_000
 
 CITY = [f"city/s{i}" for i in range(40)]

@@ -54,6 +54,25 @@ def withdrawn_when_short():
         assert sorted(Client(RURAL[0]).read(len(notices))) == notices
 
 
+def proposed_when_short():
+    """A plan that puts everything at risk can be tried, proposed, canceled and enacted."""
+    lines = [f"{carrier(n)} unlicensed-area" for n in range(MAX_PER_STATION)]
+    with running_server("--data", "proposed", STET_MEMORY="24M"):
+        ann = Client("ann")
+        assert ann.load_plan([f"BLOCK rural-{i} 0 2000000" for i in range(100)]) == "OK 0"
+        accepted = fill_memory()
+        assert ann.ask("PLAN 1", "IMPACT") == ["OK", "OK 100"]
+        assert sum(int(line.split()[2]) for line in ann.read(100)) == accepted
+        assert ann.ask("PROPOSE", "CANCEL") == [f"OK {accepted}", "OK"]
+        assert ann.ask("PLAN 1", "PROPOSE") == ["OK", f"OK {accepted}"]
+
+    with running_server("--data", "proposed", STET_MEMORY="24M"):
+        station = Client(RURAL[0])
+        assert sorted(station.read(len(lines))) == [f"WARNING {line}" for line in lines]
+        assert Client("ann").ask(f"ENACT {accepted}") == [f"OK {accepted}"]
+        assert sorted(station.read(len(lines))) == [f"REVOKED {line}" for line in lines]
+
+
 def emptied_after_running_short():
     """Once the revoked carriers have been dropped, their room is there for new ones."""
     blocks = [f"BLOCK rural-{i} 0 2000000" for i in range(100)]
@@ -76,4 +95,5 @@ def emptied_after_running_short():
 write_tokens(RURAL)
 short_of_memory()
 withdrawn_when_short()
+proposed_when_short()
 emptied_after_running_short()

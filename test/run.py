@@ -3,11 +3,8 @@
 import resource
 import subprocess
 
-from harness import CITY, MAX_PER_AREA, MAX_PER_STATION, RURAL, SPACING
+from harness import CITY, MAX_BLOCKS, MAX_PER_AREA, MAX_PER_STATION, REQUESTS_PER_TURN, RURAL, SPACING
 from harness import Client, carrier, command, running_server, stop, timed, write_tokens
-
-MAX_BLOCKS = 10_000
-REQUESTS_PER_TURN = 8
 
 
 def full_area():
