@@ -15,7 +15,8 @@ import ./units { Name, Station }
 import ./warning { Warning, Warnings }
 
 // A client is disconnected if it leaves more than `max_unsent_bytes` unread, or reads nothing for
-// `write_timeout`. There's room for a turn's largest replies and all of a station's revocations.
+// `write_timeout`. There's room for a turn's largest replies, all of a station's revocations, and
+// a round's warnings.
 const limits = conns.Limits {
   max_unsent_bytes: 256 << 10,
   max_connections: 10_000,
@@ -133,6 +134,7 @@ fn Hub.run_round(edit self) {
   var steps = List<Step>()
   for _ in 0..min(@ready.size, max_sessions_per_round) {
     if @ready.pop_front() is some(id) { @take_turn(id, edit steps) }
+    if is_round_full(steps) { break }
   }
 
   replies = @call_engine(steps)
@@ -152,6 +154,12 @@ fn Hub.run_round(edit self) {
       }
     }
   }
+}
+
+// PROPOSE and CANCEL can each call for a line about every carrier, again and again. A round ends
+// with the first, so that those lines don't pile up in memory, or in a station's buffer.
+fn is_round_full(steps: [Step]) -> Bool {
+  steps.last()?.action is some(:call(:execute(:propose(_, _) | :cancel(_))))
 }
 
 // Returns a reply for each step that's a call, in order.
@@ -176,6 +184,8 @@ fn Hub.take_turn(edit self, id: SessionId, edit steps: List<Step>) {
     } else {
       steps.push(Step { id, action })
     }
+
+    if is_round_full(steps) { break }
   }
 
   @ready.push_back(id)

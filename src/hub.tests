@@ -159,3 +159,21 @@ test "a station that reads nothing for 30 s is disconnected, and is told again w
     List.filled_by(250, i => "REVOKED {long_name(i)} {1000 + i} {6000 + i} 1 unlicensed-area")
   expect lines_of(heard, "hill again").sorted() == ["OK"] + notices
 }
+
+test "a station that reads promptly isn't cut off by a burst of proposals from several engineers" {
+  declarations =
+    List.filled_by(250, i => "ANNOUNCE {long_name(i)} {1000 + i} {6000 + i} 1\n").join("")
+  burst = "PLAN 1\nPROPOSE\nCANCEL\n".repeat(5)
+  heard = play(
+    10s,
+    [
+      client("ann", "ann", 100, [send(0, wide_plan)]),
+      client("hill", "hill", 500, [send(0, declarations)]),
+    ] + List.filled_by(8, i => client("ann {i}", "ann", 1000, [send(2000, burst)])),
+  )
+
+  lines = lines_of(heard, "hill")
+  expect not lines.any(line => line.starts_with("("))
+  warnings = lines.count(line => line.starts_with("WARNING"))
+  expect warnings > 0 and lines.count(line => line.starts_with("CLEARED")) == warnings
+}
