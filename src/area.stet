@@ -204,6 +204,7 @@ pub fn Area.count_at_risk(self, name: Name, plan: Plan) -> Int {
 // Returns the revocations that `plan` would make. `name` is this area's.
 pub fn Area.at_risk(self, name: Name, plan: Plan) -> Revocations {
   claim every id: CarrierId { result.get(id) == @revocation_due(name, plan, id) }
+  claim result.size == @count_at_risk(name, plan)
 
   var due: Revocations = Map()
   for id, carrier in @accepted {
@@ -222,6 +223,7 @@ pub fn Area.at_risk(self, name: Name, plan: Plan) -> Revocations {
 // Revokes the carriers that break `plan`, and returns them.
 pub fn Area.enforce(edit self, name: Name, plan: Plan) -> Revocations {
   claim @is_enforced(old self, name, plan, result)
+  claim result.size == (old self).count_at_risk(name, plan)
 
   due = @at_risk(name, plan)
   @revoke(due)

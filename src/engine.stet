@@ -3,12 +3,12 @@
 import bytes { Bytes }
 import error
 import server/state_machine
-import ./area { CarrierId, Refusal, Revocations }
+import ./area { CarrierId, Refusal, Revocation, Revocations }
 import ./carrier { Carrier }
 import ./plan { Plan }
-import ./register { Impact, Register }
+import ./register { Impact, Register, count_reported, reported, warned }
 import ./units { Name, Station }
-import ./warning { Warning, Warnings, warning_for }
+import ./warning { Warning, Warnings, brings_up_to_date, warning_for }
 
 // What a station does to one of its carriers.
 pub type Change = announce(Carrier) | retune(Carrier) | drop
@@ -59,6 +59,38 @@ pub type Reply = state_machine.Reply<Answer, Refusal, QueryResult>
 pub shared port Engine =
   state_machine.Machine<Register, Command, Query, Answer, Refusal, QueryResult>
 
+// Whether `answer` tells a station just what it needs to go from holding the warning `before` for
+// a carrier to holding `after`. It forgets the warning for a carrier that's dropped or revoked.
+spec fn Answer.updates(
+  self,
+  command: Command,
+  area: Name,
+  id: CarrierId,
+  before: Revocation?,
+  after: Revocation?,
+) -> Bool {
+  match self {
+    :declared(warning) => if command is :declare(station, name, change)
+        and station.area == area
+        and id == CarrierId { station: station.name, name } {
+      if change is :drop {
+        warning is none and after is none
+      } else {
+        brings_up_to_date(warning, before, after)
+      }
+    } else {
+      after == before
+    }
+    :revoked(revoked) => if reported(revoked, area, id) is none {
+      after == before
+    } else {
+      after is none
+    }
+    :proposed(_, warnings) | :canceled(warnings) =>
+      brings_up_to_date(warned(warnings, area, id), before, after)
+  }
+}
+
 fn execute(edit state: Register, command: Command) -> Answer fails Refusal {
   // A new plan is never refused, and its answer lists just what it revoked.
   claim if command is :reissue(_, plan) {
@@ -95,6 +127,22 @@ fn execute(edit state: Register, command: Command) -> Answer fails Refusal {
       }
     } else {
       fails :no_proposal
+    }
+  }
+
+  // It revokes no more than its limit, and just the carriers that were at risk.
+  claim if command is :enact(_, limit) and succeeds and result is :revoked(revoked) {
+    count_reported(revoked) <= limit and every area: Name {
+      every id: CarrierId { reported(revoked, area, id) == (old state).risk(area, id) }
+    }
+  }
+
+  // Whatever the command, a station whose warnings were true holds true ones after its answer.
+  claim if succeeds {
+    every area: Name {
+      every id: CarrierId {
+        result.updates(command, area, id, (old state).risk(area, id), state.risk(area, id))
+      }
     }
   }
 
@@ -150,6 +198,21 @@ fn execute(edit state: Register, command: Command) -> Answer fails Refusal {
 
 fn look_up(state: Register, query: Query) -> QueryResult {
   claim if query is :plan { result is :plan(plan) and identical(plan, state.plan) }
+
+  claim if query is :proposal {
+    if state.proposal is some(proposal) {
+      result is :plan(plan) and identical(plan, proposal)
+    } else {
+      result is :no_proposal
+    }
+  }
+
+  // An area's risks are those under the draft, or else the proposal.
+  claim if query is :impact(some(area), draft) and (draft else state.proposal) is some(plan) {
+    result is :at_risk(listed, risks)
+      and listed == area
+      and every id: CarrierId { risks.get(id) == state.risk_under(plan, area, id) }
+  }
 
   // A station is given all of its own, and none of another's, even one of the same name.
   claim if query is :carriers(station) {

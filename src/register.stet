@@ -149,6 +149,7 @@ pub spec fn Register.is_reissued(
 // Puts a plan in force, and returns the carriers that it revoked in each area.
 pub fn Register.reissue(edit self, plan: Plan) -> Map<Name, Revocations> {
   claim @is_reissued(old self, plan, result)
+  claim count_reported(result) == (old self).count_at_risk(plan)
   claim identical(@proposal, old @proposal)
 
   var revoked = Map<Name, Revocations>()
@@ -166,11 +167,29 @@ pub fn Register.reissue(edit self, plan: Plan) -> Map<Name, Revocations> {
       }
     }
 
+    invariant every other, made in revoked {
+      made.size == (old @areas)[other].count_at_risk(other, plan)
+    }
+
     revoked[name] = area.enforce(name, plan)
   }
 
+  proof counts_add_up(SpecMap.of(revoked), SpecMap.of(old @areas), plan)
   @plan = plan
   revoked
+}
+
+// If each area's report has as many carriers as the area had at risk, the totals are equal too.
+proof fn counts_add_up(report: SpecMap<Name, Revocations>, areas: SpecMap<Name, Area>, plan: Plan) {
+  require every name: Name { report.has(name) == areas.has(name) }
+  require every name, made in report { made.size == areas[name].count_at_risk(name, plan) }
+  claim report.entry_list().sum(entry => entry.value.size)
+    == areas.entry_list().sum(entry => entry.value.count_at_risk(entry.key, plan))
+  decreases areas.size()
+
+  if areas.keys().first() is some(name) {
+    counts_add_up(report.without(name), areas.without(name), plan)
+  }
 }
 
 // Whether this is `before` with each of the station's accepted carriers revoked as withdrawn, and
@@ -215,10 +234,14 @@ pub spec fn reported(revoked: Map<Name, Revocations>, area: Name, id: CarrierId)
   (try revoked.get(area)).get(id)
 }
 
+pub spec fn count_reported(revoked: Map<Name, Revocations>) -> Int {
+  revoked.values().sum(revocations => revocations.size)
+}
+
 // The revocation that `plan` would make of this carrier.
-pub spec fn Register.risk_under(self, plan: Plan, area: Name, id: CarrierId) -> Revocation? {
+pub spec fn Register.risk_under(self, plan: Plan?, area: Name, id: CarrierId) -> Revocation? {
   carrier = try @accepted(area, id)
-  Revocation { carrier, reason: try plan.breach(area, carrier) }
+  Revocation { carrier, reason: try (try plan).breach(area, carrier) }
 }
 
 // Returns the revocations that `plan` would make in one area.
@@ -255,7 +278,7 @@ pub spec fn Register.only_proposes(self, before: Register, proposal: Plan?) -> B
 
 // The revocation that enacting the proposal would make of this carrier.
 pub spec fn Register.risk(self, area: Name, id: CarrierId) -> Revocation? {
-  @risk_under(try @proposal, area, id)
+  @risk_under(@proposal, area, id)
 }
 
 pub fn Register.risk_at(self, area: Name, id: CarrierId) -> Revocation? {
@@ -293,6 +316,20 @@ pub fn Register.propose(edit self, proposal: Plan?) -> Map<Name, Warnings> {
 
   var warnings = Map<Name, Warnings>()
   for name, area in @areas {
+    invariant every other: Name {
+      every id: CarrierId {
+        if _rest.has(other) or not @areas.has(other) {
+          not warnings.has(other)
+        } else {
+          brings_up_to_date(
+            warned(warnings, other, id),
+            @risk(other, id),
+            @risk_under(proposal, other, id),
+          )
+        }
+      }
+    }
+
     warnings[name] = warnings_in(area, name, @proposal, proposal)
   }
 
@@ -302,7 +339,7 @@ pub fn Register.propose(edit self, proposal: Plan?) -> Map<Name, Warnings> {
 
 // Puts the proposal in force, unless that would revoke more than `limit` carriers.
 pub fn Register.enact(edit self, limit: Int) -> Map<Name, Revocations> {
-  claim if fails { identical(self, old self) }
+  claim if succeeds { count_reported(result) <= limit } else { identical(self, old self) }
   claim if old @proposal is some(plan) {
     if (old self).count_at_risk(plan) > limit {
       fails :over_limit
