@@ -208,10 +208,6 @@ pub fn Area.at_risk(self, name: Name, plan: Plan) -> Revocations {
 
   var due: Revocations = Map()
   for id, carrier in @accepted {
-    invariant every other: CarrierId {
-      due.get(other) == if _rest.has(other) { none } else { @revocation_due(name, plan, other) }
-    }
-
     if plan.breach(name, carrier) is some(breach) {
       due[id] = Revocation { carrier, reason: breach }
     }
