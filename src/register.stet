@@ -31,7 +31,7 @@ pub spec fn Register.revoked(self, area: Name, id: CarrierId) -> Revocation? {
   (try @areas.get(area)).revoked.get(id)
 }
 
-// Whether the plan, the proposal and every carrier but this one, are as they were in `before`.
+// Whether the plan, the proposal and every carrier but this one are as they were in `before`.
 pub spec fn Register.differs_only_at(self, before: Register, area: Name, id: CarrierId) -> Bool {
   identical(@plan, before.plan)
     and identical(@proposal, before.proposal)
@@ -252,7 +252,7 @@ pub fn Register.at_risk(self, plan: Plan, area: Name) -> Revocations {
   found.at_risk(area, plan)
 }
 
-// Has just the areas in which `plan` would revoke something.
+// Lists just the areas in which `plan` would revoke something.
 pub fn Register.impact(self, plan: Plan) -> Map<Name, Impact> {
   var by_area = Map<Name, Impact>()
   for name, area in @areas {
