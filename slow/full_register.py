@@ -1,5 +1,6 @@
 #!/usr/bin/env python3
 """Stops and starts the built server with 250 full areas, which takes nearly 10,000 stations.
+It then proposes and enacts a plan that they all break.
 
 It takes a few minutes, so the gate doesn't run it. After `stet build`, run it in an empty folder,
 with PROGRAM set to the whole path of tmp/main and PORT to a free port.
@@ -42,3 +43,17 @@ with running_server():
     station = Client(AREAS[-1][-1])
     assert station.ask("LIST") == [f"OK {MAX_PER_STATION}"]
     assert station.read(MAX_PER_STATION) == [f"CARRIER {each}" for each in carriers_of(38)]
+
+    ann, count = Client("ann"), len(AREAS) * 39 * MAX_PER_STATION
+    with timed("try a plan"):
+        assert ann.ask("PLAN 1", "IMPACT") == ["OK", f"OK {len(AREAS)}"]
+        assert sum(int(line.split()[2]) for line in ann.read(len(AREAS))) == count
+    with timed("propose it"):
+        assert ann.ask("PROPOSE") == [f"OK {count}"]
+    with timed("cancel it"):
+        assert ann.ask("CANCEL") == ["OK"]
+    with timed("propose and enact it"):
+        assert ann.ask("PLAN 1", "PROPOSE", f"ENACT {count}") == ["OK", f"OK {count}", f"OK {count}"]
+    heard = [line.split()[0] for line in station.read(4 * MAX_PER_STATION)]
+    words = ["WARNING", "CLEARED", "WARNING", "REVOKED"]
+    assert heard == [word for word in words for _ in range(MAX_PER_STATION)]
