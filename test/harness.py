@@ -79,3 +79,17 @@ class Client:
 def carrier(number):
     uplink = 1000 + 10 * number
     return f"{number:032} {uplink} {uplink + SPACING} 10"
+
+
+def fill_memory():
+    """Announces carriers at one station after another until one is refused, and counts them."""
+    accepted = 0
+    for i, name in enumerate(RURAL[:1000]):
+        first = i // 100 * MAX_PER_STATION  # Every hundredth station is in the same area.
+        numbers = range(first, first + MAX_PER_STATION)
+        replies = Client(name).ask(*(f"ANNOUNCE {carrier(n)}" for n in numbers))
+        assert set(replies) <= {"OK", "ERR try-later"}
+        accepted += replies.count("OK")
+        if "ERR try-later" in replies:
+            return accepted
+    raise AssertionError("memory never ran short")

@@ -1,20 +1,6 @@
 #!/usr/bin/env python3
 """Runs the built server with too little memory."""
-from harness import MAX_PER_STATION, RURAL, Client, carrier, running_server, timed, write_tokens
-
-
-def fill_memory():
-    """Announces carriers at one station after another until one is refused, and counts them."""
-    accepted = 0
-    for i, name in enumerate(RURAL[:1000]):
-        first = i // 100 * MAX_PER_STATION  # Every hundredth station is in the same area.
-        numbers = range(first, first + MAX_PER_STATION)
-        replies = Client(name).ask(*(f"ANNOUNCE {carrier(n)}" for n in numbers))
-        assert set(replies) <= {"OK", "ERR try-later"}
-        accepted += replies.count("OK")
-        if "ERR try-later" in replies:
-            return accepted
-    raise AssertionError("memory never ran short")
+from harness import MAX_PER_STATION, RURAL, Client, carrier, fill_memory, running_server, timed, write_tokens
 
 
 def short_of_memory():
@@ -54,25 +40,6 @@ def withdrawn_when_short():
         assert sorted(Client(RURAL[0]).read(len(notices))) == notices
 
 
-def proposed_when_short():
-    """A plan that puts everything at risk can be tried, proposed, canceled and enacted."""
-    lines = [f"{carrier(n)} unlicensed-area" for n in range(MAX_PER_STATION)]
-    with running_server("--data", "proposed", STET_MEMORY="24M"):
-        ann = Client("ann")
-        assert ann.load_plan([f"BLOCK rural-{i} 0 2000000" for i in range(100)]) == "OK 0"
-        accepted = fill_memory()
-        assert ann.ask("PLAN 1", "IMPACT") == ["OK", "OK 100"]
-        assert sum(int(line.split()[2]) for line in ann.read(100)) == accepted
-        assert ann.ask("PROPOSE", "CANCEL") == [f"OK {accepted}", "OK"]
-        assert ann.ask("PLAN 1", "PROPOSE") == ["OK", f"OK {accepted}"]
-
-    with running_server("--data", "proposed", STET_MEMORY="24M"):
-        station = Client(RURAL[0])
-        assert sorted(station.read(len(lines))) == [f"WARNING {line}" for line in lines]
-        assert Client("ann").ask(f"ENACT {accepted}") == [f"OK {accepted}"]
-        assert sorted(station.read(len(lines))) == [f"REVOKED {line}" for line in lines]
-
-
 def emptied_after_running_short():
     """Once the revoked carriers have been dropped, their room is there for new ones."""
     blocks = [f"BLOCK rural-{i} 0 2000000" for i in range(100)]
@@ -95,5 +62,4 @@ def emptied_after_running_short():
 write_tokens(RURAL)
 short_of_memory()
 withdrawn_when_short()
-proposed_when_short()
 emptied_after_running_short()

@@ -1,7 +1,7 @@
 #!/usr/bin/env python3
-"""Runs a proposal through the built server, at the largest sizes that its limits allow."""
-from harness import CITY, MAX_BLOCKS, MAX_PER_AREA, MAX_PER_STATION, REQUESTS_PER_TURN, SPACING
-from harness import Client, running_server, stop, timed, write_tokens
+"""Runs a proposal through the built server, at the largest sizes and with too little memory."""
+from harness import CITY, MAX_BLOCKS, MAX_PER_AREA, MAX_PER_STATION, REQUESTS_PER_TURN, RURAL
+from harness import SPACING, Client, carrier, fill_memory, running_server, stop, timed, write_tokens
 
 
 def propose_for_a_full_area():
@@ -57,4 +57,25 @@ def propose_for_a_full_area():
         expect_told(stations, lambda each: f"REVOKED {each} outside-blocks")
 
 
+def proposed_when_short():
+    """A plan that puts everything at risk can be tried, proposed, canceled and enacted."""
+    lines = [f"{carrier(n)} unlicensed-area" for n in range(MAX_PER_STATION)]
+    write_tokens(RURAL)
+    with running_server("--data", "proposed", STET_MEMORY="24M"):
+        ann = Client("ann")
+        assert ann.load_plan([f"BLOCK rural-{i} 0 2000000" for i in range(100)]) == "OK 0"
+        accepted = fill_memory()
+        assert ann.ask("PLAN 1", "IMPACT") == ["OK", "OK 100"]
+        assert sum(int(line.split()[2]) for line in ann.read(100)) == accepted
+        assert ann.ask("PROPOSE", "CANCEL") == [f"OK {accepted}", "OK"]
+        assert ann.ask("PLAN 1", "PROPOSE") == ["OK", f"OK {accepted}"]
+
+    with running_server("--data", "proposed", STET_MEMORY="24M"):
+        station = Client(RURAL[0])
+        assert sorted(station.read(len(lines))) == [f"WARNING {line}" for line in lines]
+        assert Client("ann").ask(f"ENACT {accepted}") == [f"OK {accepted}"]
+        assert sorted(station.read(len(lines))) == [f"REVOKED {line}" for line in lines]
+
+
 propose_for_a_full_area()
+proposed_when_short()
