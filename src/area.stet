@@ -32,7 +32,7 @@ pub type Refusal =
 
 pub type Area {
   pub readonly accepted: Map<CarrierId, Carrier> = Map(),
-  // A revocation stays here until its station drops the carrier, so it can always be sent again.
+  // A revocation stays here until the carrier is dropped or restored, so it can be sent again.
   pub readonly revoked: Revocations = Map(),
 } where accepted.size <= max_carriers_per_area
   claim every id, _ in @revoked { not @accepted.has(id) }
@@ -134,11 +134,12 @@ pub fn Area.retune(edit self, id: CarrierId, carrier: Carrier) {
 fn Area.place(edit self, id: CarrierId, carrier: Carrier) {
   proved require not @revoked.has(id)
 
-  if @accepted.any((other_id, other) => carrier.overlaps(other) and other_id != id) {
-    fail Refusal.overlap
-  }
-
+  if @overlaps_another(id, carrier) { fail Refusal.overlap }
   @accepted[id] = carrier
+}
+
+fn Area.overlaps_another(self, id: CarrierId, carrier: Carrier) -> Bool {
+  @accepted.any((other_id, other) => carrier.overlaps(other) and other_id != id)
 }
 
 // Forgets a carrier that its station has switched off, whether by choice or because it was revoked.
@@ -265,4 +266,23 @@ fn Area.revoke(edit self, due: Revocations) {
 
     @revoked[id] = revocation
   }
+}
+
+// Accepts again those of a station's revoked carriers that `plan` allows and that there's room for,
+// and returns them. They may overlap each other, so they're taken in the order of their names.
+pub fn Area.restore(edit self, name: Name, plan: Plan, station: Name) -> Map<CarrierId, Carrier> {
+  var ids = @revoked.filter((id, _) => id.station == station).keys()
+  ids.sort_by(id => id.name[..])
+
+  var restored = Map<CarrierId, Carrier>()
+  for id in ids {
+    carrier = @revoked[id].carrier
+    if @accepted.size >= max_carriers_per_area { break }
+    if plan.breach(name, carrier) is not none or @overlaps_another(id, carrier) { continue }
+    remove_and_shrink(edit @revoked, id)
+    @accepted[id] = carrier
+    restored[id] = carrier
+  }
+
+  restored
 }

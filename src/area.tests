@@ -96,6 +96,83 @@ test "a withdrawal revokes one station's accepted carriers, and an earlier reaso
   expect area.revoked[id("hill", "b")] == withdrawn
 }
 
+// ## Restoring
+
+// Restores hill's carriers under a plan that allows them all, and returns their names.
+fn Area.restore_hill(edit self) -> List<Name> {
+  @restore("north", plan_from(0), "hill").map((restored, _) => restored.name)
+}
+
+test "a restore brings back one station's revoked carriers, whatever revoked them" {
+  var area = Area()
+  area.announce(id("hill", "a"), at(100))
+  area.announce(id("hill", "b"), at(110))
+  area.announce(id("quay", "b"), at(120))
+  _ = area.enforce("north", plan_from(105))
+  _ = area.withdraw("hill")
+  of_quay = area.withdraw("quay")
+
+  of_hill = Map.of_pairs([(id("hill", "a"), at(100)), (id("hill", "b"), at(110))])
+  expect area.restore("north", plan_from(0), "hill") == of_hill
+  expect area.restore_hill().is_empty()
+  expect area.accepted == of_hill and area.revoked == of_quay
+}
+
+test "a carrier that the plan doesn't allow stays revoked, with its old reason" {
+  var area = Area()
+  area.announce(id("hill", "a"), at(100))
+  area.announce(id("hill", "b"), at(110))
+  _ = area.withdraw("hill")
+
+  expect area.restore("north", plan_from(105), "hill").keys() == [id("hill", "b")]
+  expect area.revoked[id("hill", "a")] == Revocation { carrier: at(100), reason: :withdrawn }
+  expect area.restore_hill() == ["a"]
+}
+
+test "a carrier stays revoked while another has its spectrum, even one of its own station's" {
+  newcomer = id(each("hill", "quay"), "new")
+  var area = Area()
+  area.announce(id("hill", "a"), at(100))
+  area.announce(id("hill", "b"), at(119))
+  _ = area.withdraw("hill")
+
+  area.announce(newcomer, at(109))  // It overlaps a, and touches b.
+  expect area.restore_hill() == ["b"]
+  area.drop(newcomer)
+  expect area.restore_hill() == ["a"]
+}
+
+test "of two revoked carriers that overlap, the first by name comes back" {
+  var area = Area()
+  for name in each(["a", "b"], ["b", "a"]) {
+    area.announce(id("hill", name), at(100))
+    _ = area.withdraw("hill")
+  }
+
+  expect area.restore_hill() == ["a"]
+  expect area.restore_hill().is_empty()
+}
+
+test "a station at its limit gets all of its carriers back" {
+  var area = Area()
+  for i in 0..256 { area.announce(id("hill", "c{i}"), at(100 + 10 * i)) }
+  _ = area.withdraw("hill")
+  expect area.restore_hill().size == 256
+}
+
+test "a restore stops when the area is full" {
+  var saved = SavedArea {}
+  for i in 0..9_999 { saved.accepted[id("s{i}", "a")] = at(100 + 10 * i) }
+  saved.revoked[id("hill", "b")] = Revocation { carrier: at(80), reason: :withdrawn }
+  saved.revoked[id("hill", "a")] = Revocation { carrier: at(90), reason: :withdrawn }
+  var area = Area.from_stand_in(saved) else panic("it breaks no rule")
+
+  expect area.restore_hill() == ["a"]
+  expect area.restore_hill().is_empty()
+  area.drop(id("s0", "a"))
+  expect area.restore_hill() == ["b"]
+}
+
 // ## Saving
 
 test "an area is saved and read as the first release did" {
@@ -129,7 +206,7 @@ test "a saved area isn't loaded if it breaks a rule" {
 type Count = Int where 0 <= it <= 250
 
 // A step with a count is about the carriers that are numbered below it.
-type Step = announce(Count) | revoke(Count) | drop(Count) | withdraw
+type Step = announce(Count) | revoke(Count) | drop(Count) | withdraw | restore
 type Steps = List<Step> where it.size <= 6
 
 fn Area.take_step(edit self, step: Step) {
@@ -142,6 +219,7 @@ fn Area.take_step(edit self, step: Step) {
       @drop(id("hill", "c{i}")) catch :unknown_carrier {}
     }
     :withdraw => _ = @withdraw("hill")
+    :restore => _ = @restore_hill()
   }
 }
 

@@ -230,6 +230,12 @@ pub fn Register.withdraw(edit self, station: Station) -> Map<Name, Revocations> 
   revoked
 }
 
+// Brings back those of a station's revoked carriers that still fit, and returns them.
+pub fn Register.restore(edit self, station: Station) -> Map<CarrierId, Carrier> {
+  edit area = @areas.get(station.area) else return Map()
+  area.restore(station.area, @plan, station.name)
+}
+
 pub spec fn reported(revoked: Map<Name, Revocations>, area: Name, id: CarrierId) -> Revocation? {
   (try revoked.get(area)).get(id)
 }

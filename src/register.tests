@@ -19,6 +19,7 @@ type Step =
   | drop(Holder)
   | reissue(Spacing, List<Grant>)
   | withdraw(Place, Mast)
+  | restore(Place, Mast)
 
 fn Holder.area(self) -> Name { @place.name }
 fn Holder.id(self) -> CarrierId { CarrierId { station: @mast.name, name: @label.name } }
@@ -93,6 +94,15 @@ fn Model.apply(edit self, step: Step) -> Bool {
 
       true
     }
+    :restore(place, mast) => {
+      for label in Label.all {
+        holder = Holder { place, mast, label }
+        tuning = @revoked.get(holder) else continue
+        if @tune(holder, tuning) { @revoked.swap_remove(holder) }
+      }
+
+      true
+    }
   }
 }
 
@@ -110,6 +120,7 @@ fn Register.apply(edit self, step: Step) {
       _ = @reissue(plan)
     }
     :withdraw(place, mast) => _ = @withdraw(Station { area: place.name, name: mast.name })
+    :restore(place, mast) => _ = @restore(Station { area: place.name, name: mast.name })
   }
 }
 
@@ -146,5 +157,11 @@ test "the register agrees with a plain model, and reads back as it was saved" (s
 test "a withdrawal in an unknown area leaves nothing behind, so it can't use up memory" {
   var register = Register()
   expect register.withdraw(Station { area: "west", name: "nobody" }).is_empty()
+  expect register == Register()
+}
+
+test "a restore in an unknown area leaves nothing behind" {
+  var register = Register()
+  expect register.restore(Station { area: "west", name: "nobody" }).is_empty()
   expect register == Register()
 }
