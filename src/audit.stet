@@ -21,6 +21,13 @@ pub fn answered(command: Command, answer: Answer) {
     :propose(_, _) => logging.info("plan proposed", command_fields(command))
     :cancel(_) => logging.info("proposal canceled", command_fields(command))
     :enact(_, _) => logging.info("proposal enacted", command_fields(command))
+    :restore(_, _) => logging.info("station restored", command_fields(command))
+  }
+
+  if answer is :restored(station, carriers) {
+    for id, carrier in carriers {
+      logging.info("restored", name_fields(station, id.name) + tuning_fields(carrier))
+    }
   }
 
   :revoked(revoked) = answer else return
@@ -72,6 +79,11 @@ fn command_fields(command: Command) -> Fields {
       ("engineer", "{engineer}"),
       ("limit", "{limit}"),
       ("request", "ENACT"),
+    ]
+    :restore(engineer, station) => [
+      ("engineer", "{engineer}"),
+      ("station", "{station}"),
+      ("request", "RESTORE"),
     ]
   }
 }

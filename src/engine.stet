@@ -20,6 +20,7 @@ pub type Command =
   | propose(engineer: Text, plan: Plan)
   | cancel(engineer: Text)
   | enact(engineer: Text, limit: Int)
+  | restore(engineer: Text, station: Station)
 
 pub Command is Bytes
 
@@ -27,7 +28,7 @@ pub Command is Bytes
 pub fn Command.concerns_every_station(self) -> Bool {
   claim result == (self is :reissue(_, _) | :propose(_, _) | :cancel(_) | :enact(_, _))
 
-  self is not :declare(_, _, _) | :withdraw(_, _)
+  self is not :declare(_, _, _) | :withdraw(_, _) | :restore(_, _)
 }
 
 // `impact` is about one area or all of them, and judges by the engineer's draft if there is one, or
@@ -44,6 +45,7 @@ pub type Answer =
   | revoked(by_area: Map<Name, Revocations>)
   | proposed(at_risk: Int, warnings: Map<Name, Warnings>)
   | canceled(warnings: Map<Name, Warnings>)
+  | restored(station: Station, carriers: Map<CarrierId, Carrier>)
 
 pub type QueryResult =
   | plan(Plan)
@@ -88,6 +90,7 @@ spec fn Answer.updates(
     }
     :proposed(_, warnings) | :canceled(warnings) =>
       brings_up_to_date(warned(warnings, area, id), before, after)
+    :restored(_, _) => after == before
   }
 }
 
@@ -193,6 +196,7 @@ fn execute(edit state: Register, command: Command) -> Answer fails Refusal {
       :canceled(state.propose(none))
     }
     :enact(_, limit) => :revoked(state.enact(limit))
+    :restore(_, station) => :restored(station, state.restore(station))
   }
 }
 
@@ -246,8 +250,8 @@ fn look_up(state: Register, query: Query) -> QueryResult {
   }
 }
 
-// When memory is short, only announcements are refused. A new plan, a proposal or a withdrawal
-// has to go through even then.
+// When memory is short, only announcements are refused. A new plan, a proposal, a withdrawal or
+// a restore has to go through even then.
 fn may_grow(command: Command) -> Bool { command is :declare(_, _, :announce(_)) }
 
 // Loads the register from `folder`, and keeps it there for as long as `serve` runs.

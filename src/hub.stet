@@ -8,6 +8,7 @@ import server/state_machine
 import ./area { CarrierId, Revocation, Revocations }
 import ./audit
 import ./callers { Callers }
+import ./carrier { Carrier }
 import ./engine { Engine }
 import ./protocol { Ending }
 import ./session { Action, Session, may_call }
@@ -267,6 +268,10 @@ fn Hub.deliver(edit self, id: SessionId, call: engine.Call, reply: engine.Reply)
           @warn(warnings)
           @send(id, protocol.ok)
         }
+        :restored(station, carriers) => {
+          @tell_restored(station, carriers)
+          @send(id, protocol.counted(carriers.size))
+        }
       }
     }
     :refused(refusal) => {
@@ -423,6 +428,15 @@ fn Hub.warn(edit self, by_area: Map<Name, Warnings>) {
         @send(link.id, protocol.warning_line(carrier_id.name, warning))
       }
     }
+  }
+}
+
+// A station that's offline isn't told later, and just finds the carriers in its LIST.
+fn Hub.tell_restored(edit self, station: Station, carriers: Map<CarrierId, Carrier>) {
+  link = @links.get(station) else return
+  if not link.has_caught_up { return }
+  for carrier_id, carrier in carriers {
+    @send(link.id, protocol.restored_line(carrier_id.name, carrier))
   }
 }
 

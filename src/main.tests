@@ -928,6 +928,114 @@ test "the eight cases that proposals were specified by, in order on one server" 
   })
 }
 
+// ## Restores
+
+test "the six cases that RESTORE was specified by, in order on one server" {
+  with_server(() => {
+    expect load_plan(first_plan) == "OK 0"
+    for name in ["hill", "quay", "south-hill"] { expect sign_in(name, name) == "" }
+    announce_a = "ANNOUNCE a 880100 925100 200\n"
+    expect send("hill", announce_a + "ANNOUNCE b 885000 930000 200\n") == "OK\nOK\n"
+    expect send("quay", "ANNOUNCE q 881000 926000 200\n") == "OK\n"
+    expect send("south-hill", announce_a) == "OK\n"
+
+    // 1. A station that's offline never hears of the slip.
+    close("hill")
+    expect send("ann", "WITHDRAW north/hill\nRESTORE north/hill\nRESTORE north/hill\n")
+      == "OK 2\nOK 2\nOK 0\n"
+    expect sign_in("hill", "hill") == ""
+    expect send("hill", "LIST\n")
+      == "OK 2\nCARRIER a 880100 925100 200\nCARRIER b 885000 930000 200\n"
+    expect_sent()
+
+    // 2. One that's online is told, and what it has dropped is gone.
+    expect send("ann", "WITHDRAW north/hill\n") == "OK 2\n"
+    expect_sent(hill: [
+      "REVOKED a 880100 925100 200 withdrawn",
+      "REVOKED b 885000 930000 200 withdrawn",
+    ])
+    expect send("hill", "DROP a\n") == "OK\n"
+    expect send("ann", "RESTORE north/hill\n") == "OK 1\n"
+    expect_sent(hill: ["RESTORED b 885000 930000 200"])
+    expect send("hill", "LIST\n") == "OK 1\nCARRIER b 885000 930000 200\n"
+    expect send("hill", "RETUNE b 886000 931000 200\n" + announce_a) == "OK\nOK\n"
+
+    // 3. A mistyped plan is undone for just the named station.
+    revoked_a = "REVOKED a 880100 925100 200 unlicensed-area"
+    expect load_plan(first_plan.replace("north", "North").replace("south", "South")) == "OK 4"
+    expect_sent(
+      hill: [revoked_a, "REVOKED b 886000 931000 200 unlicensed-area"],
+      quay: ["REVOKED q 881000 926000 200 unlicensed-area"],
+      south_hill: [revoked_a],
+    )
+    expect load_plan(first_plan) == "OK 0"
+    for name in ["hill", "quay", "south-hill"] { expect send(name, "LIST\n") == "OK 0\n" }
+    expect send("ann", "RESTORE north/hill\n") == "OK 2\n"
+    expect_sent(hill: ["RESTORED a 880100 925100 200", "RESTORED b 886000 931000 200"])
+    for name in ["quay", "south-hill"] { expect send(name, "LIST\n") == "OK 0\n" }
+
+    // 4. It doesn't wait for an open draft, or change it, and a later DROP drops as usual.
+    expect send("ann", "{first_plan}\nRESTORE north/quay\n") == "OK\nOK\nOK\nOK 1\n"
+    expect_sent(quay: ["RESTORED q 881000 926000 200"])
+    expect send("ann", "COMMIT\n") == "OK 0\n"
+    expect send("quay", "DROP q\nLIST\n") == "OK\nOK 0\n"
+    expect send("ann", "RESTORE north/quay\nRESTORE west/nobody\n") == "OK 0\nOK 0\n"
+    expect_sent()
+
+    // 5. A restore outlasts a kill, and so does what's still to be restored.
+    scenarios.kill()
+    start([])
+    for name in ["ann", "hill", "quay"] { expect return_as(name) == "" }
+    expect return_as("south-hill") == "{revoked_a}\n"
+    a_and_b = "OK 2\nCARRIER a 880100 925100 200\nCARRIER b 886000 931000 200\n"
+    expect send("hill", "LIST\n") == a_and_b
+    expect send("ann", "RESTORE south/hill\n") == "OK 1\n"
+    expect_sent(south_hill: ["RESTORED a 880100 925100 200"])
+    expect send("south-hill", "LIST\n") == "OK 1\nCARRIER a 880100 925100 200\n"
+
+    // 6. It needs an engineer, and a station's whole name.
+    expect return_as("hill") == ""
+    expect_last_reply("hill", "RESTORE north/hill\n", "BYE not-allowed\n")
+    for line in ["RESTORE", "RESTORE north", "RESTORE north/", "RESTORE north/hill a"] {
+      expect_last_reply("ann {line}", hello("ann") + "{line}\n", "OK\nBYE bad-request\n")
+    }
+
+    expect return_as("hill") == ""
+    expect send("hill", "LIST\n") == a_and_b
+  })
+}
+
+test "a carrier that no longer fits stays revoked, and its station hears of it as before" {
+  with_carriers(() => {
+    expect send("ann", "WITHDRAW north/hill\n") == "OK 2\n"
+    _ = receive("hill")
+    if each(true, false) {
+      expect load_plan(narrower_plan) == "OK 0"
+    } else {
+      expect send("quay", "ANNOUNCE a 105 155 2\n") == "OK\n"
+    }
+
+    expect send("ann", "RESTORE north/hill\n") == "OK 1\n"
+    expect send("hill", "LIST\n") == "RESTORED b 115 165 10\nOK 1\nCARRIER b 115 165 10\n"
+    expect receive("quay") == ""
+    expect return_as("hill") == withdrawn
+  })
+}
+
+test "a restore is logged with its engineer and station, and so is each carrier brought back" {
+  with_carriers(() => {
+    expect send("ann", "WITHDRAW north/hill\n") == "OK 2\n"
+    since = checkpoint()
+    expect send("bob", "RESTORE north/hill\nRESTORE west/nobody\n") == "OK 2\nOK 0\n"
+    expect since.log_lines() == [
+      `info: station restored engineer="bob" station="north/hill" request=RESTORE`,
+      `info: restored station="north/hill" carrier="a" uplink=105 downlink=155 bandwidth=10`,
+      `info: restored station="north/hill" carrier="b" uplink=115 downlink=165 bandwidth=10`,
+      `info: station restored engineer="bob" station="west/nobody" request=RESTORE`,
+    ]
+  })
+}
+
 // ## Data from an earlier release
 
 // The two files that the last release without WITHDRAW left at a clean stop, in hex.

@@ -19,6 +19,7 @@ pub type EngineerRequest =
   | commit_plan
   | show_plan
   | withdraw(Station)
+  | restore(Station)
   | impact(area: Name?)
   | propose
   | show_proposal
@@ -53,6 +54,7 @@ pub fn parse(line: [u8]) -> Request? {
     ["COMMIT"] => :engineer(:commit_plan)
     ["SHOW"] => :engineer(:show_plan)
     ["WITHDRAW", station] => :engineer(:withdraw(try parse_station(station)))
+    ["RESTORE", station] => :engineer(:restore(try parse_station(station)))
     ["IMPACT"] => :engineer(:impact(none))
     ["IMPACT", area] => :engineer(:impact(some(try Name.of(area))))
     ["PROPOSE"] => :engineer(:propose)
@@ -114,6 +116,10 @@ pub fn counted(count: Int) -> Text { "OK {count}\n" }
 
 pub fn notice(name: Name, revocation: Revocation) -> Text {
   "REVOKED {describe_with_reason(name, revocation)}\n"
+}
+
+pub fn restored_line(name: Name, carrier: Carrier) -> Text {
+  "RESTORED {describe(name, carrier)}\n"
 }
 
 pub fn warning_line(name: Name, warning: Warning) -> Text {

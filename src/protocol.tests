@@ -35,14 +35,16 @@ test "every engineer's request is read as it was written" (
   expect parse("ENACT {spacing}") == :engineer(:enact(spacing))
 }
 
-test "a withdrawal is read as it was written" (area: Spelling, name: Spelling) {
+test "a withdrawal or a restore is read as it was written" (area: Spelling, name: Spelling) {
   station = Station { area: spell(area), name: spell(name) }
   expect parse("WITHDRAW {station.area}/{station.name}") == :engineer(:withdraw(station))
+  expect parse("RESTORE {station.area}/{station.name}") == :engineer(:restore(station))
 }
 
-test "a withdrawal needs two names, joined by one slash" {
+test "a withdrawal or a restore needs two names, joined by one slash" {
   rest = each("a", "a/", "/b", "/", "a b", "a /b", "a/ b", "a//b", "a/b/", "a/b/c", "a/b c/d")
   expect parse("WITHDRAW {rest}") is none
+  expect parse("RESTORE {rest}") is none
 }
 
 test "a token is read as it was written, though it needn't be a name" {
@@ -53,7 +55,7 @@ test "a token is read as it was written, though it needn't be a name" {
 // The requests that have a name, with * in its place.
 const with_name: List<Str> = [
   "ANNOUNCE * 1 2 3", "RETUNE * 1 2 3", "DROP *", "BLOCK * 1 2", "WITHDRAW */b", "WITHDRAW a/*",
-  "IMPACT *",
+  "IMPACT *", "RESTORE */b", "RESTORE a/*",
 ]
 
 test "a name has at most 32 characters" {
@@ -117,6 +119,7 @@ test "a request has just its own words, with any spaces or tabs around them" {
     "COMMIT",
     "SHOW",
     "WITHDRAW a/b",
+    "RESTORE a/b",
     "PROPOSE",
     "CANCEL",
     "ENACT 1",

@@ -28,10 +28,12 @@ pub type Session {
   claim every method { old @caller is none or @caller == old @caller }
   claim every method { @is_over or not old @is_over }
 
-// Only an engineer reaches a plan or withdraws carriers, and a station reaches only its own.
+// Only an engineer reaches a plan, or withdraws or restores carriers. A station reaches only its
+// own carriers.
 pub spec fn may_call(caller: Caller?, call: engine.Call) -> Bool {
   match call {
-    :execute(:reissue(engineer, _) | :withdraw(engineer, _)) => caller == :engineer(engineer)
+    :execute(:reissue(engineer, _) | :withdraw(engineer, _) | :restore(engineer, _)) =>
+      caller == :engineer(engineer)
     :execute(:propose(engineer, _) | :cancel(engineer) | :enact(engineer, _)) =>
       caller == :engineer(engineer)
     :look_up(:plan | :proposal | :impact(_, _)) => caller is some(:engineer(_))
@@ -113,7 +115,11 @@ fn Session.action_for(edit self, callers: Callers, request: Request) -> Action {
     result == :call(:execute(:withdraw(engineer, station))) and identical(@draft, old @draft)
   }
 
-  // So are CANCEL and ENACT.
+  // So are RESTORE, CANCEL and ENACT.
+  claim if @caller is some(:engineer(engineer)) and request is :engineer(:restore(station)) {
+    result == :call(:execute(:restore(engineer, station))) and identical(@draft, old @draft)
+  }
+
   claim if @caller is some(:engineer(engineer)) and request is :engineer(:cancel) {
     result == :call(:execute(:cancel(engineer))) and identical(@draft, old @draft)
   }
@@ -175,6 +181,7 @@ fn engineer_action(engineer: Str, edit open_draft: Draft?, request: EngineerRequ
     }
     :show_plan => :call(:look_up(:plan))
     :withdraw(station) => :call(:execute(:withdraw(engineer, station)))
+    :restore(station) => :call(:execute(:restore(engineer, station)))
     :impact(area) => :call(:look_up(:impact(area, open_draft?.plan)))
     :propose => {
       draft = open_draft.take() else return :end(:out_of_order)

@@ -61,6 +61,7 @@ test "each request is for one role, and for nobody who hasn't signed in" {
     ("PLAN 1\nBLOCK north 1 2\nCOMMIT\n", ann),
     ("SHOW\n", ann),
     ("WITHDRAW north/hill\n", ann),
+    ("RESTORE north/hill\n", ann),
     ("IMPACT\nIMPACT north\n", ann),
     ("PLAN 1\nPROPOSE\n", ann),
     ("SHOW PROPOSED\n", ann),
