@@ -24,7 +24,7 @@ pub fn answered(command: Command, answer: Answer) {
     :restore(_, _) => logging.info("station restored", command_fields(command))
   }
 
-  if answer is :restored(station, carriers) {
+  if answer is :restored(station, carriers, _) {
     for id, carrier in carriers {
       logging.info("restored", name_fields(station, id.name) + tuning_fields(carrier))
     }

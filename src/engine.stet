@@ -45,7 +45,7 @@ pub type Answer =
   | revoked(by_area: Map<Name, Revocations>)
   | proposed(at_risk: Int, warnings: Map<Name, Warnings>)
   | canceled(warnings: Map<Name, Warnings>)
-  | restored(station: Station, carriers: Map<CarrierId, Carrier>)
+  | restored(station: Station, carriers: Map<CarrierId, Carrier>, risks: Revocations)
 
 pub type QueryResult =
   | plan(Plan)
@@ -90,7 +90,11 @@ spec fn Answer.updates(
     }
     :proposed(_, warnings) | :canceled(warnings) =>
       brings_up_to_date(warned(warnings, area, id), before, after)
-    :restored(_, _) => after == before
+    :restored(station, _, risks) => if station.area == area and risks.get(id) is some(risk) {
+      brings_up_to_date(:at_risk(risk), before, after)
+    } else {
+      after == before
+    }
   }
 }
 
@@ -196,7 +200,10 @@ fn execute(edit state: Register, command: Command) -> Answer fails Refusal {
       :canceled(state.propose(none))
     }
     :enact(_, limit) => :revoked(state.enact(limit))
-    :restore(_, station) => :restored(station, state.restore(station))
+    :restore(_, station) => {
+      restored = state.restore(station)
+      :restored(station, restored, state.risks_of(station).filter((id, _) => restored.has(id)))
+    }
   }
 }
 

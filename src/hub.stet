@@ -268,8 +268,8 @@ fn Hub.deliver(edit self, id: SessionId, call: engine.Call, reply: engine.Reply)
           @warn(warnings)
           @send(id, protocol.ok)
         }
-        :restored(station, carriers) => {
-          @tell_restored(station, carriers)
+        :restored(station, carriers, risks) => {
+          @tell_restored(station, carriers, risks)
           @send(id, protocol.counted(carriers.size))
         }
       }
@@ -432,11 +432,20 @@ fn Hub.warn(edit self, by_area: Map<Name, Warnings>) {
 }
 
 // A station that's offline isn't told later, and just finds the carriers in its LIST.
-fn Hub.tell_restored(edit self, station: Station, carriers: Map<CarrierId, Carrier>) {
+fn Hub.tell_restored(
+  edit self,
+  station: Station,
+  carriers: Map<CarrierId, Carrier>,
+  risks: Revocations,
+) {
   link = @links.get(station) else return
   if not link.has_caught_up { return }
   for carrier_id, carrier in carriers {
     @send(link.id, protocol.restored_line(carrier_id.name, carrier))
+  }
+
+  for carrier_id, risk in risks {
+    @send(link.id, protocol.warning_line(carrier_id.name, :at_risk(risk)))
   }
 }
 

@@ -1022,6 +1022,31 @@ test "a carrier that no longer fits stays revoked, and its station hears of it a
   })
 }
 
+const both_restored = "RESTORED a 105 155 10\nRESTORED b 115 165 10\n"
+
+test "a restored carrier that breaks the proposal is warned of, and counts toward ENACT's limit" {
+  with_carriers(() => {
+    withdrawal = "WITHDRAW north/hill\n"
+    proposal = "{narrower_plan}\nPROPOSE\n"
+    _ = send("ann", each(withdrawal + proposal, proposal + withdrawal))
+    expect warnings_held(receive("hill")).is_empty()
+
+    expect send("ann", "RESTORE north/hill\nENACT 0\n") == "OK 2\nERR over-limit\n"
+    expect receive("hill") == both_restored + warning
+    expect return_as("hill") == warning
+  })
+}
+
+test "a restore repeats no warning for a carrier that it didn't bring back" {
+  with_carriers(() => {
+    expect send("ann", "WITHDRAW north/hill\n") == "OK 2\n"
+    expect propose(narrower_plan) == "OK 0"
+    expect send("hill", "DROP a\nANNOUNCE a 105 155 10\n").ends_with(warning)
+    expect send("ann", "RESTORE north/hill\n") == "OK 1\n"
+    expect receive("hill") == "RESTORED b 115 165 10\n"
+  })
+}
+
 test "a restore is logged with its engineer and station, and so is each carrier brought back" {
   with_carriers(() => {
     expect send("ann", "WITHDRAW north/hill\n") == "OK 2\n"
