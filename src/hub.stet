@@ -234,7 +234,7 @@ fn Hub.deliver(edit self, id: SessionId, call: engine.Call, reply: engine.Reply)
   }
 
   claim if reply is :failed(cause)
-      and call is :execute(:withdraw(_, station))
+      and call is :execute(:withdraw(_, station) | :restore(_, station))
       and not cause.had_no_effect() {
     not @links.has(station)
   }
@@ -300,7 +300,8 @@ fn Hub.report_failure(edit self, id: SessionId, call: engine.Call, cause: error.
     every station: Station { not @links.has(station) }
   }
 
-  claim if call is :execute(:withdraw(_, station)) and not cause.had_no_effect() {
+  claim if call is :execute(:withdraw(_, station) | :restore(_, station))
+      and not cause.had_no_effect() {
     not @links.has(station)
   }
 
@@ -309,9 +310,10 @@ fn Hub.report_failure(edit self, id: SessionId, call: engine.Call, cause: error.
   if cause.had_no_effect() and not is_sign_in { return @send(id, protocol.try_later) }
   @end(id, :unavailable)
 
-  // The command may yet take effect, and then nobody would hear of its revocations or warnings.
-  // Signing in again brings each station up to date.
-  if call is :execute(:withdraw(_, station)) and @links.get(station) is some(link) {
+  // The command may yet take effect, and then no station would hear of what it changed.
+  // Signing in again brings each one up to date.
+  if call is :execute(:withdraw(_, station) | :restore(_, station))
+      and @links.get(station) is some(link) {
     @end(link.id, :unavailable)
   }
 

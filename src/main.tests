@@ -930,6 +930,19 @@ test "the eight cases that proposals were specified by, in order on one server" 
 
 // ## Restores
 
+const both_withdrawn = withdrawn + "REVOKED b 115 165 10 withdrawn\n"
+const both_restored = "RESTORED a 105 155 10\nRESTORED b 115 165 10\n"
+const both_listed = "OK 2\nCARRIER a 105 155 10\nCARRIER b 115 165 10\n"
+
+// The same as `with_carriers`, once hill has heard that both of its own are withdrawn.
+fn with_withdrawn_hill(scenario: fn()) {
+  with_carriers(() => {
+    expect send("ann", "WITHDRAW north/hill\n") == "OK 2\n"
+    expect receive("hill") == both_withdrawn
+    scenario()
+  })
+}
+
 test "the six cases that RESTORE was specified by, in order on one server" {
   with_server(() => {
     expect load_plan(first_plan) == "OK 0"
@@ -1006,9 +1019,7 @@ test "the six cases that RESTORE was specified by, in order on one server" {
 }
 
 test "a carrier that no longer fits stays revoked, and its station hears of it as before" {
-  with_carriers(() => {
-    expect send("ann", "WITHDRAW north/hill\n") == "OK 2\n"
-    _ = receive("hill")
+  with_withdrawn_hill(() => {
     if each(true, false) {
       expect load_plan(narrower_plan) == "OK 0"
     } else {
@@ -1021,8 +1032,6 @@ test "a carrier that no longer fits stays revoked, and its station hears of it a
     expect return_as("hill") == withdrawn
   })
 }
-
-const both_restored = "RESTORED a 105 155 10\nRESTORED b 115 165 10\n"
 
 test "a restored carrier that breaks the proposal is warned of, and counts toward ENACT's limit" {
   with_carriers(() => {
@@ -1038,18 +1047,16 @@ test "a restored carrier that breaks the proposal is warned of, and counts towar
 }
 
 test "a restore repeats no warning for a carrier that it didn't bring back" {
-  with_carriers(() => {
-    expect send("ann", "WITHDRAW north/hill\n") == "OK 2\n"
+  with_withdrawn_hill(() => {
     expect propose(narrower_plan) == "OK 0"
-    expect send("hill", "DROP a\nANNOUNCE a 105 155 10\n").ends_with(warning)
+    expect send("hill", "DROP a\nANNOUNCE a 105 155 10\n") == "OK\nOK\n" + warning
     expect send("ann", "RESTORE north/hill\n") == "OK 1\n"
     expect receive("hill") == "RESTORED b 115 165 10\n"
   })
 }
 
 test "a restore is logged with its engineer and station, and so is each carrier brought back" {
-  with_carriers(() => {
-    expect send("ann", "WITHDRAW north/hill\n") == "OK 2\n"
+  with_withdrawn_hill(() => {
     since = checkpoint()
     expect send("bob", "RESTORE north/hill\nRESTORE west/nobody\n") == "OK 2\nOK 0\n"
     expect since.log_lines() == [
@@ -1265,6 +1272,52 @@ test "whatever fails, a withdrawal happens whole or not at all, and the station 
     }
 
     expect send("quay again", hello("quay") + "LIST\n") == "OK\nOK 1\nCARRIER a 125 175 10\n"
+  })
+}
+
+test "a restore that a full disk refuses changes nothing, and disconnects nobody" {
+  with_withdrawn_hill(() => {
+    since = checkpoint()
+    set_disk_fault(:full)
+    expect write_bytes("ann", "RESTORE north/hill\n", 30s).bytes() == "ERR try-later\n"
+    expect send("hill", "LIST\n") == "OK 0\n"
+    expect since.was_logged(`error: failed engineer="ann" station="north/hill" request=RESTORE`)
+
+    set_disk_fault(:ok)
+    wait(1m)
+    expect send("ann", "RESTORE north/hill\n") == "OK 2\n"
+    expect receive("hill") == both_restored
+  })
+}
+
+test "if it's unknown whether a restore was saved, just that station has to sign in again" {
+  with_withdrawn_hill(() => {
+    expect sign_in("south", "south-hill") == ""
+    set_disk_fault(:error)
+    expect write_bytes("ann", "RESTORE north/hill\n", 2m).bytes() == "BYE unavailable\n"
+    expect_last_reply("hill", "", "BYE unavailable\n")
+
+    set_disk_fault(:ok)
+    wait(1m)
+    for name in ["quay", "south"] { expect send(name, "LIST\n") == "OK 0\n" }
+  })
+}
+
+test "whatever fails, a restore happens whole or not at all, and the station hears the truth" {
+  with_withdrawn_hill(() => {
+    expect propose(narrower_plan) == "OK 0"
+    reply = simulate(() => send("ann", "RESTORE north/hill\n"))
+    wait(1m)
+    heard = write_bytes("hill", "", 1s)
+
+    standing = send("hill again", hello("hill") + "LIST\n")
+    if standing == "OK\n{warning}{both_listed}" {
+      expect heard.bytes().starts_with(both_restored + warning) or heard.is_closed()
+      expect reply != "ERR try-later\n"
+    } else {
+      expect standing == "OK\n{both_withdrawn}OK 0\n"
+      expect not heard.bytes().contains("RESTORED") and not reply.starts_with("OK")
+    }
   })
 }
 
