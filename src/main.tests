@@ -1092,6 +1092,15 @@ const file_1_with_withdrawal =
     + "79823b8bd3cbc09661830106a53842eefb4a18af187d822d61ceb7183262456e6f727468a102d02520841864"
     + "18c80a0a323138343231333439362031200a"
 
+// And the second from the last release without RESTORE.
+const file_1_with_proposal =
+  "0a0a0a0a0a0a0a0a0a0a0a0a0a0a0a0a0a0a0a0a0a0a0a0a0a0a0a0a0a0a0a0a0a0a0a0a0a0a0a0a0a0a0a0a"
+    + "0a0a34303830393936353930202332203236320a0a333339343631363130203020538344069436d97062456e"
+    + "6f72746882802a12b2606682df30c48241614468696c6c823b8bd3cbc0b556830106a53842eefb4a189b1869"
+    + "82df30c48241624468696c6c823b8bd3cbc09661830106a53842eefb4a18a5187382df30c482416144717561"
+    + "79823b8bd3cbc09661830106a53842eefb4a18af187d822d61ceb7183262456e6f727468a102d0252084186e"
+    + "18c8822d61ceb7183262456e6f727468a102d0252084186418c80a0a323138343231333439362031200a"
+
 fn with_old_data(file_1_hex: Str, scenario: fn()) {
   file_0 = codec.from_hex(old_file_0) else panic("it's hex")
   file_1 = codec.from_hex(file_1_hex) else panic("it's hex")
@@ -1129,6 +1138,19 @@ test "what the release before PROPOSE saved opens with its plan, carriers and wi
     expect send("ann", hello("ann") + "SHOW\n") == "OK\nOK 2\nPLAN 50\nBLOCK north 100 200\n"
     expect send("ann", "SHOW PROPOSED\n") == "ERR no-proposal\n"
     expect send("hill", hello("hill") + "LIST\n") == "OK\nOK 1\nCARRIER a 105 155 10\n"
+    expect sign_in("quay", "quay") == "REVOKED a 125 175 10 withdrawn\n"
+  })
+}
+
+test "what the release before RESTORE revoked can be brought back, under the proposal that it saved" {
+  with_old_data(file_1_with_proposal, () => {
+    expect sign_in("hill", "hill") == notice + "REVOKED b 115 165 10 withdrawn\n"
+    expect send("ann", hello("ann") + "RESTORE north/hill\n") == "OK\nOK 2\n"
+    expect receive("hill") == both_restored + warning
+
+    if each(true, false) { send_sigterm() } else { power_loss() }
+    start([])
+    expect send("hill again", hello("hill") + "LIST\n") == "OK\n{warning}{both_listed}"
     expect sign_in("quay", "quay") == "REVOKED a 125 175 10 withdrawn\n"
   })
 }
