@@ -1055,6 +1055,58 @@ test "a restore repeats no warning for a carrier that it didn't bring back" {
   })
 }
 
+test "when a neighbour asks for a carrier's spectrum as two engineers restore it, just one gets it" {
+  with_withdrawn_hill(() => {
+    (reply, by_ann, by_bob) = simulate(
+      only: [],
+      () => tasks.all(
+        () => send("quay", "ANNOUNCE q 105 155 10\n"),
+        () => send("ann", "RESTORE north/hill\n"),
+        () => send("bob", "RESTORE north/hill\n"),
+      ),
+    )
+    counts = [by_ann, by_bob].sorted().join("")
+    if reply == "OK\n" {
+      expect counts == "OK 0\nOK 1\n"
+      expect send("hill", "LIST\n") == "RESTORED b 115 165 10\nOK 1\nCARRIER b 115 165 10\n"
+    } else {
+      expect reply == "ERR overlap\n" and counts == "OK 0\nOK 2\n"
+      expect send("hill", "LIST\n") == both_restored + both_listed
+    }
+  })
+}
+
+test "a carrier that's dropped as it's restored is gone, whichever came first" {
+  with_withdrawn_hill(() => {
+    (heard, reply) = simulate(
+      only: [],
+      () => tasks.all(() => send("hill", "DROP a\n"), () => send("ann", "RESTORE north/hill\n")),
+    )
+    expect (heard + receive("hill"), reply) is ("OK\nRESTORED b 115 165 10\n", "OK 1\n")
+      | ("RESTORED a 105 155 10\nRESTORED b 115 165 10\nOK\n", "OK 2\n")
+    expect send("hill again", hello("hill") + "LIST\n") == "OK\nOK 1\nCARRIER b 115 165 10\n"
+  })
+}
+
+test "a station that signs in during the same save as a restore hears all of the slip or none" {
+  (earlier, later, expected) = each(
+    ("station", "engineer", both_withdrawn + both_restored + warning),
+    ("engineer", "station", Text(warning)),
+  )
+  with_withdrawn_hill(() => {
+    expect propose(narrower_plan) == "OK 0"
+    close("hill")
+
+    // The order in which the two connected decides which has the first turn.
+    for name in [earlier, later] { expect send(name, "") == "" }
+    expect sign_in("engineer", "ann") == ""
+
+    send_together([("engineer", "RESTORE north/hill\n"), ("station", hello("hill"))])
+    expect receive("engineer") == "OK 2\n"
+    expect receive("station") == "OK\n" + expected
+  })
+}
+
 test "a restore is logged with its engineer and station, and so is each carrier brought back" {
   with_withdrawn_hill(() => {
     since = checkpoint()
@@ -1519,6 +1571,7 @@ type Step =
   | ask(Who, Request)
   | reissue(Licence)
   | withdraw(Who)
+  | restore(Who)
   | try_draft(Licence)
   | propose(Licence)
   | cancel
@@ -1576,6 +1629,11 @@ fn World.take_step(edit self, step: Step) {
       expect ask("ann", "WITHDRAW {who.area}/{who.station}") == ["OK {notices.size}"]
       @expect_told(notices)
     }
+    :restore(who) => {
+      notices = @model.restore(who)
+      expect ask("ann", "RESTORE {who.area}/{who.station}") == ["OK {notices.size}"]
+      @expect_told(notices + @model.warnings_since(before))
+    }
     :try_draft(licence) => {
       _ = ask("drafter", hello("bob") + licence.lines().join("\n"))
       expect ask("drafter", impact_requests) == @model.impact_of(licence)
@@ -1610,7 +1668,7 @@ fn World.take_step(edit self, step: Step) {
   }
 }
 
-test "every station hears what a plain model says, through plans, proposals, withdrawals and restarts" (
+test "every station hears what a plain model says, through engineers' changes and restarts" (
   proposal: Licence?,
   steps: Steps,
 ) {
@@ -1625,7 +1683,8 @@ test "every station hears what a plain model says, through plans, proposals, wit
 
     if proposal is some(licence) { world.take_step(:propose(licence)) }
 
-    for step in steps + Who.all.map(who => Step.sign_in(who)) {
+    // Each run ends by restoring what it can, since a drawn restore seldom finds anything revoked.
+    for step in steps + Who.all.flat_map(who => [Step.sign_in(who), Step.restore(who)].list()) {
       world.take_step(step)
       expect ask("ann", impact_requests) == world.model.impact_of(world.model.proposal)
       for who, connection in world.online {

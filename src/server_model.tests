@@ -64,11 +64,21 @@ fn Licence.objection(self, who: Who, tuning: Tuning) -> Text? {
   if tuning.slices().all(slice => low <= slice / 2 < 200) { none } else { "outside-blocks" }
 }
 
+pub data Revoked { tuning: Tuning, notice: Text }
+
 pub data Model {
   licence: Licence = Licence { is_close: false, north: 0, south: 0 },
   on_air: Map<(Who, Label), Tuning> = Map(),
-  notices: Map<(Who, Label), Text> = Map(),  // of the revoked carriers that haven't been dropped
+  revoked: Map<(Who, Label), Revoked> = Map(),  // until they're dropped or restored
   proposal: Licence? = none,
+}
+
+fn Model.would_overlap(self, key: (Who, Label), tuning: Tuning) -> Bool {
+  @on_air.any(
+    (other, theirs) => other != key
+      and other.0.area == key.0.area
+      and theirs.slices().any(slice => tuning.slices().has(slice))
+  )
 }
 
 // Returns the reply.
@@ -77,25 +87,21 @@ pub fn Model.ask(edit self, who: Who, request: Request) -> Text {
     :announce(label, tuning) | :retune(label, tuning) => {
       key = (who, label)
       if @licence.objection(who, tuning) is some(reason) { return "ERR {reason}" }
-      if @notices.has(key) { return "ERR revoked" }
+      if @revoked.has(key) { return "ERR revoked" }
       if request is :retune(_, _) {
         if not @on_air.has(key) { return "ERR unknown-carrier" }
       } else if @on_air.has(key) and @on_air[key] != tuning {
         return "ERR name-in-use"
       }
 
-      for other, theirs in @on_air {
-        if other == key or other.0.area != who.area { continue }
-        if theirs.slices().any(slice => tuning.slices().has(slice)) { return "ERR overlap" }
-      }
-
+      if @would_overlap(key, tuning) { return "ERR overlap" }
       @on_air[key] = tuning
     }
     :drop(label) => {
       key = (who, label)
-      if not @on_air.has(key) and not @notices.has(key) { return "ERR unknown-carrier" }
+      if not @on_air.has(key) and not @revoked.has(key) { return "ERR unknown-carrier" }
       @on_air.swap_remove(key)
-      @notices.swap_remove(key)
+      @revoked.swap_remove(key)
     }
   }
 
@@ -109,8 +115,9 @@ pub fn Model.reissue(edit self, licence: Licence) -> List<(Who, Text)> {
   for (who, label), tuning in copy @on_air {
     reason = licence.objection(who, tuning) else continue
     @on_air.swap_remove((who, label))
-    @notices[(who, label)] = "REVOKED {label.name} {tuning.words()} {reason}"
-    made.push((who, @notices[(who, label)]))
+    notice = "REVOKED {label.name} {tuning.words()} {reason}"
+    @revoked[(who, label)] = Revoked { tuning, notice }
+    made.push((who, notice))
   }
 
   made
@@ -121,8 +128,24 @@ pub fn Model.withdraw(edit self, who: Who) -> List<(Who, Text)> {
   var made = List<(Who, Text)>()
   for label in Label.all {
     tuning = @on_air.swap_remove((who, label)) else continue
-    @notices[(who, label)] = "REVOKED {label.name} {tuning.words()} withdrawn"
-    made.push((who, @notices[(who, label)]))
+    notice = "REVOKED {label.name} {tuning.words()} withdrawn"
+    @revoked[(who, label)] = Revoked { tuning, notice }
+    made.push((who, notice))
+  }
+
+  made
+}
+
+// Returns the RESTORED lines, and who each is for.
+pub fn Model.restore(edit self, who: Who) -> List<(Who, Text)> {
+  var made = List<(Who, Text)>()
+  for label in Label.all {
+    key = (who, label)
+    tuning = @revoked.get(key)?.tuning else continue
+    if @licence.objection(who, tuning) is not none or @would_overlap(key, tuning) { continue }
+    @revoked.swap_remove(key)
+    @on_air[key] = tuning
+    made.push((who, "RESTORED {label.name} {tuning.words()}"))
   }
 
   made
@@ -188,7 +211,7 @@ pub fn Model.impact_of(self, licence: Licence?) -> List<Text> {
 
 // What follows the reply to a HELLO.
 pub fn Model.notices_for(self, who: Who) -> List<Text> {
-  Label.all.filter_map(label => @notices.get((who, label)))
+  Label.all.filter_map(label => @revoked.get((who, label))?.notice)
     + Label.all.filter_map(label => @risks().get((who, label)).map(words => "WARNING {words}"))
 }
 
