@@ -49,7 +49,7 @@
 - When memory is short, from about 70% of the limit, `ANNOUNCE` gets `try-later`, even a repeated one. Retunes, drops, withdrawals, restores, new plans, `PROPOSE`, `CANCEL` and `ENACT` still go through, and drops make room again.
 - The register is saved whole, which works up to about a quarter of the memory limit, and nothing stops it growing past that. README.md has the warning. A regional operator's register is far smaller.
 - A client is too slow once 256 KiB of output (16 MiB for an engineer) is waiting beyond what the system's socket buffers hold, or once output has waited there for 30 s with none being read.
-- Clients take turns, of at most 8 requests each. A turn also ends at a `PROPOSE` or a `CANCEL`.
+- Clients take turns, of at most 8 requests each. A turn also ends at a `PROPOSE`, a `CANCEL` or a `RESTORE`.
 - A station whose revocations and warnings can't be looked up as it signs in gets `BYE unavailable`.
 - A client has 10 s to send its `HELLO`, however long the server takes to get to it, and may then be silent for any length of time. Past 10,000 connections, new clients wait.
 - A name has 1 to 32 letters, digits, `-`, `_` or `.`, and case matters. A number, even `ENACT`'s limit, is from 0 to 3,000,000,000, a bandwidth is at least 1, and a block's low edge is below its high one. A plan has at most 10,000 blocks. A line ends in LF or CR LF, has at most 512 bytes with that ending, and can't be blank. It may have extra spaces or tabs around its words, and a number may have leading zeros.

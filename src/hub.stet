@@ -17,7 +17,7 @@ import ./warning { Warning, Warnings }
 
 // A client is disconnected if it leaves more than `max_unsent_bytes` unread, or reads nothing for
 // `write_timeout`. There's room for a turn's largest replies, all of a station's revocations, and
-// a round's warnings.
+// a round's warnings and restores.
 const limits = conns.Limits {
   max_unsent_bytes: 256 << 10,
   max_connections: 10_000,
@@ -157,10 +157,11 @@ fn Hub.run_round(edit self) {
   }
 }
 
-// PROPOSE and CANCEL can each call for a line about every carrier, again and again. A round ends
-// with the first, so that those lines don't pile up in memory, or in a station's buffer.
+// PROPOSE and CANCEL can each call for a line about every carrier, again and again, and RESTORE
+// lets a station's carriers be revoked again and again. A round ends with the first of these, so
+// that those lines don't pile up in memory, or in a station's buffer.
 fn is_round_full(steps: [Step]) -> Bool {
-  steps.last()?.action is some(:call(:execute(:propose(_, _) | :cancel(_))))
+  steps.last()?.action is some(:call(:execute(:propose(_, _) | :cancel(_) | :restore(_, _))))
 }
 
 // Returns a reply for each step that's a call, in order.

@@ -177,3 +177,21 @@ test "a station that reads promptly isn't cut off by a burst of proposals from s
   warnings = lines.count(line => line.starts_with("WARNING"))
   expect warnings > 0 and lines.count(line => line.starts_with("CLEARED")) == warnings
 }
+
+test "a station that reads promptly isn't cut off by a burst of withdrawals and restores" {
+  declarations =
+    List.filled_by(250, i => "ANNOUNCE {long_name(i)} {1000 + i} {6000 + i} 1\n").join("")
+  burst = "WITHDRAW north/hill\nRESTORE north/hill\n".repeat(4)
+  heard = play(
+    10s,
+    [
+      client("ann", "ann", 100, [send(0, wide_plan + "PLAN 1\nPROPOSE\n")]),
+      client("hill", "hill", 500, [send(0, declarations)]),
+    ] + List.filled_by(4, i => client("ann {i}", "ann", 1000, [send(2000, burst)])),
+  )
+
+  lines = lines_of(heard, "hill")
+  expect not lines.any(line => line.starts_with("("))
+  restores = lines.count(line => line.starts_with("RESTORED"))
+  expect restores > 0 and lines.count(line => line.starts_with("REVOKED")) == restores
+}
