@@ -1,0 +1,67 @@
+#!/usr/bin/env python3
+"""Restores carriers in the built server, at the largest sizes and with too little memory."""
+from harness import CITY, MAX_BLOCKS, MAX_PER_AREA, MAX_PER_STATION, RURAL
+from harness import Client, carrier, fill_memory, running_server, stop, timed, write_tokens
+
+
+def restore_a_full_area():
+    """Undoes a plan that revoked a full area, under the largest plan, with everything at risk."""
+    largest = [f"BLOCK city {i} {i + 1}" for i in range(MAX_BLOCKS - 1)] + ["BLOCK city 0 2000000"]
+    carriers = [carrier(n) for n in range(MAX_PER_AREA)]
+    shares = [carriers[i : i + MAX_PER_STATION] for i in range(0, MAX_PER_AREA, MAX_PER_STATION)]
+
+    write_tokens(CITY + ["city/newcomer"])
+    with running_server():
+        ann, stations = Client("ann"), [Client(name) for name in CITY]
+        assert ann.load_plan(["BLOCK city 0 2000000"]) == "OK 0"
+        for station, share in zip(stations, shares):
+            assert set(station.ask(*(f"ANNOUNCE {each}" for each in share))) == {"OK"}
+        assert ann.load_plan([]) == f"OK {MAX_PER_AREA}"
+        assert ann.load_plan(largest) == "OK 0"
+        assert ann.ask("PLAN 1", "PROPOSE") == ["OK", "OK 0"]
+
+        # This takes up a place in the area, so there's none for the last carrier.
+        assert Client("city/newcomer").ask(f"ANNOUNCE {carrier(MAX_PER_AREA)}") == ["OK"]
+        restored = shares[:-1] + [shares[-1][:-1]]
+        with timed("restore a full area"):
+            replies = ann.ask(*(f"RESTORE {name}" for name in CITY))
+        assert replies == [f"OK {len(share)}" for share in restored]
+        for station, share, back in zip(stations, shares, restored):
+            assert sorted(station.read(len(share))) == [f"REVOKED {each} unlicensed-area" for each in share]
+            assert sorted(station.read(len(back))) == [f"RESTORED {each}" for each in back]
+            assert sorted(station.read(len(back))) == [f"WARNING {each} unlicensed-area" for each in back]
+        assert ann.ask("CANCEL") == ["OK"]
+
+    for source in ["a kill", "a shutdown"]:
+        with running_server() as server:
+            for name, back in zip(CITY, restored):
+                station = Client(name)
+                if name == CITY[-1]:
+                    assert station.read(1) == [f"REVOKED {carriers[-1]} unlicensed-area"], source
+                assert station.ask("LIST") == [f"OK {len(back)}"], source
+                assert station.read(len(back)) == [f"CARRIER {each}" for each in back], source
+            stop(server)
+
+
+def restored_when_short():
+    """Every station can be restored once announcements are refused, and that's kept."""
+    blocks = [f"BLOCK rural-{i} 0 2000000" for i in range(100)]
+    write_tokens(RURAL)
+    with running_server("--data", "short", STET_MEMORY="24M"):
+        ann = Client("ann")
+        assert ann.load_plan(blocks) == "OK 0"
+        accepted = fill_memory()
+        assert ann.load_plan([]) == f"OK {accepted}"
+        assert ann.load_plan(blocks) == "OK 0"
+        full_stations, rest = divmod(accepted, MAX_PER_STATION)
+        replies = ann.ask(*(f"RESTORE {name}" for name in RURAL[: full_stations + 1]))
+        assert replies == [f"OK {MAX_PER_STATION}"] * full_stations + [f"OK {rest}"]
+
+    with running_server("--data", "short", STET_MEMORY="24M"):
+        station = Client(RURAL[0])
+        assert station.ask("LIST") == [f"OK {MAX_PER_STATION}"]
+        assert station.read(MAX_PER_STATION) == [f"CARRIER {carrier(n)}" for n in range(MAX_PER_STATION)]
+
+
+restore_a_full_area()
+restored_when_short()
