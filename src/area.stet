@@ -268,14 +268,50 @@ fn Area.revoke(edit self, due: Revocations) {
   }
 }
 
+// Whether this is the area `before` with just the carriers in `restored` accepted again, each with
+// the numbers that it had when it was revoked.
+pub spec fn Area.has_restored(self, before: Area, restored: Map<CarrierId, Carrier>) -> Bool {
+  every id: CarrierId {
+    if restored.get(id) is some(carrier) {
+      before.revoked.get(id)?.carrier == carrier
+        and @accepted.get(id) == carrier
+        and not @revoked.has(id)
+    } else {
+      @accepted.get(id) == before.accepted.get(id) and @revoked.get(id) == before.revoked.get(id)
+    }
+  }
+}
+
+// Whether this area, under `name`, could accept the carrier and still keep every rule.
+pub spec fn Area.fits(self, name: Name, plan: Plan, id: CarrierId, carrier: Carrier) -> Bool {
+  plan.breach(name, carrier) is none
+    and @is_clear(id, carrier)
+    and @accepted.size < max_carriers_per_area
+}
+
 // Accepts again those of a station's revoked carriers that `plan` allows and that there's room for,
 // and returns them. They may overlap each other, so they're taken in the order of their names.
 pub fn Area.restore(edit self, name: Name, plan: Plan, station: Name) -> Map<CarrierId, Carrier> {
+  claim @has_restored(old self, result)
+  claim every id, carrier in result { id.station == station and plan.breach(name, carrier) is none }
+  claim every id, left in @revoked {
+    id.station != station or not @fits(name, plan, id, left.carrier)
+  }
+
   var ids = @revoked.filter((id, _) => id.station == station).keys()
   ids.sort_by(id => id.name[..])
 
   var restored = Map<CarrierId, Carrier>()
-  for id in ids {
+  for at, id in ids {
+    invariant @has_restored(old self, restored)
+    invariant every other, carrier in restored {
+      ids[..at].has(other) and plan.breach(name, carrier) is none
+    }
+
+    invariant every other, left in @revoked {
+      not ids[..at].has(other) or not @fits(name, plan, other, left.carrier)
+    }
+
     carrier = @revoked[id].carrier
     if @accepted.size >= max_carriers_per_area { break }
     if plan.breach(name, carrier) is not none or @overlaps_another(id, carrier) { continue }

@@ -114,6 +114,16 @@ fn execute(edit state: Register, command: Command) -> Answer fails Refusal {
     identical(state.proposal, old state.proposal)
   }
 
+  // A restore is never refused. It brings back all that fit of the named station's revoked
+  // carriers, and changes nothing else.
+  claim if command is :restore(_, station) {
+    succeeds
+      and result is :restored(named, restored, _)
+      and named == station
+      and state.is_restored(old state, station, restored)
+      and state.has_nothing_to_restore(station)
+  }
+
   // Proposing and cancelling change nothing but the proposal.
   claim if command is :propose(_, plan) { succeeds and state.only_proposes(old state, plan) }
   claim if command is :cancel(_) {

@@ -219,6 +219,10 @@ fn Hub.deliver(edit self, id: SessionId, call: engine.Call, reply: engine.Reply)
     every area, warnings in by_area { @has_warned_all(area, warnings) }
   }
 
+  claim if reply is :answered(:restored(station, carriers, risks)) {
+    @has_told_restored(station, carriers, risks)
+  }
+
   claim if call is :execute(:declare(_, name, _)) and reply is :answered(:declared(some(warning))) {
     Hub.send(id: id, text: protocol.warning_line(name, warning)) called
   }
@@ -434,6 +438,23 @@ fn Hub.warn(edit self, by_area: Map<Name, Warnings>) {
   }
 }
 
+// Whether the station has been sent all of these lines, if it's online and has caught up.
+spec fn Hub.has_told_restored(
+  self,
+  station: Station,
+  carriers: Map<CarrierId, Carrier>,
+  risks: Revocations,
+) -> Bool {
+  if @links.get(station) is some(link) and link.has_caught_up {
+    (every carrier_id, carrier in carriers {
+      Hub.send(id: link.id, text: protocol.restored_line(carrier_id.name, carrier)) called
+    })
+      and every carrier_id, risk in risks {
+        Hub.send(id: link.id, text: protocol.warning_line(carrier_id.name, :at_risk(risk))) called
+      }
+  }
+}
+
 // A station that's offline isn't told later, and just finds the carriers in its LIST.
 fn Hub.tell_restored(
   edit self,
@@ -441,13 +462,22 @@ fn Hub.tell_restored(
   carriers: Map<CarrierId, Carrier>,
   risks: Revocations,
 ) {
+  claim @has_told_restored(station, carriers, risks)
+
+  // No session is told to switch on another station's carrier.
+  claim before Hub.send(_, id, _) { (old @sessions).get(id)?.caller == :station(station) }
+
   link = @links.get(station) else return
   if not link.has_caught_up { return }
   for carrier_id, carrier in carriers {
+    invariant @links.get(station) is none or @links.get(station) == link
+
     @send(link.id, protocol.restored_line(carrier_id.name, carrier))
   }
 
   for carrier_id, risk in risks {
+    invariant @links.get(station) is none or @links.get(station) == link
+
     @send(link.id, protocol.warning_line(carrier_id.name, :at_risk(risk)))
   }
 }

@@ -230,8 +230,44 @@ pub fn Register.withdraw(edit self, station: Station) -> Map<Name, Revocations> 
   revoked
 }
 
+// Whether this is `before` with just the carriers in `restored` accepted again, each of them one of
+// the station's revoked ones, with its old numbers. Nothing else has changed.
+pub spec fn Register.is_restored(
+  self,
+  before: Register,
+  station: Station,
+  restored: Map<CarrierId, Carrier>,
+) -> Bool {
+  identical(@plan, before.plan) and identical(@proposal, before.proposal) and every area: Name {
+    every id: CarrierId {
+      if area == station.area and restored.get(id) is some(carrier) {
+        id.station == station.name
+          and before.revoked(area, id)?.carrier == carrier
+          and @accepted(area, id) == carrier
+          and @revoked(area, id) is none
+      } else {
+        @accepted(area, id) == before.accepted(area, id)
+          and @revoked(area, id) == before.revoked(area, id)
+      }
+    }
+  }
+}
+
+// Whether each of the station's revoked carriers breaks the plan, overlaps an accepted one or is in
+// a full area.
+pub spec fn Register.has_nothing_to_restore(self, station: Station) -> Bool {
+  if @areas.get(station.area) is some(area) {
+    every id, left in area.revoked {
+      id.station != station.name or not area.fits(station.area, @plan, id, left.carrier)
+    }
+  }
+}
+
 // Brings back those of a station's revoked carriers that still fit, and returns them.
 pub fn Register.restore(edit self, station: Station) -> Map<CarrierId, Carrier> {
+  claim @is_restored(old self, station, result)
+  claim @has_nothing_to_restore(station)
+
   edit area = @areas.get(station.area) else return Map()
   area.restore(station.area, @plan, station.name)
 }
