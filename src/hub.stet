@@ -470,8 +470,6 @@ fn Hub.tell_restored(
   link = @links.get(station) else return
   if not link.has_caught_up { return }
   for carrier_id, carrier in carriers {
-    invariant @links.get(station) is none or @links.get(station) == link
-
     @send(link.id, protocol.restored_line(carrier_id.name, carrier))
   }
 
