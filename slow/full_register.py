@@ -1,6 +1,6 @@
 #!/usr/bin/env python3
 """Stops and starts the built server with 250 full areas, which takes nearly 10,000 stations.
-It then proposes and enacts a plan that they all break.
+It then proposes and enacts a plan that they all break, and restores them.
 
 It takes a few minutes, so the gate doesn't run it. After `stet build`, run it in an empty folder,
 with PROGRAM set to the whole path of tmp/main and PORT to a free port.
@@ -57,3 +57,9 @@ with running_server():
     heard = [line.split()[0] for line in station.read(4 * MAX_PER_STATION)]
     words = ["WARNING", "CLEARED", "WARNING", "REVOKED"]
     assert heard == [word for word in words for _ in range(MAX_PER_STATION)]
+
+    assert ann.load_plan([f"BLOCK area-{i} 0 2000000" for i in range(len(AREAS))]) == "OK 0"
+    with timed("restore every station"):
+        for names in AREAS:
+            assert set(ann.ask(*(f"RESTORE {name}" for name in names))) == {f"OK {MAX_PER_STATION}"}
+    assert station.read(MAX_PER_STATION) == [f"RESTORED {each}" for each in carriers_of(38)]
