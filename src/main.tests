@@ -107,6 +107,16 @@ test "a plan with a mistake in it is never committed" {
   })
 }
 
+test "a paired licence that's written as two blocks is refused, and switches nothing off" {
+  with_server(() => {
+    expect load_plan("PLAN 45000\nBLOCK north 880000 935000") == "OK 0"
+    expect send("hill", hello("hill") + "ANNOUNCE a 880100 925100 200\n") == "OK\nOK\n"
+    bands = "PLAN 45000\nBLOCK north 880000 890000\nBLOCK north 925000 935000\n"
+    expect_last_reply("ann", bands + each("COMMIT\n", "PROPOSE\n"), "OK\nBYE block-too-narrow\n")
+    expect send("hill", "LIST\n") == "OK 1\nCARRIER a 880100 925100 200\n"
+  })
+}
+
 test "only an engineer who has signed in can load a plan" {
   with_server(() => {
     expect_last_reply("stranger", "PLAN 50\nCOMMIT\n", "BYE not-allowed\n")
