@@ -34,6 +34,14 @@ pub spec fn Plan.has_spacing_of(self, carrier: Carrier) -> Bool {
   carrier.downlink == carrier.uplink + @spacing or carrier.uplink == carrier.downlink + @spacing
 }
 
+// Whether each block is wider than the spacing, as it has to be to hold both halves of a carrier.
+// A plan that an earlier release saved may have narrower ones, so this isn't a claim on the type.
+pub spec fn Plan.has_wide_blocks(self) -> Bool {
+  every _, blocks in @blocks {
+    every block in blocks { block.high - block.low > @spacing }
+  }
+}
+
 // Returns the first way in which the carrier breaks the plan, or none if the plan allows it.
 pub fn Plan.breach(self, area: Name, carrier: Carrier) -> Breach? {
   claim (result is none) == (@has_spacing_of(carrier) and @has_block_for(area, carrier))

@@ -27,15 +27,16 @@ pub type Session {
   // A client never becomes someone else, and a session that's over stays over.
   claim every method { old @caller is none or @caller == old @caller }
   claim every method { @is_over or not old @is_over }
+  claim if @draft is some(draft) { draft.plan.has_wide_blocks() }
 
 // Only an engineer reaches a plan, or withdraws or restores carriers. A station reaches only its
-// own carriers.
+// own carriers. Nobody brings in a block that's too narrow.
 pub spec fn may_call(caller: Caller?, call: engine.Call) -> Bool {
   match call {
-    :execute(:reissue(engineer, _) | :withdraw(engineer, _) | :restore(engineer, _)) =>
-      caller == :engineer(engineer)
-    :execute(:propose(engineer, _) | :cancel(engineer) | :enact(engineer, _)) =>
-      caller == :engineer(engineer)
+    :execute(:reissue(engineer, plan) | :propose(engineer, plan)) =>
+      caller == :engineer(engineer) and plan.has_wide_blocks()
+    :execute(:withdraw(engineer, _) | :restore(engineer, _)) => caller == :engineer(engineer)
+    :execute(:cancel(engineer) | :enact(engineer, _)) => caller == :engineer(engineer)
     :look_up(:plan | :proposal | :impact(_, _)) => caller is some(:engineer(_))
     :execute(:declare(station, _, _)) => caller == :station(station)
     :look_up(:carriers(station) | :notices(station)) => caller == :station(station)
