@@ -3,6 +3,7 @@
 ## Open questions about the spec
 - `RESTORE` was asked to bring back a station's revoked carriers, but one may break the current plan, overlap a carrier that's been accepted since, or find its area full. Rules 1 and 2 and the area's limit come first, so that carrier stays revoked. The engineer sees only a smaller `OK n`. Should the reply say which were left, and why?
 - Two of a station's revoked carriers may overlap each other, or an area may have room for only some. The first by name comes back, since the server doesn't record when each was revoked. Should it be the one that was revoked last?
+- A block that's exactly 1 kHz wider than the spacing is accepted, as was asked. But it holds no carrier either, since even the narrowest needs 2 kHz more than the spacing between whole-kilohertz edges. Should it be refused too?
 
 ## Rules that must always hold
 1. Every accepted carrier has both halves inside one block that the current plan licenses for its area, exactly the duplex spacing apart.
@@ -17,9 +18,11 @@
 10. A station that has read all it was sent holds a warning for exactly those of its carriers that `ENACT` would revoke, even after being offline or a restart.
 11. `ENACT` revokes exactly the carriers at risk, and never more than its limit.
 12. A restore changes nothing but the named station's revoked carriers, and one that got its `OK` still stands after a restart.
+13. No new plan or proposal has a block that's no wider than its spacing.
 
 ## Other rules
-- Both halves must be in the same block, so a paired licence is written as one block. Written as two, it licenses no carrier, and loading it revokes all of the area's without warning.
+- A `BLOCK` with several mistakes gets the first that's true of: `bad-request`, `not-allowed`, `out-of-order`, `block-too-narrow`, `too-many-blocks`.
+- A plan or a proposal that an earlier release saved keeps its narrow blocks. They're shown with the rest, and have to be left out to send that plan again.
 - Either half may be the higher one, since some bands have the uplink on top.
 - A carrier's own halves may overlap.
 - Carriers whose edges only touch don't overlap, and a carrier may reach a block's edge. An odd bandwidth puts the edges on half a kilohertz, and nothing is rounded in a carrier's favour.

@@ -100,6 +100,7 @@ test "a plan with a mistake in it is never committed" {
     ("BLOCK north/east 100 200", "bad-request"),
     ("BLOCK north 100 200" + " ".repeat(500), "bad-request"),
     ("PLAN 60", "out-of-order"),
+    ("BLOCK north 100 150", "block-too-narrow"),
   )
   with_server(() => {
     expect_last_reply("ann", "PLAN 50\n{mistake}\nCOMMIT\n", "OK\nBYE {word}\n")
@@ -146,12 +147,12 @@ test "a token is never logged, saved or sent back, even from a line that's refus
 
 test "two engineers' drafts don't mix, and the later commit stands" {
   with_stations(() => {
-    expect send("ann", "PLAN 50\nBLOCK north 1 2\n") == "OK\nOK\n"
-    expect send("bob", "PLAN 60\nBLOCK south 3 4\n") == "OK\nOK\n"
-    expect send("ann", "BLOCK north 5 6\n") == "OK\n"
-    expect send("bob", "COMMIT\nSHOW\n") == "OK 0\nOK 2\nPLAN 60\nBLOCK south 3 4\n"
+    expect send("ann", "PLAN 50\nBLOCK north 1 200\n") == "OK\nOK\n"
+    expect send("bob", "PLAN 60\nBLOCK south 3 400\n") == "OK\nOK\n"
+    expect send("ann", "BLOCK north 5 600\n") == "OK\n"
+    expect send("bob", "COMMIT\nSHOW\n") == "OK 0\nOK 2\nPLAN 60\nBLOCK south 3 400\n"
     expect send("ann", "COMMIT\n") == "OK 0\n"
-    expect send("bob", "SHOW\n") == "OK 3\nPLAN 50\nBLOCK north 1 2\nBLOCK north 5 6\n"
+    expect send("bob", "SHOW\n") == "OK 3\nPLAN 50\nBLOCK north 1 200\nBLOCK north 5 600\n"
   })
 }
 

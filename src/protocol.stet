@@ -27,16 +27,17 @@ pub type EngineerRequest =
   | enact(limit: Int)
 
 // Why the server ends a session.
-pub table Ending  | word: Str {
-  bad_request     | "bad-request"
-  bad_token       | "bad-token"
-  not_allowed     | "not-allowed"
-  out_of_order    | "out-of-order"
-  too_many_blocks | "too-many-blocks"
-  no_hello        | "no-hello"
-  replaced        | "replaced"
-  unavailable     | "unavailable"
-  shutdown        | "shutdown"
+pub table Ending   | word: Str {
+  bad_request      | "bad-request"
+  bad_token        | "bad-token"
+  not_allowed      | "not-allowed"
+  out_of_order     | "out-of-order"
+  block_too_narrow | "block-too-narrow"
+  too_many_blocks  | "too-many-blocks"
+  no_hello         | "no-hello"
+  replaced         | "replaced"
+  unavailable      | "unavailable"
+  shutdown         | "shutdown"
 }
 
 pub fn parse(line: [u8]) -> Request? {

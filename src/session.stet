@@ -3,6 +3,7 @@
 import net
 import streams
 import ./callers { Caller, Callers }
+import ./carrier { Carrier }
 import ./engine
 import ./plan { Plan }
 import ./protocol { Ending, EngineerRequest, Request }
@@ -97,6 +98,17 @@ fn Session.action_for(edit self, callers: Callers, request: Request) -> Action {
     }
   }
 
+  // No block is called too narrow if it could hold a carrier.
+  claim if result is :end(:block_too_narrow) {
+    request is :engineer(:add_block(_, block))
+      and old @draft is some(draft)
+      and every carrier: Carrier {
+        not (draft.plan.has_spacing_of(carrier)
+          and block.has_half(carrier.uplink, carrier.bandwidth)
+          and block.has_half(carrier.downlink, carrier.bandwidth))
+      }
+  }
+
   // An engineer's COMMIT passes on the whole draft.
   claim if @caller is some(:engineer(engineer))
       and request is :engineer(:commit_plan)
@@ -171,6 +183,7 @@ fn engineer_action(engineer: Str, edit open_draft: Draft?, request: EngineerRequ
     }
     :add_block(area, block) => {
       edit draft = open_draft else return :end(:out_of_order)
+      if block.high - block.low <= draft.plan.spacing { return :end(:block_too_narrow) }
       if draft.block_count >= max_blocks { return :end(:too_many_blocks) }
       draft.plan.blocks.get_or_insert(area, []).push(block)
       draft.block_count += 1

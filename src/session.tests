@@ -58,7 +58,7 @@ test "each request is for one role, and for nobody who hasn't signed in" {
     ("RETUNE a 1 2 3\n", hill),
     ("DROP a\n", hill),
     ("LIST\n", hill),
-    ("PLAN 1\nBLOCK north 1 2\nCOMMIT\n", ann),
+    ("PLAN 1\nBLOCK north 1 3\nCOMMIT\n", ann),
     ("SHOW\n", ann),
     ("WITHDRAW north/hill\n", ann),
     ("RESTORE north/hill\n", ann),
@@ -76,7 +76,7 @@ test "each request is for one role, and for nobody who hasn't signed in" {
 
 test "BLOCK, COMMIT and PROPOSE need a draft, and the last two use it up" {
   before = each("", "PLAN 1\nCOMMIT\n", "PLAN 1\nPROPOSE\n")
-  expect last_action(ann + before + each("BLOCK north 1 2\n", "COMMIT\n", "PROPOSE\n"))
+  expect last_action(ann + before + each("BLOCK north 1 3\n", "COMMIT\n", "PROPOSE\n"))
     == :end(:out_of_order)
 }
 
@@ -86,7 +86,7 @@ test "the other requests about a proposal leave a draft open" {
 }
 
 test "a new draft has nothing of the one before" {
-  expect last_action(ann + "PLAN 1\nBLOCK north 1 2\nCOMMIT\nPLAN 2\nCOMMIT\n")
+  expect last_action(ann + "PLAN 1\nBLOCK north 1 3\nCOMMIT\nPLAN 2\nCOMMIT\n")
     == commit(Plan { spacing: 2 })
 }
 
@@ -112,8 +112,14 @@ test "a plan is committed as it was sent, and what SHOW prints loads as the same
 ) {
   var plan = Plan { spacing }, lines = "PLAN {spacing}\n"
   for (at, block) in blocks {
+    line = "BLOCK {area_names[at]} {block.low} {block.high}\n"
+    if block.high <= block.low + spacing {
+      expect last_action("{ann}{lines}{line}COMMIT\n") == :end(:block_too_narrow)
+      continue
+    }
+
     plan.blocks.get_or_insert(area_names[at], []).push(block)
-    lines.add("BLOCK {area_names[at]} {block.low} {block.high}\n")
+    lines.add(line)
   }
 
   expect last_action("{ann}{lines}COMMIT\n") == commit(plan)
@@ -121,17 +127,23 @@ test "a plan is committed as it was sent, and what SHOW prints loads as the same
 }
 
 test "a plan may have 10,000 blocks over all its areas, and no more" {
-  var plan = Plan { spacing: 3_000_000_000 }
+  var plan = Plan { spacing: 1_000_000_000 }
   for i in 0..10_000 {
     plan.blocks.get_or_insert((i / 2).zero_pad(32), [])
-      .push(Block { low: 2_999_999_999 - i, high: 3_000_000_000 })
+      .push(Block { low: 1_999_999_999 - i, high: 3_000_000_000 })
   }
 
   expect_shown_plan_loads(plan)
-  expect last_action(
-    ann
-      + "PLAN 1\n"
-      + "BLOCK north 1 2\nBLOCK south 1 2\n".repeat(5000)
-      + "BLOCK east 1 2\nCOMMIT\n"
-  ) == :end(:too_many_blocks)
+  full = ann + "PLAN 1\n" + "BLOCK north 1 3\nBLOCK south 1 3\n".repeat(5000)
+  expect last_action(full + "BLOCK east 1 3\nCOMMIT\n") == :end(:too_many_blocks)
+
+  // Any other mistake in that block comes first.
+  expect last_action(full + "BLOCK east 1 2\n") == :end(:block_too_narrow)
+  expect last_action(full + "BLOCK east 1 1\n") == :end(:bad_request)
+}
+
+test "a block has to be wider than its own draft's spacing" {
+  before = ann + each("", "PLAN 1\nCOMMIT\n", "PLAN 99\nPROPOSE\n") + "PLAN 50\n"
+  expect last_action(before + "BLOCK north 100 151\n") == :reply("OK\n")
+  expect last_action(before + "BLOCK north 100 150\n") == :end(:block_too_narrow)
 }

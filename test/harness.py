@@ -81,6 +81,11 @@ def carrier(number):
     return f"{number:032} {uplink} {uplink + SPACING} 10"
 
 
+def useless_blocks(area, count):
+    """Blocks that are just wide enough to be accepted, and hold no carrier."""
+    return [f"BLOCK {area} {i} {i + SPACING + 1}" for i in range(count)]
+
+
 def fill_memory():
     """Announces carriers at one station after another until one is refused, and counts them."""
     accepted = 0

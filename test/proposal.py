@@ -1,7 +1,7 @@
 #!/usr/bin/env python3
 """Runs a proposal through the built server, at the largest sizes and with too little memory."""
 from harness import CITY, MAX_BLOCKS, MAX_PER_AREA, MAX_PER_STATION, REQUESTS_PER_TURN, RURAL
-from harness import SPACING, Client, carrier, fill_memory, running_server, stop, timed, write_tokens
+from harness import SPACING, Client, carrier, fill_memory, running_server, stop, timed, useless_blocks, write_tokens
 
 
 def propose_for_a_full_area():
@@ -11,7 +11,7 @@ def propose_for_a_full_area():
     uplinks = [1_000_000_000 + 10 * n for n in range(MAX_PER_AREA)]
     carriers = [f"{uplink:032} {uplink} {uplink + SPACING} 10" for uplink in uplinks]
     shares = [carriers[i : i + MAX_PER_STATION] for i in range(0, MAX_PER_AREA, MAX_PER_STATION)]
-    largest = [f"PLAN {SPACING}"] + [f"BLOCK {area} {i} {i + 1}" for i in range(MAX_BLOCKS)]
+    largest = [f"PLAN {SPACING}"] + useless_blocks(area, MAX_BLOCKS)
     risks = [f"RISK {name} {each} outside-blocks" for name, share in zip(names, shares) for each in share]
 
     def expect_told(stations, line_for):

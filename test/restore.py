@@ -1,12 +1,12 @@
 #!/usr/bin/env python3
 """Restores carriers in the built server, at the largest sizes and with too little memory."""
 from harness import CITY, MAX_BLOCKS, MAX_PER_AREA, MAX_PER_STATION, RURAL
-from harness import Client, carrier, fill_memory, running_server, stop, timed, write_tokens
+from harness import Client, carrier, fill_memory, running_server, stop, timed, useless_blocks, write_tokens
 
 
 def restore_a_full_area():
     """Undoes a plan that revoked a full area, under the largest plan, with everything at risk."""
-    largest = [f"BLOCK city {i} {i + 1}" for i in range(MAX_BLOCKS - 1)] + ["BLOCK city 0 2000000"]
+    largest = useless_blocks("city", MAX_BLOCKS - 1) + ["BLOCK city 0 2000000"]
     carriers = [carrier(n) for n in range(MAX_PER_AREA)]
     shares = [carriers[i : i + MAX_PER_STATION] for i in range(0, MAX_PER_AREA, MAX_PER_STATION)]
 

@@ -4,12 +4,12 @@ import resource
 import subprocess
 
 from harness import CITY, MAX_BLOCKS, MAX_PER_AREA, MAX_PER_STATION, REQUESTS_PER_TURN, RURAL, SPACING
-from harness import Client, carrier, command, running_server, stop, timed, write_tokens
+from harness import Client, carrier, command, running_server, stop, timed, useless_blocks, write_tokens
 
 
 def full_area():
     """Fills an area, under a plan of the most blocks, of which only the last fits a carrier."""
-    decoys = [f"BLOCK city {i} {i + 1}" for i in range(MAX_BLOCKS - 1)]
+    decoys = useless_blocks("city", MAX_BLOCKS - 1)
     narrower = decoys + ["BLOCK city 1005 2000000"]
     with running_server():
         ann = Client("ann")
@@ -26,7 +26,7 @@ def full_area():
             assert ann.load_plan(narrower) == "OK 1"
         assert stations[0].read(1) == [f"REVOKED {carrier(0)} outside-blocks"]
 
-        too_large = [f"PLAN {SPACING}"] + narrower + ["BLOCK city 1 2"]
+        too_large = [f"PLAN {SPACING}"] + narrower + ["BLOCK city 1 2000000"]
         assert ann.ask(*too_large)[-1] == "BYE too-many-blocks"
         assert subprocess.run(command(0), capture_output=True, timeout=60).returncode == 3
 
@@ -71,7 +71,7 @@ def withdraw_a_full_area():
 
 def longest_listings():
     """A client has room for a whole turn's replies, even when their lines are the longest."""
-    blocks = [f"BLOCK {i:032} 2999999999 3000000000" for i in range(MAX_BLOCKS)]
+    blocks = [f"BLOCK {i:032} 2000000000 3000000000" for i in range(MAX_BLOCKS)]
     plan = [f"OK {MAX_BLOCKS + 1}", f"PLAN {SPACING}"] + blocks
     uplinks = range(1_000_000_000, 3_000_000_000, 2 * SPACING)[:MAX_PER_STATION]
     carriers = [f"{uplink:032} {uplink} {uplink + SPACING} {SPACING}" for uplink in uplinks]
