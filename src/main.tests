@@ -1044,6 +1044,18 @@ test "a carrier that no longer fits stays revoked, and its station hears of it a
   })
 }
 
+test "undoing a withdrawal brings back what was on the air, and not what a plan revoked before it" {
+  with_stations(() => {
+    expect send("hill", "ANNOUNCE a 105 155 10\n") == "OK\n"
+    expect load_plan(narrower_plan) == "OK 1"
+    expect load_plan("PLAN 50\nBLOCK north 100 200") == "OK 0"
+    expect send("hill", "ANNOUNCE b 106 156 10\n") == notice + "OK\n"
+    close("hill")
+    expect send("ann", "WITHDRAW north/hill\nRESTORE north/hill\n") == "OK 1\nOK 1\n"
+    expect send("hill", hello("hill") + "LIST\n") == "OK\n{notice}OK 1\nCARRIER b 106 156 10\n"
+  })
+}
+
 test "a restored carrier that breaks the proposal is warned of, and counts toward ENACT's limit" {
   with_carriers(() => {
     withdrawal = "WITHDRAW north/hill\n"
