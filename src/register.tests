@@ -38,6 +38,7 @@ data Model {
   grants: List<Grant> = [],
   on_air: Map<Holder, Tuning> = Map(),
   revoked: Map<Holder, Tuning> = Map(),
+  history: List<List<Holder>> = [],  // what each step revoked, with the latest step last
 }
 
 fn Tuning.slices(self) -> List<Int> {
@@ -78,15 +79,19 @@ fn Model.apply(edit self, step: Step) -> Bool {
     :reissue(spacing, grants) => {
       @spacing = spacing
       @grants = grants
+      var made = List<Holder>()
       for holder, tuning in copy @on_air {
         if @licenses(holder.place, tuning) { continue }
         @on_air.swap_remove(holder)
         @revoked[holder] = tuning
+        made.push(holder)
       }
 
+      @history.push(made)
       true
     }
     :withdraw(place, mast) => {
+      @history.push(@on_air.keys().filter(holder => holder.place == place and holder.mast == mast))
       for label in Label.all {
         holder = Holder { place, mast, label }
         if @on_air.swap_remove(holder) is some(tuning) { @revoked[holder] = tuning }
@@ -95,10 +100,13 @@ fn Model.apply(edit self, step: Step) -> Bool {
       true
     }
     :restore(place, mast) => {
-      for label in Label.all {
-        holder = Holder { place, mast, label }
-        tuning = @revoked.get(holder) else continue
-        if @tune(holder, tuning) { @revoked.swap_remove(holder) }
+      for revoked_together in @history.reversed() {
+        for label in Label.all {
+          holder = Holder { place, mast, label }
+          if not revoked_together.has(holder) { continue }
+          tuning = @revoked.get(holder) else continue
+          if @tune(holder, tuning) { @revoked.swap_remove(holder) }
+        }
       }
 
       true
@@ -136,10 +144,14 @@ fn expect_same(register: Register, model: Model) {
   }
 }
 
-test "the register agrees with a plain model, and reads back as it was saved" (steps: List<Step>) {
+fn wide_plan() -> Step {
+  :reissue(6, Place.all.map(place => Grant { place, low: 2, high: 30 }))
+}
+
+// Takes the steps on both, and saves and loads the register after each if `restarts`.
+fn expect_agreement(steps: List<Step>, restarts: Bool) {
   var register = Register(), model = Model {}
-  first: Step = :reissue(6, Place.all.map(place => Grant { place, low: 2, high: 30 }))
-  for step in [first] + steps {
+  for step in [wide_plan()] + steps {
     was_accepted = {
       register.apply(step)
       true
@@ -149,9 +161,41 @@ test "the register agrees with a plain model, and reads back as it was saved" (s
 
     expect was_accepted == model.apply(step)
     expect_same(register, model)
+    if restarts {
+      register = bytes.try_decode<Register>(bytes.encode(register)) else panic("it reads back")
+    }
   }
 
   expect bytes.try_decode<Register>(bytes.encode(register)) == register
+}
+
+test "the register agrees with a plain model, and reads back as it was saved" (steps: List<Step>) {
+  expect_agreement(steps, restarts: false)
+}
+
+// What follows an announcement by north/hill.
+type Sequel = nothing | withdrawal | mistyped_plan | restore | drop(Label)
+
+// The steps above seldom leave one station with revoked carriers that overlap, and these mostly do.
+test "a restore takes the most recently revoked first, whatever revoked them" (
+  turns: List<(Label, Frequency, Sequel)>,
+  restarts: Bool,
+) {
+  var steps = List<Step>()
+  for (label, uplink, sequel) in turns {
+    holder = Holder { place: :north, mast: :hill, label }
+    steps.push(:announce(holder, Tuning { uplink, spacing: 6, is_reversed: false, width: 4 }))
+    match sequel {
+      :nothing => {}
+      :withdrawal => steps.push(:withdraw(:north, :hill))
+      :mistyped_plan => steps.append([:reissue(6, []), wide_plan()])
+      :restore => steps.push(:restore(:north, :hill))
+      :drop(dropped) => steps.push(:drop(Holder { ..holder, label: dropped }))
+    }
+  }
+
+  steps.append([:withdraw(:north, :hill), :restore(:north, :hill)])
+  expect_agreement(steps, restarts)
 }
 
 test "a withdrawal in an unknown area leaves nothing behind, so it can't use up memory" {

@@ -64,13 +64,15 @@ fn Licence.objection(self, who: Who, tuning: Tuning) -> Text? {
   if tuning.slices().all(slice => low <= slice / 2 < 200) { none } else { "outside-blocks" }
 }
 
-pub data Revoked { tuning: Tuning, notice: Text }
+// `at` is the model's clock when it was revoked.
+pub data Revoked { tuning: Tuning, notice: Text, at: Int }
 
 pub data Model {
   licence: Licence = Licence { is_close: false, north: 0, south: 0 },
   on_air: Map<(Who, Label), Tuning> = Map(),
   revoked: Map<(Who, Label), Revoked> = Map(),  // until they're dropped or restored
   proposal: Licence? = none,
+  clock: Int = 0,  // It ticks at each request that may revoke.
 }
 
 fn Model.would_overlap(self, key: (Who, Label), tuning: Tuning) -> Bool {
@@ -111,12 +113,13 @@ pub fn Model.ask(edit self, who: Who, request: Request) -> Text {
 // Returns the new notices, and who each is for.
 pub fn Model.reissue(edit self, licence: Licence) -> List<(Who, Text)> {
   @licence = licence
+  @clock += 1
   var made = List<(Who, Text)>()
   for (who, label), tuning in copy @on_air {
     reason = licence.objection(who, tuning) else continue
     @on_air.swap_remove((who, label))
     notice = "REVOKED {label.name} {tuning.words()} {reason}"
-    @revoked[(who, label)] = Revoked { tuning, notice }
+    @revoked[(who, label)] = Revoked { tuning, notice, at: @clock }
     made.push((who, notice))
   }
 
@@ -125,11 +128,12 @@ pub fn Model.reissue(edit self, licence: Licence) -> List<(Who, Text)> {
 
 // Returns the new notices, and who each is for.
 pub fn Model.withdraw(edit self, who: Who) -> List<(Who, Text)> {
+  @clock += 1
   var made = List<(Who, Text)>()
   for label in Label.all {
     tuning = @on_air.swap_remove((who, label)) else continue
     notice = "REVOKED {label.name} {tuning.words()} withdrawn"
-    @revoked[(who, label)] = Revoked { tuning, notice }
+    @revoked[(who, label)] = Revoked { tuning, notice, at: @clock }
     made.push((who, notice))
   }
 
@@ -139,9 +143,10 @@ pub fn Model.withdraw(edit self, who: Who) -> List<(Who, Text)> {
 // Returns the RESTORED lines, and who each is for.
 pub fn Model.restore(edit self, who: Who) -> List<(Who, Text)> {
   var made = List<(Who, Text)>()
-  for label in Label.all {
+  labels = Label.all.filter(label => @revoked.has((who, label)))
+  for label in labels.sorted_by(each => -@revoked[(who, each)].at) {
     key = (who, label)
-    tuning = @revoked.get(key)?.tuning else continue
+    tuning = @revoked[key].tuning
     if @licence.objection(who, tuning) is not none or @would_overlap(key, tuning) { continue }
     @revoked.swap_remove(key)
     @on_air[key] = tuning
