@@ -2,7 +2,6 @@
 
 ## Open questions about the spec
 - `RESTORE` was asked to bring back a station's revoked carriers, but one may break the current plan, overlap a carrier that's been accepted since, or find its area full. Rules 1 and 2 and the area's limit come first, so that carrier stays revoked. The engineer sees only a smaller `OK n`. Should the reply say which were left, and why?
-- Two of a station's revoked carriers may overlap each other, or an area may have room for only some. The first by name comes back, since the server doesn't record when each was revoked. Should it be the one that was revoked last?
 - A block that's exactly 1 kHz wider than the spacing is accepted, as was asked. But it holds no carrier either, since even the narrowest needs 2 kHz more than the spacing between whole-kilohertz edges. Should it be refused too?
 
 ## Rules that must always hold
@@ -19,6 +18,7 @@
 11. `ENACT` revokes exactly the carriers at risk, and never more than its limit.
 12. A restore changes nothing but the named station's revoked carriers, and one that got its `OK` still stands after a restart.
 13. No new plan or proposal has a block that's no wider than its spacing.
+14. A restore never leaves a carrier revoked for the sake of bringing back one that was revoked earlier.
 
 ## Other rules
 - A `BLOCK` with several mistakes gets the first that's true of: `bad-request`, `not-allowed`, `out-of-order`, `block-too-narrow`, `too-many-blocks`.
@@ -36,6 +36,7 @@
 - A station's carriers stay declared while it's offline.
 - `WITHDRAW` works on any valid name, whether the station is online, offline or not in the token file. Carriers that were already revoked keep their reason, and aren't counted or sent again. It's no ban: the station stays signed in, and may declare again.
 - `RESTORE` works on any valid name too. It brings back all of the station's revoked carriers that fit, however long ago they were revoked. One that doesn't fit keeps its old reason, isn't counted, sent again or logged, and may be brought back by a later `RESTORE`.
+- A restore goes by each carrier's latest revocation, even across restarts. Revocations that an earlier release saved count as made by one request, before any new one.
 - A withdrawal or a restore takes effect at once, even while the engineer has a draft open, and leaves the draft and the plan as they were.
 - Revocations belong to the name `area/station`, and are kept until it drops them or they're restored. So a replacement of the same name is sent them, and a station that's moved to another area isn't.
 - Everyone signs in by the token file, which gives each station its area.

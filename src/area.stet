@@ -15,9 +15,19 @@ pub data CarrierId { station: Name, name: Name }
 
 pub data Revocation { carrier: Carrier, reason: Reason }
 
-pub Revocation is Bytes { reason as "breach" }  // the name that earlier releases saved it under
-
 pub type Revocations = Map<CarrierId, Revocation>
+
+// A revocation as its area keeps it. Those that one request made have the same serial, and a later
+// request's is higher. All that an earlier release saved have 0.
+pub data Revoked { carrier: Carrier, reason: Reason, serial: Size = 0 }
+
+pub Revoked is Bytes { reason as "breach" }  // the name that earlier releases saved it under
+
+pub fn Revoked.revocation(self) -> Revocation { Revocation { carrier: @carrier, reason: @reason } }
+
+pub fn Revocation.with_serial(self, serial: Size) -> Revoked {
+  Revoked { carrier: @carrier, reason: @reason, serial }
+}
 
 pub type Refusal =
   | breach(Breach)
@@ -33,8 +43,10 @@ pub type Refusal =
 pub type Area {
   pub readonly accepted: Map<CarrierId, Carrier> = Map(),
   // A revocation stays here until the carrier is dropped or restored, so it can be sent again.
-  pub readonly revoked: Revocations = Map(),
+  pub readonly revoked: Map<CarrierId, Revoked> = Map(),
+  pub readonly last_serial: Size = 0,
 } where accepted.size <= max_carriers_per_area
+  claim every _, kept in @revoked { kept.serial <= @last_serial }
   claim every id, _ in @revoked { not @accepted.has(id) }
   // No two accepted carriers overlap.
   claim every id, carrier in @accepted {
@@ -43,17 +55,24 @@ pub type Area {
 
 pub Area is Bytes
 
-pub data SavedArea { accepted: Map<CarrierId, Carrier> = Map(), revoked: Revocations = Map() }
+pub data SavedArea {
+  accepted: Map<CarrierId, Carrier> = Map(),
+  revoked: Map<CarrierId, Revoked> = Map(),
+  last_serial: Size = 0,
+}
 
 // Without this, a reader would test Area's claims as they're written, on every two carriers.
 pub Area is StandIn {
-  fn stand_in(self) -> SavedArea { SavedArea { accepted: @accepted, revoked: @revoked } }
+  fn stand_in(self) -> SavedArea {
+    SavedArea { accepted: @accepted, revoked: @revoked, last_serial: @last_serial }
+  }
 
   fn from_stand_in(take saved: SavedArea) -> Area? {
-    SavedArea { accepted, revoked } = take saved
+    SavedArea { accepted, revoked, last_serial } = take saved
     if accepted.size > max_carriers_per_area { return none }
-    if revoked.any((id, _) => accepted.has(id)) or not are_apart(accepted) { return none }
-    Area { accepted, revoked }
+    if revoked.any((id, kept) => accepted.has(id) or kept.serial > last_serial) { return none }
+    if not are_apart(accepted) { return none }
+    Area { accepted, revoked, last_serial }
   }
 }
 
@@ -174,11 +193,14 @@ pub spec fn Area.revocation_due(self, name: Name, plan: Plan, id: CarrierId) -> 
   Revocation { carrier, reason: try plan.breach(name, carrier) }
 }
 
-// Whether this is the area `before` with just the revocations in `made` added.
+// Whether this is the area `before` with just the revocations in `made` added, as its latest.
 pub spec fn Area.has_revoked(self, before: Area, made: Revocations) -> Bool {
   every id: CarrierId {
-    if made.has(id) {
-      not @accepted.has(id) and @revoked.get(id) == made.get(id)
+    if made.get(id) is some(revocation) {
+      not @accepted.has(id)
+        and @revoked.get(id) is some(kept)
+        and kept.revocation() == revocation
+        and kept.serial == before.last_serial + 1
     } else {
       @accepted.get(id) == before.accepted.get(id) and @revoked.get(id) == before.revoked.get(id)
     }
@@ -254,17 +276,18 @@ fn Area.revoke(edit self, due: Revocations) {
   if due.is_empty() { return }
   @accepted.retain((id, _) => not due.has(id))
   @accepted.shrink_to_fit()
+  @last_serial += 1
   for id, revocation in due {
     invariant every other: CarrierId {
       @revoked.get(other)
         == if due.has(other) and not _rest.has(other) {
-          due.get(other)
+          due[other].with_serial(@last_serial)
         } else {
           (old @revoked).get(other)
         }
     }
 
-    @revoked[id] = revocation
+    @revoked[id] = revocation.with_serial(@last_serial)
   }
 }
 
@@ -290,7 +313,8 @@ pub spec fn Area.fits(self, name: Name, plan: Plan, id: CarrierId, carrier: Carr
 }
 
 // Accepts again those of a station's revoked carriers that `plan` allows and that there's room for,
-// and returns them. They may overlap each other, so they're taken in the order of their names.
+// and returns them. They may overlap each other, so the most recently revoked are taken first, and
+// those that one request revoked go by name.
 pub fn Area.restore(edit self, name: Name, plan: Plan, station: Name) -> Map<CarrierId, Carrier> {
   claim @has_restored(old self, result)
   claim every id, carrier in result { id.station == station and plan.breach(name, carrier) is none }
@@ -299,7 +323,7 @@ pub fn Area.restore(edit self, name: Name, plan: Plan, station: Name) -> Map<Car
   }
 
   var ids = @revoked.filter((id, _) => id.station == station).keys()
-  ids.sort_by(id => id.name[..])
+  ids.sort_by(id => (-@revoked[id].serial, id.name[..]))
 
   var restored = Map<CarrierId, Carrier>()
   for at, id in ids {

@@ -89,11 +89,11 @@ test "a withdrawal revokes one station's accepted carriers, and an earlier reaso
   expect area.withdraw("hill") == Map.of_pairs([(id("hill", "b"), withdrawn)])
   expect area.withdraw("hill").is_empty()
   expect area.accepted.keys() == [id("quay", "b")]
-  expect area.revoked[id("hill", "a")] == earlier[id("hill", "a")]
+  expect area.revoked[id("hill", "a")].revocation() == earlier[id("hill", "a")]
 
   // A plan that it would break doesn't change the reason either.
   expect area.enforce("north", Plan {}).keys() == [id("quay", "b")]
-  expect area.revoked[id("hill", "b")] == withdrawn
+  expect area.revoked[id("hill", "b")].revocation() == withdrawn
 }
 
 // ## Restoring
@@ -110,7 +110,9 @@ test "a restore brings back one station's revoked carriers, whatever revoked the
   area.announce(id("quay", "b"), at(120))
   _ = area.enforce("north", plan_from(105))
   _ = area.withdraw("hill")
-  of_quay = area.withdraw("quay")
+  _ = area.withdraw("quay")
+  of_quay = area.revoked.filter((each, _) => each.station == "quay")
+  expect of_quay.size == 1
 
   of_hill = Map.of_pairs([(id("hill", "a"), at(100)), (id("hill", "b"), at(110))])
   expect area.restore("north", plan_from(0), "hill") == of_hill
@@ -125,7 +127,8 @@ test "a carrier that the plan doesn't allow stays revoked, with its old reason" 
   _ = area.withdraw("hill")
 
   expect area.restore("north", plan_from(105), "hill").keys() == [id("hill", "b")]
-  expect area.revoked[id("hill", "a")] == Revocation { carrier: at(100), reason: :withdrawn }
+  expect area.revoked[id("hill", "a")].revocation()
+    == Revocation { carrier: at(100), reason: :withdrawn }
   expect area.restore_hill() == ["a"]
 }
 
@@ -142,15 +145,29 @@ test "a carrier stays revoked while another has its spectrum, even one of its ow
   expect area.restore_hill() == ["a"]
 }
 
-test "of two revoked carriers that overlap, the first by name comes back" {
+test "of two revoked carriers that overlap, the one that was revoked last comes back" {
+  (earlier, later) = each(("a", "b"), ("b", "a"))
   var area = Area()
-  for name in each(["a", "b"], ["b", "a"]) {
+  for name in [earlier, later] {
     area.announce(id("hill", name), at(100))
     _ = area.withdraw("hill")
   }
 
-  expect area.restore_hill() == ["a"]
+  expect area.restore_hill() == [later]
   expect area.restore_hill().is_empty()
+}
+
+test "a carrier that's been restored and revoked again goes by its latest revocation" {
+  var area = Area()
+  area.announce(id("hill", "b"), at(105))
+  _ = area.withdraw("hill")
+  area.announce(id("hill", "a"), at(100))
+  _ = area.withdraw("hill")
+
+  // This plan has room for b alone.
+  expect area.restore("north", plan_from(100), "hill").keys() == [id("hill", "b")]
+  _ = area.withdraw("hill")
+  expect area.restore_hill() == ["b"]
 }
 
 test "a station at its limit gets all of its carriers back" {
@@ -160,13 +177,16 @@ test "a station at its limit gets all of its carriers back" {
   expect area.restore_hill().size == 256
 }
 
-test "a restore stops when the area is full" {
-  var saved = SavedArea {}
+test "an area's last places go to the most recently revoked, and then by name" {
+  var saved = SavedArea { last_serial: 1 }
   for i in 0..9_999 { saved.accepted[id("s{i}", "a")] = at(100 + 10 * i) }
-  saved.revoked[id("hill", "b")] = Revocation { carrier: at(80), reason: :withdrawn }
-  saved.revoked[id("hill", "a")] = Revocation { carrier: at(90), reason: :withdrawn }
+  saved.revoked[id("hill", "b")] = Revoked { carrier: at(80), reason: :withdrawn }
+  saved.revoked[id("hill", "a")] = Revoked { carrier: at(90), reason: :withdrawn }
+  saved.revoked[id("hill", "c")] = Revoked { carrier: at(70), reason: :withdrawn, serial: 1 }
   var area = Area.from_stand_in(saved) else panic("it breaks no rule")
 
+  expect area.restore_hill() == ["c"]
+  area.drop(id("s1", "a"))
   expect area.restore_hill() == ["a"]
   expect area.restore_hill().is_empty()
   area.drop(id("s0", "a"))
@@ -175,16 +195,20 @@ test "a restore stops when the area is full" {
 
 // ## Saving
 
-test "an area is saved and read as the first release did" {
+test "an area reads back as it was saved, and as the first release saved it" {
   var area = Area()
   area.announce(id("hill", "a"), at(100))
   area.announce(id("quay", "b"), at(110))
   _ = area.enforce("north", plan_from(105))
 
+  expect bytes.try_decode<Area>(bytes.encode(area)) == area
+
+  // That release gave its revocations no serial.
+  revoked = Map.of_pairs([(id("hill", "a"), Revoked { carrier: at(100), reason: :outside_blocks })])
   hex = "82802a12b26282df30c48241624471756179830106a53842ee0a1aae420f186e6282df30c48241"
     + "614468696c6c823b8bd3cbc0b556830106a53842ee0a1aa4420f1864"
-  expect codec.hex(bytes.encode(area)) == hex
-  expect bytes.try_decode<Area>(codec.from_hex(hex) else []) == area
+  expect bytes.try_decode<Area>(codec.from_hex(hex) else [])?.stand_in()
+    == SavedArea { accepted: area.accepted, revoked }
 }
 
 test "a saved area isn't loaded if it breaks a rule" {
@@ -192,10 +216,11 @@ test "a saved area isn't loaded if it breaks a rule" {
   for i in 0..10_000 { saved.accepted[id("s{i}", "a")] = at(100 + 10 * i) }
   expect Area.from_stand_in(saved)?.accepted == saved.accepted
 
-  match each(1, 2, 3) {
+  match each(1, 2, 3, 4) {
     1 => saved.accepted[id("s0", "a")] = at(101)
     2 => saved.accepted[id("one-more", "a")] = at(90)
-    else => saved.revoked[id("s0", "a")] = Revocation { carrier: at(90), reason: :wrong_spacing }
+    3 => saved.revoked[id("s0", "b")] = Revoked { carrier: at(90), reason: :withdrawn, serial: 1 }
+    else => saved.revoked[id("s0", "a")] = Revoked { carrier: at(90), reason: :wrong_spacing }
   }
 
   expect Area.from_stand_in(saved) is none

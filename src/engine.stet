@@ -246,7 +246,8 @@ fn look_up(state: Register, query: Query) -> QueryResult {
   claim if query is :notices(station) {
     result is :notices(revocations, risks) and every id: CarrierId {
       is_own = id.station == station.name
-      revocations.get(id) == (if is_own { state.revoked(station.area, id) } else { none })
+      revocations.get(id)
+          == (if is_own { state.revoked(station.area, id)?.revocation() } else { none })
         and risks.get(id) == (if is_own { state.risk(station.area, id) } else { none })
     }
   }

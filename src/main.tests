@@ -1176,6 +1176,17 @@ const file_1_with_proposal =
     + "79823b8bd3cbc09661830106a53842eefb4a18af187d822d61ceb7183262456e6f727468a102d0252084186e"
     + "18c8822d61ceb7183262456e6f727468a102d0252084186418c80a0a323138343231333439362031200a"
 
+// And from the last release that didn't record the order of revocations. north/hill's a was
+// withdrawn, and then its c, which overlaps a.
+const file_1_without_order =
+  "0a0a0a0a0a0a0a0a0a0a0a0a0a0a0a0a0a0a0a0a0a0a0a0a0a0a0a0a0a0a0a0a0a0a0a0a0a0a0a0a0a0a0a0a"
+    + "0a0a0a363730333937343435202332203236350a0a393732373131313032203020538344069436d97062456e"
+    + "6f72746882802a12b2606482df30c48241614468696c6c823b8bd3cbc09661830106a53842ee18c81aac1d0e"
+    + "1ae46d0d82df30c48241634468696c6c823b8bd3cbc09661830106a53842ee18c81ade1d0e1a166e0d822d61"
+    + "ceb719c8af62456e6f727468a102d02520841a806d0d1a58440e822d61ceb719c8af64456e6f727468a102d0"
+    + "2520841a806d0d1a58440e45736f757468a102d025208419e80319d0070a0a32313834323133343936203120"
+    + "0a"
+
 fn with_old_data(file_1_hex: Str, scenario: fn()) {
   file_0 = codec.from_hex(old_file_0) else panic("it's hex")
   file_1 = codec.from_hex(file_1_hex) else panic("it's hex")
@@ -1227,6 +1238,24 @@ test "what the release before RESTORE revoked can be brought back, under the pro
     start([])
     expect send("hill again", hello("hill") + "LIST\n") == "OK\n{warning}{both_listed}"
     expect sign_in("quay", "quay") == "REVOKED a 125 175 10 withdrawn\n"
+  })
+}
+
+test "an earlier release's revocations count as made by one request, before any new one" {
+  has_new_one = each(false, true)
+  with_old_data(file_1_without_order, () => {
+    expect sign_in("ann", "ann") == ""
+    if has_new_one {
+      _ = send("hill", hello("hill") + "ANNOUNCE d 880120 925120 200\n")
+      expect send("ann", "WITHDRAW north/hill\n") == "OK 1\n"
+    }
+
+    if each(true, false) { send_sigterm() } else { power_loss() }
+    start([])
+    expect send("ann again", hello("ann") + "RESTORE north/hill\n") == "OK\nOK 1\n"
+    _ = sign_in("hill again", "hill")
+    expect send("hill again", "LIST\n")
+      == "OK 1\nCARRIER {if has_new_one { "d 880120 925120" } else { "a 880100 925100" }} 200\n"
   })
 }
 

@@ -1,6 +1,6 @@
 // All that the server saves: the current plan, any proposed one, and each area's declarations.
 import bytes { Bytes }
-import ./area { Area, CarrierId, Refusal, Revocation, Revocations }
+import ./area { Area, CarrierId, Refusal, Revocation, Revocations, Revoked }
 import ./carrier { Carrier }
 import ./plan { Plan }
 import ./units { Name, Station }
@@ -27,8 +27,24 @@ pub spec fn Register.accepted(self, area: Name, id: CarrierId) -> Carrier? {
   (try @areas.get(area)).accepted.get(id)
 }
 
-pub spec fn Register.revoked(self, area: Name, id: CarrierId) -> Revocation? {
+pub spec fn Register.revoked(self, area: Name, id: CarrierId) -> Revoked? {
   (try @areas.get(area)).revoked.get(id)
+}
+
+// Whether the carrier has been revoked in this way by the one request since `before`. Its serial is
+// then higher than any that its area had.
+spec fn Register.has_just_revoked(
+  self,
+  before: Register,
+  area: Name,
+  id: CarrierId,
+  revocation: Revocation,
+) -> Bool {
+  @accepted(area, id) is none
+    and @revoked(area, id) is some(kept)
+    and kept.revocation() == revocation
+    and before.areas.get(area) is some(found)
+    and kept.serial == found.last_serial + 1
 }
 
 // Whether the plan, the proposal and every carrier but this one are as they were in `before`.
@@ -69,11 +85,17 @@ pub fn Register.carriers_of(self, station: Station) -> Map<CarrierId, Carrier> {
 
 pub fn Register.revocations_of(self, station: Station) -> Revocations {
   claim every id: CarrierId {
-    result.get(id) == if id.station == station.name { @revoked(station.area, id) } else { none }
+    result.get(id)
+      == if id.station == station.name { @revoked(station.area, id)?.revocation() } else { none }
   }
 
   area = @areas.get(station.area) else return Map()
-  area.revoked.filter((id, _) => id.station == station.name)
+  var revocations: Revocations = Map()
+  for id, kept in area.revoked {
+    if id.station == station.name { revocations[id] = kept.revocation() }
+  }
+
+  revocations
 }
 
 pub spec fn Register.can_announce(self, area: Name, id: CarrierId, carrier: Carrier) -> Bool {
@@ -134,9 +156,8 @@ pub spec fn Register.is_reissued(
   identical(@plan, plan) and every area: Name {
     every id: CarrierId {
       if before.accepted(area, id) is some(carrier) and plan.breach(area, carrier) is some(breach) {
-        @accepted(area, id) is none
-          and @revoked(area, id) == Revocation { carrier, reason: breach }
-          and reported(report, area, id) == @revoked(area, id)
+        revocation = Revocation { carrier, reason: breach }
+        @has_just_revoked(before, area, id, revocation) and reported(report, area, id) == revocation
       } else {
         @accepted(area, id) == before.accepted(area, id)
           and @revoked(area, id) == before.revoked(area, id)
@@ -205,9 +226,8 @@ pub spec fn Register.is_withdrawn(
       if area == station.area
           and id.station == station.name
           and before.accepted(area, id) is some(carrier) {
-        @accepted(area, id) is none
-          and @revoked(area, id) == Revocation { carrier, reason: :withdrawn }
-          and reported(report, area, id) == @revoked(area, id)
+        revocation = Revocation { carrier, reason: :withdrawn }
+        @has_just_revoked(before, area, id, revocation) and reported(report, area, id) == revocation
       } else {
         @accepted(area, id) == before.accepted(area, id)
           and @revoked(area, id) == before.revoked(area, id)
