@@ -1143,6 +1143,20 @@ test "a restore is logged with its engineer and station, and so is each carrier 
   })
 }
 
+test "a restore logs a carrier that it leaves, and the neighbour's that's in the way" {
+  with_withdrawn_hill(() => {
+    expect send("hill", "DROP b\n") == "OK\n"
+    expect send("quay", "ANNOUNCE p 125 175 10\nANNOUNCE q 106 156 10\n") == "OK\nOK\n"
+    since = checkpoint()
+    expect send("ann", "RESTORE north/hill\n") == "OK 0\n"
+    expect since.log_lines() == [
+      `info: station restored engineer="ann" station="north/hill" request=RESTORE`,
+      `warn: left revoked station="north/hill" carrier="a" uplink=105 downlink=155 bandwidth=10`
+        + ` cause="overlap" other_station="north/quay" other_carrier="q"`,
+    ]
+  })
+}
+
 // ## Data from an earlier release
 
 // The two files that the last release without WITHDRAW left at a clean stop, in hex.
