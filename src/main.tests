@@ -1697,8 +1697,14 @@ fn World.take_step(edit self, step: Step) {
     }
     :restore(who) => {
       notices = @model.restore(who)
+      since = checkpoint()
       expect ask("ann", "RESTORE {who.area}/{who.station}") == ["OK {notices.size}"]
       @expect_told(notices + @model.warnings_since(before))
+
+      left = since.log_lines().filter(line => line.contains("left revoked")).sorted()
+      choices = @model.left_lines(who)
+      expect left.size == choices.size
+      for at, line in left { expect choices[at].has(line) }
     }
     :try_draft(licence) => {
       _ = ask("drafter", hello("bob") + licence.lines().join("\n"))

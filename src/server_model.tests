@@ -75,12 +75,16 @@ pub data Model {
   clock: Int = 0,  // It ticks at each request that may revoke.
 }
 
-fn Model.would_overlap(self, key: (Who, Label), tuning: Tuning) -> Bool {
-  @on_air.any(
-    (other, theirs) => other != key
+fn Model.in_the_way(self, key: (Who, Label), tuning: Tuning) -> List<(Who, Label)> {
+  @on_air.keys().filter(
+    other => other != key
       and other.0.area == key.0.area
-      and theirs.slices().any(slice => tuning.slices().has(slice))
+      and @on_air[other].slices().any(slice => tuning.slices().has(slice))
   )
+}
+
+fn Model.would_overlap(self, key: (Who, Label), tuning: Tuning) -> Bool {
+  not @in_the_way(key, tuning).is_empty()
 }
 
 // Returns the reply.
@@ -154,6 +158,28 @@ pub fn Model.restore(edit self, who: Who) -> List<(Who, Text)> {
   }
 
   made
+}
+
+// For each carrier that a restore has just left revoked, by name, the lines that may be logged.
+pub fn Model.left_lines(self, who: Who) -> List<List<Text>> {
+  var choices = List<List<Text>>()
+  for label in Label.all {
+    tuning = @revoked.get((who, label))?.tuning else continue
+    start = "warn: left revoked station=\"{who.area}/{who.station}\" carrier=\"{label.name}\""
+      + " uplink={tuning.uplink()} downlink={tuning.downlink()} bandwidth={tuning.shape.bandwidth}"
+    if @licence.objection(who, tuning) is some(reason) {
+      choices.push(["{start} cause=\"{reason}\""])
+    } else {
+      choices.push(
+        @in_the_way((who, label), tuning).map(
+          ((other, theirs)) => "{start} cause=\"overlap\""
+            + " other_station=\"{other.area}/{other.station}\" other_carrier=\"{theirs.name}\""
+        )
+      )
+    }
+  }
+
+  choices
 }
 
 // Returns the reply, and the new notices.
