@@ -1,7 +1,6 @@
 # Notes
 
 ## Open questions about the spec
-- `RESTORE` was asked to bring back a station's revoked carriers, but one may break the current plan, overlap a carrier that's been accepted since, or find its area full. Rules 1 and 2 and the area's limit come first, so that carrier stays revoked. The engineer sees only a smaller `OK n`. Should the reply say which were left, and why?
 - A block that's exactly 1 kHz wider than the spacing is accepted, as was asked. But it holds no carrier either, since even the narrowest needs 2 kHz more than the spacing between whole-kilohertz edges. Should it be refused too?
 
 ## Rules that must always hold
@@ -35,7 +34,7 @@
 - Announcing a carrier again with the same numbers succeeds, and changes nothing.
 - A station's carriers stay declared while it's offline.
 - `WITHDRAW` works on any valid name, whether the station is online, offline or not in the token file. Carriers that were already revoked keep their reason, and aren't counted or sent again. It's no ban: the station stays signed in, and may declare again.
-- `RESTORE` works on any valid name too. It brings back all of the station's revoked carriers that fit, however long ago they were revoked. One that doesn't fit keeps its old reason, isn't counted, sent again or logged, and may be brought back by a later `RESTORE`.
+- `RESTORE` works on any valid name too. It brings back all of the station's revoked carriers that fit, however long ago they were revoked. One that doesn't fit keeps its old reason, isn't counted or sent again, and may be brought back by a later `RESTORE`.
 - A restore goes by each carrier's latest revocation, even across restarts. Revocations that an earlier release saved count as made by one request, before any new one.
 - A withdrawal or a restore takes effect at once, even while the engineer has a draft open, and leaves the draft and the plan as they were.
 - Revocations belong to the name `area/station`, and are kept until it drops them or they're restored. So a replacement of the same name is sent them, and a station that's moved to another area isn't.
@@ -57,6 +56,6 @@
 - A station whose revocations and warnings can't be looked up as it signs in gets `BYE unavailable`.
 - A client has 10 s to send its `HELLO`, however long the server takes to get to it, and may then be silent for any length of time. Past 10,000 connections, new clients wait.
 - A name has 1 to 32 letters, digits, `-`, `_` or `.`, and case matters. A number, even `ENACT`'s limit, is from 0 to 3,000,000,000, a bandwidth is at least 1, and a block's low edge is below its high one. A plan has at most 10,000 blocks. A line ends in LF or CR LF, has at most 512 bytes with that ending, and can't be blank. It may have extra spaces or tabs around its words, and a number may have leading zeros.
-- The log has a line for each withdrawal, with the engineer and the station, even if it revokes nothing, and one for each revocation. It's the same for each restore, and each carrier that it brings back.
+- The log has a line for each withdrawal, with the engineer and the station, even if it revokes nothing, and one for each revocation. It's the same for each restore, and each carrier that it brings back or leaves revoked. If several accepted carriers are in the way of one, its line names just one of them.
 - The log has a line for each `PROPOSE`, `CANCEL` and `ENACT`, with the engineer and any refusal. `IMPACT` and warnings aren't logged.
 - The log isn't the record. Its lines are dropped if they aren't read in time, and a crash just after a save can lose that change's lines.

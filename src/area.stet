@@ -153,12 +153,22 @@ pub fn Area.retune(edit self, id: CarrierId, carrier: Carrier) {
 fn Area.place(edit self, id: CarrierId, carrier: Carrier) {
   proved require not @revoked.has(id)
 
-  if @overlaps_another(id, carrier) { fail Refusal.overlap }
+  if @find_overlap(id, carrier) is not none { fail Refusal.overlap }
   @accepted[id] = carrier
 }
 
-fn Area.overlaps_another(self, id: CarrierId, carrier: Carrier) -> Bool {
-  @accepted.any((other_id, other) => carrier.overlaps(other) and other_id != id)
+// Returns one accepted carrier that's in the way, other than the one that `carrier` replaces.
+fn Area.find_overlap(self, id: CarrierId, carrier: Carrier) -> CarrierId? {
+  claim (result is none) == @is_clear(id, carrier)
+  claim if result is some(found) {
+    @accepted.get(found) is some(other) and carrier.overlaps(other)
+  }
+
+  for other_id, other in @accepted {
+    if carrier.overlaps(other) and other_id != id { return other_id }
+  }
+
+  none
 }
 
 // Forgets a carrier that its station has switched off, whether by choice or because it was revoked.
@@ -312,37 +322,60 @@ pub spec fn Area.fits(self, name: Name, plan: Plan, id: CarrierId, carrier: Carr
     and @accepted.size < max_carriers_per_area
 }
 
-// Accepts again those of a station's revoked carriers that `plan` allows and that there's room for,
-// and returns them. They may overlap each other, so the most recently revoked are taken first, and
-// those that one request revoked go by name.
-pub fn Area.restore(edit self, name: Name, plan: Plan, station: Name) -> Map<CarrierId, Carrier> {
-  claim @has_restored(old self, result)
-  claim every id, carrier in result { id.station == station and plan.breach(name, carrier) is none }
-  claim every id, left in @revoked {
-    id.station != station or not @fits(name, plan, id, left.carrier)
+// Why a carrier can't be restored. `overlap` has an accepted carrier that's in the way.
+pub type Obstacle = breach(Breach) | overlap(CarrierId) | area_full
+
+pub data Left { carrier: Carrier, obstacle: Obstacle }
+
+// What a restore did with each of a station's revoked carriers.
+pub data Restoration {
+  restored: Map<CarrierId, Carrier> = Map(),
+  left: Map<CarrierId, Left> = Map(),
+}
+
+fn Area.obstacle_to(self, name: Name, plan: Plan, id: CarrierId, carrier: Carrier) -> Obstacle? {
+  if plan.breach(name, carrier) is some(breach) { return :breach(breach) }
+  if @find_overlap(id, carrier) is some(other) { return :overlap(other) }
+  if @accepted.size >= max_carriers_per_area { :area_full } else { none }
+}
+
+// Accepts again those of a station's revoked carriers that `plan` allows and that there's room for.
+// They may overlap each other, so the most recently revoked are taken first, and those that one
+// request revoked go by name.
+pub fn Area.restore(edit self, name: Name, plan: Plan, station: Name) -> Restoration {
+  claim @has_restored(old self, result.restored)
+  claim every id, carrier in result.restored {
+    id.station == station and plan.breach(name, carrier) is none
+  }
+
+  claim every id, kept in @revoked {
+    id.station != station or not @fits(name, plan, id, kept.carrier)
   }
 
   var ids = @revoked.filter((id, _) => id.station == station).keys()
   ids.sort_by(id => (-@revoked[id].serial, id.name[..]))
 
-  var restored = Map<CarrierId, Carrier>()
+  var restored = Map<CarrierId, Carrier>(), left = Map<CarrierId, Left>()
   for at, id in ids {
     invariant @has_restored(old self, restored)
     invariant every other, carrier in restored {
       ids[..at].has(other) and plan.breach(name, carrier) is none
     }
 
-    invariant every other, left in @revoked {
-      not ids[..at].has(other) or not @fits(name, plan, other, left.carrier)
+    invariant every other, kept in @revoked {
+      not ids[..at].has(other) or not @fits(name, plan, other, kept.carrier)
     }
 
     carrier = @revoked[id].carrier
-    if @accepted.size >= max_carriers_per_area { break }
-    if plan.breach(name, carrier) is not none or @overlaps_another(id, carrier) { continue }
+    if @obstacle_to(name, plan, id, carrier) is some(obstacle) {
+      left[id] = Left { carrier, obstacle }
+      continue
+    }
+
     remove_and_shrink(edit @revoked, id)
     @accepted[id] = carrier
     restored[id] = carrier
   }
 
-  restored
+  Restoration { restored, left }
 }

@@ -100,7 +100,7 @@ test "a withdrawal revokes one station's accepted carriers, and an earlier reaso
 
 // Restores hill's carriers under a plan that allows them all, and returns their names.
 fn Area.restore_hill(edit self) -> List<Name> {
-  @restore("north", plan_from(0), "hill").map((restored, _) => restored.name)
+  @restore("north", plan_from(0), "hill").restored.map((restored, _) => restored.name)
 }
 
 test "a restore brings back one station's revoked carriers, whatever revoked them" {
@@ -115,7 +115,7 @@ test "a restore brings back one station's revoked carriers, whatever revoked the
   expect of_quay.size == 1
 
   of_hill = Map.of_pairs([(id("hill", "a"), at(100)), (id("hill", "b"), at(110))])
-  expect area.restore("north", plan_from(0), "hill") == of_hill
+  expect area.restore("north", plan_from(0), "hill") == Restoration { restored: of_hill }
   expect area.restore_hill().is_empty()
   expect area.accepted == of_hill and area.revoked == of_quay
 }
@@ -126,7 +126,7 @@ test "a carrier that the plan doesn't allow stays revoked, with its old reason" 
   area.announce(id("hill", "b"), at(110))
   _ = area.withdraw("hill")
 
-  expect area.restore("north", plan_from(105), "hill").keys() == [id("hill", "b")]
+  expect area.restore("north", plan_from(105), "hill").restored.keys() == [id("hill", "b")]
   expect area.revoked[id("hill", "a")].revocation()
     == Revocation { carrier: at(100), reason: :withdrawn }
   expect area.restore_hill() == ["a"]
@@ -165,7 +165,7 @@ test "a carrier that's been restored and revoked again goes by its latest revoca
   _ = area.withdraw("hill")
 
   // This plan has room for b alone.
-  expect area.restore("north", plan_from(100), "hill").keys() == [id("hill", "b")]
+  expect area.restore("north", plan_from(100), "hill").restored.keys() == [id("hill", "b")]
   _ = area.withdraw("hill")
   expect area.restore_hill() == ["b"]
 }
@@ -191,6 +191,26 @@ test "an area's last places go to the most recently revoked, and then by name" {
   expect area.restore_hill().is_empty()
   area.drop(id("s0", "a"))
   expect area.restore_hill() == ["b"]
+}
+
+test "what's left has the first cause that's true of: the plan, an overlap, a full area" {
+  var saved = SavedArea {}
+  for i in 0..9_999 { saved.accepted[id("s{i}", "a")] = at(100 + 10 * i) }
+
+  // a takes the last place. Each of b, c and d has every cause that the next has, and one more.
+  uplinks: List<(Name, Khz)> = [("a", 60), ("b", 51), ("c", 65), ("d", 80), ("e", 110)]
+  for (name, uplink) in uplinks {
+    saved.revoked[id("hill", name)] = Revoked { carrier: at(uplink), reason: :withdrawn }
+  }
+
+  var area = Area.from_stand_in(saved) else panic("it breaks no rule")
+  left = area.restore("north", plan_from(50), "hill").left
+  expect left.map((which, each) => (which.name, each.carrier, each.obstacle)) == [
+    ("b", at(51), :breach(:outside_blocks)),
+    ("c", at(65), :overlap(id("hill", "a"))),
+    ("d", at(80), :area_full),
+    ("e", at(110), :overlap(id("s1", "a"))),
+  ]
 }
 
 // ## Saving

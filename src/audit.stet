@@ -1,7 +1,7 @@
 // Logs what became of each command, once that's on disk, and why the server ended a session.
 import error
 import logging
-import ./area { Refusal }
+import ./area { Obstacle, Refusal }
 import ./callers { Caller }
 import ./carrier { Carrier }
 import ./engine { Answer, Call, Change, Command }
@@ -24,9 +24,14 @@ pub fn answered(command: Command, answer: Answer) {
     :restore(_, _) => logging.info("station restored", command_fields(command))
   }
 
-  if answer is :restored(station, carriers, _) {
-    for id, carrier in carriers {
+  if answer is :restored(station, outcome, _) {
+    for id, carrier in outcome.restored {
       logging.info("restored", name_fields(station, id.name) + tuning_fields(carrier))
+    }
+
+    for id, left in outcome.left {
+      fields = name_fields(station, id.name) + tuning_fields(left.carrier)
+      logging.warn("left revoked", fields + obstacle_fields(station.area, left.obstacle))
     }
   }
 
@@ -85,6 +90,18 @@ fn command_fields(command: Command) -> Fields {
       ("station", "{station}"),
       ("request", "RESTORE"),
     ]
+  }
+}
+
+fn obstacle_fields(area: Name, obstacle: Obstacle) -> Fields {
+  match obstacle {
+    :breach(breach) => [("cause", "{protocol.reason_word(breach)}")]
+    :overlap(other) => [
+      ("cause", "{protocol.refusal_word(:overlap)}"),
+      ("other_station", "{Station { area, name: other.station }}"),
+      ("other_carrier", "{other.name}"),
+    ]
+    :area_full => [("cause", "{protocol.refusal_word(:area_full)}")]
   }
 }
 

@@ -3,7 +3,7 @@
 import bytes { Bytes }
 import error
 import server/state_machine
-import ./area { CarrierId, Refusal, Revocation, Revocations }
+import ./area { CarrierId, Refusal, Restoration, Revocation, Revocations }
 import ./carrier { Carrier }
 import ./plan { Plan }
 import ./register { Impact, Register, count_reported, reported, warned }
@@ -45,7 +45,7 @@ pub type Answer =
   | revoked(by_area: Map<Name, Revocations>)
   | proposed(at_risk: Int, warnings: Map<Name, Warnings>)
   | canceled(warnings: Map<Name, Warnings>)
-  | restored(station: Station, carriers: Map<CarrierId, Carrier>, risks: Revocations)
+  | restored(station: Station, outcome: Restoration, risks: Revocations)
 
 pub type QueryResult =
   | plan(Plan)
@@ -118,9 +118,9 @@ fn execute(edit state: Register, command: Command) -> Answer fails Refusal {
   // carriers, and changes nothing else.
   claim if command is :restore(_, station) {
     succeeds
-      and result is :restored(named, restored, _)
+      and result is :restored(named, outcome, _)
       and named == station
-      and state.is_restored(old state, station, restored)
+      and state.is_restored(old state, station, outcome.restored)
       and state.has_nothing_to_restore(station)
   }
 
@@ -211,8 +211,9 @@ fn execute(edit state: Register, command: Command) -> Answer fails Refusal {
     }
     :enact(_, limit) => :revoked(state.enact(limit))
     :restore(_, station) => {
-      restored = state.restore(station)
-      :restored(station, restored, state.risks_of(station).filter((id, _) => restored.has(id)))
+      outcome = state.restore(station)
+      risks = state.risks_of(station).filter((id, _) => outcome.restored.has(id))
+      :restored(station, outcome, risks)
     }
   }
 }

@@ -219,8 +219,8 @@ fn Hub.deliver(edit self, id: SessionId, call: engine.Call, reply: engine.Reply)
     every area, warnings in by_area { @has_warned_all(area, warnings) }
   }
 
-  claim if reply is :answered(:restored(station, carriers, risks)) {
-    @has_told_restored(station, carriers, risks)
+  claim if reply is :answered(:restored(station, outcome, risks)) {
+    @has_told_restored(station, outcome.restored, risks)
   }
 
   claim if call is :execute(:declare(_, name, _)) and reply is :answered(:declared(some(warning))) {
@@ -273,9 +273,9 @@ fn Hub.deliver(edit self, id: SessionId, call: engine.Call, reply: engine.Reply)
           @warn(warnings)
           @send(id, protocol.ok)
         }
-        :restored(station, carriers, risks) => {
-          @tell_restored(station, carriers, risks)
-          @send(id, protocol.counted(carriers.size))
+        :restored(station, outcome, risks) => {
+          @tell_restored(station, outcome.restored, risks)
+          @send(id, protocol.counted(outcome.restored.size))
         }
       }
     }

@@ -1,6 +1,6 @@
 // All that the server saves: the current plan, any proposed one, and each area's declarations.
 import bytes { Bytes }
-import ./area { Area, CarrierId, Refusal, Revocation, Revocations, Revoked }
+import ./area { Area, CarrierId, Refusal, Restoration, Revocation, Revocations, Revoked }
 import ./carrier { Carrier }
 import ./plan { Plan }
 import ./units { Name, Station }
@@ -283,12 +283,12 @@ pub spec fn Register.has_nothing_to_restore(self, station: Station) -> Bool {
   }
 }
 
-// Brings back those of a station's revoked carriers that still fit, and returns them.
-pub fn Register.restore(edit self, station: Station) -> Map<CarrierId, Carrier> {
-  claim @is_restored(old self, station, result)
+// Brings back those of a station's revoked carriers that still fit.
+pub fn Register.restore(edit self, station: Station) -> Restoration {
+  claim @is_restored(old self, station, result.restored)
   claim @has_nothing_to_restore(station)
 
-  edit area = @areas.get(station.area) else return Map()
+  edit area = @areas.get(station.area) else return Restoration {}
   area.restore(station.area, @plan, station.name)
 }
 

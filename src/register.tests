@@ -206,6 +206,6 @@ test "a withdrawal in an unknown area leaves nothing behind, so it can't use up 
 
 test "a restore in an unknown area leaves nothing behind" {
   var register = Register()
-  expect register.restore(Station { area: "west", name: "nobody" }).is_empty()
+  expect register.restore(Station { area: "west", name: "nobody" }) == Restoration {}
   expect register == Register()
 }

@@ -1,7 +1,20 @@
 #!/usr/bin/env python3
 """Restores carriers in the built server, at the largest sizes and with too little memory."""
+import re
+import time
+
 from harness import CITY, MAX_BLOCKS, MAX_PER_AREA, MAX_PER_STATION, RURAL
 from harness import Client, carrier, fill_memory, running_server, stop, timed, useless_blocks, write_tokens
+
+
+def left_in_log(count):
+    """The fields of each carrier that was left revoked, once the log has that many or 30 s are up."""
+    deadline = time.monotonic() + 30
+    while True:
+        found = re.findall(r"warn: left revoked (.*)\n", open("log").read())
+        if len(found) >= count or time.monotonic() > deadline:
+            return found
+        time.sleep(0.1)
 
 
 def restore_a_full_area():
@@ -31,6 +44,11 @@ def restore_a_full_area():
             assert sorted(station.read(len(back))) == [f"RESTORED {each}" for each in back]
             assert sorted(station.read(len(back))) == [f"WARNING {each} unlicensed-area" for each in back]
         assert ann.ask("CANCEL") == ["OK"]
+        name, uplink, downlink, bandwidth = carriers[-1].split()
+        assert left_in_log(1) == [
+            f'station="{CITY[-1]}" carrier="{name}" uplink={uplink} downlink={downlink}'
+            f' bandwidth={bandwidth} cause="area-full"'
+        ]
 
     for source in ["a kill", "a shutdown"]:
         with running_server() as server:
