@@ -333,6 +333,48 @@ pub data Restoration {
   left: Map<CarrierId, Left> = Map(),
 }
 
+// Whether the obstacle is the first that's true of: the plan, an overlap, a full area.
+spec fn Area.explains(self, name: Name, plan: Plan, id: CarrierId, left: Left) -> Bool {
+  breach = plan.breach(name, left.carrier)
+  match left.obstacle {
+    :breach(given) => breach == given
+    :overlap(other) =>
+      breach is none and @accepted.get(other) is some(theirs) and left.carrier.overlaps(theirs)
+    :area_full =>
+      breach is none and @is_clear(id, left.carrier) and @accepted.size >= max_carriers_per_area
+  }
+}
+
+// Whether `left` lists just the station's revoked carriers, each with its true obstacle.
+pub spec fn Area.has_left(
+  self,
+  name: Name,
+  plan: Plan,
+  station: Name,
+  left: Map<CarrierId, Left>,
+) -> Bool {
+  (every id, _ in @revoked { id.station != station or left.has(id) }) and every id, each in left {
+    id.station == station
+      and @revoked.get(id)?.carrier == each.carrier
+      and @explains(name, plan, id, each)
+  }
+}
+
+spec fn Area.revoked_earlier(self, id: CarrierId, than: CarrierId) -> Bool {
+  @revoked.get(id) is some(one) and @revoked.get(than) is some(other) and one.serial < other.serial
+}
+
+// Whether no carrier was left for the sake of bringing back one that `before` had revoked earlier.
+pub spec fn Restoration.is_latest_first(self, before: Area) -> Bool {
+  every id, left in @left {
+    every other, _ in @restored {
+      if left.obstacle == :area_full or left.obstacle == :overlap(other) {
+        not before.revoked_earlier(other, id)
+      }
+    }
+  }
+}
+
 fn Area.obstacle_to(self, name: Name, plan: Plan, id: CarrierId, carrier: Carrier) -> Obstacle? {
   if plan.breach(name, carrier) is some(breach) { return :breach(breach) }
   if @find_overlap(id, carrier) is some(other) { return :overlap(other) }
@@ -352,6 +394,9 @@ pub fn Area.restore(edit self, name: Name, plan: Plan, station: Name) -> Restora
     id.station != station or not @fits(name, plan, id, kept.carrier)
   }
 
+  claim @has_left(name, plan, station, result.left)
+  claim result.is_latest_first(old self)
+
   var ids = @revoked.filter((id, _) => id.station == station).keys()
   ids.sort_by(id => (-@revoked[id].serial, id.name[..]))
 
@@ -362,9 +407,14 @@ pub fn Area.restore(edit self, name: Name, plan: Plan, station: Name) -> Restora
       ids[..at].has(other) and plan.breach(name, carrier) is none
     }
 
-    invariant every other, kept in @revoked {
-      not ids[..at].has(other) or not @fits(name, plan, other, kept.carrier)
+    invariant every other in ids[..at] { restored.has(other) or left.has(other) }
+    invariant every other, each in left {
+      ids[..at].has(other)
+        and @revoked.get(other)?.carrier == each.carrier
+        and @explains(name, plan, other, each)
     }
+
+    invariant Restoration { restored, left }.is_latest_first(old self)
 
     carrier = @revoked[id].carrier
     if @obstacle_to(name, plan, id, carrier) is some(obstacle) {
@@ -377,5 +427,8 @@ pub fn Area.restore(edit self, name: Name, plan: Plan, station: Name) -> Restora
     restored[id] = carrier
   }
 
+  prove every id, _ in @revoked { id.station != station or ids.has(id) }
+  prove every id in ids { id.station == station }
+  prove @has_left(name, plan, station, left)
   Restoration { restored, left }
 }

@@ -115,13 +115,14 @@ fn execute(edit state: Register, command: Command) -> Answer fails Refusal {
   }
 
   // A restore is never refused. It brings back all that fit of the named station's revoked
-  // carriers, and changes nothing else.
+  // carriers, the most recently revoked first, says why it left the rest, and changes nothing else.
   claim if command is :restore(_, station) {
     succeeds
       and result is :restored(named, outcome, _)
       and named == station
       and state.is_restored(old state, station, outcome.restored)
       and state.has_nothing_to_restore(station)
+      and state.has_left_fairly(old state, station, outcome)
   }
 
   // Proposing and cancelling change nothing but the proposal.

@@ -283,10 +283,25 @@ pub spec fn Register.has_nothing_to_restore(self, station: Station) -> Bool {
   }
 }
 
+// Whether `outcome` lists just the station's carriers that are still revoked, each with its true
+// obstacle, and none gave way to a carrier that `before` had revoked earlier.
+pub spec fn Register.has_left_fairly(
+  self,
+  before: Register,
+  station: Station,
+  outcome: Restoration,
+) -> Bool {
+  area = @areas.get(station.area) else return outcome.left.is_empty()
+  area.has_left(station.area, @plan, station.name, outcome.left)
+    and before.areas.get(station.area) is some(earlier)
+    and outcome.is_latest_first(earlier)
+}
+
 // Brings back those of a station's revoked carriers that still fit.
 pub fn Register.restore(edit self, station: Station) -> Restoration {
   claim @is_restored(old self, station, result.restored)
   claim @has_nothing_to_restore(station)
+  claim @has_left_fairly(old self, station, result)
 
   edit area = @areas.get(station.area) else return Restoration {}
   area.restore(station.area, @plan, station.name)
