@@ -728,6 +728,16 @@ test "the proposal is enacted only within the limit, which counts every area" {
   })
 }
 
+test "an engineer can't enact a colleague's proposal unseen, though its count is the same" {
+  with_carriers(() => {
+    expect propose(narrower_plan) == "OK 1"
+    expect send("bob", "PLAN 50\nBLOCK north 100 160\nBLOCK south 100 200\nPROPOSE\n")
+      == "OK\nOK\nOK\nOK 1\n"
+    expect send("ann", "ENACT 1\n") == "ERR not-seen\n"
+    expect not receive("hill").contains("REVOKED")
+  })
+}
+
 test "what's done to the proposal is logged with its engineer and any refusal" {
   with_carriers(() => {
     since = checkpoint()
