@@ -4,7 +4,9 @@ import tasks
 import server/scenarios {
   checkpoint, close, power_loss, send_sigterm, set_disk_fault, start, wait, write_bytes,
 }
-import ./server_model { Licence, Model, Request, Tuning, Who }
+import ./server_model {
+  Desk, Licence, Limit, Model, PlanRequest, Request, Tuning, Who, impact_requests,
+}
 
 with scenarios
 
@@ -1641,8 +1643,6 @@ test "a HELLO that arrives in two pieces is on time, though the second isn't rea
 
 // ## Against a model
 
-type Limit = Int where 0 <= it <= 4
-
 type Step =
   | ask(Who, Request)
   | reissue(Licence)
@@ -1650,6 +1650,7 @@ type Step =
   | restore(Who)
   | try_draft(Licence)
   | propose(Licence)
+  | show_proposed
   | cancel
   | enact(limit: Limit)
   | sign_in(Who)
@@ -1684,7 +1685,25 @@ fn World.expect_told(self, notices: [(Who, Text)]) {
   }
 }
 
-const impact_requests = "IMPACT\nIMPACT north\nIMPACT south"
+// Sends the requests together, and expects what the model says of them one at a time.
+fn World.send_all(edit self, desk: Desk, requests: [PlanRequest]) {
+  var replies = List<Text>(), notices = List<(Who, Text)>()
+  for request in requests {
+    before = copy @model
+    (reply, revoked) = @model.answer(desk, request)
+    replies.append(reply)
+    notices.append(revoked + @model.warnings_since(before))
+  }
+
+  expect ask(desk.name, requests.flat_map(request => request.lines()).join("\n")) == replies
+  @expect_told(notices)
+}
+
+fn World.reconnect(edit self, desk: Desk) {
+  close(desk.name)
+  expect sign_in(desk.name, desk.user) == ""
+  @model.seen_by.swap_remove(desk)
+}
 
 fn World.take_step(edit self, step: Step) {
   before = copy @model
@@ -1695,11 +1714,7 @@ fn World.take_step(edit self, step: Step) {
       expect ask(@online[who], request.line())
         == [reply] + @model.warnings_since(before).map(each => each.1)
     }
-    :reissue(licence) => {
-      notices = @model.reissue(licence)
-      expect load_plan(licence.lines().join("\n")) == "OK {notices.size}"
-      @expect_told(notices)
-    }
+    :reissue(licence) => @send_all(:ann, [:commit(licence)])
     :withdraw(who) => {
       notices = @model.withdraw(who)
       expect ask("ann", "WITHDRAW {who.area}/{who.station}") == ["OK {notices.size}"]
@@ -1721,33 +1736,32 @@ fn World.take_step(edit self, step: Step) {
       expect ask("drafter", impact_requests) == @model.impact_of(licence)
       close("drafter")
     }
-    :propose(licence) => {
-      @model.proposal = licence
-      expect propose(licence.lines().join("\n")) == "OK {@model.risks().size}"
-      @expect_told(@model.warnings_since(before))
-    }
-    :cancel => {
-      @model.proposal = none
-      expect ask("ann", "CANCEL")
-        == [if before.proposal is none { "ERR no-proposal" } else { "OK" }]
-      @expect_told(@model.warnings_since(before))
-    }
-    :enact(limit) => {
-      (reply, notices) = @model.enact(limit)
-      expect ask("ann", "ENACT {limit}") == [reply]
-      @expect_told(notices)
-    }
+    :propose(licence) => @send_all(:ann, [:propose(licence)])
+    :show_proposed => @send_all(:ann, [:show_proposed])
+    :cancel => @send_all(:ann, [:cancel])
+    :enact(limit) => @send_all(:ann, [:enact(limit)])
     :sign_in(who) => @sign_in(who)
     :leave(who) => if @online.swap_remove(who) is some(connection) { close(connection) }
     :restart(is_clean) => {
       if is_clean { send_sigterm() } else { power_loss() }
       start([])
       @online.clear()
-      close("ann")
-      plan = @model.licence.lines()
-      expect ask("ann", hello("ann") + "SHOW") == ["OK", "OK {plan.size}"] + plan
+      for desk in Desk.all { @reconnect(desk) }
+      @send_all(:ann, [:show])
     }
   }
+}
+
+// Each station starts with a carrier, so that even a short run has something to revoke.
+fn new_world() -> World {
+  var world = World {}
+  expect sign_in("ann_too", "ann") == ""
+  world.take_step(:reissue(world.model.licence))
+  for slot, who in Who.all {
+    world.take_step(:ask(who, :announce(:a, Tuning { slot, shape: :touching })))
+  }
+
+  world
 }
 
 test "every station hears what a plain model says, through engineers' changes and restarts" (
@@ -1755,14 +1769,7 @@ test "every station hears what a plain model says, through engineers' changes an
   steps: Steps,
 ) {
   with_server(() => {
-    var world = World {}
-    world.take_step(:reissue(world.model.licence))
-
-    // Each station starts with a carrier, so that even a short run has something to revoke.
-    for slot, who in Who.all {
-      world.take_step(:ask(who, :announce(:a, Tuning { slot, shape: :touching })))
-    }
-
+    var world = new_world()
     if proposal is some(licence) { world.take_step(:propose(licence)) }
 
     // Each run ends by restoring what it can, since a drawn restore seldom finds anything revoked.
@@ -1773,5 +1780,34 @@ test "every station hears what a plain model says, through engineers' changes an
         expect ask(connection, "LIST") == world.model.listing_for(who)
       }
     }
+  })
+}
+
+type Batch = List<PlanRequest> where 1 <= it.size <= 4
+
+// What happens just before a batch is sent.
+type Upset = new_session | restart(is_clean: Bool)
+
+type Turns = List<(Desk, Batch, Upset?)> where it.size <= 8
+
+test "engineers who share a proposal are answered as the model says, whatever they send together" (
+  proposal: Licence,
+  turns: Turns,
+) {
+  with_server(() => {
+    var world = new_world()
+    world.send_all(:bob, [:propose(proposal)])
+    for (desk, batch, upset) in turns {
+      match upset {
+        none => {}
+        some(:new_session) => world.reconnect(desk)
+        some(:restart(is_clean)) => world.take_step(:restart(is_clean))
+      }
+
+      world.send_all(desk, batch)
+    }
+
+    // Each run ends with every session trying to enact what stands.
+    for desk in Desk.all { world.send_all(desk, [:enact(4), :show]) }
   })
 }

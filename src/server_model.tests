@@ -26,6 +26,26 @@ pub data Licence { is_close: Bool, north: Slot?, south: Slot? }
 
 pub type Request = announce(Label, Tuning) | retune(Label, Tuning) | drop(Label)
 
+// An engineer's session, which is also the name of its connection. Two of them are ann's.
+pub table Desk | user: Str {
+  ann          | "ann"
+  ann_too      | "ann"
+  bob          | "bob"
+}
+
+pub type Limit = Int where 0 <= it <= 4
+
+pub type PlanRequest =
+  | commit(Licence)
+  | propose(Licence)
+  | show
+  | show_proposed
+  | impact
+  | cancel
+  | enact(Limit)
+
+pub const impact_requests = "IMPACT\nIMPACT north\nIMPACT south"
+
 fn Tuning.uplink(self) -> Int { 105 + 10 * @slot }
 fn Tuning.downlink(self) -> Int { @uplink() + @shape.spacing }
 fn Tuning.words(self) -> Text { "{@uplink()} {@downlink()} {@shape.bandwidth}" }
@@ -45,6 +65,18 @@ pub fn Request.line(self) -> Text {
   }
 }
 
+pub fn PlanRequest.lines(self) -> List<Text> {
+  match self {
+    :commit(licence) => licence.lines() + ["COMMIT"]
+    :propose(licence) => licence.lines() + ["PROPOSE"]
+    :show => ["SHOW"]
+    :show_proposed => ["SHOW PROPOSED"]
+    :impact => [impact_requests]
+    :cancel => ["CANCEL"]
+    :enact(limit) => ["ENACT {limit}"]
+  }
+}
+
 fn Licence.spacing(self) -> Int {
   if @is_close { 20 } else { 50 }
 }
@@ -56,6 +88,13 @@ fn Licence.low_edge(self, area: Str) -> Int? {
 pub fn Licence.lines(self) -> List<Text> {
   ["PLAN {@spacing()}"]
     + ["north", "south"].filter_map(area => @low_edge(area).map(low => "BLOCK {area} {low} 200"))
+}
+
+pub fn Licence.listing(self) -> List<Text> { ["OK {@lines().size}"] + @lines() }
+
+// The replies to its lines, and then to the request that revokes or warns `count` carriers.
+fn Licence.replies(self, count: Int) -> List<Text> {
+  @lines().map(_ => Text("OK")) + ["OK {count}"]
 }
 
 fn Licence.objection(self, who: Who, tuning: Tuning) -> Text? {
@@ -72,7 +111,8 @@ pub data Model {
   on_air: Map<(Who, Label), Tuning> = Map(),
   revoked: Map<(Who, Label), Revoked> = Map(),  // until they're dropped or restored
   proposal: Licence? = none,
-  clock: Int = 0,  // It ticks at each request that may revoke.
+  seen_by: Set<Desk> = Set(),  // the sessions that made the proposal, or were shown it
+  clock: Int = 0,              // It ticks at each request that may revoke.
 }
 
 fn Model.in_the_way(self, key: (Who, Label), tuning: Tuning) -> List<(Who, Label)> {
@@ -115,7 +155,7 @@ pub fn Model.ask(edit self, who: Who, request: Request) -> Text {
 }
 
 // Returns the new notices, and who each is for.
-pub fn Model.reissue(edit self, licence: Licence) -> List<(Who, Text)> {
+fn Model.reissue(edit self, licence: Licence) -> List<(Who, Text)> {
   @licence = licence
   @clock += 1
   var made = List<(Who, Text)>()
@@ -182,13 +222,39 @@ pub fn Model.left_lines(self, who: Who) -> List<List<Text>> {
   choices
 }
 
-// Returns the reply, and the new notices.
-pub fn Model.enact(edit self, limit: Int) -> (Text, List<(Who, Text)>) {
-  licence = @proposal else return ("ERR no-proposal", [])
-  if @risks().size > limit { return ("ERR over-limit", []) }
-  @proposal = none
-  made = @reissue(licence)
-  ("OK {made.size}", made)
+// Returns the replies, and the new REVOKED lines.
+pub fn Model.answer(
+  edit self,
+  desk: Desk,
+  request: PlanRequest,
+) -> (List<Text>, List<(Who, Text)>) {
+  match request {
+    :commit(licence) => {
+      made = @reissue(licence)
+      (licence.replies(made.size), made)
+    }
+    :propose(licence) => {
+      @proposal = licence
+      @seen_by = Set.of([desk])
+      (licence.replies(@risks().size), [])
+    }
+    :show => (@licence.listing(), [])
+    :show_proposed => {
+      licence = @proposal else return (["ERR no-proposal"], [])
+      @seen_by.add(desk)
+      (licence.listing(), [])
+    }
+    :impact => (@impact_of(@proposal), [])
+    :cancel => (if @proposal.take() is none { ["ERR no-proposal"] } else { ["OK"] }, [])
+    :enact(limit) => {
+      licence = @proposal else return (["ERR no-proposal"], [])
+      if not @seen_by.has(desk) { return (["ERR not-seen"], []) }
+      if @risks().size > limit { return (["ERR over-limit"], []) }
+      @proposal = none
+      made = @reissue(licence)
+      (["OK {made.size}"], made)
+    }
+  }
 }
 
 // Each carrier that `licence` would revoke, as the words from its name to the reason.
