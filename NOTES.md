@@ -18,6 +18,7 @@
 12. A restore changes nothing but the named station's revoked carriers, and one that got its `OK` still stands after a restart.
 13. No new plan or proposal has a block that's no wider than its spacing.
 14. A restore never leaves a carrier revoked for the sake of bringing back one that was revoked earlier.
+15. `ENACT` loads only a proposal that its session has made or been shown.
 
 ## Other rules
 - A `BLOCK` with several mistakes gets the first that's true of: `bad-request`, `not-allowed`, `out-of-order`, `block-too-narrow`, `too-many-blocks`.
@@ -45,14 +46,14 @@
 - Announcements, retunes and restores are judged by the current plan alone. A carrier at risk keeps its spectrum, and is in `LIST`.
 - A restored carrier that breaks the proposal is at risk, so its station is sent a `WARNING` for it, after the `RESTORED` lines.
 - `COMMIT`, `WITHDRAW` and `RESTORE` leave the proposal standing, so a later `ENACT` replaces a plan that was committed meanwhile.
-- `ENACT` loads whatever is proposed when it runs, whoever proposed it, and never the engineer's own draft. Its limit is the only check that this is the plan that was meant.
+- `ENACT` never loads the engineer's own draft. A `PROPOSE` or `SHOW PROPOSED` that gets `try-later` doesn't count as seeing the proposal, and leaves what any session had seen as it was.
 - `IMPACT` sorts names by their bytes, as `LIST` does, so `North` comes before `east`. `IMPACT area` takes any valid name, licensed or not.
 - A retune to the same numbers sends no new `WARNING`. After `HELLO`, a station's revocations come before its warnings.
 - If it's unknown whether a `COMMIT`, `PROPOSE`, `CANCEL` or `ENACT` was saved, every station is disconnected, so that it learns of any revocations and warnings by signing in again. If that's unknown of a withdrawal or a restore, just the named station is. The engineer is disconnected in both cases.
 - When memory is short, from about 70% of the limit, `ANNOUNCE` gets `try-later`, even a repeated one. Retunes, drops, withdrawals, restores, new plans, `PROPOSE`, `CANCEL` and `ENACT` still go through, and drops make room again.
 - The register is saved whole, which works up to about a quarter of the memory limit, and nothing stops it growing past that. README.md has the warning. A regional operator's register is far smaller.
 - A client is too slow once 256 KiB of output (16 MiB for an engineer) is waiting beyond what the system's socket buffers hold, or once output has waited there for 30 s with none being read.
-- Clients take turns, of at most 8 requests each. A turn also ends at a `PROPOSE`, a `CANCEL` or a `RESTORE`.
+- Clients take turns, of at most 8 requests each. A turn also ends at a `PROPOSE`, a `SHOW PROPOSED`, a `CANCEL` or a `RESTORE`. Requests that are sent together are judged as if sent one at a time.
 - A station whose revocations and warnings can't be looked up as it signs in gets `BYE unavailable`.
 - A client has 10 s to send its `HELLO`, however long the server takes to get to it, and may then be silent for any length of time. Past 10,000 connections, new clients wait.
 - A name has 1 to 32 letters, digits, `-`, `_` or `.`, and case matters. A number, even `ENACT`'s limit, is from 0 to 3,000,000,000, a bandwidth is at least 1, and a block's low edge is below its high one. A plan has at most 10,000 blocks. A line ends in LF or CR LF, has at most 512 bytes with that ending, and can't be blank. It may have extra spaces or tabs around its words, and a number may have leading zeros.

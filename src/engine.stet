@@ -19,14 +19,20 @@ pub type Command =
   | withdraw(engineer: Text, station: Station)
   | propose(engineer: Text, plan: Plan)
   | cancel(engineer: Text)
-  | enact(engineer: Text, limit: Int)
+  | old_enact(engineer: Text, limit: Int)  // only in a log that an earlier release wrote
   | restore(engineer: Text, station: Station)
+  | enact_seen(engineer: Text, limit: Int, seen: Size?)  // `seen` is a proposal's serial.
 
-pub Command is Bytes
+pub Command is Bytes { old_enact as "enact" }
 
 // Whether it may give any station something to be told.
 pub fn Command.concerns_every_station(self) -> Bool {
-  claim result == (self is :reissue(_, _) | :propose(_, _) | :cancel(_) | :enact(_, _))
+  claim result
+    == (self is :reissue(_, _)
+      | :propose(_, _)
+      | :cancel(_)
+      | :enact_seen(_, _, _)
+      | :old_enact(_, _))
 
   self is not :declare(_, _, _) | :withdraw(_, _) | :restore(_, _)
 }
@@ -43,12 +49,13 @@ pub type Query =
 pub type Answer =
   | declared(Warning?)
   | revoked(by_area: Map<Name, Revocations>)
-  | proposed(at_risk: Int, warnings: Map<Name, Warnings>)
+  | proposed(at_risk: Int, warnings: Map<Name, Warnings>, serial: Size)
   | canceled(warnings: Map<Name, Warnings>)
   | restored(station: Station, outcome: Restoration, risks: Revocations)
 
 pub type QueryResult =
   | plan(Plan)
+  | proposal(plan: Plan, serial: Size)
   | impact(by_area: Map<Name, Impact>)
   | at_risk(area: Name, risks: Revocations)
   | no_proposal
@@ -88,7 +95,7 @@ spec fn Answer.updates(
     } else {
       after is none
     }
-    :proposed(_, warnings) | :canceled(warnings) =>
+    :proposed(_, warnings, _) | :canceled(warnings) =>
       brings_up_to_date(warned(warnings, area, id), before, after)
     :restored(station, _, risks) => if station.area == area and risks.get(id) is some(risk) {
       brings_up_to_date(:at_risk(risk), before, after)
@@ -110,9 +117,7 @@ fn execute(edit state: Register, command: Command) -> Answer fails Refusal {
   }
 
   // Neither of those touches the proposal.
-  claim if command is :reissue(_, _) | :withdraw(_, _) {
-    identical(state.proposal, old state.proposal)
-  }
+  claim if command is :reissue(_, _) | :withdraw(_, _) { state.has_proposal_of(old state) }
 
   // A restore is never refused. It brings back all that fit of the named station's revoked
   // carriers, the most recently revoked first, says why it left the rest, and changes nothing else.
@@ -132,10 +137,20 @@ fn execute(edit state: Register, command: Command) -> Answer fails Refusal {
       and if old state.proposal is none { fails :no_proposal } else { succeeds }
   }
 
+  // Each proposal gets a serial that no earlier one had, and its engineer is given that.
+  claim state.proposal_serial >= old state.proposal_serial
+  claim if command is :propose(_, _) and succeeds {
+    result is :proposed(_, _, serial)
+      and serial == state.proposal_serial
+      and serial > old state.proposal_serial
+  }
+
   // Enacting loads the proposal as a new plan, and is refused only for a true reason.
-  claim if command is :enact(_, limit) {
+  claim if command is :enact_seen(_, limit, seen) {
     if old state.proposal is some(plan) {
-      if (old state).count_at_risk(plan) > limit {
+      if seen != old state.proposal_serial {
+        fails :not_seen
+      } else if (old state).count_at_risk(plan) > limit {
         fails :over_limit
       } else {
         succeeds
@@ -149,7 +164,7 @@ fn execute(edit state: Register, command: Command) -> Answer fails Refusal {
   }
 
   // It revokes no more than its limit, and just the carriers that were at risk.
-  claim if command is :enact(_, limit) and succeeds and result is :revoked(revoked) {
+  claim if command is :enact_seen(_, limit, _) and succeeds and result is :revoked(revoked) {
     count_reported(revoked) <= limit and every area: Name {
       every id: CarrierId { reported(revoked, area, id) == (old state).risk(area, id) }
     }
@@ -205,12 +220,16 @@ fn execute(edit state: Register, command: Command) -> Answer fails Refusal {
     }
     :reissue(_, plan) => :revoked(state.reissue(plan))
     :withdraw(_, station) => :revoked(state.withdraw(station))
-    :propose(_, plan) => :proposed(state.count_at_risk(plan), state.propose(plan))
+    :propose(_, plan) => {
+      warnings = state.propose(plan)
+      :proposed(state.count_at_risk(plan), warnings, state.proposal_serial)
+    }
     :cancel(_) => {
       if state.proposal is none { fail Refusal.no_proposal }
       :canceled(state.propose(none))
     }
-    :enact(_, limit) => :revoked(state.enact(limit))
+    :enact_seen(_, limit, seen) => :revoked(state.enact(limit, seen))
+    :old_enact(_, limit) => :revoked(state.enact(limit, state.proposal_serial))
     :restore(_, station) => {
       outcome = state.restore(station)
       risks = state.risks_of(station).filter((id, _) => outcome.restored.has(id))
@@ -224,11 +243,15 @@ fn look_up(state: Register, query: Query) -> QueryResult {
 
   claim if query is :proposal {
     if state.proposal is some(proposal) {
-      result is :plan(plan) and identical(plan, proposal)
+      result is :proposal(plan, serial)
+        and identical(plan, proposal)
+        and serial == state.proposal_serial
     } else {
       result is :no_proposal
     }
   }
+
+  claim result is not :proposal(_, _) or query is :proposal
 
   // An area's risks are those under the draft, or else the proposal.
   claim if query is :impact(some(area), draft) and (draft else state.proposal) is some(plan) {
@@ -256,7 +279,7 @@ fn look_up(state: Register, query: Query) -> QueryResult {
 
   match query {
     :plan => :plan(state.plan)
-    :proposal => :plan(state.proposal else return :no_proposal)
+    :proposal => :proposal(state.proposal else return :no_proposal, state.proposal_serial)
     :impact(area, draft) => {
       plan = draft else state.proposal else return :no_proposal
       if area is some(name) {

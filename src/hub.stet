@@ -75,6 +75,7 @@ spec fn Step.is_allowed(self, sessions: Map<SessionId, Session>) -> Bool {
 // Serves the clients of `listener` until this task is canceled.
 pub fn serve(listener: net.Conn, take callers: Callers) {
   claim never uses Engine except [Hub.call_engine]
+  claim never uses Session.note_seen except [Hub.deliver]
 
   var hub = Hub { callers, sockets: Conns<SessionId>.new(limits) }
   while tasks.yield_now() {
@@ -160,8 +161,12 @@ fn Hub.run_round(edit self) {
 // PROPOSE and CANCEL can each call for a line about every carrier, again and again, and RESTORE
 // lets a station's carriers be revoked again and again. A round ends with the first of these, so
 // that those lines don't pile up in memory, or in a station's buffer.
+//
+// It also has to end with PROPOSE or SHOW PROPOSED, since an ENACT that follows depends on the
+// reply. Ending the turn wouldn't do, as a session may be in `ready` twice.
 fn is_round_full(steps: [Step]) -> Bool {
-  steps.last()?.action is some(:call(:execute(:propose(_, _) | :cancel(_) | :restore(_, _))))
+  some(:call(call)) = steps.last()?.action else return false
+  call is :execute(:propose(_, _) | :cancel(_) | :restore(_, _)) | :look_up(:proposal)
 }
 
 // Returns a reply for each step that's a call, in order.
@@ -215,7 +220,7 @@ fn Hub.deliver(edit self, id: SessionId, call: engine.Call, reply: engine.Reply)
     every area, revocations in revoked { @has_told_all(area, revocations) }
   }
 
-  claim if reply is :answered(:proposed(_, by_area) | :canceled(by_area)) {
+  claim if reply is :answered(:proposed(_, by_area, _) | :canceled(by_area)) {
     every area, warnings in by_area { @has_warned_all(area, warnings) }
   }
 
@@ -244,6 +249,13 @@ fn Hub.deliver(edit self, id: SessionId, call: engine.Call, reply: engine.Reply)
     not @links.has(station)
   }
 
+  // A session has only seen a proposal if this is the reply to its own PROPOSE or SHOW PROPOSED.
+  claim before Hub.note_seen(_, viewer, seen) {
+    viewer == id
+      and reply is :answered(:proposed(_, _, serial)) | :looked_up(:proposal(_, serial))
+      and serial == seen
+  }
+
   // A station that signs in either catches up or is disconnected.
   claim if call is :look_up(:notices(station))
       and reply is :looked_up(:notices(_, _)) | :failed(_) {
@@ -265,7 +277,8 @@ fn Hub.deliver(edit self, id: SessionId, call: engine.Call, reply: engine.Reply)
           @notify(revoked)
           @send(id, protocol.counted(revoked.map((_, each) => each.size).sum()))
         }
-        :proposed(at_risk, warnings) => {
+        :proposed(at_risk, warnings, serial) => {
+          @note_seen(id, serial)
           @warn(warnings)
           @send(id, protocol.counted(at_risk))
         }
@@ -284,6 +297,10 @@ fn Hub.deliver(edit self, id: SessionId, call: engine.Call, reply: engine.Reply)
       @send(id, protocol.refused(refusal))
     }
     :looked_up(:plan(plan)) => @send(id, protocol.plan_listing(plan))
+    :looked_up(:proposal(plan, serial)) => {
+      @note_seen(id, serial)
+      @send(id, protocol.plan_listing(plan))
+    }
     :looked_up(:impact(by_area)) => @send(id, protocol.impact_listing(by_area))
     :looked_up(:at_risk(area, risks)) => @send(id, protocol.risk_listing(area, risks))
     :looked_up(:no_proposal) => @send(id, protocol.refused(:no_proposal))
@@ -294,6 +311,10 @@ fn Hub.deliver(edit self, id: SessionId, call: engine.Call, reply: engine.Reply)
     }
     :failed(cause) => @report_failure(id, call, cause)
   }
+}
+
+fn Hub.note_seen(edit self, id: SessionId, proposal_serial: Size) {
+  if edit @sessions.get(id) is some(session) { session.note_seen(proposal_serial) }
 }
 
 fn Hub.report_failure(edit self, id: SessionId, call: engine.Call, cause: error.Error) {

@@ -80,6 +80,14 @@ test "a client that has finished sending is answered, and its unfinished line is
   expect lines_of(heard, "hill") == List.filled(21, Text("OK")) + ["(ended)"]
 }
 
+test "an ENACT that's sent with SHOW PROPOSED waits for its reply, even if the input ends there" {
+  heard = play(5s, [
+    client("first", "ann", 100, [send(0, "PLAN 5000\nPROPOSE\n")]),
+    client("second", "ann", 1000, [send(0, "SHOW PROPOSED\nENACT 0\n"), step(0, :shutdown)]),
+  ])
+  expect lines_of(heard, "second") == ["OK", "OK 1", "PLAN 5000", "OK 0", "(ended)"]
+}
+
 test "a flood of requests isn't read faster than it's answered, so it can't fill memory" {
   // Replies are counted as they leave, so a write that the network delayed would look like a
   // backlog.

@@ -43,6 +43,11 @@ fn load_plan(lines: Str) -> Text { send("ann", "{lines}\nCOMMIT\n").lines().last
 
 fn propose(lines: Str) -> Text { send("ann", "{lines}\nPROPOSE\n").lines().last() else "" }
 
+// Has an engineer read the proposal, which lets that session enact it.
+fn read_proposal(connection: Str) {
+  expect send(connection, "SHOW PROPOSED\n").starts_with("OK ")
+}
+
 fn hello(name: Str) -> Text { "HELLO secret-token-of-{name}\n" }
 
 // Sends text on the named connection, which stays open, and returns what arrives within a second.
@@ -707,6 +712,7 @@ test "a carrier at risk that's revoked isn't cleared, then or later" {
   )
   with_carriers(() => {
     expect propose(narrower_plan) == "OK 1"
+    read_proposal("bob")
     _ = send("bob", request + "CANCEL\n")
     expect receive("hill") == warning + expected
   })
@@ -716,6 +722,7 @@ test "the proposal is enacted only within the limit, which counts every area" {
   with_carriers(() => {
     plan = "PLAN 50\nBLOCK north 110 200"
     expect propose(plan) == "OK 2"
+    read_proposal("bob")
     expect send("bob", "ENACT 1\nIMPACT\n")
       == "ERR over-limit\nOK 2\nAREA north 1 2\nAREA south 1 1\n"
     expect send("bob", "ENACT {each(2, 3_000_000_000)}\n") == "OK 2\n"
@@ -740,18 +747,46 @@ test "an engineer can't enact a colleague's proposal unseen, though its count is
   })
 }
 
+test "a proposal that's replaced as an engineer reads and enacts it is only loaded if it was shown" {
+  other_plan = "PLAN 50\nBLOCK north 100 160\nBLOCK south 100 200"
+  with_carriers(() => {
+    expect propose(narrower_plan) == "OK 1"
+    (heard, _) = simulate(
+      only: [],
+      () => tasks.all(() => send("bob", "SHOW PROPOSED\nENACT 1\n"), () => propose(other_plan)),
+    )
+    in_force = send("ann", "SHOW\n")
+    if heard == "OK 3\n{narrower_plan}\nERR not-seen\n" {
+      expect in_force == "OK 3\nPLAN 50\nBLOCK north 100 200\nBLOCK south 100 200\n"
+    } else {
+      expect heard == in_force + "OK 1\n"
+    }
+  })
+}
+
+test "a colleague's PROPOSE that falls between SHOW PROPOSED and ENACT is never enacted" {
+  with_carriers(() => {
+    expect propose(narrower_plan) == "OK 1"
+    expect send("farm", "DROP a\n") == "OK\n"
+    for name in ["reader", "proposer"] { expect sign_in(name, "bob") == "" }
+    send_together([("reader", "SHOW PROPOSED\nENACT 4\n"), ("proposer", "PLAN 50\nPROPOSE\n")])
+    expect receive("reader") == "OK 3\n{narrower_plan}\nERR not-seen\n"
+  })
+}
+
 test "what's done to the proposal is logged with its engineer and any refusal" {
   with_carriers(() => {
     since = checkpoint()
     _ = propose(narrower_plan)
     _ = send("bob", "IMPACT\nCANCEL\nCANCEL\nENACT 1\nPLAN 50\nBLOCK north 100 200\nPROPOSE\n")
-    _ = send("ann", "ENACT 0\nENACT 1\n")
+    _ = send("ann", "ENACT 1\nSHOW PROPOSED\nENACT 0\nENACT 1\n")
     expect since.log_lines() == [
       `info: plan proposed engineer="ann" spacing=50 areas=2 request=PROPOSE`,
       `info: proposal canceled engineer="bob" request=CANCEL`,
       `info: refused engineer="bob" request=CANCEL reason="no-proposal"`,
       `info: refused engineer="bob" limit=1 request=ENACT reason="no-proposal"`,
       `info: plan proposed engineer="bob" spacing=50 areas=1 request=PROPOSE`,
+      `info: refused engineer="ann" limit=1 request=ENACT reason="not-seen"`,
       `info: refused engineer="ann" limit=0 request=ENACT reason="over-limit"`,
       `info: proposal enacted engineer="ann" limit=1 request=ENACT`,
       `warn: revoked station="south/farm" carrier="a" uplink=105 downlink=155 bandwidth=10`
@@ -783,7 +818,7 @@ fn risks_of_hill() -> List<Text> {
 }
 
 test "when two engineers change the proposal as a station retunes, it ends up with the true warnings" {
-  request = each("CANCEL\n", "ENACT 1\n", "PLAN 50\nBLOCK north 120 200\nPROPOSE\n")
+  request = each("CANCEL\n", "SHOW PROPOSED\nENACT 1\n", "PLAN 50\nBLOCK north 120 200\nPROPOSE\n")
   with_carriers(() => {
     (heard, _, _) = simulate(
       only: [],
@@ -800,6 +835,7 @@ test "when two engineers change the proposal as a station retunes, it ends up wi
 test "a carrier that's announced as the proposal is enacted never takes it past the limit" {
   with_stations(() => {
     expect propose(narrower_plan) == "OK 0"
+    read_proposal("bob")
     (heard, reply) = simulate(
       only: [],
       () => tasks.all(
@@ -897,6 +933,7 @@ test "the eight cases that proposals were specified by, in order on one server" 
     start([])
     for name in ["ann", "bob", "hill", "south-hill"] { expect return_as(name) == "" }
     expect return_as("quay") == "{warning_of_q}\n"
+    read_proposal("ann")
     expect send("ann", "ENACT 0\n") == "ERR over-limit\n"
     expect send("bob", "CANCEL\n") == "OK\n"
     expect_sent(quay: ["CLEARED q"])
@@ -931,6 +968,7 @@ test "the eight cases that proposals were specified by, in order on one server" 
     // 7. A proposal licenses nothing until it's enacted, and ENACT leaves a draft alone.
     expect propose("PLAN 45000\nBLOCK north 882000 940000") == "OK 0"
     expect send("hill", "ANNOUNCE e 892000 937000 200\n") == "ERR outside-blocks\n"
+    read_proposal("bob")
     expect send("bob", "PLAN 1\nENACT 0\n") == "OK\nOK 0\n"
     expect send("hill", "ANNOUNCE e 892000 937000 200\n") == "OK\n"
     expect send("bob", "IMPACT\n") == "OK 1\nAREA north 3 3\n"
@@ -1480,6 +1518,7 @@ test "a change to the proposal that a full disk refuses changes nothing, and dis
   request = each(proposal_changes)
   with_carriers(() => {
     expect propose(narrower_plan) == "OK 1"
+    read_proposal("bob")
     expect send("bob", "PLAN 50\n") == "OK\n"
     since = checkpoint()
     set_disk_fault(:full)
@@ -1490,10 +1529,25 @@ test "a change to the proposal that a full disk refuses changes nothing, and dis
   })
 }
 
+test "a PROPOSE that a full disk refuses shows its engineer nothing, and hides nothing from another" {
+  with_carriers(() => {
+    expect propose(narrower_plan) == "OK 1"
+    expect send("bob", "PLAN 50\n") == "OK\n"
+    set_disk_fault(:full)
+    expect write_bytes("bob", "PROPOSE\n", 30s).bytes() == "ERR try-later\n"
+
+    set_disk_fault(:ok)
+    wait(1m)
+    expect send("bob", "ENACT 3\n") == "ERR not-seen\n"
+    expect send("ann", "ENACT 1\n") == "OK 1\n"
+  })
+}
+
 test "if it's unknown whether a change to the proposal was saved, every station has to sign in again" {
   request = each(proposal_changes)
   with_carriers(() => {
     expect propose(narrower_plan) == "OK 1"
+    read_proposal("bob")
     expect send("bob", "PLAN 50\n") == "OK\n"
     set_disk_fault(:error)
     expect write_bytes("bob", "{request}\n", 2m).bytes() == "BYE unavailable\n"
@@ -1520,6 +1574,7 @@ test "whatever fails, a change to the proposal happens whole or not at all, and 
     expect propose(narrower_plan) == "OK 1"
     plans = hello("ann") + "SHOW PROPOSED\nSHOW\n"
     if_not_done = send("before", plans)
+    read_proposal("bob")
     expect send("bob", "PLAN 50\n") == "OK\n"
     reply = simulate(() => send("bob", "{request}\n"))
     wait(1m)

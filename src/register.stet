@@ -10,6 +10,8 @@ pub type Register {
   pub readonly plan: Plan = Plan {},
   pub readonly areas: Map<Name, Area> = Map(),
   pub readonly proposal: Plan? = none,
+  // This tells the proposal from every earlier one, even of the same plan.
+  pub readonly proposal_serial: Size = 0,
 }
   // The current plan allows every accepted carrier.
   claim every name, area in @areas {
@@ -47,17 +49,19 @@ spec fn Register.has_just_revoked(
     and kept.serial == found.last_serial + 1
 }
 
+pub spec fn Register.has_proposal_of(self, before: Register) -> Bool {
+  identical(@proposal, before.proposal) and @proposal_serial == before.proposal_serial
+}
+
 // Whether the plan, the proposal and every carrier but this one are as they were in `before`.
 pub spec fn Register.differs_only_at(self, before: Register, area: Name, id: CarrierId) -> Bool {
-  identical(@plan, before.plan)
-    and identical(@proposal, before.proposal)
-    and every other_area: Name {
-      every other: CarrierId {
-        (other_area == area and other == id)
-          or (@accepted(other_area, other) == before.accepted(other_area, other)
-            and @revoked(other_area, other) == before.revoked(other_area, other))
-      }
+  identical(@plan, before.plan) and @has_proposal_of(before) and every other_area: Name {
+    every other: CarrierId {
+      (other_area == area and other == id)
+        or (@accepted(other_area, other) == before.accepted(other_area, other)
+          and @revoked(other_area, other) == before.revoked(other_area, other))
     }
+  }
 }
 
 // Whether a refusal of this carrier says something true. A breach of the plan comes before all
@@ -171,7 +175,7 @@ pub spec fn Register.is_reissued(
 pub fn Register.reissue(edit self, plan: Plan) -> Map<Name, Revocations> {
   claim @is_reissued(old self, plan, result)
   claim count_reported(result) == (old self).count_at_risk(plan)
-  claim identical(@proposal, old @proposal)
+  claim @has_proposal_of(old self)
 
   var revoked = Map<Name, Revocations>()
   for name, edit area in @areas {
@@ -240,7 +244,7 @@ pub spec fn Register.is_withdrawn(
 // Revokes a station's accepted carriers, and returns them by area, as `reissue` does.
 pub fn Register.withdraw(edit self, station: Station) -> Map<Name, Revocations> {
   claim @is_withdrawn(old self, station, result)
-  claim identical(@proposal, old @proposal)
+  claim @has_proposal_of(old self)
 
   var revoked = Map<Name, Revocations>()
   if edit @areas.get(station.area) is some(area) {
@@ -258,7 +262,7 @@ pub spec fn Register.is_restored(
   station: Station,
   restored: Map<CarrierId, Carrier>,
 ) -> Bool {
-  identical(@plan, before.plan) and identical(@proposal, before.proposal) and every area: Name {
+  identical(@plan, before.plan) and @has_proposal_of(before) and every area: Name {
     every id: CarrierId {
       if area == station.area and restored.get(id) is some(carrier) {
         id.station == station.name
@@ -385,6 +389,7 @@ pub spec fn warned(warnings: Map<Name, Warnings>, area: Name, id: CarrierId) -> 
 // Replaces the proposal, or discards it, and returns the warnings that this calls for in each area.
 pub fn Register.propose(edit self, proposal: Plan?) -> Map<Name, Warnings> {
   claim @only_proposes(old self, proposal)
+  claim @proposal_serial > old @proposal_serial
   claim every area: Name {
     every id: CarrierId {
       brings_up_to_date(warned(result, area, id), (old self).risk(area, id), @risk(area, id))
@@ -411,14 +416,19 @@ pub fn Register.propose(edit self, proposal: Plan?) -> Map<Name, Warnings> {
   }
 
   @proposal = proposal
+  @proposal_serial += 1
   warnings
 }
 
-// Puts the proposal in force, unless that would revoke more than `limit` carriers.
-pub fn Register.enact(edit self, limit: Int) -> Map<Name, Revocations> {
+// Puts the proposal in force if its serial is `seen`, unless that would revoke more than `limit`
+// carriers.
+pub fn Register.enact(edit self, limit: Int, seen: Size?) -> Map<Name, Revocations> {
+  claim @proposal_serial == old @proposal_serial
   claim if succeeds { count_reported(result) <= limit } else { identical(self, old self) }
   claim if old @proposal is some(plan) {
-    if (old self).count_at_risk(plan) > limit {
+    if seen != old @proposal_serial {
+      fails :not_seen
+    } else if (old self).count_at_risk(plan) > limit {
       fails :over_limit
     } else {
       succeeds and @is_reissued(old self, plan, result) and @proposal is none
@@ -428,6 +438,7 @@ pub fn Register.enact(edit self, limit: Int) -> Map<Name, Revocations> {
   }
 
   plan = @proposal else fail Refusal.no_proposal
+  if seen != @proposal_serial { fail Refusal.not_seen }
   if @count_at_risk(plan) > limit { fail Refusal.over_limit }
   @proposal = none
   @reissue(plan)

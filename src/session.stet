@@ -24,6 +24,7 @@ pub type Session {
   has_input_ended: Bool = false,
   pub readonly is_over: Bool = false,
   draft: Draft? = none,
+  seen: Size? = none,  // the serial of the last proposal that this session made or was shown
 }
   // A client never becomes someone else, and a session that's over stays over.
   claim every method { old @caller is none or @caller == old @caller }
@@ -37,7 +38,8 @@ pub spec fn may_call(caller: Caller?, call: engine.Call) -> Bool {
     :execute(:reissue(engineer, plan) | :propose(engineer, plan)) =>
       caller == :engineer(engineer) and plan.has_wide_blocks()
     :execute(:withdraw(engineer, _) | :restore(engineer, _)) => caller == :engineer(engineer)
-    :execute(:cancel(engineer) | :enact(engineer, _)) => caller == :engineer(engineer)
+    :execute(:cancel(engineer) | :enact_seen(engineer, _, _)) => caller == :engineer(engineer)
+    :execute(:old_enact(_, _)) => false
     :look_up(:plan | :proposal | :impact(_, _)) => caller is some(:engineer(_))
     :execute(:declare(station, _, _)) => caller == :station(station)
     :look_up(:carriers(station) | :notices(station)) => caller == :station(station)
@@ -50,6 +52,8 @@ pub fn Session.receive(edit self, bytes: [u8]) { @input.extend(bytes) }
 
 pub fn Session.end_input(edit self) { @has_input_ended = true }
 
+pub fn Session.note_seen(edit self, proposal_serial: Size) { @seen = proposal_serial }
+
 // Takes no more requests, even those that have already arrived.
 pub fn Session.stop(edit self) { @is_over = true }
 
@@ -57,6 +61,10 @@ pub fn Session.stop(edit self) { @is_over = true }
 // COMMIT that was sent after a bad BLOCK can't put part of a plan in force.
 pub fn Session.next_action(edit self, callers: Callers) -> Action? {
   claim if result is some(:call(call)) { may_call(@caller, call) }
+
+  // ENACT asks for just the proposal that's been seen, and no request changes which that is.
+  claim if result is some(:call(:execute(:enact_seen(_, _, seen)))) { seen == @seen }
+  claim @seen == old @seen
 
   // The only way to become someone is by a token that's theirs.
   claim if result is some(:signed_in(caller)) {
@@ -138,7 +146,7 @@ fn Session.action_for(edit self, callers: Callers, request: Request) -> Action {
   }
 
   claim if @caller is some(:engineer(engineer)) and request is :engineer(:enact(limit)) {
-    result == :call(:execute(:enact(engineer, limit))) and identical(@draft, old @draft)
+    result == :call(:execute(:enact_seen(engineer, limit, @seen))) and identical(@draft, old @draft)
   }
 
   // Trying a plan only asks a question, which is about the draft if one is open.
@@ -157,7 +165,7 @@ fn Session.action_for(edit self, callers: Callers, request: Request) -> Action {
     }
     :engineer(asked) => {
       some(:engineer(engineer)) = @caller else return :end(:not_allowed)
-      engineer_action(engineer, edit @draft, asked)
+      engineer_action(engineer, edit @draft, @seen, asked)
     }
   }
 }
@@ -174,7 +182,12 @@ fn Session.sign_in(edit self, callers: Callers, token: Str) -> Action {
   }
 }
 
-fn engineer_action(engineer: Str, edit open_draft: Draft?, request: EngineerRequest) -> Action {
+fn engineer_action(
+  engineer: Str,
+  edit open_draft: Draft?,
+  seen: Size?,
+  request: EngineerRequest,
+) -> Action {
   match request {
     :begin_plan(spacing) => {
       if open_draft is not none { return :end(:out_of_order) }
@@ -203,6 +216,6 @@ fn engineer_action(engineer: Str, edit open_draft: Draft?, request: EngineerRequ
     }
     :show_proposal => :call(:look_up(:proposal))
     :cancel => :call(:execute(:cancel(engineer)))
-    :enact(limit) => :call(:execute(:enact(engineer, limit)))
+    :enact(limit) => :call(:execute(:enact_seen(engineer, limit, seen)))
   }
 }

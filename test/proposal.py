@@ -73,7 +73,9 @@ def proposed_when_short():
     with running_server("--data", "proposed", STET_MEMORY="24M"):
         station = Client(RURAL[0])
         assert sorted(station.read(len(lines))) == [f"WARNING {line}" for line in lines]
-        assert Client("ann").ask(f"ENACT {accepted}") == [f"OK {accepted}"]
+        ann = Client("ann")
+        assert ann.ask("SHOW PROPOSED") == ["OK 1"] and ann.read(1) == ["PLAN 1"]
+        assert ann.ask(f"ENACT {accepted}") == [f"OK {accepted}"]
         assert sorted(station.read(len(lines))) == [f"REVOKED {line}" for line in lines]
 
 
