@@ -774,6 +774,15 @@ test "a colleague's PROPOSE that falls between SHOW PROPOSED and ENACT is never 
   })
 }
 
+test "a proposal can't be enacted over a plan that was committed after it" {
+  with_carriers(() => {
+    expect propose("PLAN 50\nBLOCK north 100 200\nBLOCK south 100 200") == "OK 0"
+    with_west = "PLAN 50\nBLOCK north 100 200\nBLOCK south 100 200\nBLOCK west 100 200"
+    expect send("bob", "{with_west}\nCOMMIT\n") == "OK\nOK\nOK\nOK\nOK 0\n"
+    expect send("ann", "ENACT 0\nSHOW\n") == "ERR plan-changed\nOK 4\n{with_west}\n"
+  })
+}
+
 test "what's done to the proposal is logged with its engineer and any refusal" {
   with_carriers(() => {
     since = checkpoint()
