@@ -111,8 +111,9 @@ pub data Model {
   on_air: Map<(Who, Label), Tuning> = Map(),
   revoked: Map<(Who, Label), Revoked> = Map(),  // until they're dropped or restored
   proposal: Licence? = none,
-  seen_by: Set<Desk> = Set(),  // the sessions that made the proposal, or were shown it
-  clock: Int = 0,              // It ticks at each request that may revoke.
+  seen_by: Set<Desk> = Set(),         // the sessions that made the proposal, or were shown it
+  has_committed_since: Bool = false,  // since the last PROPOSE
+  clock: Int = 0,                     // It ticks at each request that may revoke.
 }
 
 fn Model.in_the_way(self, key: (Who, Label), tuning: Tuning) -> List<(Who, Label)> {
@@ -230,12 +231,14 @@ pub fn Model.answer(
 ) -> (List<Text>, List<(Who, Text)>) {
   match request {
     :commit(licence) => {
+      @has_committed_since = true
       made = @reissue(licence)
       (licence.replies(made.size), made)
     }
     :propose(licence) => {
       @proposal = licence
       @seen_by = Set.of([desk])
+      @has_committed_since = false
       (licence.replies(@risks().size), [])
     }
     :show => (@licence.listing(), [])
@@ -248,6 +251,7 @@ pub fn Model.answer(
     :cancel => (if @proposal.take() is none { ["ERR no-proposal"] } else { ["OK"] }, [])
     :enact(limit) => {
       licence = @proposal else return (["ERR no-proposal"], [])
+      if @has_committed_since { return (["ERR plan-changed"], []) }
       if not @seen_by.has(desk) { return (["ERR not-seen"], []) }
       if @risks().size > limit { return (["ERR over-limit"], []) }
       @proposal = none
