@@ -1,6 +1,7 @@
 # Notes
 
 ## Open questions about the spec
+- A proposal that an earlier release saved may have a block that's too narrow. It isn't new, and none of `ENACT`'s four refusals fits, so it's loaded as it was shown, within the limit. Should rule 13 refuse it instead?
 - A block that's exactly 1 kHz wider than the spacing is accepted, as was asked. But it holds no carrier either, since even the narrowest needs 2 kHz more than the spacing between whole-kilohertz edges. Should it be refused too?
 
 ## Rules that must always hold
@@ -13,12 +14,12 @@
 7. Only an engineer changes the plan or the proposal, tries a plan, or withdraws or restores a station's carriers, and only a station announces, retunes or drops its own carriers.
 8. A withdrawal revokes exactly the named station's accepted carriers, and leaves every other declaration and revocation as it was.
 9. Trying, proposing or cancelling a plan never changes the current plan, a declaration or a revocation.
-10. A station that has read all it was sent holds a warning for exactly those of its carriers that `ENACT` would revoke, even after being offline or a restart.
+10. A station that has read all it was sent holds a warning for exactly those of its carriers that break the proposal, even after being offline or a restart.
 11. `ENACT` revokes exactly the carriers at risk, and never more than its limit.
 12. A restore changes nothing but the named station's revoked carriers, and one that got its `OK` still stands after a restart.
 13. No new plan or proposal has a block that's no wider than its spacing.
 14. A restore never leaves a carrier revoked for the sake of bringing back one that was revoked earlier.
-15. `ENACT` loads only a proposal that its session has made or been shown.
+15. `ENACT` loads only a proposal that its session has made or been shown, with no `COMMIT` accepted since it was made.
 
 ## Other rules
 - A `BLOCK` with several mistakes gets the first that's true of: `bad-request`, `not-allowed`, `out-of-order`, `block-too-narrow`, `too-many-blocks`.
@@ -45,7 +46,7 @@
 - A draft belongs to its session, and is gone after `COMMIT` or `PROPOSE`, whatever the reply. If two engineers commit, the later plan stands.
 - Announcements, retunes and restores are judged by the current plan alone. A carrier at risk keeps its spectrum, and is in `LIST`.
 - A restored carrier that breaks the proposal is at risk, so its station is sent a `WARNING` for it, after the `RESTORED` lines.
-- `COMMIT`, `WITHDRAW` and `RESTORE` leave the proposal standing, so a later `ENACT` replaces a plan that was committed meanwhile.
+- `COMMIT`, `WITHDRAW` and `RESTORE` leave the proposal standing. Of those, only `COMMIT` keeps it from being enacted, even if its plan is the current one or the proposal itself.
 - `ENACT` never loads the engineer's own draft. A `PROPOSE` or `SHOW PROPOSED` that gets `try-later` doesn't count as seeing the proposal, and leaves what any session had seen as it was.
 - `IMPACT` sorts names by their bytes, as `LIST` does, so `North` comes before `east`. `IMPACT area` takes any valid name, licensed or not.
 - A retune to the same numbers sends no new `WARNING`. After `HELLO`, a station's revocations come before its warnings.

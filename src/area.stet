@@ -38,6 +38,7 @@ pub type Refusal =
   | station_full
   | area_full
   | no_proposal
+  | plan_changed
   | not_seen
   | over_limit
 
@@ -104,7 +105,7 @@ pub spec fn Area.can_announce(self, id: CarrierId, carrier: Carrier) -> Bool {
 // Whether a refusal of this carrier says something true. The area doesn't judge plans.
 pub spec fn Area.justifies(self, refusal: Refusal, id: CarrierId, carrier: Carrier) -> Bool {
   match refusal {
-    :breach(_) | :no_proposal | :not_seen | :over_limit => false
+    :breach(_) | :no_proposal | :plan_changed | :not_seen | :over_limit => false
     :overlap => not @is_clear(id, carrier)
     :name_in_use => @accepted.get(id) is some(current) and current != carrier
     :revoked => @revoked.has(id)

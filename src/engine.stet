@@ -116,8 +116,14 @@ fn execute(edit state: Register, command: Command) -> Answer fails Refusal {
     succeeds and result is :revoked(revoked) and state.is_withdrawn(old state, station, revoked)
   }
 
-  // Neither of those touches the proposal.
-  claim if command is :reissue(_, _) | :withdraw(_, _) { state.has_proposal_of(old state) }
+  // Both leave the proposal standing, but a new plan outdates it.
+  claim if command is :reissue(_, _) { state.has_outdated_proposal_of(old state) }
+  claim if command is :withdraw(_, _) { state.has_proposal_of(old state) }
+
+  // Whatever the command, an outdated proposal stays so until a new one is made.
+  claim if old state.is_plan_newer and state.proposal is not none {
+    state.is_plan_newer == (command is not :propose(_, _))
+  }
 
   // A restore is never refused. It brings back all that fit of the named station's revoked
   // carriers, the most recently revoked first, says why it left the rest, and changes nothing else.
@@ -143,12 +149,15 @@ fn execute(edit state: Register, command: Command) -> Answer fails Refusal {
     result is :proposed(_, _, serial)
       and serial == state.proposal_serial
       and serial > old state.proposal_serial
+      and not state.is_plan_newer
   }
 
   // Enacting loads the proposal as a new plan, and is refused only for a true reason.
   claim if command is :enact_seen(_, limit, seen) {
     if old state.proposal is some(plan) {
-      if seen != old state.proposal_serial {
+      if old state.is_plan_newer {
+        fails :plan_changed
+      } else if seen != old state.proposal_serial {
         fails :not_seen
       } else if (old state).count_at_risk(plan) > limit {
         fails :over_limit

@@ -783,12 +783,27 @@ test "a proposal can't be enacted over a plan that was committed after it" {
   })
 }
 
+test "a plan that's committed as the proposal is enacted is in force, whichever came first" {
+  with_carriers(() => {
+    expect propose(narrower_plan) == "OK 1"
+    wider = "PLAN 50\nBLOCK north 0 300\nBLOCK south 0 300"
+    (reply, _) = simulate(
+      only: [],
+      () => tasks.all(() => send("ann", "ENACT 1\n"), () => send("bob", "{wider}\nCOMMIT\n")),
+    )
+    expect reply is "OK 1\n" | "ERR plan-changed\n"
+    expect receive("hill") == warning + if reply == "OK 1\n" { notice } else { "" }
+    expect send("ann", "SHOW\n") == "OK 3\n{wider}\n"
+  })
+}
+
 test "what's done to the proposal is logged with its engineer and any refusal" {
   with_carriers(() => {
     since = checkpoint()
     _ = propose(narrower_plan)
     _ = send("bob", "IMPACT\nCANCEL\nCANCEL\nENACT 1\nPLAN 50\nBLOCK north 100 200\nPROPOSE\n")
     _ = send("ann", "ENACT 1\nSHOW PROPOSED\nENACT 0\nENACT 1\n")
+    _ = send("ann", "PLAN 1\nPROPOSE\nPLAN 50\nBLOCK north 100 200\nCOMMIT\nENACT 2\n")
     expect since.log_lines() == [
       `info: plan proposed engineer="ann" spacing=50 areas=2 request=PROPOSE`,
       `info: proposal canceled engineer="bob" request=CANCEL`,
@@ -800,6 +815,9 @@ test "what's done to the proposal is logged with its engineer and any refusal" {
       `info: proposal enacted engineer="ann" limit=1 request=ENACT`,
       `warn: revoked station="south/farm" carrier="a" uplink=105 downlink=155 bandwidth=10`
         + ` reason="unlicensed-area"`,
+      `info: plan proposed engineer="ann" spacing=1 areas=0 request=PROPOSE`,
+      `info: plan loaded engineer="ann" spacing=50 areas=1`,
+      `info: refused engineer="ann" limit=2 request=ENACT reason="plan-changed"`,
     ]
   })
 }
@@ -966,6 +984,8 @@ test "the eight cases that proposals were specified by, in order on one server" 
     expect_sent(south_hill: ["REVOKED a 880100 925100 200 unlicensed-area"])
     expect send("ann", "SHOW PROPOSED\n") == "OK 3\n{narrow_plan}\n"
     expect send("hill", announce_c) == "OK\n" + warning_of_c
+    expect send("ann", "ENACT 2\n") == "ERR plan-changed\n"
+    expect propose(narrow_plan) == "OK 2"
     expect send("ann", "ENACT 1\nWITHDRAW north/quay\n") == "ERR over-limit\nOK 1\n"
     expect_sent(quay: ["REVOKED q 881000 926000 200 withdrawn"])
     expect send("ann", "ENACT 1\n") == "OK 1\n"
@@ -1260,6 +1280,13 @@ const file_1_without_order =
     + "2520841a806d0d1a58440e45736f757468a102d025208419e80319d0070a0a32313834323133343936203120"
     + "0a"
 
+// That release again, after a proposal with a narrow block, and then a COMMIT.
+const file_1_with_later_plan =
+  "0a0a0a0a0a0a0a0a0a0a0a0a0a0a0a0a0a0a0a0a0a0a0a0a0a0a0a0a0a0a0a0a0a0a0a0a0a0a0a0a0a0a0a0a"
+    + "0a0a33373333363639373632202332203136360a0a32333134333630373433203020538344069436d9706082"
+    + "2d61ceb7183264456e6f727468a102d0252084186418c845736f757468a102d02520840102822d61ceb71832"
+    + "62456e6f727468a102d02520841864192c010a0a323138343231333439362031200a"
+
 fn with_old_data(file_1_hex: Str, scenario: fn()) {
   file_0 = codec.from_hex(old_file_0) else panic("it's hex")
   file_1 = codec.from_hex(file_1_hex) else panic("it's hex")
@@ -1311,6 +1338,14 @@ test "what the release before RESTORE revoked can be brought back, under the pro
     start([])
     expect send("hill again", hello("hill") + "LIST\n") == "OK\n{warning}{both_listed}"
     expect sign_in("quay", "quay") == "REVOKED a 125 175 10 withdrawn\n"
+  })
+}
+
+test "an earlier release's proposal counts as newer than its plan, and keeps its narrow blocks" {
+  proposal = "OK 3\nPLAN 50\nBLOCK north 100 200\nBLOCK south 1 2\n"
+  with_old_data(file_1_with_later_plan, () => {
+    expect send("ann", hello("ann") + "SHOW\nENACT 0\nSHOW PROPOSED\nENACT 0\nSHOW\n")
+      == "OK\nOK 2\nPLAN 50\nBLOCK north 100 300\nERR not-seen\n{proposal}OK 0\n{proposal}"
   })
 }
 
@@ -1602,6 +1637,17 @@ test "whatever fails, a change to the proposal happens whole or not at all, and 
     notices = sign_in("hill again", "hill")
     expect warnings_held(notices) == risks_of_hill()
     expect notices.contains(notice) == (was_done and request == "ENACT 1")
+  })
+}
+
+test "whatever fails, a COMMIT outdates the proposal just if its plan is in force" {
+  with_carriers(() => {
+    expect propose("PLAN 50") == "OK 3"
+    _ = simulate(() => load_plan(narrower_plan))
+    wait(1m)
+    is_in_force = send("after", hello("bob") + "SHOW\n").contains("BLOCK north 110 200")
+    read_proposal("after")
+    expect send("after", "ENACT 3\n") == if is_in_force { "ERR plan-changed\n" } else { "OK 3\n" }
   })
 }
 

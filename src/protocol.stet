@@ -107,6 +107,7 @@ pub fn refusal_word(refusal: Refusal) -> Str {
     :station_full => "station-full"
     :area_full => "area-full"
     :no_proposal => "no-proposal"
+    :plan_changed => "plan-changed"
     :not_seen => "not-seen"
     :over_limit => "over-limit"
   }

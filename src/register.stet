@@ -12,6 +12,8 @@ pub type Register {
   pub readonly proposal: Plan? = none,
   // This tells the proposal from every earlier one, even of the same plan.
   pub readonly proposal_serial: Size = 0,
+  // Whether a plan has been loaded since the proposal was made.
+  pub readonly is_plan_newer: Bool = false,
 }
   // The current plan allows every accepted carrier.
   claim every name, area in @areas {
@@ -49,8 +51,18 @@ spec fn Register.has_just_revoked(
     and kept.serial == found.last_serial + 1
 }
 
+// Whether the proposal, and all that decides who may enact it, is as it was in `before`.
 pub spec fn Register.has_proposal_of(self, before: Register) -> Bool {
-  identical(@proposal, before.proposal) and @proposal_serial == before.proposal_serial
+  identical(@proposal, before.proposal)
+    and @proposal_serial == before.proposal_serial
+    and @is_plan_newer == before.is_plan_newer
+}
+
+// Whether the proposal that `before` had still stands, but is now older than the plan.
+pub spec fn Register.has_outdated_proposal_of(self, before: Register) -> Bool {
+  identical(@proposal, before.proposal)
+    and @proposal_serial == before.proposal_serial
+    and @is_plan_newer
 }
 
 // Whether the plan, the proposal and every carrier but this one are as they were in `before`.
@@ -175,7 +187,7 @@ pub spec fn Register.is_reissued(
 pub fn Register.reissue(edit self, plan: Plan) -> Map<Name, Revocations> {
   claim @is_reissued(old self, plan, result)
   claim count_reported(result) == (old self).count_at_risk(plan)
-  claim @has_proposal_of(old self)
+  claim @has_outdated_proposal_of(old self)
 
   var revoked = Map<Name, Revocations>()
   for name, edit area in @areas {
@@ -201,6 +213,7 @@ pub fn Register.reissue(edit self, plan: Plan) -> Map<Name, Revocations> {
 
   proof counts_add_up(SpecMap.of(revoked), SpecMap.of(old @areas), plan)
   @plan = plan
+  @is_plan_newer = true
   revoked
 }
 
@@ -389,7 +402,7 @@ pub spec fn warned(warnings: Map<Name, Warnings>, area: Name, id: CarrierId) -> 
 // Replaces the proposal, or discards it, and returns the warnings that this calls for in each area.
 pub fn Register.propose(edit self, proposal: Plan?) -> Map<Name, Warnings> {
   claim @only_proposes(old self, proposal)
-  claim @proposal_serial > old @proposal_serial
+  claim @proposal_serial > old @proposal_serial and not @is_plan_newer
   claim every area: Name {
     every id: CarrierId {
       brings_up_to_date(warned(result, area, id), (old self).risk(area, id), @risk(area, id))
@@ -417,16 +430,19 @@ pub fn Register.propose(edit self, proposal: Plan?) -> Map<Name, Warnings> {
 
   @proposal = proposal
   @proposal_serial += 1
+  @is_plan_newer = false
   warnings
 }
 
-// Puts the proposal in force if its serial is `seen`, unless that would revoke more than `limit`
-// carriers.
+// Puts the proposal in force if its serial is `seen`, unless that would undo a later plan or revoke
+// more than `limit` carriers.
 pub fn Register.enact(edit self, limit: Int, seen: Size?) -> Map<Name, Revocations> {
   claim @proposal_serial == old @proposal_serial
   claim if succeeds { count_reported(result) <= limit } else { identical(self, old self) }
   claim if old @proposal is some(plan) {
-    if seen != old @proposal_serial {
+    if old @is_plan_newer {
+      fails :plan_changed
+    } else if seen != old @proposal_serial {
       fails :not_seen
     } else if (old self).count_at_risk(plan) > limit {
       fails :over_limit
@@ -438,6 +454,7 @@ pub fn Register.enact(edit self, limit: Int, seen: Size?) -> Map<Name, Revocatio
   }
 
   plan = @proposal else fail Refusal.no_proposal
+  if @is_plan_newer { fail Refusal.plan_changed }
   if seen != @proposal_serial { fail Refusal.not_seen }
   if @count_at_risk(plan) > limit { fail Refusal.over_limit }
   @proposal = none
