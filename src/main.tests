@@ -1236,6 +1236,134 @@ test "a restore logs a carrier that it leaves, and the neighbour's that's in the
   })
 }
 
+// ## Slips by engineers
+
+const north_plan = "PLAN 45000\nBLOCK north 880000 935000"
+const high_plan = "PLAN 45000\nBLOCK north 882000 935000"
+const low_plan = "PLAN 45000\nBLOCK north 880000 928000"
+const west_block = "\nBLOCK west 880000 935000"
+
+const carrier_a = "a 880100 925100 200"
+const carrier_b = "b 885000 930000 200"
+const carrier_c = "c 880150 925150 200"
+
+// Expects these lines to have been sent to north/hill, and none to north/quay.
+fn expect_hill_sent(lines: [Str]) {
+  expect_lines(receive("hill"), lines)
+  expect receive("quay") == ""
+}
+
+fn expect_hill_lists(first: Str, second: Str) {
+  expect send("hill", "LIST\n") == "OK 2\nCARRIER {first}\nCARRIER {second}\n"
+}
+
+// Restores north/hill, and expects this reply. Each of `left` is a logged line, from its carrier
+// on.
+fn expect_restore(reply: Str, left: [Str]) {
+  since = checkpoint()
+  expect send("ann", "RESTORE north/hill\n") == reply
+  prefix = `warn: left revoked station="north/hill" `
+  expect_lines(since.log_lines().filter_map(line => line.strip_prefix(prefix)).join("\n"), left)
+}
+
+// Starts the server again, signs everyone in, and returns the notices that north/hill is sent.
+fn start_again() -> Text {
+  start([])
+  for name in ["ann", "bob", "quay"] { expect return_as(name) == "" }
+  return_as("hill")
+}
+
+test "the six cases of narrow blocks, restores and stale proposals, in order on one server" {
+  with_server(() => {
+    expect load_plan(north_plan) == "OK 0"
+    for name in ["hill", "quay"] { expect sign_in(name, name) == "" }
+    expect send("hill", "ANNOUNCE {carrier_a}\nANNOUNCE {carrier_b}\n") == "OK\nOK\n"
+
+    // 1. A block has to be wider than the spacing.
+    bands = "PLAN 45000\nBLOCK north 880000 890000\nBLOCK north 925000 935000\nCOMMIT\n"
+    expect_last_reply("ann", bands, "OK\nBYE block-too-narrow\n")
+    expect return_as("ann") == ""
+    expect send("ann", "PLAN 45000\nBLOCK south 880000 925001\n") == "OK\nOK\n"
+    expect_last_reply("ann", "BLOCK south 880000 925000\n", "BYE block-too-narrow\n")
+    expect return_as("ann") == ""
+    expect_last_reply("ann", "PLAN 45000\nBLOCK south 5 5\n", "OK\nBYE bad-request\n")
+    expect return_as("ann") == ""
+    expect send("ann", "SHOW\n") == "OK 2\n{north_plan}\n"
+    expect_hill_lists(carrier_a, carrier_b)
+
+    // 2. The most recently revoked come back, even after a restart.
+    a_revoked = "REVOKED {carrier_a} outside-blocks"
+    b_withdrawn = "REVOKED {carrier_b} withdrawn"
+    c_withdrawn = "REVOKED {carrier_c} withdrawn"
+    expect load_plan(high_plan) == "OK 1"
+    expect_hill_sent([a_revoked])
+    expect load_plan(north_plan) == "OK 0"
+    expect send("hill", "ANNOUNCE {carrier_c}\n") == "OK\n"
+    expect send("ann", "WITHDRAW north/hill\n") == "OK 2\n"
+    expect_hill_sent([b_withdrawn, c_withdrawn])
+    send_sigterm()
+    expect_lines(start_again(), [a_revoked, b_withdrawn, c_withdrawn])
+    expect_restore("OK 2\n", [
+      `carrier="a" uplink=880100 downlink=925100 bandwidth=200 cause="overlap"`
+        + ` other_station="north/hill" other_carrier="c"`,
+    ])
+    expect_hill_sent(["RESTORED {carrier_b}", "RESTORED {carrier_c}"])
+    expect_hill_lists(carrier_b, carrier_c)
+
+    // 3. The log says what was left, which keeps its old reason.
+    expect send("hill", "DROP a\n") == "OK\n"
+    expect send("ann", "WITHDRAW north/hill\n") == "OK 2\n"
+    expect_hill_sent([b_withdrawn, c_withdrawn])
+    expect send("quay", "ANNOUNCE q 885000 930000 200\n") == "OK\n"
+    expect load_plan(high_plan) == "OK 0"
+    expect_restore("OK 0\n", [
+      `carrier="b" uplink=885000 downlink=930000 bandwidth=200 cause="overlap"`
+        + ` other_station="north/quay" other_carrier="q"`,
+      `carrier="c" uplink=880150 downlink=925150 bandwidth=200 cause="outside-blocks"`,
+    ])
+    expect_hill_sent([])
+    expect_lines(return_as("hill"), [b_withdrawn, c_withdrawn])
+    expect send("quay", "DROP q\n") == "OK\n"
+    expect load_plan(north_plan) == "OK 0"
+    expect_restore("OK 2\n", [])
+    expect_hill_sent(["RESTORED {carrier_b}", "RESTORED {carrier_c}"])
+
+    // 4. A session enacts only the proposal that it made or was shown.
+    b_warning = "WARNING {carrier_b} outside-blocks"
+    expect propose(high_plan) == "OK 1"
+    expect_hill_sent(["WARNING {carrier_c} outside-blocks"])
+    expect send("bob", "{low_plan}\nPROPOSE\n") == "OK\nOK\nOK 1\n"
+    expect_hill_sent(["CLEARED c", b_warning])
+    expect send("ann", "ENACT 1\n") == "ERR not-seen\n"
+    expect send("ann", "IMPACT\n") == "OK 1\nAREA north 1 2\n"
+    expect send("ann", "ENACT 0\n") == "ERR not-seen\n"
+    expect send("ann", "SHOW PROPOSED\n") == "OK 2\n{low_plan}\n"
+    expect send("ann", "ENACT 0\n") == "ERR over-limit\n"
+    expect send("bob", "{low_plan}\nPROPOSE\n") == "OK\nOK\nOK 1\n"
+    expect return_as("bob") == ""
+    for name in ["ann", "bob"] { expect send(name, "ENACT 1\n") == "ERR not-seen\n" }
+    expect_hill_lists(carrier_b, carrier_c)
+
+    // 5. A later COMMIT stands, even after a kill.
+    expect send("bob", "{north_plan}{west_block}\nCOMMIT\n") == "OK\nOK\nOK\nOK 0\n"
+    expect send("ann", "ENACT 1\n") == "ERR plan-changed\n"
+    expect_hill_sent([])
+    scenarios.kill()
+    expect start_again() == "{b_warning}\n"
+    expect send("ann", "SHOW PROPOSED\n") == "OK 2\n{low_plan}\n"
+    expect send("ann", "ENACT 1\nSHOW\n") == "ERR plan-changed\nOK 3\n{north_plan}{west_block}\n"
+
+    // 6. Requests that are sent together are judged one at a time.
+    expect send("bob", "{low_plan}{west_block}\nPROPOSE\n") == "OK\nOK\nOK\nOK 1\n"
+    expect send("ann", "ENACT 1\nSHOW PROPOSED\nENACT 1\nENACT 1\n")
+      == "ERR not-seen\nOK 3\n{low_plan}{west_block}\nOK 1\nERR no-proposal\n"
+    expect_hill_sent(["REVOKED {carrier_b} outside-blocks"])
+    expect send("hill", "LIST\n") == "OK 1\nCARRIER {carrier_c}\n"
+    expect send("ann", "{north_plan}\nPROPOSE\nENACT 0\n") == "OK\nOK\nOK 0\nOK 0\n"
+    expect_hill_sent([])
+  })
+}
+
 // ## Data from an earlier release
 
 // The two files that the last release without WITHDRAW left at a clean stop, in hex.
@@ -1338,6 +1466,20 @@ test "what the release before RESTORE revoked can be brought back, under the pro
     start([])
     expect send("hill again", hello("hill") + "LIST\n") == "OK\n{warning}{both_listed}"
     expect sign_in("quay", "quay") == "REVOKED a 125 175 10 withdrawn\n"
+  })
+}
+
+test "what the release before block-too-narrow saved opens whole, narrow blocks included" {
+  with_old_data(file_1_without_order, () => {
+    expect send("ann", hello("ann") + "SHOW\n") == "OK\nOK 3\n{north_plan}\nBLOCK south 1000 2000\n"
+    expect_lines(sign_in("hill", "hill"), [
+      "REVOKED {carrier_a} withdrawn",
+      "REVOKED {carrier_c} withdrawn",
+    ])
+    expect send("ann", "RESTORE north/hill\n") == "OK 1\n"
+    expect receive("hill") == "RESTORED {carrier_a}\n"
+    expect send("ann", "SHOW PROPOSED\n") == "OK 2\n{north_plan}\n"
+    expect send("ann", "ENACT 0\n") == "OK 0\n"
   })
 }
 
