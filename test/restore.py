@@ -7,6 +7,11 @@ from harness import CITY, MAX_BLOCKS, MAX_PER_AREA, MAX_PER_STATION, RURAL
 from harness import Client, carrier, fill_memory, running_server, stop, timed, useless_blocks, write_tokens
 
 
+def log_fields(station, words):
+    name, uplink, downlink, bandwidth = words.split()
+    return f'station="{station}" carrier="{name}" uplink={uplink} downlink={downlink} bandwidth={bandwidth}'
+
+
 def left_in_log(count):
     """The fields of each carrier that was left revoked, once the log has that many or 30 s are up."""
     deadline = time.monotonic() + 30
@@ -44,11 +49,7 @@ def restore_a_full_area():
             assert sorted(station.read(len(back))) == [f"RESTORED {each}" for each in back]
             assert sorted(station.read(len(back))) == [f"WARNING {each} unlicensed-area" for each in back]
         assert ann.ask("CANCEL") == ["OK"]
-        name, uplink, downlink, bandwidth = carriers[-1].split()
-        assert left_in_log(1) == [
-            f'station="{CITY[-1]}" carrier="{name}" uplink={uplink} downlink={downlink}'
-            f' bandwidth={bandwidth} cause="area-full"'
-        ]
+        assert left_in_log(1) == [f'{log_fields(CITY[-1], carriers[-1])} cause="area-full"']
 
     for source in ["a kill", "a shutdown"]:
         with running_server() as server:
@@ -59,6 +60,35 @@ def restore_a_full_area():
                 assert station.ask("LIST") == [f"OK {len(back)}"], source
                 assert station.read(len(back)) == [f"CARRIER {each}" for each in back], source
             stop(server)
+
+
+def restore_into_a_taken_area():
+    """Leaves a full area's carriers revoked, since others have their spectrum, and logs each."""
+    largest = useless_blocks("city", MAX_BLOCKS - 1) + ["BLOCK city 0 2000000"]
+    numbers = range(MAX_PER_AREA)
+    shares = [numbers[i : i + MAX_PER_STATION] for i in numbers[::MAX_PER_STATION]]
+    newcomers = [f"{name}-new" for name in CITY]
+
+    def fill(names):
+        for name, share in zip(names, shares):
+            assert set(Client(name).ask(*(f"ANNOUNCE {carrier(n)}" for n in share))) == {"OK"}
+
+    open("log", "w").close()
+    write_tokens(CITY + newcomers)
+    with running_server("--data", "taken"):
+        ann = Client("ann")
+        assert ann.load_plan(["BLOCK city 0 2000000"]) == "OK 0"
+        fill(CITY)
+        assert ann.ask(*(f"WITHDRAW {name}" for name in CITY)) == [f"OK {len(share)}" for share in shares]
+        fill(newcomers)
+        assert ann.load_plan(largest) == "OK 0"
+        with timed("leave a full area revoked"):
+            assert set(ann.ask(*(f"RESTORE {name}" for name in CITY))) == {"OK 0"}
+        assert left_in_log(MAX_PER_AREA) == [
+            f'{log_fields(name, carrier(n))} cause="overlap" other_station="{other}" other_carrier="{n:032}"'
+            for name, other, share in zip(CITY, newcomers, shares)
+            for n in share
+        ]
 
 
 def restored_when_short():
@@ -82,4 +112,5 @@ def restored_when_short():
 
 
 restore_a_full_area()
+restore_into_a_taken_area()
 restored_when_short()
