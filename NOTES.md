@@ -47,6 +47,7 @@
 - Announcements, retunes and restores are judged by the current plan alone. A carrier at risk keeps its spectrum, and is in `LIST`.
 - A restored carrier that breaks the proposal is at risk, so its station is sent a `WARNING` for it, after the `RESTORED` lines.
 - `COMMIT`, `WITHDRAW` and `RESTORE` leave the proposal standing. Of those, only `COMMIT` keeps it from being enacted, even if its plan is the current one or the proposal itself.
+- A proposal that an earlier release saved counts as newer than its plan.
 - `ENACT` never loads the engineer's own draft. A `PROPOSE` or `SHOW PROPOSED` that gets `try-later` doesn't count as seeing the proposal, and leaves what any session had seen as it was.
 - `IMPACT` sorts names by their bytes, as `LIST` does, so `North` comes before `east`. `IMPACT area` takes any valid name, licensed or not.
 - A retune to the same numbers sends no new `WARNING`. After `HELLO`, a station's revocations come before its warnings.

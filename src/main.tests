@@ -836,7 +836,7 @@ fn warnings_held(heard: Str) -> List<Text> {
   held.values().sorted()
 }
 
-// What ENACT would revoke of north/hill's, in the same form.
+// north/hill's carriers at risk, in the same form.
 fn risks_of_hill() -> List<Text> {
   heard = send("auditor", hello("bob") + "IMPACT north\n")
   close("auditor")
