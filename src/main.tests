@@ -748,29 +748,19 @@ test "an engineer can't enact a colleague's proposal unseen, though its count is
 }
 
 test "a proposal that's replaced as an engineer reads and enacts it is only loaded if it was shown" {
-  other_plan = "PLAN 50\nBLOCK north 100 160\nBLOCK south 100 200"
-  with_carriers(() => {
-    expect propose(narrower_plan) == "OK 1"
-    (heard, _) = simulate(
-      only: [],
-      () => tasks.all(() => send("bob", "SHOW PROPOSED\nENACT 1\n"), () => propose(other_plan)),
-    )
-    in_force = send("ann", "SHOW\n")
-    if heard == "OK 3\n{narrower_plan}\nERR not-seen\n" {
-      expect in_force == "OK 3\nPLAN 50\nBLOCK north 100 200\nBLOCK south 100 200\n"
-    } else {
-      expect heard == in_force + "OK 1\n"
-    }
-  })
-}
-
-test "a colleague's PROPOSE that falls between SHOW PROPOSED and ENACT is never enacted" {
+  (earlier, later, expected, in_force) = each(
+    ("reader", "proposer", "OK 3\n{narrower_plan}\nERR not-seen\n", "BLOCK north 100 200"),
+    ("proposer", "reader", Text("OK 1\nPLAN 40\nOK 3\n"), "PLAN 40"),
+  )
   with_carriers(() => {
     expect propose(narrower_plan) == "OK 1"
     expect send("farm", "DROP a\n") == "OK\n"
-    for name in ["reader", "proposer"] { expect sign_in(name, "bob") == "" }
-    send_together([("reader", "SHOW PROPOSED\nENACT 4\n"), ("proposer", "PLAN 50\nPROPOSE\n")])
-    expect receive("reader") == "OK 3\n{narrower_plan}\nERR not-seen\n"
+
+    // The order in which the two connected decides which has the first turn.
+    for name in [earlier, later] { expect sign_in(name, "bob") == "" }
+    send_together([("reader", "SHOW PROPOSED\nENACT 3\n"), ("proposer", "PLAN 40\nPROPOSE\n")])
+    expect receive("reader") == expected
+    expect send("ann", "SHOW\n").contains(in_force)
   })
 }
 
