@@ -1,21 +1,11 @@
 // These tests run the loop against scripted stations, whose reading and timing they control.
 import fake_net
-import system { FakeDisk }
 import test_peers { Client, send, with_peers }
+import ./token_file { disk_with_tokens, hello }
 
 with fake_net, Fs, Disk, FileInfo, FileControl = disk_with_tokens()
 
 const port = 8090
-
-fn disk_with_tokens() -> FakeDisk {
-  var disk = FakeDisk.new()
-  disk.files["tokens"] = copy """
-    ann 2 secret-token-of-ann
-    north/hill 1 secret-token-of-hill
-    north/quay 1 secret-token-of-quay
-    """.bytes
-  disk
-}
 
 fn run_server() {
   allowed = callers.load("tokens")
@@ -59,10 +49,7 @@ fn step(after_ms: Int, action: test_peers.Action) -> test_peers.Step {
 
 // A client that signs in as `user` at the given time, and then takes `steps`.
 fn client(name: Str, user: Str, at_ms: Int, steps: List<test_peers.Step>) -> Client {
-  Client {
-    name,
-    steps: [step(at_ms, :dial(port)), send(1, "HELLO secret-token-of-{user}\n")] + steps,
-  }
+  Client { name, steps: [step(at_ms, :dial(port)), send(1, hello(user))] + steps }
 }
 
 const wide_plan = "PLAN 5000\nBLOCK north 0 10000\nCOMMIT\n"

@@ -4,6 +4,7 @@ import tasks
 import server/scenarios {
   checkpoint, close, power_loss, send_sigterm, set_disk_fault, start, wait, write_bytes,
 }
+import ./token_file { hello, tokens }
 import ./server_model {
   Desk, Licence, Limit, Model, PlanRequest, Request, Tuning, Who, impact_requests,
 }
@@ -11,15 +12,6 @@ import ./server_model {
 with scenarios
 
 const settings: List<Str> = ["--listen", "127.0.0.1:8090", "--tokens", "tokens"]
-
-const tokens = """
-  ann 2 secret-token-of-ann
-  bob 2 secret-token-of-bob
-  north/hill 1 secret-token-of-hill
-  north/quay 1 secret-token-of-quay
-  south/farm 1 secret-token-of-farm
-  south/hill 1 secret-token-of-south-hill
-  """
 
 // Starts the server, with two engineers signed in on the connections "ann" and "bob".
 fn with_server(scenario: fn()) {
@@ -47,8 +39,6 @@ fn propose(lines: Str) -> Text { send("ann", "{lines}\nPROPOSE\n").lines().last(
 fn read_proposal(connection: Str) {
   expect send(connection, "SHOW PROPOSED\n").starts_with("OK ")
 }
-
-fn hello(name: Str) -> Text { "HELLO secret-token-of-{name}\n" }
 
 // Sends text on the named connection, which stays open, and returns what arrives within a second.
 fn send(connection: Str, text: Str) -> Text {

@@ -1,19 +1,10 @@
 // These tests feed bytes straight to a session, so they choose exactly how its input is split.
 import fake_net
-import system { FakeDisk }
 import ./plan { Block }
+import ./token_file { disk_with_tokens }
 import ./units { Khz, Name, Station }
 
 with fake_net, Fs, Disk, FileInfo, FileControl = disk_with_tokens()
-
-fn disk_with_tokens() -> FakeDisk {
-  var disk = FakeDisk.new()
-  disk.files["tokens"] = copy """
-    ann 2 secret-token-of-ann
-    north/hill 1 secret-token-of-hill
-    """.bytes
-  disk
-}
 
 const ann = "HELLO secret-token-of-ann\n"
 const hill = "HELLO secret-token-of-hill\n"
