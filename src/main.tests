@@ -5,76 +5,21 @@ import server/scenarios {
   checkpoint, close, power_loss, send_sigterm, set_disk_fault, start, wait, write_bytes,
 }
 import ./token_file { hello, tokens }
+import ./scenes/helpers {
+  announcements, expect_last_reply, expect_lines, expect_sent, load_plan, propose, read_proposal,
+  receive, return_as, risks_of_hill, send, send_together, settings, sign_in, warnings_held,
+  with_carriers, with_server, with_stations, with_withdrawn_hill,
+}
+import ./scenes/samples {
+  both_listed, both_restored, both_withdrawn, carrier_a, carrier_b, carrier_c, first_plan,
+  high_plan, low_plan, narrow_plan, narrower_plan, north_plan, notice, warning, west_block,
+  withdrawn,
+}
 import ./server_model {
   Desk, Licence, Limit, Model, PlanRequest, Request, Tuning, Who, impact_requests,
 }
 
 with scenarios
-
-const settings: List<Str> = ["--listen", "127.0.0.1:8090", "--tokens", "tokens"]
-
-// Starts the server, with two engineers signed in on the connections "ann" and "bob".
-fn with_server(scenario: fn()) {
-  scenarios.run(main, settings: settings, files: [("tokens", tokens)], () => {
-    for name in ["ann", "bob"] { expect send(name, hello(name)) == "OK\n" }
-    scenario()
-  })
-}
-
-// The same, with a plan in force and each station signed in on the connection of its name.
-fn with_stations(scenario: fn()) {
-  with_server(() => {
-    expect load_plan("PLAN 50\nBLOCK north 100 200\nBLOCK south 100 200") == "OK 0"
-    for name in ["hill", "quay", "farm"] { expect send(name, hello(name)) == "OK\n" }
-    scenario()
-  })
-}
-
-// Returns the last line of the reply.
-fn load_plan(lines: Str) -> Text { send("ann", "{lines}\nCOMMIT\n").lines().last() else "" }
-
-fn propose(lines: Str) -> Text { send("ann", "{lines}\nPROPOSE\n").lines().last() else "" }
-
-// Has an engineer read the proposal, which lets that session enact it.
-fn read_proposal(connection: Str) {
-  expect send(connection, "SHOW PROPOSED\n").starts_with("OK ")
-}
-
-// Sends text on the named connection, which stays open, and returns what arrives within a second.
-fn send(connection: Str, text: Str) -> Text {
-  write_bytes(connection, text, 1s).bytes().utf8_lossy()
-}
-
-fn receive(connection: Str) -> Text { send(connection, "") }
-
-// Signs in on a new connection, and returns the notices that follow the reply.
-fn sign_in(connection: Str, name: Str) -> Text {
-  heard = send(connection, hello(name))
-  expect heard.starts_with("OK\n")
-  heard.trim_prefix("OK\n")
-}
-
-// Sends text, and expects the server to answer it and then close the connection.
-fn expect_last_reply(connection: Str, text: Str, expected: Str) {
-  reply = write_bytes(connection, text, 1s)
-  expect reply.bytes().utf8_lossy() == expected
-  expect reply.is_closed()
-}
-
-// Sends each text on its connection during a slow save, so that the server finds them all at once.
-// It needs `with_stations`, and leaves the replies to be received.
-fn send_together(texts: [(Str, Str)]) {
-  set_disk_fault(:slow(1s))
-  _ = write_bytes("farm", "ANNOUNCE slow 105 155 10\n", 10ms)
-  for (connection, text) in texts { _ = write_bytes(connection, text, 1ms) }
-  set_disk_fault(:ok)
-  wait(5s)
-}
-
-// Announces carriers that are 1 kHz wide, with uplinks from 101 upward.
-fn announcements(count: Size) -> Text {
-  List.filled_by(count, i => "ANNOUNCE c{101 + i} {101 + i} {151 + i} 1\n").join("")
-}
 
 test "a plan takes effect when it's committed, and outlasts a power failure" {
   with_server(() => {
@@ -300,12 +245,6 @@ test "declarations, refusals and revocations are logged with their station and c
 
 // ## Revocations
 
-// It no longer has room for a carrier at 105 in the north.
-const narrower_plan = "PLAN 50\nBLOCK north 110 200\nBLOCK south 100 200"
-const notice = "REVOKED a 105 155 10 outside-blocks\n"
-const warning = "WARNING a 105 155 10 outside-blocks\n"
-const withdrawn = "REVOKED a 105 155 10 withdrawn\n"
-
 test "a new plan revokes just the carriers that break it, and tells just their stations" {
   with_stations(() => {
     expect send("hill", "ANNOUNCE a 105 155 10\nANNOUNCE b 115 165 10\n") == "OK\nOK\n"
@@ -457,11 +396,6 @@ test "a client whose output has waited unread for 30 s is logged as too slow" {
 
 // ## Withdrawals
 
-// Notices that come together may be in any order.
-fn expect_lines(text: Str, expected: [Str]) {
-  expect text.lines().sorted().join("\n") == expected.sorted().join("\n")
-}
-
 test "the six cases that WITHDRAW was specified by, in order on one server" {
   with_server(() => {
     expect load_plan("PLAN 45000\nBLOCK north 880000 935000\nBLOCK south 880000 935000") == "OK 0"
@@ -586,15 +520,6 @@ test "a withdrawal is logged with its engineer and station, and so is each revoc
 }
 
 // ## Proposals
-
-// The same as `with_stations`, with carriers of which `narrower_plan` would revoke just hill's a.
-fn with_carriers(scenario: fn()) {
-  with_stations(() => {
-    expect send("hill", "ANNOUNCE a 105 155 10\nANNOUNCE b 115 165 10\n") == "OK\nOK\n"
-    expect send("farm", "ANNOUNCE a 105 155 10\n") == "OK\n"
-    scenario()
-  })
-}
 
 test "an engineer tries a draft as it grows, and nobody else hears of it" {
   with_carriers(() => {
@@ -802,28 +727,6 @@ test "what's done to the proposal is logged with its engineer and any refusal" {
   })
 }
 
-// The warnings that a station holds once it has read these lines, each from its carrier's name on.
-fn warnings_held(heard: Str) -> List<Text> {
-  var held = Map<Text, Text>()
-  for line in heard.lines() {
-    match line.words().list() {
-      ["WARNING", name, ..] => held[name] = line.trim_prefix("WARNING ")
-      ["CLEARED" | "REVOKED", name, ..] => held.swap_remove(name)
-      else => {}
-    }
-  }
-
-  held.values().sorted()
-}
-
-// north/hill's carriers at risk, in the same form.
-fn risks_of_hill() -> List<Text> {
-  heard = send("auditor", hello("bob") + "IMPACT north\n")
-  close("auditor")
-  expect heard.starts_with("OK\nOK ") or heard == "OK\nERR no-proposal\n"
-  heard.lines().filter_map(line => line.strip_prefix("RISK north/hill ").map(words => Text(words)))
-}
-
 test "when two engineers change the proposal as a station retunes, it ends up with the true warnings" {
   request = each("CANCEL\n", "SHOW PROPOSED\nENACT 1\n", "PLAN 50\nBLOCK north 120 200\nPROPOSE\n")
   with_carriers(() => {
@@ -868,22 +771,6 @@ test "a station that signs in during the same save as a proposal is warned once"
     expect receive("engineer") == "OK\nOK\nOK\nOK 1\n"
     expect receive("station") == "OK\n" + warning
   })
-}
-
-const first_plan = "PLAN 45000\nBLOCK north 880000 935000\nBLOCK south 880000 935000"
-const narrow_plan = "PLAN 45000\nBLOCK north 882000 935000\nBLOCK south 880000 935000"
-
-// Expects these lines, and no others, to have been sent to the three stations of the cases below.
-fn expect_sent(hill: [Str] = [], quay: [Str] = [], south_hill: [Str] = []) {
-  expect_lines(receive("hill"), hill)
-  expect_lines(receive("quay"), quay)
-  expect_lines(receive("south-hill"), south_hill)
-}
-
-// Signs in on a new connection with the name of an old one, and returns the notices that follow.
-fn return_as(name: Str) -> Text {
-  close(name)
-  sign_in(name, name)
 }
 
 test "the eight cases that proposals were specified by, in order on one server" {
@@ -999,19 +886,6 @@ test "the eight cases that proposals were specified by, in order on one server" 
 }
 
 // ## Restores
-
-const both_withdrawn = withdrawn + "REVOKED b 115 165 10 withdrawn\n"
-const both_restored = "RESTORED a 105 155 10\nRESTORED b 115 165 10\n"
-const both_listed = "OK 2\nCARRIER a 105 155 10\nCARRIER b 115 165 10\n"
-
-// The same as `with_carriers`, once hill has heard that both of its own are withdrawn.
-fn with_withdrawn_hill(scenario: fn()) {
-  with_carriers(() => {
-    expect send("ann", "WITHDRAW north/hill\n") == "OK 2\n"
-    expect receive("hill") == both_withdrawn
-    scenario()
-  })
-}
 
 test "the six cases that RESTORE was specified by, in order on one server" {
   with_server(() => {
@@ -1217,15 +1091,6 @@ test "a restore logs a carrier that it leaves, and the neighbour's that's in the
 }
 
 // ## Slips by engineers
-
-const north_plan = "PLAN 45000\nBLOCK north 880000 935000"
-const high_plan = "PLAN 45000\nBLOCK north 882000 935000"
-const low_plan = "PLAN 45000\nBLOCK north 880000 928000"
-const west_block = "\nBLOCK west 880000 935000"
-
-const carrier_a = "a 880100 925100 200"
-const carrier_b = "b 885000 930000 200"
-const carrier_c = "c 880150 925150 200"
 
 // Expects these lines to have been sent to north/hill, and none to north/quay.
 fn expect_hill_sent(lines: [Str]) {
