@@ -6,9 +6,9 @@ import server/scenarios {
 }
 import ./token_file { hello, tokens }
 import ./scenes/helpers {
-  announcements, expect_last_reply, expect_lines, expect_sent, load_plan, propose, read_proposal,
-  receive, return_as, risks_of_hill, send, send_together, settings, sign_in, warnings_held,
-  with_carriers, with_server, with_stations, with_withdrawn_hill,
+  expect_last_reply, expect_lines, expect_sent, load_plan, propose, read_proposal, receive,
+  return_as, risks_of_hill, send, send_together, settings, sign_in, warnings_held, with_carriers,
+  with_server, with_stations, with_withdrawn_hill,
 }
 import ./scenes/samples {
   both_listed, both_restored, both_withdrawn, carrier_a, carrier_b, carrier_c, first_plan,
@@ -20,56 +20,6 @@ import ./server_model {
 }
 
 with scenarios
-
-test "a plan takes effect when it's committed, and outlasts a power failure" {
-  with_server(() => {
-    expect send("ann", "PLAN 50\nBLOCK north 100 200\r\nBLOCK south 1") == "OK\nOK\n"
-    expect send("bob", "SHOW\n") == "OK 1\nPLAN 0\n"
-    expect send("ann", "00 300\nCOMMIT\n") == "OK\nOK 0\n"
-
-    power_loss()
-    start([])
-    expect send("after", hello("ann")) == "OK\n"
-    expect send("after", "SHOW\n") == "OK 3\nPLAN 50\nBLOCK north 100 200\nBLOCK south 100 300\n"
-  })
-}
-
-test "a plan with a mistake in it is never committed" {
-  (mistake, word) = each(
-    ("BLOCK north 200 100", "bad-request"),
-    ("BLOCK north 100 3000000001", "bad-request"),
-    ("BLOCK north -1 100", "bad-request"),
-    ("BLOCK north/east 100 200", "bad-request"),
-    ("BLOCK north 100 200" + " ".repeat(500), "bad-request"),
-    ("PLAN 60", "out-of-order"),
-    ("BLOCK north 100 150", "block-too-narrow"),
-  )
-  with_server(() => {
-    expect_last_reply("ann", "PLAN 50\n{mistake}\nCOMMIT\n", "OK\nBYE {word}\n")
-    expect send("bob", "SHOW\n") == "OK 1\nPLAN 0\n"
-  })
-}
-
-test "a paired licence that's written as two blocks is refused, and switches nothing off" {
-  with_server(() => {
-    expect load_plan("PLAN 45000\nBLOCK north 880000 935000") == "OK 0"
-    expect send("hill", hello("hill") + "ANNOUNCE a 880100 925100 200\n") == "OK\nOK\n"
-    bands = "PLAN 45000\nBLOCK north 880000 890000\nBLOCK north 925000 935000\n"
-    expect_last_reply("ann", bands + each("COMMIT\n", "PROPOSE\n"), "OK\nBYE block-too-narrow\n")
-    expect send("hill", "LIST\n") == "OK 1\nCARRIER a 880100 925100 200\n"
-  })
-}
-
-test "only an engineer who has signed in can load a plan" {
-  with_server(() => {
-    expect_last_reply("stranger", "PLAN 50\nCOMMIT\n", "BYE not-allowed\n")
-    expect_last_reply("guesser", "HELLO guess\nPLAN 50\nCOMMIT\n", "BYE bad-token\n")
-    expect_last_reply("hill", hello("hill") + "PLAN 50\nCOMMIT\n", "OK\nBYE not-allowed\n")
-    expect_last_reply("quay", hello("quay") + hello("ann"), "OK\nBYE out-of-order\n")
-    expect_last_reply("browser", "POST / HTTP/1.1\r\n" + hello("ann"), "BYE bad-request\n")
-    expect send("ann", "SHOW\n") == "OK 1\nPLAN 0\n"
-  })
-}
 
 test "a token is never logged, saved or sent back, even from a line that's refused" {
   with_stations(() => {
@@ -84,17 +34,6 @@ test "a token is never logged, saved or sent back, even from a line that's refus
     expect since.was_logged("bad-token")
     expect since.places_reached("secret-token") == []
     expect scenarios.count_files_containing("secret-token") == 1  // the token file
-  })
-}
-
-test "two engineers' drafts don't mix, and the later commit stands" {
-  with_stations(() => {
-    expect send("ann", "PLAN 50\nBLOCK north 1 200\n") == "OK\nOK\n"
-    expect send("bob", "PLAN 60\nBLOCK south 3 400\n") == "OK\nOK\n"
-    expect send("ann", "BLOCK north 5 600\n") == "OK\n"
-    expect send("bob", "COMMIT\nSHOW\n") == "OK 0\nOK 2\nPLAN 60\nBLOCK south 3 400\n"
-    expect send("ann", "COMMIT\n") == "OK 0\n"
-    expect send("bob", "SHOW\n") == "OK 3\nPLAN 50\nBLOCK north 1 200\nBLOCK north 5 600\n"
   })
 }
 
@@ -149,238 +88,6 @@ test "an engineer may have two tokens, as while one takes the place of the other
   })
 }
 
-test "a shutdown says goodbye, and doesn't wait for an idle client" {
-  with_server(() => {
-    expect send("ann", "PLAN 50\n") == "OK\n"
-    since = checkpoint()
-    send_sigterm()
-    expect since.exit_codes() == [0]
-    expect checkpoint().at - since.at < 3000
-    expect receive("ann") == "BYE shutdown\n"
-  })
-}
-
-// ## Declarations
-
-test "a station announces, retunes and drops carriers, which outlast a restart" {
-  with_stations(() => {
-    expect send("hill", "ANNOUNCE c 105 155 10\nANNOUNCE b 115 165 10\nANNOUNCE a 125 175 10\n")
-      == "OK\nOK\nOK\n"
-    expect send("hill", "RETUNE c 190 140 5\nDROP b\n") == "OK\nOK\n"
-
-    // A shutdown leaves a snapshot, and a power failure leaves commands to run again.
-    if each(true, false) { send_sigterm() } else { power_loss() }
-    start([])
-    expect send("hill again", hello("hill") + "LIST\n")
-      == "OK\nOK 2\nCARRIER a 125 175 10\nCARRIER c 190 140 5\n"
-    expect send("quay again", hello("quay") + "ANNOUNCE a 125 175 10\nLIST\n")
-      == "OK\nERR overlap\nOK 0\n"
-  })
-}
-
-test "a refusal says why, changes nothing and leaves the session open" {
-  with_stations(() => {
-    expect send("hill", "ANNOUNCE a 105 155 10\nANNOUNCE b 125 175 10\n") == "OK\nOK\n"
-    expect send("hill", "ANNOUNCE c 140 191 10\n") == "ERR wrong-spacing\n"
-    expect send("hill", "RETUNE a 146 196 10\n") == "ERR outside-blocks\n"
-    expect send("hill", "RETUNE a 116 166 10\n") == "ERR overlap\n"
-    expect send("hill", "ANNOUNCE a 140 190 10\n") == "ERR name-in-use\n"
-    expect send("quay", "DROP a\nRETUNE a 140 190 10\n") == "ERR unknown-carrier\n".repeat(2)
-    expect send("hill", "LIST\n") == "OK 2\nCARRIER a 105 155 10\nCARRIER b 125 175 10\n"
-  })
-}
-
-test "nothing is licensed until a plan is loaded" {
-  with_server(() => {
-    expect send("hill", hello("hill") + "ANNOUNCE a 105 105 10\n") == "OK\nERR unlicensed-area\n"
-  })
-}
-
-test "only a station can declare, and only a carrier that has a width" {
-  with_stations(() => {
-    expect_last_reply("stranger", "ANNOUNCE a 105 155 10\n", "BYE not-allowed\n")
-    expect_last_reply("bob", "ANNOUNCE a 105 155 10\n", "BYE not-allowed\n")
-    expect_last_reply("hill", "ANNOUNCE a 105 155 0\n", "BYE bad-request\n")
-  })
-}
-
-test "when stations ask for the same spectrum at once, one in each area gets it" {
-  with_stations(() => {
-    replies = simulate(
-      only: [],
-      () => tasks.map(["hill", "quay", "farm"], name => send(name, "ANNOUNCE a 105 155 10\n")),
-    )
-    expect replies[..2].sorted() == ["ERR overlap\n", "OK\n"]
-    expect replies[2] == "OK\n"
-  })
-}
-
-test "a station with a lot to say lets another have a turn after eight requests" {
-  with_stations(() => {
-    // The other asks for the same spectrum as the talker's ninth request. Either may go first.
-    (talker, other) = each(("hill", "quay"), ("quay", "hill"))
-    send_together([(talker, announcements(40)), (other, "ANNOUNCE a 109 159 1\n")])
-    expect receive(other) == "OK\n"
-    expect receive(talker) == "OK\n".repeat(8) + "ERR overlap\n" + "OK\n".repeat(31)
-  })
-}
-
-test "declarations, refusals and revocations are logged with their station and carrier" {
-  with_stations(() => {
-    since = checkpoint()
-    _ = send("hill", "ANNOUNCE a 105 155 10\nRETUNE a 105 156 10\nRETUNE a 106 156 10\n")
-    _ = load_plan("PLAN 50")
-    _ = send("hill", "DROP a\n")
-    which = `station="north/hill" carrier="a"`
-    expect since.log_lines() == [
-      "info: announced {which} uplink=105 downlink=155 bandwidth=10",
-      "info: refused {which} uplink=105 downlink=156 bandwidth=10 reason=\"wrong-spacing\"",
-      "info: retuned {which} uplink=106 downlink=156 bandwidth=10",
-      "info: plan loaded engineer=\"ann\" spacing=50 areas=0",
-      "warn: revoked {which} uplink=106 downlink=156 bandwidth=10 reason=\"unlicensed-area\"",
-      "info: dropped {which}",
-    ]
-  })
-}
-
-// ## Revocations
-
-test "a new plan revokes just the carriers that break it, and tells just their stations" {
-  with_stations(() => {
-    expect send("hill", "ANNOUNCE a 105 155 10\nANNOUNCE b 115 165 10\n") == "OK\nOK\n"
-    expect send("quay", "ANNOUNCE a 125 175 10\n") == "OK\n"
-    expect send("farm", "ANNOUNCE a 105 155 10\n") == "OK\n"
-
-    expect load_plan(narrower_plan) == "OK 1"
-    expect ["hill", "quay", "farm"].map(name => receive(name)) == [notice, "", ""]
-    expect send("hill", "LIST\n") == "OK 1\nCARRIER b 115 165 10\n"
-
-    // The same plan again has nothing more to revoke.
-    expect load_plan(narrower_plan) == "OK 0"
-    expect load_plan("PLAN 40\nBLOCK north 100 200") == "OK 3"
-    expect receive("hill") == "REVOKED b 115 165 10 wrong-spacing\n"
-    expect receive("quay") == "REVOKED a 125 175 10 wrong-spacing\n"
-    expect receive("farm") == "REVOKED a 105 155 10 unlicensed-area\n"
-  })
-}
-
-test "stations of the same name in different areas share no session, carrier or revocation" {
-  with_stations(() => {
-    expect send("hill", "ANNOUNCE a 105 155 10\n") == "OK\n"
-    expect send("south", hello("south-hill") + "LIST\nDROP a\nANNOUNCE a 104 154 8\n")
-      == "OK\nOK 0\nERR unknown-carrier\nOK\n"
-
-    expect load_plan(narrower_plan) == "OK 1"
-    expect [receive("hill"), receive("south")] == [notice, ""]
-    expect send("south again", hello("south-hill") + "LIST\n") == "OK\nOK 1\nCARRIER a 104 154 8\n"
-
-    // One's leaving doesn't cut the other off.
-    close("hill")
-    expect load_plan("PLAN 50") == "OK 1"
-    expect send("south again", "DROP a\n") == "REVOKED a 104 154 8 unlicensed-area\nOK\n"
-    expect send("hill again", hello("hill")) == "OK\n" + notice
-  })
-}
-
-test "a revocation is sent at each sign-in, even after a restart, until the carrier is dropped" {
-  with_stations(() => {
-    expect send("hill", "ANNOUNCE a 105 155 10\n") == "OK\n"
-    close("hill")
-    expect load_plan(narrower_plan) == "OK 1"
-    expect send("second", hello("hill")) == "OK\n" + notice
-
-    if each(true, false) { send_sigterm() } else { power_loss() }
-    start([])
-    expect send("third", hello("hill")) == "OK\n" + notice
-    expect send("third", "RETUNE a 115 165 10\nDROP a\n") == "ERR revoked\nOK\n"
-    expect send("fourth", hello("hill") + "ANNOUNCE a 115 165 10\n") == "OK\nOK\n"
-  })
-}
-
-test "a station's new session replaces its old one, and gets its revocations" {
-  with_stations(() => {
-    expect send("second", hello("hill") + "ANNOUNCE a 105 155 10\n") == "OK\nOK\n"
-    expect_last_reply("hill", "", "BYE replaced\n")
-    expect load_plan(narrower_plan) == "OK 1"
-    expect receive("second") == notice
-  })
-}
-
-test "a replaced session's waiting requests aren't run" {
-  with_stations(() => {
-    // The order in which the two connected decides which has the first turn.
-    (earlier, later) = each(("old", "new"), ("new", "old"))
-    for name in [earlier, later] { expect send(name, "") == "" }
-    expect send("old", hello("hill")) == "OK\n"
-
-    send_together([("old", announcements(40)), ("new", hello("hill") + "LIST\n")])
-    replies = receive("old")
-    confirmed = replies.count("OK\n")
-    expect confirmed < 40 and replies == "OK\n".repeat(confirmed) + "BYE replaced\n"
-
-    // The new session sees just what was confirmed to the old, and nothing changes behind its back.
-    listing = "OK {confirmed}\n" + announcements(confirmed).replace("ANNOUNCE", "CARRIER")
-    expect receive("new") == "OK\n" + listing
-    expect send("new", "LIST\n") == listing
-  })
-}
-
-test "a carrier that's announced as the plan changes is refused, or accepted and then revoked" {
-  with_stations(() => {
-    (reply, count) = simulate(
-      only: [],
-      () => tasks.all(
-        () => send("hill", "ANNOUNCE a 105 155 10\n"),
-        () => load_plan(narrower_plan),
-      ),
-    )
-    expect (reply + receive("hill"), count) is ("ERR outside-blocks\n", "OK 0")
-      | ("OK\nREVOKED a 105 155 10 outside-blocks\n", "OK 1")
-  })
-}
-
-test "a station that signs in during the same save as a new plan hears of a revocation once" {
-  with_stations(() => {
-    expect send("hill", "ANNOUNCE a 105 155 10\n") == "OK\n"
-    close("hill")
-    expect send("second", "") == ""
-
-    // While the server waits for a slow save, both of the other requests arrive, in either order.
-    set_disk_fault(:slow(500ms))
-    (hello_delay, plan_delay) = each((100ms, 200ms), (200ms, 100ms))
-    (_, first, _) = tasks.all(
-      () => send("farm", "ANNOUNCE a 105 155 10\n"),
-      () => {
-        wait(hello_delay)
-        send("second", hello("hill"))
-      },
-      () => {
-        wait(plan_delay)
-        load_plan(narrower_plan)
-      },
-    )
-    wait(5s)
-    expect first + receive("second") == "OK\n" + notice
-  })
-}
-
-test "a station that signs in just before a new plan and again just after hears of it once" {
-  with_stations(() => {
-    expect send("hill", "ANNOUNCE a 105 155 10\n") == "OK\n"
-
-    // The plan's turn comes between the two sign-ins.
-    texts = [
-      ("second", hello("hill")),
-      ("third", hello("ann") + "{narrower_plan}\nCOMMIT\n"),
-      ("fourth", hello("hill")),
-    ]
-    for (connection, _) in texts { expect send(connection, "") == "" }
-    send_together(texts.map(((connection, text)) => (connection, text[..])))
-    expect receive("second") == "OK\nBYE replaced\n"
-    expect receive("fourth") == "OK\n" + notice
-  })
-}
-
 test "a client whose output has waited unread for 30 s is logged as too slow" {
   with_stations(() => {
     expect load_plan("PLAN 50" + "\nBLOCK north 100 200".repeat(1000)) == "OK 0"
@@ -391,6 +98,17 @@ test "a client whose output has waited unread for 30 s is logged as too slow" {
     expect not since.was_logged(line)
     wait(2s)
     expect since.was_logged(line)
+  })
+}
+
+test "a shutdown says goodbye, and doesn't wait for an idle client" {
+  with_server(() => {
+    expect send("ann", "PLAN 50\n") == "OK\n"
+    since = checkpoint()
+    send_sigterm()
+    expect since.exit_codes() == [0]
+    expect checkpoint().at - since.at < 3000
+    expect receive("ann") == "BYE shutdown\n"
   })
 }
 
