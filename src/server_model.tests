@@ -1,7 +1,7 @@
 // What each client should hear, by README.md and NOTES.md. It shares no code with the server.
-// main.tests takes generated steps on both.
+// scenes/generated.tests takes generated steps on both.
 
-// Two stations share a name, and two share an area. `user` is what main.tests signs in as.
+// Two stations share a name, and two share an area. `user` is what a scene signs in as.
 pub table Who | area: Str | station: Str | user: Str {
   north_hill  | "north"   | "hill"       | "hill"
   south_hill  | "south"   | "hill"       | "south-hill"
