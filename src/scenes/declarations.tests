@@ -1,10 +1,10 @@
 // How a station announces, retunes and drops its carriers.
 import tasks
-import server/scenarios { checkpoint, power_loss, send_sigterm, start }
+import server/scenarios { checkpoint }
 import ../token_file { hello }
 import ./helpers {
-  announcements, expect_last_reply, load_plan, receive, send, send_together, with_server,
-  with_stations,
+  announcements, expect_last_reply, load_plan, receive, restart_either_way, send, send_together,
+  with_server, with_stations,
 }
 
 with scenarios
@@ -15,9 +15,7 @@ test "a station announces, retunes and drops carriers, which outlast a restart" 
       == "OK\nOK\nOK\n"
     expect send("hill", "RETUNE c 190 140 5\nDROP b\n") == "OK\nOK\n"
 
-    // A shutdown leaves a snapshot, and a power failure leaves commands to run again.
-    if each(true, false) { send_sigterm() } else { power_loss() }
-    start([])
+    restart_either_way()
     expect send("hill again", hello("hill") + "LIST\n")
       == "OK\nOK 2\nCARRIER a 125 175 10\nCARRIER c 190 140 5\n"
     expect send("quay again", hello("quay") + "ANNOUNCE a 125 175 10\nLIST\n")

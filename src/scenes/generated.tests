@@ -1,7 +1,7 @@
 // Takes generated steps on both the server and server_model.tests, and compares them.
-import server/scenarios { checkpoint, close, power_loss, send_sigterm, start }
+import server/scenarios { checkpoint, close }
 import ../token_file { hello }
-import ./helpers { expect_last_reply, propose, receive, send, sign_in, with_server }
+import ./helpers { expect_last_reply, propose, receive, restart, send, sign_in, with_server }
 import ../server_model {
   Desk, Licence, Limit, Model, PlanRequest, Request, Tuning, Who, impact_requests,
 }
@@ -108,8 +108,7 @@ fn World.take_step(edit self, step: Step) {
     :sign_in(who) => @sign_in(who)
     :leave(who) => if @online.swap_remove(who) is some(connection) { close(connection) }
     :restart(is_clean) => {
-      if is_clean { send_sigterm() } else { power_loss() }
-      start([])
+      restart(is_clean)
       @online.clear()
       for desk in Desk.all { @reconnect(desk) }
       @send_all(:ann, [:show])

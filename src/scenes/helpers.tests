@@ -1,6 +1,8 @@
 // What the scenes in this folder share. A scene is a test that runs the real main on a simulated
 // network, disk and clock, and talks to it on connections that it names.
-import server/scenarios { close, set_disk_fault, wait, write_bytes }
+import server/scenarios {
+  close, power_loss, send_sigterm, set_disk_fault, start, wait, write_bytes,
+}
 import ../main
 import ../token_file { hello, tokens }
 import ./samples { both_withdrawn }
@@ -44,6 +46,15 @@ pub fn with_withdrawn_hill(scenario: fn()) {
   })
 }
 
+// A clean stop leaves a snapshot, and a power failure leaves commands to run again.
+pub fn restart(is_clean: Bool) {
+  if is_clean { send_sigterm() } else { power_loss() }
+  start([])
+}
+
+// The test runs once for each way.
+pub fn restart_either_way() { restart(is_clean: each(true, false)) }
+
 // ## Talking to it
 
 // Sends text on the named connection, which stays open, and returns what arrives within a second.
@@ -76,6 +87,12 @@ pub fn read_proposal(connection: Str) {
   expect send(connection, "SHOW PROPOSED\n").starts_with("OK ")
 }
 
+// Opens these new connections. After `send_together`, they get their turns in this order, since
+// that goes by which connected first.
+pub fn connect_in_turn_order(connections: [Str]) {
+  for connection in connections { expect send(connection, "") == "" }
+}
+
 // Sends each text on its connection during a slow save, so that the server finds them all at once.
 // It needs `with_stations`, and leaves the replies to be received.
 pub fn send_together(texts: [(Str, Str)]) {
@@ -103,13 +120,6 @@ pub fn expect_last_reply(connection: Str, text: Str, expected: Str) {
 // Notices that come together may be in any order.
 pub fn expect_lines(text: Str, expected: [Str]) {
   expect text.lines().sorted().join("\n") == expected.sorted().join("\n")
-}
-
-// Expects these lines, and no others, to have been sent to the three stations of the cases below.
-pub fn expect_sent(hill: [Str] = [], quay: [Str] = [], south_hill: [Str] = []) {
-  expect_lines(receive("hill"), hill)
-  expect_lines(receive("quay"), quay)
-  expect_lines(receive("south-hill"), south_hill)
 }
 
 // The warnings that a station holds once it has read these lines, each from its carrier's name on.

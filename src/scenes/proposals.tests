@@ -1,10 +1,11 @@
 // How a plan is tried, proposed and enacted, and the warnings that stations get.
 import tasks
-import server/scenarios { checkpoint, close, power_loss, send_sigterm, start }
+import server/scenarios { checkpoint, close, power_loss, start }
 import ../token_file { hello }
 import ./helpers {
-  expect_lines, load_plan, propose, read_proposal, receive, risks_of_hill, send, send_together,
-  sign_in, warnings_held, with_carriers, with_stations,
+  connect_in_turn_order, expect_lines, load_plan, propose, read_proposal, receive,
+  restart_either_way, risks_of_hill, send, send_together, sign_in, warnings_held, with_carriers,
+  with_stations,
 }
 import ./samples { narrower_plan, notice, warning, withdrawn }
 
@@ -34,8 +35,7 @@ test "engineers share one proposal, which outlasts a restart and stands until it
     expect send("bob", "PLAN 50\nBLOCK north 0 200\nCOMMIT\nWITHDRAW north/quay\n")
       == "OK\nOK\nOK 1\nOK 0\n"
 
-    if each(true, false) { send_sigterm() } else { power_loss() }
-    start([])
+    restart_either_way()
     expect send("bob again", hello("bob") + "SHOW PROPOSED\nIMPACT\nIMPACT north\n")
       == "OK\nOK 3\n{narrower_plan}\nOK 1\nAREA north 1 2\n"
         + "OK 1\nRISK north/hill a 105 155 10 outside-blocks\n"
@@ -101,8 +101,7 @@ test "a station is told of what's then at risk at each sign-in, after its revoca
     revoked = "REVOKED b 115 165 10 outside-blocks\n"
     expect sign_in("second", "hill") == revoked + warning
 
-    if each(true, false) { send_sigterm() } else { power_loss() }
-    start([])
+    restart_either_way()
     expect sign_in("third", "hill") == revoked + warning
     for name in ["quay", "farm", "south-hill"] { expect sign_in("{name} again", name) == "" }
   })
@@ -131,8 +130,7 @@ test "the proposal is enacted only within the limit, which counts every area" {
       == "ERR over-limit\nOK 2\nAREA north 1 2\nAREA south 1 1\n"
     expect send("bob", "ENACT {each(2, 3_000_000_000)}\n") == "OK 2\n"
 
-    if each(true, false) { send_sigterm() } else { power_loss() }
-    start([])
+    restart_either_way()
     expect send("bob again", hello("bob") + "SHOW\nENACT 2\n")
       == "OK\nOK 2\n{plan}\nERR no-proposal\n"
     expect send("hill again", hello("hill") + "LIST\n")
@@ -160,8 +158,8 @@ test "a proposal that's replaced as an engineer reads and enacts it is only load
     expect propose(narrower_plan) == "OK 1"
     expect send("farm", "DROP a\n") == "OK\n"
 
-    // The order in which the two connected decides which has the first turn.
-    for name in [earlier, later] { expect sign_in(name, "bob") == "" }
+    connect_in_turn_order([earlier, later])
+    for name in ["reader", "proposer"] { expect sign_in(name, "bob") == "" }
     send_together([("reader", "SHOW PROPOSED\nENACT 3\n"), ("proposer", "PLAN 40\nPROPOSE\n")])
     expect receive("reader") == expected
     expect send("ann", "SHOW\n").contains(in_force)
@@ -249,9 +247,8 @@ test "a carrier that's announced as the proposal is enacted never takes it past 
 
 test "a station that signs in during the same save as a proposal is warned once" {
   with_carriers(() => {
-    // The order in which the two connected decides which has the first turn.
     (earlier, later) = each(("station", "engineer"), ("engineer", "station"))
-    for name in [earlier, later] { expect send(name, "") == "" }
+    connect_in_turn_order([earlier, later])
     expect sign_in("engineer", "ann") == ""
     expect send("farm", "DROP a\n") == "OK\n"
     close("hill")

@@ -3,8 +3,8 @@ import tasks
 import server/scenarios { checkpoint, close }
 import ../token_file { hello }
 import ./helpers {
-  load_plan, propose, receive, return_as, send, send_together, sign_in, warnings_held,
-  with_carriers, with_stations, with_withdrawn_hill,
+  connect_in_turn_order, load_plan, propose, receive, return_as, send, send_together, sign_in,
+  warnings_held, with_carriers, with_stations, with_withdrawn_hill,
 }
 import ./samples {
   both_listed, both_restored, both_withdrawn, narrower_plan, notice, warning, withdrawn,
@@ -103,8 +103,7 @@ test "a station that signs in during the same save as a restore hears all of the
     expect propose(narrower_plan) == "OK 0"
     close("hill")
 
-    // The order in which the two connected decides which has the first turn.
-    for name in [earlier, later] { expect send(name, "") == "" }
+    connect_in_turn_order([earlier, later])
     expect sign_in("engineer", "ann") == ""
 
     send_together([("engineer", "RESTORE north/hill\n"), ("station", hello("hill"))])

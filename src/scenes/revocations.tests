@@ -1,9 +1,10 @@
 // What a new plan revokes, and how stations hear of it.
 import tasks
-import server/scenarios { close, power_loss, send_sigterm, set_disk_fault, start, wait }
+import server/scenarios { close, set_disk_fault, wait }
 import ../token_file { hello }
 import ./helpers {
-  announcements, expect_last_reply, load_plan, receive, send, send_together, with_stations,
+  announcements, connect_in_turn_order, expect_last_reply, load_plan, receive, restart_either_way,
+  send, send_together, with_stations,
 }
 import ./samples { narrower_plan, notice }
 
@@ -53,8 +54,7 @@ test "a revocation is sent at each sign-in, even after a restart, until the carr
     expect load_plan(narrower_plan) == "OK 1"
     expect send("second", hello("hill")) == "OK\n" + notice
 
-    if each(true, false) { send_sigterm() } else { power_loss() }
-    start([])
+    restart_either_way()
     expect send("third", hello("hill")) == "OK\n" + notice
     expect send("third", "RETUNE a 115 165 10\nDROP a\n") == "ERR revoked\nOK\n"
     expect send("fourth", hello("hill") + "ANNOUNCE a 115 165 10\n") == "OK\nOK\n"
@@ -72,9 +72,8 @@ test "a station's new session replaces its old one, and gets its revocations" {
 
 test "a replaced session's waiting requests aren't run" {
   with_stations(() => {
-    // The order in which the two connected decides which has the first turn.
     (earlier, later) = each(("old", "new"), ("new", "old"))
-    for name in [earlier, later] { expect send(name, "") == "" }
+    connect_in_turn_order([earlier, later])
     expect send("old", hello("hill")) == "OK\n"
 
     send_together([("old", announcements(40)), ("new", hello("hill") + "LIST\n")])
@@ -133,13 +132,12 @@ test "a station that signs in just before a new plan and again just after hears 
     expect send("hill", "ANNOUNCE a 105 155 10\n") == "OK\n"
 
     // The plan's turn comes between the two sign-ins.
-    texts = [
+    connect_in_turn_order(["second", "third", "fourth"])
+    send_together([
       ("second", hello("hill")),
       ("third", hello("ann") + "{narrower_plan}\nCOMMIT\n"),
       ("fourth", hello("hill")),
-    ]
-    for (connection, _) in texts { expect send(connection, "") == "" }
-    send_together(texts.map(((connection, text)) => (connection, text[..])))
+    ])
     expect receive("second") == "OK\nBYE replaced\n"
     expect receive("fourth") == "OK\n" + notice
   })

@@ -1,9 +1,9 @@
 // What earlier releases saved still opens.
 import codec
-import server/scenarios { power_loss, send_sigterm, start }
+import server/scenarios
 import ../main
 import ../token_file { hello, tokens }
-import ./helpers { expect_lines, receive, send, settings, sign_in }
+import ./helpers { expect_lines, receive, restart_either_way, send, settings, sign_in }
 import ./samples { both_listed, both_restored, carrier_a, carrier_c, north_plan, notice, warning }
 
 with scenarios
@@ -83,8 +83,7 @@ test "what an earlier release saved opens with its plan, carriers and revocation
 test "a carrier that an earlier release saved can be withdrawn, beside its older revocations" {
   with_old_data(old_file_1, () => {
     expect send("ann", hello("ann") + "WITHDRAW north/hill\n") == "OK\nOK 1\n"
-    if each(true, false) { send_sigterm() } else { power_loss() }
-    start([])
+    restart_either_way()
     expect sign_in("hill", "hill") == old_notices + "REVOKED c 115 165 10 withdrawn\n"
   })
 }
@@ -104,8 +103,7 @@ test "what the release before RESTORE revoked can be brought back, under the pro
     expect send("ann", hello("ann") + "RESTORE north/hill\n") == "OK\nOK 2\n"
     expect receive("hill") == both_restored + warning
 
-    if each(true, false) { send_sigterm() } else { power_loss() }
-    start([])
+    restart_either_way()
     expect send("hill again", hello("hill") + "LIST\n") == "OK\n{warning}{both_listed}"
     expect sign_in("quay", "quay") == "REVOKED a 125 175 10 withdrawn\n"
   })
@@ -142,8 +140,7 @@ test "an earlier release's revocations count as made by one request, before any 
       expect send("ann", "WITHDRAW north/hill\n") == "OK 1\n"
     }
 
-    if each(true, false) { send_sigterm() } else { power_loss() }
-    start([])
+    restart_either_way()
     expect send("ann again", hello("ann") + "RESTORE north/hill\n") == "OK\nOK 1\n"
     _ = sign_in("hill again", "hill")
     expect send("hill again", "LIST\n")

@@ -2,8 +2,8 @@
 import server/scenarios { checkpoint, close, send_sigterm, start }
 import ../token_file { hello, tokens }
 import ./helpers {
-  expect_last_reply, expect_lines, expect_sent, load_plan, propose, read_proposal, receive,
-  return_as, send, sign_in, with_server,
+  expect_last_reply, expect_lines, load_plan, propose, read_proposal, receive, return_as, send,
+  sign_in, with_server,
 }
 import ./samples {
   carrier_a, carrier_b, carrier_c, first_plan, high_plan, low_plan, narrow_plan, north_plan,
@@ -11,6 +11,33 @@ import ./samples {
 }
 
 with scenarios
+
+// Expects these lines, and no others, to have been sent to the three stations.
+fn expect_sent(hill: [Str] = [], quay: [Str] = [], south_hill: [Str] = []) {
+  expect_lines(receive("hill"), hill)
+  expect_lines(receive("quay"), quay)
+  expect_lines(receive("south-hill"), south_hill)
+}
+
+fn expect_hill_lists(first: Str, second: Str) {
+  expect send("hill", "LIST\n") == "OK 2\nCARRIER {first}\nCARRIER {second}\n"
+}
+
+// Restores north/hill, and expects this reply. Each of `left` is a logged line, from its carrier
+// on.
+fn expect_restore(reply: Str, left: [Str]) {
+  since = checkpoint()
+  expect send("ann", "RESTORE north/hill\n") == reply
+  prefix = `warn: left revoked station="north/hill" `
+  expect_lines(since.log_lines().filter_map(line => line.strip_prefix(prefix)).join("\n"), left)
+}
+
+// Starts the server again, signs everyone in, and returns the notices that north/hill is sent.
+fn start_again() -> Text {
+  start([])
+  for name in ["ann", "bob", "quay", "south-hill"] { expect return_as(name) == "" }
+  return_as("hill")
+}
 
 test "withdrawals free a station's spectrum, whether it's online, offline or retired" {
   with_server(() => {
@@ -267,36 +294,10 @@ test "restores undo withdrawals and a mistyped plan, one station at a time" {
   })
 }
 
-// Expects these lines to have been sent to north/hill, and none to north/quay.
-fn expect_hill_sent(lines: [Str]) {
-  expect_lines(receive("hill"), lines)
-  expect receive("quay") == ""
-}
-
-fn expect_hill_lists(first: Str, second: Str) {
-  expect send("hill", "LIST\n") == "OK 2\nCARRIER {first}\nCARRIER {second}\n"
-}
-
-// Restores north/hill, and expects this reply. Each of `left` is a logged line, from its carrier
-// on.
-fn expect_restore(reply: Str, left: [Str]) {
-  since = checkpoint()
-  expect send("ann", "RESTORE north/hill\n") == reply
-  prefix = `warn: left revoked station="north/hill" `
-  expect_lines(since.log_lines().filter_map(line => line.strip_prefix(prefix)).join("\n"), left)
-}
-
-// Starts the server again, signs everyone in, and returns the notices that north/hill is sent.
-fn start_again() -> Text {
-  start([])
-  for name in ["ann", "bob", "quay"] { expect return_as(name) == "" }
-  return_as("hill")
-}
-
 test "narrow blocks and stale proposals are refused, and the latest revocation is undone first" {
   with_server(() => {
     expect load_plan(north_plan) == "OK 0"
-    for name in ["hill", "quay"] { expect sign_in(name, name) == "" }
+    for name in ["hill", "quay", "south-hill"] { expect sign_in(name, name) == "" }
     expect send("hill", "ANNOUNCE {carrier_a}\nANNOUNCE {carrier_b}\n") == "OK\nOK\n"
 
     // 1. A block has to be wider than the spacing.
@@ -316,24 +317,24 @@ test "narrow blocks and stale proposals are refused, and the latest revocation i
     b_withdrawn = "REVOKED {carrier_b} withdrawn"
     c_withdrawn = "REVOKED {carrier_c} withdrawn"
     expect load_plan(high_plan) == "OK 1"
-    expect_hill_sent([a_revoked])
+    expect_sent(hill: [a_revoked])
     expect load_plan(north_plan) == "OK 0"
     expect send("hill", "ANNOUNCE {carrier_c}\n") == "OK\n"
     expect send("ann", "WITHDRAW north/hill\n") == "OK 2\n"
-    expect_hill_sent([b_withdrawn, c_withdrawn])
+    expect_sent(hill: [b_withdrawn, c_withdrawn])
     send_sigterm()
     expect_lines(start_again(), [a_revoked, b_withdrawn, c_withdrawn])
     expect_restore("OK 2\n", [
       `carrier="a" uplink=880100 downlink=925100 bandwidth=200 cause="overlap"`
         + ` other_station="north/hill" other_carrier="c"`,
     ])
-    expect_hill_sent(["RESTORED {carrier_b}", "RESTORED {carrier_c}"])
+    expect_sent(hill: ["RESTORED {carrier_b}", "RESTORED {carrier_c}"])
     expect_hill_lists(carrier_b, carrier_c)
 
     // 3. The log says what was left, which keeps its old reason.
     expect send("hill", "DROP a\n") == "OK\n"
     expect send("ann", "WITHDRAW north/hill\n") == "OK 2\n"
-    expect_hill_sent([b_withdrawn, c_withdrawn])
+    expect_sent(hill: [b_withdrawn, c_withdrawn])
     expect send("quay", "ANNOUNCE q 885000 930000 200\n") == "OK\n"
     expect load_plan(high_plan) == "OK 0"
     expect_restore("OK 0\n", [
@@ -341,19 +342,19 @@ test "narrow blocks and stale proposals are refused, and the latest revocation i
         + ` other_station="north/quay" other_carrier="q"`,
       `carrier="c" uplink=880150 downlink=925150 bandwidth=200 cause="outside-blocks"`,
     ])
-    expect_hill_sent([])
+    expect_sent()
     expect_lines(return_as("hill"), [b_withdrawn, c_withdrawn])
     expect send("quay", "DROP q\n") == "OK\n"
     expect load_plan(north_plan) == "OK 0"
     expect_restore("OK 2\n", [])
-    expect_hill_sent(["RESTORED {carrier_b}", "RESTORED {carrier_c}"])
+    expect_sent(hill: ["RESTORED {carrier_b}", "RESTORED {carrier_c}"])
 
     // 4. A session enacts only the proposal that it made or was shown.
     b_warning = "WARNING {carrier_b} outside-blocks"
     expect propose(high_plan) == "OK 1"
-    expect_hill_sent(["WARNING {carrier_c} outside-blocks"])
+    expect_sent(hill: ["WARNING {carrier_c} outside-blocks"])
     expect send("bob", "{low_plan}\nPROPOSE\n") == "OK\nOK\nOK 1\n"
-    expect_hill_sent(["CLEARED c", b_warning])
+    expect_sent(hill: ["CLEARED c", b_warning])
     expect send("ann", "ENACT 1\n") == "ERR not-seen\n"
     expect send("ann", "IMPACT\n") == "OK 1\nAREA north 1 2\n"
     expect send("ann", "ENACT 0\n") == "ERR not-seen\n"
@@ -367,7 +368,7 @@ test "narrow blocks and stale proposals are refused, and the latest revocation i
     // 5. A later COMMIT stands, even after a kill.
     expect send("bob", "{north_plan}{west_block}\nCOMMIT\n") == "OK\nOK\nOK\nOK 0\n"
     expect send("ann", "ENACT 1\n") == "ERR plan-changed\n"
-    expect_hill_sent([])
+    expect_sent()
     scenarios.kill()
     expect start_again() == "{b_warning}\n"
     expect send("ann", "SHOW PROPOSED\n") == "OK 2\n{low_plan}\n"
@@ -377,9 +378,9 @@ test "narrow blocks and stale proposals are refused, and the latest revocation i
     expect send("bob", "{low_plan}{west_block}\nPROPOSE\n") == "OK\nOK\nOK\nOK 1\n"
     expect send("ann", "ENACT 1\nSHOW PROPOSED\nENACT 1\nENACT 1\n")
       == "ERR not-seen\nOK 3\n{low_plan}{west_block}\nOK 1\nERR no-proposal\n"
-    expect_hill_sent(["REVOKED {carrier_b} outside-blocks"])
+    expect_sent(hill: ["REVOKED {carrier_b} outside-blocks"])
     expect send("hill", "LIST\n") == "OK 1\nCARRIER {carrier_c}\n"
     expect send("ann", "{north_plan}\nPROPOSE\nENACT 0\n") == "OK\nOK\nOK 0\nOK 0\n"
-    expect_hill_sent([])
+    expect_sent()
   })
 }

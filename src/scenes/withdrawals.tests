@@ -2,7 +2,9 @@
 import tasks
 import server/scenarios { checkpoint }
 import ../token_file { hello }
-import ./helpers { expect_last_reply, receive, send, send_together, sign_in, with_stations }
+import ./helpers {
+  connect_in_turn_order, expect_last_reply, receive, send, send_together, sign_in, with_stations,
+}
 import ./samples { withdrawn }
 
 with scenarios
@@ -35,9 +37,8 @@ test "a station that signs in during the same save as a withdrawal hears of it o
   with_stations(() => {
     expect send("hill", "ANNOUNCE a 105 155 10\n") == "OK\n"
 
-    // The order in which the two connected decides which has the first turn.
     (earlier, later) = each(("station", "engineer"), ("engineer", "station"))
-    for name in [earlier, later] { expect send(name, "") == "" }
+    connect_in_turn_order([earlier, later])
     expect sign_in("engineer", "ann") == ""
 
     send_together([("engineer", "WITHDRAW north/hill\n"), ("station", hello("hill"))])
