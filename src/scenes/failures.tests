@@ -7,7 +7,7 @@ import ./helpers {
   warnings_held, with_carriers, with_stations, with_withdrawn_hill,
 }
 import ./samples {
-  both_listed, both_restored, both_withdrawn, narrower_plan, notice, warning, withdrawn,
+  both_listed, both_restored, both_withdrawn, plan_from_110, revocation, warning, withdrawn,
 }
 
 with scenarios
@@ -17,15 +17,15 @@ test "a full disk refuses changes, and the sessions carry on" {
     expect send("hill", "ANNOUNCE a 105 155 10\n") == "OK\n"
     since = checkpoint()
     set_disk_fault(:full)
-    _ = write_bytes("ann", "{narrower_plan}\n", 1s)
+    _ = write_bytes("ann", "{plan_from_110}\n", 1s)
     expect write_bytes("ann", "COMMIT\n", 30s).bytes() == "ERR try-later\n"
     expect send("hill", "DROP a\nLIST\n") == "ERR try-later\nOK 1\nCARRIER a 105 155 10\n"
     expect since.was_logged(`error: failed station="north/hill" carrier="a"`)
 
     set_disk_fault(:ok)
     wait(1m)
-    expect load_plan(narrower_plan) == "OK 1"
-    expect receive("hill") == notice
+    expect load_plan(plan_from_110) == "OK 1"
+    expect receive("hill") == revocation
   })
 }
 
@@ -33,17 +33,17 @@ test "a stalled disk delays a plan, and loses none of its revocations" {
   with_stations(() => {
     expect send("hill", "ANNOUNCE a 105 155 10\n") == "OK\n"
     set_disk_fault(:slow(40s))
-    _ = load_plan(narrower_plan)
+    _ = load_plan(plan_from_110)
     wait(30s)
     expect receive("ann") == "OK\nOK\nOK\nOK 1\n"
-    expect receive("hill") == notice
+    expect receive("hill") == revocation
   })
 }
 
 test "if it's unknown whether a plan was saved, every station has to sign in again" {
   with_stations(() => {
     expect send("hill", "ANNOUNCE a 105 155 10\n") == "OK\n"
-    _ = send("ann", "{narrower_plan}\n")
+    _ = send("ann", "{plan_from_110}\n")
     set_disk_fault(:error)
     expect write_bytes("ann", "COMMIT\n", 2m).bytes() == "BYE unavailable\n"
     expect_last_reply("hill", "", "BYE unavailable\n")
@@ -54,7 +54,7 @@ test "a station whose revocations can't be looked up isn't signed in, and is tol
   with_stations(() => {
     expect send("hill", "ANNOUNCE a 105 155 10\n") == "OK\n"
     close("hill")
-    expect load_plan(narrower_plan) == "OK 1"
+    expect load_plan(plan_from_110) == "OK 1"
 
     // After a save has failed, so do look-ups.
     set_disk_fault(:error)
@@ -64,7 +64,7 @@ test "a station whose revocations can't be looked up isn't signed in, and is tol
 
     set_disk_fault(:ok)
     wait(1m)
-    expect send("third", hello("hill")) == "OK\n" + notice
+    expect send("third", hello("hill")) == "OK\n" + revocation
   })
 }
 
@@ -72,9 +72,9 @@ test "a shutdown waits for a plan that's being saved, and sends its revocations"
   with_stations(() => {
     expect send("hill", "ANNOUNCE a 105 155 10\n") == "OK\n"
     set_disk_fault(:slow(2s))
-    _ = load_plan(narrower_plan)
+    _ = load_plan(plan_from_110)
     send_sigterm()
-    expect receive("hill") == notice + "BYE shutdown\n"
+    expect receive("hill") == revocation + "BYE shutdown\n"
   })
 }
 
@@ -82,15 +82,15 @@ test "a shutdown waits for a plan that's being saved, and sends its revocations"
 test "whatever fails, a plan and its revocations are kept together, and the station hears the truth" {
   with_stations(() => {
     expect send("hill", "ANNOUNCE a 105 155 10\nANNOUNCE b 115 165 10\n") == "OK\nOK\n"
-    reply = simulate(() => load_plan(narrower_plan))
+    reply = simulate(() => load_plan(plan_from_110))
     wait(1m)
     heard = write_bytes("hill", "", 1s)
-    was_told = heard.bytes().starts_with(notice)
+    was_told = heard.bytes().starts_with(revocation)
 
     is_in_force = send("ann again", hello("ann") + "SHOW\n").contains("BLOCK north 110 200")
     standing = send("hill again", hello("hill") + "LIST\n")
     if is_in_force {
-      expect standing == "OK\n{notice}OK 1\nCARRIER b 115 165 10\n"
+      expect standing == "OK\n{revocation}OK 1\nCARRIER b 115 165 10\n"
       expect was_told or heard.is_closed()
       expect reply != "ERR try-later"
     } else {
@@ -182,7 +182,7 @@ test "if it's unknown whether a restore was saved, just that station has to sign
 
 test "whatever fails, a restore happens whole or not at all, and the station hears the truth" {
   with_withdrawn_hill(() => {
-    expect propose(narrower_plan) == "OK 0"
+    expect propose(plan_from_110) == "OK 0"
     reply = simulate(() => send("ann", "RESTORE north/hill\n"))
     wait(1m)
     heard = write_bytes("hill", "", 1s)
@@ -198,19 +198,19 @@ test "whatever fails, a restore happens whole or not at all, and the station hea
   })
 }
 
-// Each of these changes the proposal, if that's `narrower_plan`.
+// Each of these changes the proposal, if that's `plan_from_110`.
 const proposal_changes: List<Str> = ["PROPOSE", "CANCEL", "ENACT 1"]
 
 test "a change to the proposal that a full disk refuses changes nothing, and disconnects nobody" {
   request = each(proposal_changes)
   with_carriers(() => {
-    expect propose(narrower_plan) == "OK 1"
+    expect propose(plan_from_110) == "OK 1"
     read_proposal("bob")
     expect send("bob", "PLAN 50\n") == "OK\n"
     since = checkpoint()
     set_disk_fault(:full)
     expect write_bytes("bob", "{request}\n", 30s).bytes() == "ERR try-later\n"
-    expect send("ann", "SHOW PROPOSED\nIMPACT\n") == "OK 3\n{narrower_plan}\nOK 1\nAREA north 1 2\n"
+    expect send("ann", "SHOW PROPOSED\nIMPACT\n") == "OK 3\n{plan_from_110}\nOK 1\nAREA north 1 2\n"
     expect send("hill", "DROP b\n") == warning + "ERR try-later\n"
     expect since.was_logged(`error: failed engineer="bob"`)
   })
@@ -218,7 +218,7 @@ test "a change to the proposal that a full disk refuses changes nothing, and dis
 
 test "a PROPOSE that a full disk refuses shows its engineer nothing, and hides nothing from another" {
   with_carriers(() => {
-    expect propose(narrower_plan) == "OK 1"
+    expect propose(plan_from_110) == "OK 1"
     expect send("bob", "PLAN 50\n") == "OK\n"
     set_disk_fault(:full)
     expect write_bytes("bob", "PROPOSE\n", 30s).bytes() == "ERR try-later\n"
@@ -233,7 +233,7 @@ test "a PROPOSE that a full disk refuses shows its engineer nothing, and hides n
 test "if it's unknown whether a change to the proposal was saved, every station has to sign in again" {
   request = each(proposal_changes)
   with_carriers(() => {
-    expect propose(narrower_plan) == "OK 1"
+    expect propose(plan_from_110) == "OK 1"
     read_proposal("bob")
     expect send("bob", "PLAN 50\n") == "OK\n"
     set_disk_fault(:error)
@@ -255,10 +255,10 @@ test "whatever fails, a change to the proposal happens whole or not at all, and 
       "OK\n",
       "OK\nERR no-proposal\nOK 3\nPLAN 50\nBLOCK north 100 200\nBLOCK south 100 200\n",
     ),
-    ("ENACT 1", "OK 1\n", "OK\nERR no-proposal\nOK 3\n{narrower_plan}\n"),
+    ("ENACT 1", "OK 1\n", "OK\nERR no-proposal\nOK 3\n{plan_from_110}\n"),
   )
   with_carriers(() => {
-    expect propose(narrower_plan) == "OK 1"
+    expect propose(plan_from_110) == "OK 1"
     plans = hello("ann") + "SHOW PROPOSED\nSHOW\n"
     if_not_done = send("before", plans)
     read_proposal("bob")
@@ -279,14 +279,14 @@ test "whatever fails, a change to the proposal happens whole or not at all, and 
 
     notices = sign_in("hill again", "hill")
     expect warnings_held(notices) == risks_of_hill()
-    expect notices.contains(notice) == (was_done and request == "ENACT 1")
+    expect notices.contains(revocation) == (was_done and request == "ENACT 1")
   })
 }
 
 test "whatever fails, a COMMIT outdates the proposal just if its plan is in force" {
   with_carriers(() => {
     expect propose("PLAN 50") == "OK 3"
-    _ = simulate(() => load_plan(narrower_plan))
+    _ = simulate(() => load_plan(plan_from_110))
     wait(1m)
     is_in_force = send("after", hello("bob") + "SHOW\n").contains("BLOCK north 110 200")
     read_proposal("after")
@@ -296,7 +296,7 @@ test "whatever fails, a COMMIT outdates the proposal just if its plan is in forc
 
 test "whatever fails, a station that retunes into or out of risk holds the true warnings" {
   with_carriers(() => {
-    expect propose(narrower_plan) == "OK 1"
+    expect propose(plan_from_110) == "OK 1"
     first = receive("hill")
     replies = simulate(() => write_bytes("hill", "RETUNE a 125 175 10\nRETUNE b 105 155 10\n", 1s))
     wait(1m)

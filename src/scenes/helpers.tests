@@ -28,7 +28,7 @@ pub fn with_stations(scenario: fn()) {
   })
 }
 
-// The same as `with_stations`, with carriers of which `narrower_plan` would revoke just hill's a.
+// The same as `with_stations`, with carriers of which `plan_from_110` would revoke just hill's a.
 pub fn with_carriers(scenario: fn()) {
   with_stations(() => {
     expect send("hill", "ANNOUNCE a 105 155 10\nANNOUNCE b 115 165 10\n") == "OK\nOK\n"

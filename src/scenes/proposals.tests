@@ -7,7 +7,7 @@ import ./helpers {
   restart_either_way, risks_of_hill, send, send_together, sign_in, warnings_held, with_carriers,
   with_stations,
 }
-import ./samples { narrower_plan, notice, warning, withdrawn }
+import ./samples { plan_from_110, revocation, warning, withdrawn }
 
 with scenarios
 
@@ -31,13 +31,13 @@ test "an engineer tries a draft as it grows, and nobody else hears of it" {
 test "engineers share one proposal, which outlasts a restart and stands until it's canceled" {
   with_carriers(() => {
     expect send("bob", "PLAN 40\nPROPOSE\n") == "OK\nOK 3\n"
-    expect propose(narrower_plan) == "OK 1"
+    expect propose(plan_from_110) == "OK 1"
     expect send("bob", "PLAN 50\nBLOCK north 0 200\nCOMMIT\nWITHDRAW north/quay\n")
       == "OK\nOK\nOK 1\nOK 0\n"
 
     restart_either_way()
     expect send("bob again", hello("bob") + "SHOW PROPOSED\nIMPACT\nIMPACT north\n")
-      == "OK\nOK 3\n{narrower_plan}\nOK 1\nAREA north 1 2\n"
+      == "OK\nOK 3\n{plan_from_110}\nOK 1\nAREA north 1 2\n"
         + "OK 1\nRISK north/hill a 105 155 10 outside-blocks\n"
     expect send("bob again", "CANCEL\n") == "OK\n"
 
@@ -51,7 +51,7 @@ test "engineers share one proposal, which outlasts a restart and stands until it
 test "a station is warned or cleared just when a proposal changes a carrier's risk" {
   with_carriers(() => {
     expect sign_in("south", "south-hill") == ""
-    expect propose(narrower_plan) == "OK 1"
+    expect propose(plan_from_110) == "OK 1"
     expect ["hill", "quay", "farm", "south"].map(name => receive(name)) == [warning, "", "", ""]
 
     // Another plan with the same reason is no news, but another reason is.
@@ -62,7 +62,7 @@ test "a station is warned or cleared just when a proposal changes a carrier's ri
       "WARNING a 105 155 10 unlicensed-area",
       "WARNING b 115 165 10 unlicensed-area",
     ])
-    expect propose(narrower_plan) == "OK 1"
+    expect propose(plan_from_110) == "OK 1"
     expect_lines(receive("hill"), [warning.trim(), "CLEARED b"])
     expect send("bob", "CANCEL\n") == "OK\n"
     expect ["hill", "quay", "farm", "south"].map(name => receive(name))
@@ -72,7 +72,7 @@ test "a station is warned or cleared just when a proposal changes a carrier's ri
 
 test "a warning that a station's own request causes follows that request's reply" {
   with_carriers(() => {
-    expect propose(narrower_plan) == "OK 1"
+    expect propose(plan_from_110) == "OK 1"
     expect receive("hill") == warning
     turns: List<(Str, Str)> = [
       ("RETUNE a 105 155 10", "OK"),
@@ -97,7 +97,7 @@ test "a station is told of what's then at risk at each sign-in, after its revoca
     close("hill")
     expect propose("PLAN 50") == "OK 3"
     expect load_plan("PLAN 50\nBLOCK north 100 160\nBLOCK south 100 200") == "OK 1"
-    expect propose(narrower_plan) == "OK 1"
+    expect propose(plan_from_110) == "OK 1"
     revoked = "REVOKED b 115 165 10 outside-blocks\n"
     expect sign_in("second", "hill") == revoked + warning
 
@@ -109,12 +109,12 @@ test "a station is told of what's then at risk at each sign-in, after its revoca
 
 test "a carrier at risk that's revoked isn't cleared, then or later" {
   (request, expected) = each(
-    ("ENACT 1\n", notice),
-    ("{narrower_plan}\nCOMMIT\n", notice),
+    ("ENACT 1\n", revocation),
+    ("{plan_from_110}\nCOMMIT\n", revocation),
     ("WITHDRAW north/hill\n", withdrawn + "REVOKED b 115 165 10 withdrawn\n"),
   )
   with_carriers(() => {
-    expect propose(narrower_plan) == "OK 1"
+    expect propose(plan_from_110) == "OK 1"
     read_proposal("bob")
     _ = send("bob", request + "CANCEL\n")
     expect receive("hill") == warning + expected
@@ -134,14 +134,14 @@ test "the proposal is enacted only within the limit, which counts every area" {
     expect send("bob again", hello("bob") + "SHOW\nENACT 2\n")
       == "OK\nOK 2\n{plan}\nERR no-proposal\n"
     expect send("hill again", hello("hill") + "LIST\n")
-      == "OK\n{notice}OK 1\nCARRIER b 115 165 10\n"
+      == "OK\n{revocation}OK 1\nCARRIER b 115 165 10\n"
     expect sign_in("farm again", "farm") == "REVOKED a 105 155 10 unlicensed-area\n"
   })
 }
 
 test "an engineer can't enact a colleague's proposal unseen, though its count is the same" {
   with_carriers(() => {
-    expect propose(narrower_plan) == "OK 1"
+    expect propose(plan_from_110) == "OK 1"
     expect send("bob", "PLAN 50\nBLOCK north 100 160\nBLOCK south 100 200\nPROPOSE\n")
       == "OK\nOK\nOK\nOK 1\n"
     expect send("ann", "ENACT 1\n") == "ERR not-seen\n"
@@ -151,11 +151,11 @@ test "an engineer can't enact a colleague's proposal unseen, though its count is
 
 test "a proposal that's replaced as an engineer reads and enacts it is only loaded if it was shown" {
   (earlier, later, expected, in_force) = each(
-    ("reader", "proposer", "OK 3\n{narrower_plan}\nERR not-seen\n", "BLOCK north 100 200"),
+    ("reader", "proposer", "OK 3\n{plan_from_110}\nERR not-seen\n", "BLOCK north 100 200"),
     ("proposer", "reader", Text("OK 1\nPLAN 40\nOK 3\n"), "PLAN 40"),
   )
   with_carriers(() => {
-    expect propose(narrower_plan) == "OK 1"
+    expect propose(plan_from_110) == "OK 1"
     expect send("farm", "DROP a\n") == "OK\n"
 
     connect_in_turn_order([earlier, later])
@@ -177,14 +177,14 @@ test "a proposal can't be enacted over a plan that was committed after it" {
 
 test "a plan that's committed as the proposal is enacted is in force, whichever came first" {
   with_carriers(() => {
-    expect propose(narrower_plan) == "OK 1"
+    expect propose(plan_from_110) == "OK 1"
     wider = "PLAN 50\nBLOCK north 0 300\nBLOCK south 0 300"
     (reply, _) = simulate(
       only: [],
       () => tasks.all(() => send("ann", "ENACT 1\n"), () => send("bob", "{wider}\nCOMMIT\n")),
     )
     expect reply is "OK 1\n" | "ERR plan-changed\n"
-    expect receive("hill") == warning + if reply == "OK 1\n" { notice } else { "" }
+    expect receive("hill") == warning + if reply == "OK 1\n" { revocation } else { "" }
     expect send("ann", "SHOW\n") == "OK 3\n{wider}\n"
   })
 }
@@ -192,7 +192,7 @@ test "a plan that's committed as the proposal is enacted is in force, whichever 
 test "what's done to the proposal is logged with its engineer and any refusal" {
   with_carriers(() => {
     since = checkpoint()
-    _ = propose(narrower_plan)
+    _ = propose(plan_from_110)
     _ = send("bob", "IMPACT\nCANCEL\nCANCEL\nENACT 1\nPLAN 50\nBLOCK north 100 200\nPROPOSE\n")
     _ = send("ann", "ENACT 1\nSHOW PROPOSED\nENACT 0\nENACT 1\n")
     _ = send("ann", "PLAN 1\nPROPOSE\nPLAN 50\nBLOCK north 100 200\nCOMMIT\nENACT 2\n")
@@ -221,7 +221,7 @@ test "when two engineers change the proposal as a station retunes, it ends up wi
       only: [],
       () => tasks.all(
         () => send("hill", "RETUNE a 125 175 10\nRETUNE b 104 154 8\n"),
-        () => propose(narrower_plan),
+        () => propose(plan_from_110),
         () => send("bob", request),
       ),
     )
@@ -231,7 +231,7 @@ test "when two engineers change the proposal as a station retunes, it ends up wi
 
 test "a carrier that's announced as the proposal is enacted never takes it past the limit" {
   with_stations(() => {
-    expect propose(narrower_plan) == "OK 0"
+    expect propose(plan_from_110) == "OK 0"
     read_proposal("bob")
     (heard, reply) = simulate(
       only: [],
@@ -253,7 +253,7 @@ test "a station that signs in during the same save as a proposal is warned once"
     expect send("farm", "DROP a\n") == "OK\n"
     close("hill")
 
-    send_together([("engineer", "{narrower_plan}\nPROPOSE\n"), ("station", hello("hill"))])
+    send_together([("engineer", "{plan_from_110}\nPROPOSE\n"), ("station", hello("hill"))])
     expect receive("engineer") == "OK\nOK\nOK\nOK 1\n"
     expect receive("station") == "OK\n" + warning
   })

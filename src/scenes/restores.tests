@@ -7,7 +7,7 @@ import ./helpers {
   warnings_held, with_carriers, with_stations, with_withdrawn_hill,
 }
 import ./samples {
-  both_listed, both_restored, both_withdrawn, narrower_plan, notice, warning, withdrawn,
+  both_listed, both_restored, both_withdrawn, plan_from_110, revocation, warning, withdrawn,
 }
 
 with scenarios
@@ -15,7 +15,7 @@ with scenarios
 test "a carrier that no longer fits stays revoked, and its station hears of it as before" {
   with_withdrawn_hill(() => {
     if each(true, false) {
-      expect load_plan(narrower_plan) == "OK 0"
+      expect load_plan(plan_from_110) == "OK 0"
     } else {
       expect send("quay", "ANNOUNCE a 105 155 2\n") == "OK\n"
     }
@@ -30,19 +30,19 @@ test "a carrier that no longer fits stays revoked, and its station hears of it a
 test "undoing a withdrawal brings back what was on the air, and not what a plan revoked before it" {
   with_stations(() => {
     expect send("hill", "ANNOUNCE a 105 155 10\n") == "OK\n"
-    expect load_plan(narrower_plan) == "OK 1"
+    expect load_plan(plan_from_110) == "OK 1"
     expect load_plan("PLAN 50\nBLOCK north 100 200") == "OK 0"
-    expect send("hill", "ANNOUNCE b 106 156 10\n") == notice + "OK\n"
+    expect send("hill", "ANNOUNCE b 106 156 10\n") == revocation + "OK\n"
     close("hill")
     expect send("ann", "WITHDRAW north/hill\nRESTORE north/hill\n") == "OK 1\nOK 1\n"
-    expect send("hill", hello("hill") + "LIST\n") == "OK\n{notice}OK 1\nCARRIER b 106 156 10\n"
+    expect send("hill", hello("hill") + "LIST\n") == "OK\n{revocation}OK 1\nCARRIER b 106 156 10\n"
   })
 }
 
 test "a restored carrier that breaks the proposal is warned of, and counts toward ENACT's limit" {
   with_carriers(() => {
     withdrawal = "WITHDRAW north/hill\n"
-    proposal = "{narrower_plan}\nPROPOSE\n"
+    proposal = "{plan_from_110}\nPROPOSE\n"
     _ = send("ann", each(withdrawal + proposal, proposal + withdrawal))
     expect warnings_held(receive("hill")).is_empty()
 
@@ -54,7 +54,7 @@ test "a restored carrier that breaks the proposal is warned of, and counts towar
 
 test "a restore repeats no warning for a carrier that it didn't bring back" {
   with_withdrawn_hill(() => {
-    expect propose(narrower_plan) == "OK 0"
+    expect propose(plan_from_110) == "OK 0"
     expect send("hill", "DROP a\nANNOUNCE a 105 155 10\n") == "OK\nOK\n" + warning
     expect send("ann", "RESTORE north/hill\n") == "OK 1\n"
     expect receive("hill") == "RESTORED b 115 165 10\n"
@@ -100,7 +100,7 @@ test "a station that signs in during the same save as a restore hears all of the
     ("engineer", "station", Text(warning)),
   )
   with_withdrawn_hill(() => {
-    expect propose(narrower_plan) == "OK 0"
+    expect propose(plan_from_110) == "OK 0"
     close("hill")
 
     connect_in_turn_order([earlier, later])

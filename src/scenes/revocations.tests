@@ -6,7 +6,7 @@ import ./helpers {
   announcements, connect_in_turn_order, expect_last_reply, load_plan, receive, restart_either_way,
   send, send_together, with_stations,
 }
-import ./samples { narrower_plan, notice }
+import ./samples { plan_from_110, revocation }
 
 with scenarios
 
@@ -16,12 +16,12 @@ test "a new plan revokes just the carriers that break it, and tells just their s
     expect send("quay", "ANNOUNCE a 125 175 10\n") == "OK\n"
     expect send("farm", "ANNOUNCE a 105 155 10\n") == "OK\n"
 
-    expect load_plan(narrower_plan) == "OK 1"
-    expect ["hill", "quay", "farm"].map(name => receive(name)) == [notice, "", ""]
+    expect load_plan(plan_from_110) == "OK 1"
+    expect ["hill", "quay", "farm"].map(name => receive(name)) == [revocation, "", ""]
     expect send("hill", "LIST\n") == "OK 1\nCARRIER b 115 165 10\n"
 
     // The same plan again has nothing more to revoke.
-    expect load_plan(narrower_plan) == "OK 0"
+    expect load_plan(plan_from_110) == "OK 0"
     expect load_plan("PLAN 40\nBLOCK north 100 200") == "OK 3"
     expect receive("hill") == "REVOKED b 115 165 10 wrong-spacing\n"
     expect receive("quay") == "REVOKED a 125 175 10 wrong-spacing\n"
@@ -35,15 +35,15 @@ test "stations of the same name in different areas share no session, carrier or 
     expect send("south", hello("south-hill") + "LIST\nDROP a\nANNOUNCE a 104 154 8\n")
       == "OK\nOK 0\nERR unknown-carrier\nOK\n"
 
-    expect load_plan(narrower_plan) == "OK 1"
-    expect [receive("hill"), receive("south")] == [notice, ""]
+    expect load_plan(plan_from_110) == "OK 1"
+    expect [receive("hill"), receive("south")] == [revocation, ""]
     expect send("south again", hello("south-hill") + "LIST\n") == "OK\nOK 1\nCARRIER a 104 154 8\n"
 
     // One's leaving doesn't cut the other off.
     close("hill")
     expect load_plan("PLAN 50") == "OK 1"
     expect send("south again", "DROP a\n") == "REVOKED a 104 154 8 unlicensed-area\nOK\n"
-    expect send("hill again", hello("hill")) == "OK\n" + notice
+    expect send("hill again", hello("hill")) == "OK\n" + revocation
   })
 }
 
@@ -51,11 +51,11 @@ test "a revocation is sent at each sign-in, even after a restart, until the carr
   with_stations(() => {
     expect send("hill", "ANNOUNCE a 105 155 10\n") == "OK\n"
     close("hill")
-    expect load_plan(narrower_plan) == "OK 1"
-    expect send("second", hello("hill")) == "OK\n" + notice
+    expect load_plan(plan_from_110) == "OK 1"
+    expect send("second", hello("hill")) == "OK\n" + revocation
 
     restart_either_way()
-    expect send("third", hello("hill")) == "OK\n" + notice
+    expect send("third", hello("hill")) == "OK\n" + revocation
     expect send("third", "RETUNE a 115 165 10\nDROP a\n") == "ERR revoked\nOK\n"
     expect send("fourth", hello("hill") + "ANNOUNCE a 115 165 10\n") == "OK\nOK\n"
   })
@@ -65,8 +65,8 @@ test "a station's new session replaces its old one, and gets its revocations" {
   with_stations(() => {
     expect send("second", hello("hill") + "ANNOUNCE a 105 155 10\n") == "OK\nOK\n"
     expect_last_reply("hill", "", "BYE replaced\n")
-    expect load_plan(narrower_plan) == "OK 1"
-    expect receive("second") == notice
+    expect load_plan(plan_from_110) == "OK 1"
+    expect receive("second") == revocation
   })
 }
 
@@ -94,7 +94,7 @@ test "a carrier that's announced as the plan changes is refused, or accepted and
       only: [],
       () => tasks.all(
         () => send("hill", "ANNOUNCE a 105 155 10\n"),
-        () => load_plan(narrower_plan),
+        () => load_plan(plan_from_110),
       ),
     )
     expect (reply + receive("hill"), count) is ("ERR outside-blocks\n", "OK 0")
@@ -119,11 +119,11 @@ test "a station that signs in during the same save as a new plan hears of a revo
       },
       () => {
         wait(plan_delay)
-        load_plan(narrower_plan)
+        load_plan(plan_from_110)
       },
     )
     wait(5s)
-    expect first + receive("second") == "OK\n" + notice
+    expect first + receive("second") == "OK\n" + revocation
   })
 }
 
@@ -135,10 +135,10 @@ test "a station that signs in just before a new plan and again just after hears 
     connect_in_turn_order(["second", "third", "fourth"])
     send_together([
       ("second", hello("hill")),
-      ("third", hello("ann") + "{narrower_plan}\nCOMMIT\n"),
+      ("third", hello("ann") + "{plan_from_110}\nCOMMIT\n"),
       ("fourth", hello("hill")),
     ])
     expect receive("second") == "OK\nBYE replaced\n"
-    expect receive("fourth") == "OK\n" + notice
+    expect receive("fourth") == "OK\n" + revocation
   })
 }

@@ -4,16 +4,19 @@ import server/scenarios
 import ../main
 import ../token_file { hello, tokens }
 import ./helpers { expect_lines, receive, restart_either_way, send, settings, sign_in }
-import ./samples { both_listed, both_restored, carrier_a, carrier_c, north_plan, notice, warning }
+import ./samples {
+  both_listed, both_restored, carrier_a, carrier_c, north_plan, revocation, warning,
+}
 
 with scenarios
 
-// The two files that the last release without WITHDRAW left at a clean stop, in hex.
-const old_file_0 =
+// A clean stop leaves two files, which are here in hex. The first is the same for every release.
+const first_file =
   "0a2d2d2d2d2d2d2d2d2d2d2d2d2d2d2d2d2d2d2d2d2d2d2d2d2d2d2d2d2d2d2d2d2d2d2d2d2d2d2d2d2d2d2d"
     + "2d2d2d2d2d2d2d2d2d2d2d2d2d2d2d2d2d2d2d0a"
 
-const old_file_1 =
+// The second, from the last release without WITHDRAW.
+const saved_before_withdraw =
   "0a0a0a0a0a0a0a0a0a0a0a0a0a0a0a0a0a0a0a0a0a0a0a0a0a0a0a0a0a0a0a0a0a0a0a0a0a0a0a0a0a0a0a0a"
     + "0a0a33373333363237373333202332203330300a0a3330313736393137373820302053824406d97064456e6f"
     + "72746882802a12b26482df30c48241634468696c6c830106a53842eefb4a18a5187382df30c4824161447175"
@@ -22,16 +25,16 @@ const old_file_1 =
     + "82802a12b2606282df30c48241614468696c6c823b8bd3cbc0f2ae830106a53842eefb4a189b1869822d61ce"
     + "b7183262456e6f727468a102d0252084186e18c80a0a323138343231333439362031200a"
 
-// The second of those files from the last release without PROPOSE, whose first is the same.
-const file_1_with_withdrawal =
+// From the last release without PROPOSE.
+const saved_before_propose =
   "0a0a0a0a0a0a0a0a0a0a0a0a0a0a0a0a0a0a0a0a0a0a0a0a0a0a0a0a0a0a0a0a0a0a0a0a0a0a0a0a0a0a0a0a"
     + "0a0a33363337303637313434202332203139340a0a393535333436353220302053824406d97062456e6f7274"
     + "6882802a12b26282df30c48241614468696c6c830106a53842eefb4a189b18696282df30c482416144717561"
     + "79823b8bd3cbc09661830106a53842eefb4a18af187d822d61ceb7183262456e6f727468a102d02520841864"
     + "18c80a0a323138343231333439362031200a"
 
-// And the second from the last release without RESTORE.
-const file_1_with_proposal =
+// From the last release without RESTORE.
+const saved_before_restore =
   "0a0a0a0a0a0a0a0a0a0a0a0a0a0a0a0a0a0a0a0a0a0a0a0a0a0a0a0a0a0a0a0a0a0a0a0a0a0a0a0a0a0a0a0a"
     + "0a0a34303830393936353930202332203236320a0a333339343631363130203020538344069436d97062456e"
     + "6f72746882802a12b2606682df30c48241614468696c6c823b8bd3cbc0b556830106a53842eefb4a189b1869"
@@ -39,9 +42,9 @@ const file_1_with_proposal =
     + "79823b8bd3cbc09661830106a53842eefb4a18af187d822d61ceb7183262456e6f727468a102d0252084186e"
     + "18c8822d61ceb7183262456e6f727468a102d0252084186418c80a0a323138343231333439362031200a"
 
-// And from the last release that didn't record the order of revocations. north/hill's a was
-// withdrawn, and then its c, which overlaps a.
-const file_1_without_order =
+// From the last release without block-too-narrow, which didn't record the order of revocations
+// either. north/hill's a was withdrawn, and then its c, which overlaps a.
+const saved_before_too_narrow =
   "0a0a0a0a0a0a0a0a0a0a0a0a0a0a0a0a0a0a0a0a0a0a0a0a0a0a0a0a0a0a0a0a0a0a0a0a0a0a0a0a0a0a0a0a"
     + "0a0a0a363730333937343435202332203236350a0a393732373131313032203020538344069436d97062456e"
     + "6f72746882802a12b2606482df30c48241614468696c6c823b8bd3cbc09661830106a53842ee18c81aac1d0e"
@@ -51,15 +54,15 @@ const file_1_without_order =
     + "0a"
 
 // That release again, after a proposal with a narrow block, and then a COMMIT.
-const file_1_with_later_plan =
+const saved_before_too_narrow_after_commit =
   "0a0a0a0a0a0a0a0a0a0a0a0a0a0a0a0a0a0a0a0a0a0a0a0a0a0a0a0a0a0a0a0a0a0a0a0a0a0a0a0a0a0a0a0a"
     + "0a0a33373333363639373632202332203136360a0a32333134333630373433203020538344069436d9706082"
     + "2d61ceb7183264456e6f727468a102d0252084186418c845736f757468a102d02520840102822d61ceb71832"
     + "62456e6f727468a102d02520841864192c010a0a323138343231333439362031200a"
 
-fn with_old_data(file_1_hex: Str, scenario: fn()) {
-  file_0 = codec.from_hex(old_file_0) else panic("it's hex")
-  file_1 = codec.from_hex(file_1_hex) else panic("it's hex")
+fn with_old_data(second_file: Str, scenario: fn()) {
+  file_0 = codec.from_hex(first_file) else panic("it's hex")
+  file_1 = codec.from_hex(second_file) else panic("it's hex")
   scenarios.run(
     main.main,
     settings: settings,
@@ -71,7 +74,7 @@ fn with_old_data(file_1_hex: Str, scenario: fn()) {
 const old_notices = "REVOKED a 105 145 10 wrong-spacing\nREVOKED b 105 155 10 outside-blocks\n"
 
 test "what an earlier release saved opens with its plan, carriers and revocations" {
-  with_old_data(old_file_1, () => {
+  with_old_data(saved_before_withdraw, () => {
     expect send("ann", hello("ann") + "SHOW\n") == "OK\nOK 2\nPLAN 50\nBLOCK north 110 200\n"
     expect send("hill", hello("hill") + "LIST\n") == "OK\n{old_notices}OK 1\nCARRIER c 115 165 10\n"
     expect send("quay", hello("quay") + "LIST\n") == "OK\nOK 1\nCARRIER a 125 175 10\n"
@@ -81,7 +84,7 @@ test "what an earlier release saved opens with its plan, carriers and revocation
 }
 
 test "a carrier that an earlier release saved can be withdrawn, beside its older revocations" {
-  with_old_data(old_file_1, () => {
+  with_old_data(saved_before_withdraw, () => {
     expect send("ann", hello("ann") + "WITHDRAW north/hill\n") == "OK\nOK 1\n"
     restart_either_way()
     expect sign_in("hill", "hill") == old_notices + "REVOKED c 115 165 10 withdrawn\n"
@@ -89,7 +92,7 @@ test "a carrier that an earlier release saved can be withdrawn, beside its older
 }
 
 test "what the release before PROPOSE saved opens with its plan, carriers and withdrawals" {
-  with_old_data(file_1_with_withdrawal, () => {
+  with_old_data(saved_before_propose, () => {
     expect send("ann", hello("ann") + "SHOW\n") == "OK\nOK 2\nPLAN 50\nBLOCK north 100 200\n"
     expect send("ann", "SHOW PROPOSED\n") == "ERR no-proposal\n"
     expect send("hill", hello("hill") + "LIST\n") == "OK\nOK 1\nCARRIER a 105 155 10\n"
@@ -98,8 +101,8 @@ test "what the release before PROPOSE saved opens with its plan, carriers and wi
 }
 
 test "what the release before RESTORE revoked can be brought back, under the proposal that it saved" {
-  with_old_data(file_1_with_proposal, () => {
-    expect sign_in("hill", "hill") == notice + "REVOKED b 115 165 10 withdrawn\n"
+  with_old_data(saved_before_restore, () => {
+    expect sign_in("hill", "hill") == revocation + "REVOKED b 115 165 10 withdrawn\n"
     expect send("ann", hello("ann") + "RESTORE north/hill\n") == "OK\nOK 2\n"
     expect receive("hill") == both_restored + warning
 
@@ -110,7 +113,7 @@ test "what the release before RESTORE revoked can be brought back, under the pro
 }
 
 test "what the release before block-too-narrow saved opens whole, narrow blocks included" {
-  with_old_data(file_1_without_order, () => {
+  with_old_data(saved_before_too_narrow, () => {
     expect send("ann", hello("ann") + "SHOW\n") == "OK\nOK 3\n{north_plan}\nBLOCK south 1000 2000\n"
     expect_lines(sign_in("hill", "hill"), [
       "REVOKED {carrier_a} withdrawn",
@@ -125,7 +128,7 @@ test "what the release before block-too-narrow saved opens whole, narrow blocks 
 
 test "an earlier release's proposal counts as newer than its plan, and keeps its narrow blocks" {
   proposal = "OK 3\nPLAN 50\nBLOCK north 100 200\nBLOCK south 1 2\n"
-  with_old_data(file_1_with_later_plan, () => {
+  with_old_data(saved_before_too_narrow_after_commit, () => {
     expect send("ann", hello("ann") + "SHOW\nENACT 0\nSHOW PROPOSED\nENACT 0\nSHOW\n")
       == "OK\nOK 2\nPLAN 50\nBLOCK north 100 300\nERR not-seen\n{proposal}OK 0\n{proposal}"
   })
@@ -133,7 +136,7 @@ test "an earlier release's proposal counts as newer than its plan, and keeps its
 
 test "an earlier release's revocations count as made by one request, before any new one" {
   has_new_one = each(false, true)
-  with_old_data(file_1_without_order, () => {
+  with_old_data(saved_before_too_narrow, () => {
     expect sign_in("ann", "ann") == ""
     if has_new_one {
       _ = send("hill", hello("hill") + "ANNOUNCE d 880120 925120 200\n")

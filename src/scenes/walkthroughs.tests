@@ -6,11 +6,13 @@ import ./helpers {
   sign_in, with_server,
 }
 import ./samples {
-  carrier_a, carrier_b, carrier_c, first_plan, high_plan, low_plan, narrow_plan, north_plan,
-  west_block,
+  carrier_a, carrier_b, carrier_c, high_plan, low_plan, north_plan, south_block, west_block,
 }
 
 with scenarios
+
+const two_areas = north_plan + south_block
+const high_two_areas = high_plan + south_block
 
 // Expects these lines, and no others, to have been sent to the three stations.
 fn expect_sent(hill: [Str] = [], quay: [Str] = [], south_hill: [Str] = []) {
@@ -109,7 +111,7 @@ test "withdrawals free a station's spectrum, whether it's online, offline or ret
 
 test "a plan is tried, proposed, canceled, replaced and enacted, as stations move" {
   with_server(() => {
-    expect load_plan(first_plan) == "OK 0"
+    expect load_plan(two_areas) == "OK 0"
     for name in ["hill", "quay", "south-hill"] { expect sign_in(name, name) == "" }
     expect send("hill", "ANNOUNCE b 885000 930000 200\nANNOUNCE a 880100 925100 200\n")
       == "OK\nOK\n"
@@ -134,15 +136,15 @@ test "a plan is tried, proposed, canceled, replaced and enacted, as stations mov
 
     // 2. A proposal warns, and changes nothing else.
     warning_of_q = "WARNING q 881000 926000 200 outside-blocks"
-    expect propose(narrow_plan) == "OK 2"
+    expect propose(high_two_areas) == "OK 2"
     expect_sent(hill: ["WARNING a 880100 925100 200 outside-blocks"], quay: [warning_of_q])
     expect send("hill", "LIST\n")
       == "OK 2\nCARRIER a 880100 925100 200\nCARRIER b 885000 930000 200\n"
     expect send("quay", "LIST\n") == "OK 1\nCARRIER q 881000 926000 200\n"
     expect send("south-hill", "LIST\n") == "OK 1\nCARRIER a 880100 925100 200\n"
-    expect send("ann", "SHOW\nSHOW PROPOSED\n") == "OK 3\n{first_plan}\nOK 3\n{narrow_plan}\n"
+    expect send("ann", "SHOW\nSHOW PROPOSED\n") == "OK 3\n{two_areas}\nOK 3\n{high_two_areas}\n"
     expect send("bob", "IMPACT\n") == "OK 1\nAREA north 2 3\n"
-    expect propose(narrow_plan) == "OK 2"
+    expect propose(high_two_areas) == "OK 2"
     expect_sent()
 
     // 3. A station's own requests warn and clear it.
@@ -169,31 +171,31 @@ test "a plan is tried, proposed, canceled, replaced and enacted, as stations mov
 
     // 5. One proposal replaces another, while a station is offline.
     close("south-hill")
-    expect propose(narrow_plan.replace("45000", "40000")) == "OK 4"
+    expect propose(high_two_areas.replace("45000", "40000")) == "OK 4"
     expect_lines(receive("hill"), [
       "WARNING a 882100 927100 200 wrong-spacing",
       "WARNING b 885000 930000 200 wrong-spacing",
     ])
     expect receive("quay") == "WARNING q 881000 926000 200 wrong-spacing\n"
     expect send("ann", "IMPACT\n") == "OK 2\nAREA north 3 3\nAREA south 1 1\n"
-    expect send("bob", "{narrow_plan}\nPROPOSE\n") == "OK\nOK\nOK\nOK 1\n"
+    expect send("bob", "{high_two_areas}\nPROPOSE\n") == "OK\nOK\nOK\nOK 1\n"
     expect sign_in("south-hill", "south-hill") == ""
     expect_sent(hill: ["CLEARED a", "CLEARED b"], quay: [warning_of_q])
 
     // 6. COMMIT and WITHDRAW leave the proposal standing, and ENACT counts what's then at risk.
     expect load_plan("PLAN 45000\nBLOCK north 880000 935000") == "OK 1"
     expect_sent(south_hill: ["REVOKED a 880100 925100 200 unlicensed-area"])
-    expect send("ann", "SHOW PROPOSED\n") == "OK 3\n{narrow_plan}\n"
+    expect send("ann", "SHOW PROPOSED\n") == "OK 3\n{high_two_areas}\n"
     expect send("hill", announce_c) == "OK\n" + warning_of_c
     expect send("ann", "ENACT 2\n") == "ERR plan-changed\n"
-    expect propose(narrow_plan) == "OK 2"
+    expect propose(high_two_areas) == "OK 2"
     expect send("ann", "ENACT 1\nWITHDRAW north/quay\n") == "ERR over-limit\nOK 1\n"
     expect_sent(quay: ["REVOKED q 881000 926000 200 withdrawn"])
     expect send("ann", "ENACT 1\n") == "OK 1\n"
     expect_sent(hill: ["REVOKED c 880500 925500 200 outside-blocks"])
     a_and_b = "CARRIER a 882100 927100 200\nCARRIER b 885000 930000 200\n"
     expect send("hill", "LIST\n") == "OK 2\n" + a_and_b
-    expect send("ann", "SHOW\nENACT 1\n") == "OK 3\n{narrow_plan}\nERR no-proposal\n"
+    expect send("ann", "SHOW\nENACT 1\n") == "OK 3\n{high_two_areas}\nERR no-proposal\n"
 
     // 7. A proposal licenses nothing until it's enacted, and ENACT leaves a draft alone.
     expect propose("PLAN 45000\nBLOCK north 882000 940000") == "OK 0"
@@ -221,7 +223,7 @@ test "a plan is tried, proposed, canceled, replaced and enacted, as stations mov
 
 test "restores undo withdrawals and a mistyped plan, one station at a time" {
   with_server(() => {
-    expect load_plan(first_plan) == "OK 0"
+    expect load_plan(two_areas) == "OK 0"
     for name in ["hill", "quay", "south-hill"] { expect sign_in(name, name) == "" }
     announce_a = "ANNOUNCE a 880100 925100 200\n"
     expect send("hill", announce_a + "ANNOUNCE b 885000 930000 200\n") == "OK\nOK\n"
@@ -251,20 +253,20 @@ test "restores undo withdrawals and a mistyped plan, one station at a time" {
 
     // 3. A mistyped plan is undone for just the named station.
     revoked_a = "REVOKED a 880100 925100 200 unlicensed-area"
-    expect load_plan(first_plan.replace("north", "North").replace("south", "South")) == "OK 4"
+    expect load_plan(two_areas.replace("north", "North").replace("south", "South")) == "OK 4"
     expect_sent(
       hill: [revoked_a, "REVOKED b 886000 931000 200 unlicensed-area"],
       quay: ["REVOKED q 881000 926000 200 unlicensed-area"],
       south_hill: [revoked_a],
     )
-    expect load_plan(first_plan) == "OK 0"
+    expect load_plan(two_areas) == "OK 0"
     for name in ["hill", "quay", "south-hill"] { expect send(name, "LIST\n") == "OK 0\n" }
     expect send("ann", "RESTORE north/hill\n") == "OK 2\n"
     expect_sent(hill: ["RESTORED a 880100 925100 200", "RESTORED b 886000 931000 200"])
     for name in ["quay", "south-hill"] { expect send(name, "LIST\n") == "OK 0\n" }
 
     // 4. It doesn't wait for an open draft, or change it, and a later DROP drops as usual.
-    expect send("ann", "{first_plan}\nRESTORE north/quay\n") == "OK\nOK\nOK\nOK 1\n"
+    expect send("ann", "{two_areas}\nRESTORE north/quay\n") == "OK\nOK\nOK\nOK 1\n"
     expect_sent(quay: ["RESTORED q 881000 926000 200"])
     expect send("ann", "COMMIT\n") == "OK 0\n"
     expect send("quay", "DROP q\nLIST\n") == "OK\nOK 0\n"
