@@ -46,6 +46,9 @@ pub fn with_withdrawn_hill(scenario: fn()) {
   })
 }
 
+// Starts it with more flags, or with variables as "NAME=value".
+pub fn start_with(more: [Str]) { start((settings + more).map(setting => Text(setting))) }
+
 // A clean stop leaves a snapshot, and a power failure leaves commands to run again.
 pub fn restart(is_clean: Bool) {
   if is_clean { send_sigterm() } else { power_loss() }

@@ -3,9 +3,9 @@ import codec
 import server/scenarios
 import ../main
 import ../token_file { hello, tokens }
-import ./helpers { expect_lines, receive, restart_either_way, send, settings, sign_in }
+import ./helpers { expect_lines, receive, restart, restart_either_way, send, settings, sign_in }
 import ./samples {
-  both_listed, both_restored, carrier_a, carrier_c, north_plan, revocation, warning,
+  both_listed, both_restored, carrier_a, carrier_c, high_plan, north_plan, revocation, warning,
 }
 
 with scenarios
@@ -59,6 +59,16 @@ const saved_before_too_narrow_after_commit =
     + "0a0a33373333363639373632202332203136360a0a32333134333630373433203020538344069436d9706082"
     + "2d61ceb7183264456e6f727468a102d0252084186418c845736f757468a102d02520840102822d61ceb71832"
     + "62456e6f727468a102d02520841864192c010a0a323138343231333439362031200a"
+
+// From the last release that kept the proposal in loose fields of the register. north/hill's a and
+// then its c were withdrawn, `high_plan` was proposed, and `north_plan` was committed again.
+const saved_before_proposal_record =
+  "0a0a0a0a0a0a0a0a0a0a0a0a0a0a0a0a0a0a0a0a0a0a0a0a0a0a0a0a0a0a0a0a0a0a0a0a0a0a0a0a0a0a0a0a"
+    + "0a0a0a0a3232333230313039202332203236330a0a3234383439303534323720302053854406ba259436d970"
+    + "00d962456e6f72746883802a12b2f4e8606482df30c48241614468696c6c83b4163b8bd3cb01c09661830106"
+    + "a53842ee18c81aac1d0e1ae46d0d82df30c48241634468696c6c83b4163b8bd3cb02c09661830106a53842ee"
+    + "18c81ade1d0e1a166e0d0201822d61ceb719c8af62456e6f727468a102d02520841a50750d1a58440e822d61"
+    + "ceb719c8af62456e6f727468a102d02520841a806d0d1a58440e010a0a323138343231333439362031200a"
 
 fn with_old_data(second_file: Str, scenario: fn()) {
   file_0 = codec.from_hex(first_file) else panic("it's hex")
@@ -148,5 +158,18 @@ test "an earlier release's revocations count as made by one request, before any 
     _ = sign_in("hill again", "hill")
     expect send("hill again", "LIST\n")
       == "OK 1\nCARRIER {if has_new_one { "d 880120 925120" } else { "a 880100 925100" }} 200\n"
+  })
+}
+
+test "an earlier release's order of revocations is kept, and its outdated proposal stays so" {
+  with_old_data(saved_before_proposal_record, () => {
+    if each(false, true) { restart(is_clean: true) }
+    expect_lines(sign_in("hill", "hill"), [
+      "REVOKED {carrier_a} withdrawn",
+      "REVOKED {carrier_c} withdrawn",
+    ])
+    expect send("ann", hello("ann") + "RESTORE north/hill\n") == "OK\nOK 1\n"
+    expect receive("hill") == "RESTORED {carrier_c}\nWARNING {carrier_c} outside-blocks\n"
+    expect send("ann", "SHOW PROPOSED\nENACT 1\n") == "OK 2\n{high_plan}\nERR plan-changed\n"
   })
 }

@@ -1,9 +1,10 @@
 // Longer stories. Each takes its numbered steps in order on one server.
-import server/scenarios { checkpoint, close, send_sigterm, start }
+import io
+import server/scenarios { checkpoint, close, send_sigterm, start, wait }
 import ../token_file { hello, tokens }
 import ./helpers {
-  expect_last_reply, expect_lines, load_plan, propose, read_proposal, receive, return_as, send,
-  sign_in, with_server,
+  expect_last_reply, expect_lines, load_plan, propose, read_proposal, receive, restart, return_as,
+  send, sign_in, start_with, with_server,
 }
 import ./samples {
   carrier_a, carrier_b, carrier_c, high_plan, low_plan, north_plan, south_block, west_block,
@@ -384,5 +385,81 @@ test "narrow blocks and stale proposals are refused, and the latest revocation i
     expect send("hill", "LIST\n") == "OK 1\nCARRIER {carrier_c}\n"
     expect send("ann", "{north_plan}\nPROPOSE\nENACT 0\n") == "OK\nOK\nOK 0\nOK 0\n"
     expect_sent()
+  })
+}
+
+test "odd plans are kept as sent, and a changed token file or data folder counts from a start" {
+  with_server(() => {
+    for name in ["hill", "quay"] { expect sign_in(name, name) == "" }
+
+    // 1. A block has to be 2 kHz wider than the spacing to hold a carrier.
+    expect load_plan("PLAN 45000\nBLOCK north 880000 925001") == "OK 0"
+    expect send("hill", "ANNOUNCE n 880001 925001 1\n") == "ERR outside-blocks\n"
+    expect load_plan("PLAN 45000\nBLOCK north 880000 925002") == "OK 0"
+    expect send("hill", "ANNOUNCE n 880001 925001 3\nANNOUNCE n 880001 925001 2\nDROP n\n")
+      == "ERR outside-blocks\nOK\nOK\n"
+
+    // 2. With no spacing, a carrier's halves are the same.
+    expect load_plan("PLAN 0\nBLOCK north 100 120") == "OK 0"
+    expect send("hill", "ANNOUNCE t 105 105 10\n") == "OK\n"
+    expect send("quay", "ANNOUNCE t 114 114 10\nANNOUNCE t 115 115 10\n") == "ERR overlap\nOK\n"
+    for name in ["hill", "quay"] { expect send(name, "DROP t\n") == "OK\n" }
+
+    // 3. Blocks are shown by area, in the order sent and with any repeats.
+    north = "\nBLOCK north 880000 935000"
+    upper_south = "\nBLOCK south 890000 960000"
+    expect load_plan("PLAN 45000{upper_south}{north}{south_block}{north}") == "OK 0"
+    shown = "OK 5\nPLAN 45000{upper_south}{south_block}{north}{north}\n"
+    expect send("ann", "SHOW\n") == shown
+    restart(is_clean: true)
+    for name in ["ann", "bob", "hill", "quay"] { expect return_as(name) == "" }
+    expect send("ann", "SHOW\n") == shown
+
+    // 4. Even a COMMIT of the same plan outdates a proposal, but a withdrawal or a restore doesn't.
+    announce_a = "ANNOUNCE {carrier_a}\n"
+    expect send("hill", announce_a) == "OK\n"
+    expect propose(north_plan) == "OK 0"
+    expect load_plan(north_plan) == "OK 0"
+    expect send("ann", "ENACT 0\nCANCEL\nENACT 0\n") == "ERR plan-changed\nOK\nERR no-proposal\n"
+    expect send("bob", "{north_plan}\nPROPOSE\n") == "OK\nOK\nOK 0\n"
+    expect send("ann", "ENACT 0\nWITHDRAW north/hill\nRESTORE north/hill\n")
+      == "ERR not-seen\nOK 1\nOK 1\n"
+    expect receive("hill") == "REVOKED {carrier_a} withdrawn\nRESTORED {carrier_a}\n"
+    expect send("bob", "ENACT 0\n") == "OK 0\n"
+    expect [receive("hill"), receive("quay")] == ["", ""]
+
+    // 5. A token that's taken out works until the next start.
+    scenarios.write_file(
+      "tokens",
+      """
+        ann 2 secret-token-of-ann
+        south/hill 1 secret-token-of-hill
+        north/quay 1 secret-token-of-quay
+        """,
+    )
+    wait(1s)
+    expect send("bob again", hello("bob") + "SHOW\n") == "OK\nOK 2\n{north_plan}\n"
+    restart(is_clean: true)
+    expect_last_reply("bob once more", hello("bob"), "BYE bad-token\n")
+
+    // 6. A station that has moved leaves its carriers behind, and doesn't hear of their withdrawal.
+    for name in ["ann", "hill", "quay"] { expect return_as(name) == "" }
+    expect send("hill", "LIST\n") == "OK 0\n"
+    expect send("quay", announce_a) == "ERR overlap\n"
+    expect send("ann", "WITHDRAW north/hill\n") == "OK 1\n"
+    expect receive("hill") == ""
+    expect send("quay", announce_a) == "OK\n"
+
+    // 7. With DATA_THERE=1, a mistyped folder doesn't start an empty register.
+    send_sigterm()
+    since = checkpoint()
+    start_with(["DATA_THERE=1", "--data", "mistyped"])
+    expect since.exit_codes() == [2]
+    expect not since.output().contains("listening")
+    expect io.list_names("mistyped") fails io.Error { reason: :missing, .. }
+    expect not io.list_names("data").is_empty()
+    start_with(["DATA_THERE=1", "--data", "data"])
+    expect return_as("quay") == ""
+    expect send("quay", "LIST\n") == "OK 1\nCARRIER {carrier_a}\n"
   })
 }
