@@ -1,21 +1,35 @@
 // What earlier releases saved still opens.
 import codec
-import server/scenarios
+import server/scenarios { checkpoint }
 import ../main
 import ../token_file { hello, tokens }
-import ./helpers { expect_lines, receive, restart, restart_either_way, send, settings, sign_in }
+import ./helpers { expect_lines, receive, restart, restart_either_way, send, sign_in, start_with }
 import ./samples {
   both_listed, both_restored, carrier_a, carrier_c, high_plan, north_plan, revocation, warning,
 }
 
 with scenarios
 
-// A clean stop leaves two files, which are here in hex. The first is the same for every release.
-const first_file =
+// A data folder has two files, which are here in hex. The unused one is the same for every release.
+const unused_file =
   "0a2d2d2d2d2d2d2d2d2d2d2d2d2d2d2d2d2d2d2d2d2d2d2d2d2d2d2d2d2d2d2d2d2d2d2d2d2d2d2d2d2d2d2d"
     + "2d2d2d2d2d2d2d2d2d2d2d2d2d2d2d2d2d2d2d0a"
 
-// The second, from the last release without WITHDRAW.
+// Runs a scene on a folder with these two files. The scene starts the server.
+fn with_data_files(first_hex: Str, second_hex: Str, scenario: fn()) {
+  first = codec.from_hex(first_hex) else panic("it's hex")
+  second = codec.from_hex(second_hex) else panic("it's hex")
+  scenarios.run(
+    main.main,
+    autostart: false,
+    files: [("tokens", tokens), ("data/state_machine.0", first), ("data/state_machine.1", second)],
+    () => scenario(),
+  )
+}
+
+// ## After a clean stop
+
+// The other file, from the last release without WITHDRAW.
 const saved_before_withdraw =
   "0a0a0a0a0a0a0a0a0a0a0a0a0a0a0a0a0a0a0a0a0a0a0a0a0a0a0a0a0a0a0a0a0a0a0a0a0a0a0a0a0a0a0a0a"
     + "0a0a33373333363237373333202332203330300a0a3330313736393137373820302053824406d97064456e6f"
@@ -70,15 +84,11 @@ const saved_before_proposal_record =
     + "18c81ade1d0e1a166e0d0201822d61ceb719c8af62456e6f727468a102d02520841a50750d1a58440e822d61"
     + "ceb719c8af62456e6f727468a102d02520841a806d0d1a58440e010a0a323138343231333439362031200a"
 
-fn with_old_data(second_file: Str, scenario: fn()) {
-  file_0 = codec.from_hex(first_file) else panic("it's hex")
-  file_1 = codec.from_hex(second_file) else panic("it's hex")
-  scenarios.run(
-    main.main,
-    settings: settings,
-    files: [("tokens", tokens), ("data/state_machine.0", file_0), ("data/state_machine.1", file_1)],
-    () => scenario(),
-  )
+fn with_old_data(saved: Str, scenario: fn()) {
+  with_data_files(unused_file, saved, () => {
+    start_with([])
+    scenario()
+  })
 }
 
 const old_notices = "REVOKED a 105 145 10 wrong-spacing\nREVOKED b 105 155 10 outside-blocks\n"
@@ -172,4 +182,46 @@ test "an earlier release's order of revocations is kept, and its outdated propos
     expect receive("hill") == "RESTORED {carrier_c}\nWARNING {carrier_c} outside-blocks\n"
     expect send("ann", "SHOW PROPOSED\nENACT 1\n") == "OK 2\n{high_plan}\nERR plan-changed\n"
   })
+}
+
+// ## After a kill
+
+// These logs have the same requests, less the zeros that followed them. `north_plan` was committed,
+// north/hill announced a, a proposal was made and canceled, and `high_plan` was proposed and
+// enacted. The first is from the last release whose ENACT didn't say which proposal it had seen.
+const logged_before_too_narrow =
+  "0a323138343231333439362031200a0a3335383936323838363220313520538344069436d97060e0822d61ce"
+    + "b700600a0a3239353132353533353920343820546275696c64a2a946e8251b69c50a0a323936303937303831"
+    + "392034382043c2a38443616e6e822d61ceb719c8af62456e6f727468a102d02520841a806d0d1a58440e0a0a"
+    + "32383136313034313938203133312043c3231f82df304bba4468696c6c456e6f7274684161c16363830106a5"
+    + "3842ee18c81aac1d0e1ae46d0d0a0a3436303837353433203139302043c2250143616e6e822d61ceb701600a"
+    + "0a31303932343535353232203232302043c1759a43616e6e0a0a353531333733303734203234352043c22501"
+    + "43616e6e822d61ceb719c8af62456e6f727468a102d02520841a50750d1a58440e0a0a323333393734333531"
+    + "39203239382043c233da43616e6e010a"
+
+const logged_before_proposal_record =
+  "0a323138343231333439362031200a0a333134313231313738372031352053854406ba259436d97000d96000"
+    + "e0822d61ceb70060000a0a3332373631313038333120353420546275696c64eff3b193c09d6b5b0a0a333936"
+    + "353233373634392035342043c2a38443616e6e822d61ceb719c8af62456e6f727468a102d02520841a806d0d"
+    + "1a58440e0a0a33383232313233333831203133372043c3231f82df304bba4468696c6c456e6f7274684161c1"
+    + "6363830106a53842ee18c81aac1d0e1ae46d0d0a0a33333339323839313536203139362043c2250143616e6e"
+    + "822d61ceb701600a0a313330353038363532203232382043c1759a43616e6e0a0a3533353235353631392032"
+    + "35322043c2250143616e6e822d61ceb719c8af62456e6f727468a102d02520841a50750d1a58440e0a0a3138"
+    + "3630333737363537203330352043c3d14843616e6e01030a"
+
+test "a killed release's log is refused until DATA_NEW_RULES=1, and its ENACT then still stands" {
+  with_data_files(
+    each(logged_before_too_narrow, logged_before_proposal_record),
+    unused_file,
+    () => {
+      since = checkpoint()
+      start_with([])
+      expect since.exit_codes() == [2]
+
+      start_with(["DATA_NEW_RULES=1"])
+      expect send("ann", hello("ann") + "SHOW\nSHOW PROPOSED\n")
+        == "OK\nOK 2\n{high_plan}\nERR no-proposal\n"
+      expect sign_in("hill", "hill") == "REVOKED {carrier_a} outside-blocks\n"
+    },
+  )
 }
