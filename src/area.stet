@@ -13,20 +13,27 @@ pub const max_carriers_per_area = 10_000
 // Each station chooses the names of its own carriers.
 pub data CarrierId { station: Name, name: Name }
 
+// A revocation as it's sent to its station, and logged.
 pub data Revocation { carrier: Carrier, reason: Reason }
 
 pub type Revocations = Map<CarrierId, Revocation>
 
-// A revocation as its area keeps it. Those that one request made have the same serial, and a later
-// request's is higher. All that an earlier release saved have 0.
-pub data Revoked { carrier: Carrier, reason: Reason, serial: Size = 0 }
+// A revocation as its area keeps it, with the order that a restore goes by. Those that one request
+// made have the same order, and a later request's is higher. It's 0 if it was never recorded.
+pub data KeptRevocation { carrier: Carrier, reason: Reason, order: Size = 0 }
 
-pub Revoked is Bytes { reason as "breach" }  // the name that earlier releases saved it under
+// These are the names that earlier releases saved them under.
+pub KeptRevocation is Bytes {
+  reason as "breach"
+  order as "serial"
+}
 
-pub fn Revoked.revocation(self) -> Revocation { Revocation { carrier: @carrier, reason: @reason } }
+pub fn KeptRevocation.as_sent(self) -> Revocation {
+  Revocation { carrier: @carrier, reason: @reason }
+}
 
-pub fn Revocation.with_serial(self, serial: Size) -> Revoked {
-  Revoked { carrier: @carrier, reason: @reason, serial }
+fn Revocation.as_kept(self, order: Size) -> KeptRevocation {
+  KeptRevocation { carrier: @carrier, reason: @reason, order }
 }
 
 pub type Refusal =
@@ -45,10 +52,10 @@ pub type Refusal =
 pub type Area {
   pub readonly accepted: Map<CarrierId, Carrier> = Map(),
   // A revocation stays here until the carrier is dropped or restored, so it can be sent again.
-  pub readonly revoked: Map<CarrierId, Revoked> = Map(),
-  pub readonly last_serial: Size = 0,
+  pub readonly revoked: Map<CarrierId, KeptRevocation> = Map(),
+  pub readonly last_order: Size = 0,
 } where accepted.size <= max_carriers_per_area
-  claim every _, kept in @revoked { kept.serial <= @last_serial }
+  claim every _, kept in @revoked { kept.order <= @last_order }
   claim every id, _ in @revoked { not @accepted.has(id) }
   // No two accepted carriers overlap.
   claim every id, carrier in @accepted {
@@ -59,22 +66,24 @@ pub Area is Bytes
 
 pub data SavedArea {
   accepted: Map<CarrierId, Carrier> = Map(),
-  revoked: Map<CarrierId, Revoked> = Map(),
-  last_serial: Size = 0,
+  revoked: Map<CarrierId, KeptRevocation> = Map(),
+  last_order: Size = 0,
 }
+
+pub SavedArea is Bytes { last_order as "last_serial" }
 
 // Without this, a reader would test Area's claims as they're written, on every two carriers.
 pub Area is StandIn {
   fn stand_in(self) -> SavedArea {
-    SavedArea { accepted: @accepted, revoked: @revoked, last_serial: @last_serial }
+    SavedArea { accepted: @accepted, revoked: @revoked, last_order: @last_order }
   }
 
   fn from_stand_in(take saved: SavedArea) -> Area? {
-    SavedArea { accepted, revoked, last_serial } = take saved
+    SavedArea { accepted, revoked, last_order } = take saved
     if accepted.size > max_carriers_per_area { return none }
-    if revoked.any((id, kept) => accepted.has(id) or kept.serial > last_serial) { return none }
+    if revoked.any((id, kept) => accepted.has(id) or kept.order > last_order) { return none }
     if not are_apart(accepted) { return none }
-    Area { accepted, revoked, last_serial }
+    Area { accepted, revoked, last_order }
   }
 }
 
@@ -211,8 +220,8 @@ pub spec fn Area.has_revoked(self, before: Area, made: Revocations) -> Bool {
     if made.get(id) is some(revocation) {
       not @accepted.has(id)
         and @revoked.get(id) is some(kept)
-        and kept.revocation() == revocation
-        and kept.serial == before.last_serial + 1
+        and kept.as_sent() == revocation
+        and kept.order == before.last_order + 1
     } else {
       @accepted.get(id) == before.accepted.get(id) and @revoked.get(id) == before.revoked.get(id)
     }
@@ -288,18 +297,18 @@ fn Area.revoke(edit self, due: Revocations) {
   if due.is_empty() { return }
   @accepted.retain((id, _) => not due.has(id))
   @accepted.shrink_to_fit()
-  @last_serial += 1
+  @last_order += 1
   for id, revocation in due {
     invariant every other: CarrierId {
       @revoked.get(other)
         == if due.has(other) and not _rest.has(other) {
-          due[other].with_serial(@last_serial)
+          due[other].as_kept(@last_order)
         } else {
           (old @revoked).get(other)
         }
     }
 
-    @revoked[id] = revocation.with_serial(@last_serial)
+    @revoked[id] = revocation.as_kept(@last_order)
   }
 }
 
@@ -363,7 +372,7 @@ pub spec fn Area.has_left(
 }
 
 spec fn Area.revoked_earlier(self, id: CarrierId, than: CarrierId) -> Bool {
-  @revoked.get(id) is some(one) and @revoked.get(than) is some(other) and one.serial < other.serial
+  @revoked.get(id) is some(one) and @revoked.get(than) is some(other) and one.order < other.order
 }
 
 // Whether no carrier was left for the sake of bringing back one that `before` had revoked earlier.
@@ -400,7 +409,7 @@ pub fn Area.restore(edit self, name: Name, plan: Plan, station: Name) -> Restora
   claim result.is_latest_first(old self)
 
   var ids = @revoked.filter((id, _) => id.station == station).keys()
-  ids.sort_by(id => (-@revoked[id].serial, id.name[..]))
+  ids.sort_by(id => (-@revoked[id].order, id.name[..]))
 
   var restored = Map<CarrierId, Carrier>(), left = Map<CarrierId, Left>()
   for at, id in ids {

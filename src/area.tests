@@ -89,11 +89,11 @@ test "a withdrawal revokes one station's accepted carriers, and an earlier reaso
   expect area.withdraw("hill") == Map.of_pairs([(id("hill", "b"), withdrawn)])
   expect area.withdraw("hill").is_empty()
   expect area.accepted.keys() == [id("quay", "b")]
-  expect area.revoked[id("hill", "a")].revocation() == earlier[id("hill", "a")]
+  expect area.revoked[id("hill", "a")].as_sent() == earlier[id("hill", "a")]
 
   // A plan that it would break doesn't change the reason either.
   expect area.enforce("north", Plan {}).keys() == [id("quay", "b")]
-  expect area.revoked[id("hill", "b")].revocation() == withdrawn
+  expect area.revoked[id("hill", "b")].as_sent() == withdrawn
 }
 
 // ## Restoring
@@ -127,7 +127,7 @@ test "a carrier that the plan doesn't allow stays revoked, with its old reason" 
   _ = area.withdraw("hill")
 
   expect area.restore("north", plan_from(105), "hill").restored.keys() == [id("hill", "b")]
-  expect area.revoked[id("hill", "a")].revocation()
+  expect area.revoked[id("hill", "a")].as_sent()
     == Revocation { carrier: at(100), reason: :withdrawn }
   expect area.restore_hill() == ["a"]
 }
@@ -178,11 +178,11 @@ test "a station at its limit gets all of its carriers back" {
 }
 
 test "an area's last places go to the most recently revoked, and then by name" {
-  var saved = SavedArea { last_serial: 1 }
+  var saved = SavedArea { last_order: 1 }
   for i in 0..9_999 { saved.accepted[id("s{i}", "a")] = at(100 + 10 * i) }
-  saved.revoked[id("hill", "b")] = Revoked { carrier: at(80), reason: :withdrawn }
-  saved.revoked[id("hill", "a")] = Revoked { carrier: at(90), reason: :withdrawn }
-  saved.revoked[id("hill", "c")] = Revoked { carrier: at(70), reason: :withdrawn, serial: 1 }
+  saved.revoked[id("hill", "b")] = KeptRevocation { carrier: at(80), reason: :withdrawn }
+  saved.revoked[id("hill", "a")] = KeptRevocation { carrier: at(90), reason: :withdrawn }
+  saved.revoked[id("hill", "c")] = KeptRevocation { carrier: at(70), reason: :withdrawn, order: 1 }
   var area = Area.from_stand_in(saved) else panic("it breaks no rule")
 
   expect area.restore_hill() == ["c"]
@@ -200,7 +200,7 @@ test "what's left has the first cause that's true of: the plan, an overlap, a fu
   // a takes the last place. Each of b, c and d has every cause that the next has, and one more.
   uplinks: List<(Name, Khz)> = [("a", 60), ("b", 51), ("c", 65), ("d", 80), ("e", 110)]
   for (name, uplink) in uplinks {
-    saved.revoked[id("hill", name)] = Revoked { carrier: at(uplink), reason: :withdrawn }
+    saved.revoked[id("hill", name)] = KeptRevocation { carrier: at(uplink), reason: :withdrawn }
   }
 
   var area = Area.from_stand_in(saved) else panic("it breaks no rule")
@@ -223,8 +223,9 @@ test "an area reads back as it was saved, and as the first release saved it" {
 
   expect bytes.try_decode<Area>(bytes.encode(area)) == area
 
-  // That release gave its revocations no serial.
-  revoked = Map.of_pairs([(id("hill", "a"), Revoked { carrier: at(100), reason: :outside_blocks })])
+  // That release gave its revocations no order.
+  revoked =
+    Map.of_pairs([(id("hill", "a"), KeptRevocation { carrier: at(100), reason: :outside_blocks })])
   hex = "82802a12b26282df30c48241624471756179830106a53842ee0a1aae420f186e6282df30c48241"
     + "614468696c6c823b8bd3cbc0b556830106a53842ee0a1aa4420f1864"
   expect bytes.try_decode<Area>(codec.from_hex(hex) else [])?.stand_in()
@@ -239,8 +240,15 @@ test "a saved area isn't loaded if it breaks a rule" {
   match each(1, 2, 3, 4) {
     1 => saved.accepted[id("s0", "a")] = at(101)
     2 => saved.accepted[id("one-more", "a")] = at(90)
-    3 => saved.revoked[id("s0", "b")] = Revoked { carrier: at(90), reason: :withdrawn, serial: 1 }
-    else => saved.revoked[id("s0", "a")] = Revoked { carrier: at(90), reason: :wrong_spacing }
+    3 => saved.revoked[id("s0", "b")] = KeptRevocation {
+      carrier: at(90),
+      reason: :withdrawn,
+      order: 1,
+    }
+    else => saved.revoked[id("s0", "a")] = KeptRevocation {
+      carrier: at(90),
+      reason: :wrong_spacing,
+    }
   }
 
   expect Area.from_stand_in(saved) is none

@@ -281,7 +281,7 @@ fn look_up(state: Register, query: Query) -> QueryResult {
     result is :notices(revocations, risks) and every id: CarrierId {
       is_own = id.station == station.name
       revocations.get(id)
-          == (if is_own { state.revoked(station.area, id)?.revocation() } else { none })
+          == (if is_own { state.revoked(station.area, id)?.as_sent() } else { none })
         and risks.get(id) == (if is_own { state.risk(station.area, id) } else { none })
     }
   }

@@ -1,6 +1,6 @@
 // All that the server saves: the current plan, any proposed one, and each area's declarations.
 import bytes { Bytes }
-import ./area { Area, CarrierId, Refusal, Restoration, Revocation, Revocations, Revoked }
+import ./area { Area, CarrierId, Refusal, Restoration, Revocation, Revocations, KeptRevocation }
 import ./carrier { Carrier }
 import ./plan { Plan }
 import ./units { Name, Station }
@@ -31,11 +31,11 @@ pub spec fn Register.accepted(self, area: Name, id: CarrierId) -> Carrier? {
   (try @areas.get(area)).accepted.get(id)
 }
 
-pub spec fn Register.revoked(self, area: Name, id: CarrierId) -> Revoked? {
+pub spec fn Register.revoked(self, area: Name, id: CarrierId) -> KeptRevocation? {
   (try @areas.get(area)).revoked.get(id)
 }
 
-// Whether the carrier has been revoked in this way by the one request since `before`. Its serial is
+// Whether the carrier has been revoked in this way by the one request since `before`. Its order is
 // then higher than any that its area had.
 spec fn Register.has_just_revoked(
   self,
@@ -46,9 +46,9 @@ spec fn Register.has_just_revoked(
 ) -> Bool {
   @accepted(area, id) is none
     and @revoked(area, id) is some(kept)
-    and kept.revocation() == revocation
+    and kept.as_sent() == revocation
     and before.areas.get(area) is some(found)
-    and kept.serial == found.last_serial + 1
+    and kept.order == found.last_order + 1
 }
 
 // Whether the proposal, and all that decides who may enact it, is as it was in `before`.
@@ -102,13 +102,13 @@ pub fn Register.carriers_of(self, station: Station) -> Map<CarrierId, Carrier> {
 pub fn Register.revocations_of(self, station: Station) -> Revocations {
   claim every id: CarrierId {
     result.get(id)
-      == if id.station == station.name { @revoked(station.area, id)?.revocation() } else { none }
+      == if id.station == station.name { @revoked(station.area, id)?.as_sent() } else { none }
   }
 
   area = @areas.get(station.area) else return Map()
   var revocations: Revocations = Map()
   for id, kept in area.revoked {
-    if id.station == station.name { revocations[id] = kept.revocation() }
+    if id.station == station.name { revocations[id] = kept.as_sent() }
   }
 
   revocations
