@@ -245,10 +245,10 @@ pub fn Area.count_at_risk(self, name: Name, plan: Plan) -> Int {
   @accepted.count((_, carrier) => plan.breach(name, carrier) is not none)
 }
 
-// Returns the revocations that `plan` would make. `name` is this area's.
-pub fn Area.at_risk(self, name: Name, plan: Plan) -> Revocations {
-  claim every id: CarrierId { result.get(id) == @revocation_due(name, plan, id) }
-  claim result.size == @count_at_risk(name, plan)
+// Revokes the carriers that break `plan`, and returns them. `name` is this area's.
+pub fn Area.enforce(edit self, name: Name, plan: Plan) -> Revocations {
+  claim @is_enforced(old self, name, plan, result)
+  claim result.size == (old self).count_at_risk(name, plan)
 
   var due: Revocations = Map()
   for id, carrier in @accepted {
@@ -257,15 +257,6 @@ pub fn Area.at_risk(self, name: Name, plan: Plan) -> Revocations {
     }
   }
 
-  due
-}
-
-// Revokes the carriers that break `plan`, and returns them.
-pub fn Area.enforce(edit self, name: Name, plan: Plan) -> Revocations {
-  claim @is_enforced(old self, name, plan, result)
-  claim result.size == (old self).count_at_risk(name, plan)
-
-  due = @at_risk(name, plan)
   @revoke(due)
   due
 }

@@ -8,7 +8,7 @@ import ./carrier { Carrier }
 import ./plan { Plan }
 import ./register { Impact, Register, count_reported, reported, warned }
 import ./units { Name, Station }
-import ./warning { Warning, Warnings, brings_up_to_date, warning_for }
+import ./warning { Risk, Risks, Warning, Warnings, brings_up_to_date, warning_for }
 
 // What a station does to one of its carriers.
 pub type Change = announce(Carrier) | retune(Carrier) | drop
@@ -51,16 +51,16 @@ pub type Answer =
   | revoked(by_area: Map<Name, Revocations>)
   | proposed(at_risk: Int, warnings: Map<Name, Warnings>, serial: Size)
   | canceled(warnings: Map<Name, Warnings>)
-  | restored(station: Station, outcome: Restoration, risks: Revocations)
+  | restored(station: Station, outcome: Restoration, risks: Risks)
 
 pub type QueryResult =
   | plan(Plan)
   | proposal(plan: Plan, serial: Size)
   | impact(by_area: Map<Name, Impact>)
-  | at_risk(area: Name, risks: Revocations)
+  | at_risk(area: Name, risks: Risks)
   | no_proposal
   | carriers(Map<CarrierId, Carrier>)
-  | notices(revocations: Revocations, risks: Revocations)
+  | notices(revocations: Revocations, risks: Risks)
 
 pub type Call = state_machine.Call<Command, Query>
 pub type Reply = state_machine.Reply<Answer, Refusal, QueryResult>
@@ -75,8 +75,8 @@ spec fn Answer.updates(
   command: Command,
   area: Name,
   id: CarrierId,
-  before: Revocation?,
-  after: Revocation?,
+  before: Risk?,
+  after: Risk?,
 ) -> Bool {
   match self {
     :declared(warning) => if command is :declare(station, name, change)
@@ -175,7 +175,10 @@ fn execute(edit state: Register, command: Command) -> Answer fails Refusal {
   // It revokes no more than its limit, and just the carriers that were at risk.
   claim if command is :enact_seen(_, limit, _) and succeeds and result is :revoked(revoked) {
     count_reported(revoked) <= limit and every area: Name {
-      every id: CarrierId { reported(revoked, area, id) == (old state).risk(area, id) }
+      every id: CarrierId {
+        reported(revoked, area, id) == (old state).risk(area, id)
+          .map(risk => Revocation { carrier: risk.carrier, reason: risk.breach })
+      }
     }
   }
 

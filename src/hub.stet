@@ -13,7 +13,7 @@ import ./engine { Engine }
 import ./protocol { Ending }
 import ./session { Action, Session, may_call }
 import ./units { Name, Station }
-import ./warning { Warning, Warnings }
+import ./warning { Risks, Warning, Warnings }
 
 // A client is disconnected if it leaves more than `max_unsent_bytes` unread, or reads nothing for
 // `write_timeout`. There's room for a turn's largest replies, all of a station's revocations, and
@@ -362,7 +362,7 @@ fn Hub.catch_up(
   id: SessionId,
   station: Station,
   revocations: Revocations,
-  risks: Revocations,
+  risks: Risks,
 ) {
   claim if @links.get(station) is some(link) and link.id == id { link.has_caught_up }
   claim every carrier_id, revocation in revocations {
@@ -464,7 +464,7 @@ spec fn Hub.has_told_restored(
   self,
   station: Station,
   carriers: Map<CarrierId, Carrier>,
-  risks: Revocations,
+  risks: Risks,
 ) -> Bool {
   if @links.get(station) is some(link) and link.has_caught_up {
     (every carrier_id, carrier in carriers {
@@ -477,12 +477,7 @@ spec fn Hub.has_told_restored(
 }
 
 // A station that's offline isn't told later, and just finds the carriers in its LIST.
-fn Hub.tell_restored(
-  edit self,
-  station: Station,
-  carriers: Map<CarrierId, Carrier>,
-  risks: Revocations,
-) {
+fn Hub.tell_restored(edit self, station: Station, carriers: Map<CarrierId, Carrier>, risks: Risks) {
   claim @has_told_restored(station, carriers, risks)
 
   // No session is told to switch on another station's carrier.

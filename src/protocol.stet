@@ -1,11 +1,11 @@
 // Reads requests from lines, and writes what's sent back. README.md describes the protocol.
-import ./area { CarrierId, Refusal, Revocation, Revocations }
+import ./area { CarrierId, Refusal, Revocation }
 import ./carrier { Bandwidth, Carrier }
 import ./engine { Change }
 import ./plan { Block, Plan, Reason }
 import ./register { Impact }
 import ./units { Khz, Name, Station, parse_station }
-import ./warning { Warning }
+import ./warning { Risk, Risks, Warning }
 
 pub const max_line_size = 512
 
@@ -118,7 +118,7 @@ pub fn refused(refusal: Refusal) -> Text { "ERR {refusal_word(refusal)}\n" }
 pub fn counted(count: Int) -> Text { "OK {count}\n" }
 
 pub fn notice(name: Name, revocation: Revocation) -> Text {
-  "REVOKED {describe_with_reason(name, revocation)}\n"
+  "REVOKED {describe_with_reason(name, revocation.carrier, revocation.reason)}\n"
 }
 
 pub fn restored_line(name: Name, carrier: Carrier) -> Text {
@@ -127,7 +127,7 @@ pub fn restored_line(name: Name, carrier: Carrier) -> Text {
 
 pub fn warning_line(name: Name, warning: Warning) -> Text {
   match warning {
-    :at_risk(risk) => "WARNING {describe_with_reason(name, risk)}\n"
+    :at_risk(risk) => "WARNING {describe_with_reason(name, risk.carrier, risk.breach)}\n"
     :cleared => "CLEARED {name}\n"
   }
 }
@@ -155,16 +155,16 @@ pub fn impact_listing(by_area: Map<Name, Impact>) -> Text {
   )
 }
 
-pub fn risk_listing(area: Name, risks: Revocations) -> Text {
-  listing(
-    risks
-      .map((id, risk) => "RISK {area}/{id.station} {describe_with_reason(id.name, risk)}\n")
-      .sorted()
-  )
+pub fn risk_listing(area: Name, risks: Risks) -> Text {
+  listing(risks.map((id, risk) => risk_line(area, id, risk)).sorted())
 }
 
-fn describe_with_reason(name: Name, revocation: Revocation) -> Text {
-  "{describe(name, revocation.carrier)} {reason_word(revocation.reason)}"
+fn risk_line(area: Name, id: CarrierId, risk: Risk) -> Text {
+  "RISK {area}/{id.station} {describe_with_reason(id.name, risk.carrier, risk.breach)}\n"
+}
+
+fn describe_with_reason(name: Name, carrier: Carrier, reason: Reason) -> Text {
+  "{describe(name, carrier)} {reason_word(reason)}"
 }
 
 fn describe(name: Name, carrier: Carrier) -> Text {

@@ -147,10 +147,7 @@ test "an impact is sorted by area, or by station and then carrier, even where on
   expect impact_listing(Map.of(names, name => (name, Impact { at_risk: 1, accepted: 2 })))
     == "OK 6\n" + in_order.map(name => "AREA {name} 1 2\n").join("")
 
-  risk = Revocation {
-    carrier: Carrier { uplink: 1, downlink: 2, bandwidth: 3 },
-    reason: :wrong_spacing,
-  }
+  risk = Risk { carrier: Carrier { uplink: 1, downlink: 2, bandwidth: 3 }, breach: :wrong_spacing }
 
   ids = names.flat_map(name => names.map(station => CarrierId { station, name }))
   lines = in_order.flat_map(

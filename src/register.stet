@@ -4,7 +4,7 @@ import ./area { Area, CarrierId, Refusal, Restoration, Revocation, Revocations, 
 import ./carrier { Carrier }
 import ./plan { Plan }
 import ./units { Name, Station }
-import ./warning { Warning, Warnings, brings_up_to_date, risk_of, warnings_in }
+import ./warning { Risk, Risks, Warning, Warnings, brings_up_to_date, risk_of, warnings_in }
 
 pub type Register {
   pub readonly plan: Plan = Plan {},
@@ -332,18 +332,23 @@ pub spec fn count_reported(revoked: Map<Name, Revocations>) -> Int {
   revoked.values().sum(revocations => revocations.size)
 }
 
-// The revocation that `plan` would make of this carrier.
-pub spec fn Register.risk_under(self, plan: Plan?, area: Name, id: CarrierId) -> Revocation? {
+// How this carrier, if it's accepted, would break `plan`.
+pub spec fn Register.risk_under(self, plan: Plan?, area: Name, id: CarrierId) -> Risk? {
   carrier = try @accepted(area, id)
-  Revocation { carrier, reason: try (try plan).breach(area, carrier) }
+  Risk { carrier, breach: try (try plan).breach(area, carrier) }
 }
 
-// Returns the revocations that `plan` would make in one area.
-pub fn Register.at_risk(self, plan: Plan, area: Name) -> Revocations {
+// Returns the carriers that `plan` would revoke in one area.
+pub fn Register.at_risk(self, plan: Plan, area: Name) -> Risks {
   claim every id: CarrierId { result.get(id) == @risk_under(plan, area, id) }
 
   found = @areas.get(area) else return Map()
-  found.at_risk(area, plan)
+  var risks: Risks = Map()
+  for id, carrier in found.accepted {
+    if plan.breach(area, carrier) is some(breach) { risks[id] = Risk { carrier, breach } }
+  }
+
+  risks
 }
 
 // Lists just the areas in which `plan` would revoke something.
@@ -370,23 +375,23 @@ pub spec fn Register.only_proposes(self, before: Register, proposal: Plan?) -> B
     and identical(@areas, before.areas)
 }
 
-// The revocation that enacting the proposal would make of this carrier.
-pub spec fn Register.risk(self, area: Name, id: CarrierId) -> Revocation? {
+// How this carrier, if it's accepted, breaks the proposal.
+pub spec fn Register.risk(self, area: Name, id: CarrierId) -> Risk? {
   @risk_under(@proposal, area, id)
 }
 
-pub fn Register.risk_at(self, area: Name, id: CarrierId) -> Revocation? {
+pub fn Register.risk_at(self, area: Name, id: CarrierId) -> Risk? {
   claim result == @risk(area, id)
 
   risk_of(try (try @areas.get(area)).accepted.get(id), area, @proposal)
 }
 
-pub fn Register.risks_of(self, station: Station) -> Revocations {
+pub fn Register.risks_of(self, station: Station) -> Risks {
   claim every id: CarrierId {
     result.get(id) == if id.station == station.name { @risk(station.area, id) } else { none }
   }
 
-  var risks: Revocations = Map()
+  var risks: Risks = Map()
   if @proposal is none { return risks }  // This spares a sign-in a second search of the area.
   for id, carrier in @carriers_of(station) {
     if risk_of(carrier, station.area, @proposal) is some(risk) { risks[id] = risk }

@@ -1,21 +1,25 @@
-// What a station is told as a carrier's risk changes. A carrier's risk is the revocation that the
-// proposal would make of it, if any.
-import ./area { Area, CarrierId, Revocation }
+// Carriers that are at risk, and what a station is told as a carrier's risk changes.
+import ./area { Area, CarrierId }
 import ./carrier { Carrier }
-import ./plan { Plan }
+import ./plan { Breach, Plan }
 import ./units { Name }
 
-pub type Warning = at_risk(Revocation) | cleared
+// An accepted carrier that a proposal or a draft would revoke, and why.
+pub data Risk { carrier: Carrier, breach: Breach }
+
+pub type Risks = Map<CarrierId, Risk>
+
+pub type Warning = at_risk(Risk) | cleared
 
 pub type Warnings = Map<CarrierId, Warning>
 
-pub fn risk_of(carrier: Carrier, area: Name, proposal: Plan?) -> Revocation? {
-  Revocation { carrier, reason: try (try proposal).breach(area, carrier) }
+pub fn risk_of(carrier: Carrier, area: Name, proposal: Plan?) -> Risk? {
+  Risk { carrier, breach: try (try proposal).breach(area, carrier) }
 }
 
 // Whether a station that held `before` for a carrier holds `after` once it has read `sent`, and
 // isn't sent what it already knows.
-pub spec fn brings_up_to_date(sent: Warning?, before: Revocation?, after: Revocation?) -> Bool {
+pub spec fn brings_up_to_date(sent: Warning?, before: Risk?, after: Risk?) -> Bool {
   match sent {
     none => after == before
     some(:at_risk(risk)) => after == risk and before != risk
@@ -23,7 +27,7 @@ pub spec fn brings_up_to_date(sent: Warning?, before: Revocation?, after: Revoca
   }
 }
 
-pub fn warning_for(before: Revocation?, after: Revocation?) -> Warning? {
+pub fn warning_for(before: Risk?, after: Risk?) -> Warning? {
   claim brings_up_to_date(result, before, after)
 
   if before == after { return none }
