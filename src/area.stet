@@ -36,18 +36,12 @@ fn Revocation.as_kept(self, order: Size) -> KeptRevocation {
   KeptRevocation { carrier: @carrier, reason: @reason, order }
 }
 
-pub type Refusal =
-  | breach(Breach)
-  | overlap
-  | name_in_use
-  | revoked
-  | unknown_carrier
-  | station_full
-  | area_full
-  | no_proposal
-  | plan_changed
-  | not_seen
-  | over_limit
+// What keeps a carrier out, whether it's announced, retuned or restored. `overlap` has an accepted
+// carrier that's in the way.
+pub type Obstacle = breach(Breach) | overlap(CarrierId) | area_full
+
+// Why a station can't announce, retune or drop a carrier.
+pub type CarrierRefusal = blocked(Obstacle) | name_in_use | revoked | unknown_carrier | station_full
 
 pub type Area {
   pub readonly accepted: Map<CarrierId, Carrier> = Map(),
@@ -112,15 +106,16 @@ pub spec fn Area.can_announce(self, id: CarrierId, carrier: Carrier) -> Bool {
 }
 
 // Whether a refusal of this carrier says something true. The area doesn't judge plans.
-pub spec fn Area.justifies(self, refusal: Refusal, id: CarrierId, carrier: Carrier) -> Bool {
+pub spec fn Area.justifies(self, refusal: CarrierRefusal, id: CarrierId, carrier: Carrier) -> Bool {
   match refusal {
-    :breach(_) | :no_proposal | :plan_changed | :not_seen | :over_limit => false
-    :overlap => not @is_clear(id, carrier)
+    :blocked(:breach(_)) => false
+    :blocked(:overlap(other)) =>
+      other != id and @accepted.get(other) is some(theirs) and carrier.overlaps(theirs)
+    :blocked(:area_full) => @accepted.size >= max_carriers_per_area
     :name_in_use => @accepted.get(id) is some(current) and current != carrier
     :revoked => @revoked.has(id)
     :unknown_carrier => not @accepted.has(id) and not @revoked.has(id)
     :station_full => @count_for(id.station) >= max_carriers_per_station
-    :area_full => @accepted.size >= max_carriers_per_area
   }
 }
 
@@ -135,14 +130,14 @@ pub fn Area.announce(edit self, id: CarrierId, carrier: Carrier) {
 
   claim identical(@revoked, old @revoked)
 
-  if @revoked.has(id) { fail Refusal.revoked }
+  if @revoked.has(id) { fail CarrierRefusal.revoked }
   if @accepted.get(id) is some(current) {
     if current == carrier { return }
-    fail Refusal.name_in_use
+    fail CarrierRefusal.name_in_use
   }
 
-  if @count_for(id.station) >= max_carriers_per_station { fail Refusal.station_full }
-  if @accepted.size >= max_carriers_per_area { fail Refusal.area_full }
+  if @count_for(id.station) >= max_carriers_per_station { fail CarrierRefusal.station_full }
+  if @accepted.size >= max_carriers_per_area { fail CarrierRefusal.blocked(:area_full) }
   @place(id, carrier)
 }
 
@@ -156,15 +151,15 @@ pub fn Area.retune(edit self, id: CarrierId, carrier: Carrier) {
 
   claim identical(@revoked, old @revoked)
 
-  if @revoked.has(id) { fail Refusal.revoked }
-  if not @accepted.has(id) { fail Refusal.unknown_carrier }
+  if @revoked.has(id) { fail CarrierRefusal.revoked }
+  if not @accepted.has(id) { fail CarrierRefusal.unknown_carrier }
   @place(id, carrier)
 }
 
 fn Area.place(edit self, id: CarrierId, carrier: Carrier) {
   proved require not @revoked.has(id)
 
-  if @find_overlap(id, carrier) is not none { fail Refusal.overlap }
+  if @find_overlap(id, carrier) is some(other) { fail CarrierRefusal.blocked(:overlap(other)) }
   @accepted[id] = carrier
 }
 
@@ -172,7 +167,7 @@ fn Area.place(edit self, id: CarrierId, carrier: Carrier) {
 fn Area.find_overlap(self, id: CarrierId, carrier: Carrier) -> CarrierId? {
   claim (result is none) == @is_clear(id, carrier)
   claim if result is some(found) {
-    @accepted.get(found) is some(other) and carrier.overlaps(other)
+    found != id and @accepted.get(found) is some(other) and carrier.overlaps(other)
   }
 
   for other_id, other in @accepted {
@@ -195,7 +190,7 @@ pub fn Area.drop(edit self, id: CarrierId) {
     other == id or @revoked.get(other) == (old @revoked).get(other)
   }
 
-  if not @accepted.has(id) and not @revoked.has(id) { fail Refusal.unknown_carrier }
+  if not @accepted.has(id) and not @revoked.has(id) { fail CarrierRefusal.unknown_carrier }
   remove_and_shrink(edit @accepted, id)
   remove_and_shrink(edit @revoked, id)
 }
@@ -323,9 +318,6 @@ pub spec fn Area.fits(self, name: Name, plan: Plan, id: CarrierId, carrier: Carr
     and @is_clear(id, carrier)
     and @accepted.size < max_carriers_per_area
 }
-
-// Why a carrier can't be restored. `overlap` has an accepted carrier that's in the way.
-pub type Obstacle = breach(Breach) | overlap(CarrierId) | area_full
 
 pub data Left { carrier: Carrier, obstacle: Obstacle }
 

@@ -13,8 +13,8 @@ fn at(uplink: Khz) -> Carrier {
 test "a carrier keeps others out, even its own station's, until it's dropped" {
   var area = Area()
   area.announce(id("hill", "a"), at(100))
-  expect area.announce(id("hill", "b"), at(109)) fails :overlap
-  expect area.announce(id("quay", "a"), at(109)) fails :overlap
+  expect area.announce(id("hill", "b"), at(109)) fails :blocked(:overlap(_))
+  expect area.announce(id("quay", "a"), at(109)) fails :blocked(:overlap(_))
   expect area.drop(id("quay", "a")) fails :unknown_carrier
 
   area.drop(id("hill", "a"))
@@ -33,7 +33,7 @@ test "a retune may overlap where the carrier was, and a refused one leaves it th
   area.announce(id("hill", "a"), at(100))
   area.announce(id("quay", "a"), at(115))
   area.retune(id("hill", "a"), at(105))
-  expect area.retune(id("hill", "a"), at(106)) fails :overlap
+  expect area.retune(id("hill", "a"), at(106)) fails :blocked(:overlap(_))
   expect area.retune(id("hill", "b"), at(200)) fails :unknown_carrier
   expect area.accepted.get(id("hill", "a")) == at(105)
 }

@@ -1,10 +1,10 @@
 // Logs what became of each command, once that's on disk, and why the server ended a session.
 import error
 import logging
-import ./area { Obstacle, Refusal }
+import ./area { Obstacle }
 import ./callers { Caller }
 import ./carrier { Carrier }
-import ./engine { Answer, Call, Change, Command }
+import ./engine { Answer, Call, Command, Refusal }
 import ./plan { Plan }
 import ./protocol
 import ./units { Name, Station }
@@ -95,15 +95,13 @@ fn command_fields(command: Command) -> Fields {
 }
 
 fn obstacle_fields(area: Name, obstacle: Obstacle) -> Fields {
-  match obstacle {
-    :breach(breach) => [("cause", "{protocol.reason_word(breach)}")]
-    :overlap(other) => [
-      ("cause", "{protocol.refusal_word(:overlap)}"),
-      ("other_station", "{Station { area, name: other.station }}"),
-      ("other_carrier", "{other.name}"),
-    ]
-    :area_full => [("cause", "{protocol.refusal_word(:area_full)}")]
+  var fields: Fields = [("cause", "{protocol.obstacle_word(obstacle)}")]
+  if obstacle is :overlap(other) {
+    fields.push(("other_station", "{Station { area, name: other.station }}"))
+    fields.push(("other_carrier", "{other.name}"))
   }
+
+  fields
 }
 
 fn plan_fields(engineer: Str, plan: Plan) -> Fields {

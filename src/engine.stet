@@ -3,9 +3,10 @@
 import bytes { Bytes }
 import error
 import server/state_machine
-import ./area { CarrierId, Refusal, Restoration, Revocation, Revocations }
+import ./area { CarrierId, CarrierRefusal, Restoration, Revocation, Revocations }
 import ./carrier { Carrier }
 import ./plan { Plan }
+import ./proposal { ProposalRefusal }
 import ./register { Impact, Register, count_reported, reported, warned }
 import ./units { Name, Station }
 import ./warning { Risk, Risks, Warning, Warnings, brings_up_to_date, warning_for }
@@ -52,6 +53,8 @@ pub type Answer =
   | proposed(at_risk: Int, warnings: Map<Name, Warnings>, serial: Size)
   | canceled(warnings: Map<Name, Warnings>)
   | restored(station: Station, outcome: Restoration, risks: Risks)
+
+pub type Refusal = carrier(CarrierRefusal) | proposal(ProposalRefusal)
 
 pub type QueryResult =
   | plan(Plan)
@@ -140,7 +143,7 @@ fn execute(edit state: Register, command: Command) -> Answer fails Refusal {
   claim if command is :propose(_, plan) { succeeds and state.only_proposes(old state, plan) }
   claim if command is :cancel(_) {
     state.only_proposes(old state, none)
-      and if old state.proposal is none { fails :no_proposal } else { succeeds }
+      and if old state.proposal is none { fails :proposal(:no_proposal) } else { succeeds }
   }
 
   // Each proposal gets a serial that no earlier one had, and its engineer is given that.
@@ -156,11 +159,11 @@ fn execute(edit state: Register, command: Command) -> Answer fails Refusal {
   claim if command is :enact_seen(_, limit, seen) {
     if old state.proposal is some(plan) {
       if old state.is_plan_newer {
-        fails :plan_changed
+        fails :proposal(:plan_changed)
       } else if seen != old state.proposal_serial {
-        fails :not_seen
+        fails :proposal(:not_seen)
       } else if (old state).count_at_risk(plan) > limit {
-        fails :over_limit
+        fails :proposal(:over_limit)
       } else {
         succeeds
           and result is :revoked(revoked)
@@ -168,7 +171,7 @@ fn execute(edit state: Register, command: Command) -> Answer fails Refusal {
           and state.proposal is none
       }
     } else {
-      fails :no_proposal
+      fails :proposal(:no_proposal)
     }
   }
 
@@ -207,7 +210,7 @@ fn execute(edit state: Register, command: Command) -> Answer fails Refusal {
       is :declare(Station { area, name: station }, name, :announce(carrier) | :retune(carrier)) {
     id = CarrierId { station, name }
     if fails refusal {
-      (old state).justifies(refusal, area, id, carrier)
+      refusal is :carrier(cause) and (old state).justifies(cause, area, id, carrier)
     } else {
       state.accepted(area, id) == carrier
     }
@@ -216,6 +219,15 @@ fn execute(edit state: Register, command: Command) -> Answer fails Refusal {
   // The state machine undoes nothing after a refusal.
   claim if fails { state == old state }
 
+  carry_out(edit state, command) catch refusal {
+    match refusal {
+      CarrierRefusal(cause) => fail Refusal.carrier(cause)
+      ProposalRefusal(cause) => fail Refusal.proposal(cause)
+    }
+  }
+}
+
+fn carry_out(edit state: Register, command: Command) -> Answer {
   match command {
     :declare(station, name, change) => {
       id = CarrierId { station: station.name, name }
@@ -237,7 +249,7 @@ fn execute(edit state: Register, command: Command) -> Answer fails Refusal {
       :proposed(state.count_at_risk(plan), warnings, state.proposal_serial)
     }
     :cancel(_) => {
-      if state.proposal is none { fail Refusal.no_proposal }
+      if state.proposal is none { fail ProposalRefusal.no_proposal }
       :canceled(state.propose(none))
     }
     :enact_seen(_, limit, seen) => :revoked(state.enact(limit, seen))

@@ -303,7 +303,7 @@ fn Hub.deliver(edit self, id: SessionId, call: engine.Call, reply: engine.Reply)
     }
     :looked_up(:impact(by_area)) => @send(id, protocol.impact_listing(by_area))
     :looked_up(:at_risk(area, risks)) => @send(id, protocol.risk_listing(area, risks))
-    :looked_up(:no_proposal) => @send(id, protocol.refused(:no_proposal))
+    :looked_up(:no_proposal) => @send(id, protocol.refused(:proposal(:no_proposal)))
     :looked_up(:carriers(carriers)) => @send(id, protocol.carrier_listing(carriers))
     :looked_up(:notices(revocations, risks)) => {
       :look_up(:notices(station)) = call else panic("a result answers its own query")

@@ -1,7 +1,7 @@
 // Reads requests from lines, and writes what's sent back. README.md describes the protocol.
-import ./area { CarrierId, Refusal, Revocation }
+import ./area { CarrierId, Obstacle, Revocation }
 import ./carrier { Bandwidth, Carrier }
-import ./engine { Change }
+import ./engine { Change, Refusal }
 import ./plan { Block, Plan, Reason }
 import ./register { Impact }
 import ./units { Khz, Name, Station, parse_station }
@@ -97,19 +97,25 @@ pub table reason_word(reason: Reason) -> Str {
   :withdrawn       => "withdrawn"
 }
 
+pub fn obstacle_word(obstacle: Obstacle) -> Str {
+  match obstacle {
+    :breach(breach) => reason_word(breach)
+    :overlap(_) => "overlap"
+    :area_full => "area-full"
+  }
+}
+
 pub fn refusal_word(refusal: Refusal) -> Str {
   match refusal {
-    :breach(breach) => reason_word(breach)
-    :overlap => "overlap"
-    :name_in_use => "name-in-use"
-    :revoked => "revoked"
-    :unknown_carrier => "unknown-carrier"
-    :station_full => "station-full"
-    :area_full => "area-full"
-    :no_proposal => "no-proposal"
-    :plan_changed => "plan-changed"
-    :not_seen => "not-seen"
-    :over_limit => "over-limit"
+    :carrier(:blocked(obstacle)) => obstacle_word(obstacle)
+    :carrier(:name_in_use) => "name-in-use"
+    :carrier(:revoked) => "revoked"
+    :carrier(:unknown_carrier) => "unknown-carrier"
+    :carrier(:station_full) => "station-full"
+    :proposal(:no_proposal) => "no-proposal"
+    :proposal(:plan_changed) => "plan-changed"
+    :proposal(:not_seen) => "not-seen"
+    :proposal(:over_limit) => "over-limit"
   }
 }
 

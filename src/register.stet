@@ -1,8 +1,11 @@
 // All that the server saves: the current plan, any proposed one, and each area's declarations.
 import bytes { Bytes }
-import ./area { Area, CarrierId, Refusal, Restoration, Revocation, Revocations, KeptRevocation }
+import ./area {
+  Area, CarrierId, CarrierRefusal, Restoration, Revocation, Revocations, KeptRevocation,
+}
 import ./carrier { Carrier }
 import ./plan { Plan }
+import ./proposal { ProposalRefusal }
 import ./units { Name, Station }
 import ./warning { Risk, Risks, Warning, Warnings, brings_up_to_date, risk_of, warnings_in }
 
@@ -80,12 +83,12 @@ pub spec fn Register.differs_only_at(self, before: Register, area: Name, id: Car
 // else.
 pub spec fn Register.justifies(
   self,
-  refusal: Refusal,
+  refusal: CarrierRefusal,
   area: Name,
   id: CarrierId,
   carrier: Carrier,
 ) -> Bool {
-  if @plan.breach(area, carrier) is some(breach) { return refusal == :breach(breach) }
+  if @plan.breach(area, carrier) is some(breach) { return refusal == :blocked(:breach(breach)) }
   found = @areas.get(area) else return refusal == :unknown_carrier
   found.justifies(refusal, id, carrier)
 }
@@ -125,7 +128,7 @@ pub fn Register.announce(edit self, area: Name, id: CarrierId, carrier: Carrier)
   claim if succeeds { @accepted(area, id) == carrier } else { @areas == old @areas }
   claim @differs_only_at(old self, area, id)
 
-  if @plan.breach(area, carrier) is some(breach) { fail Refusal.breach(breach) }
+  if @plan.breach(area, carrier) is some(breach) { fail CarrierRefusal.blocked(:breach(breach)) }
   @areas.get_or_insert(area, Area()).announce(id, carrier)
 }
 
@@ -142,8 +145,8 @@ pub fn Register.retune(edit self, area: Name, id: CarrierId, carrier: Carrier) {
   claim if succeeds { @accepted(area, id) == carrier } else { @areas == old @areas }
   claim @differs_only_at(old self, area, id)
 
-  if @plan.breach(area, carrier) is some(breach) { fail Refusal.breach(breach) }
-  edit found = @areas.get(area) else fail Refusal.unknown_carrier
+  if @plan.breach(area, carrier) is some(breach) { fail CarrierRefusal.blocked(:breach(breach)) }
+  edit found = @areas.get(area) else fail CarrierRefusal.unknown_carrier
   found.retune(id, carrier)
 }
 
@@ -157,7 +160,7 @@ pub fn Register.drop(edit self, area: Name, id: CarrierId) {
   claim not @knows(area, id)
   claim @differs_only_at(old self, area, id)
 
-  edit found = @areas.get(area) else fail Refusal.unknown_carrier
+  edit found = @areas.get(area) else fail CarrierRefusal.unknown_carrier
   found.drop(id)
 }
 
@@ -458,10 +461,10 @@ pub fn Register.enact(edit self, limit: Int, seen: Size?) -> Map<Name, Revocatio
     fails :no_proposal
   }
 
-  plan = @proposal else fail Refusal.no_proposal
-  if @is_plan_newer { fail Refusal.plan_changed }
-  if seen != @proposal_serial { fail Refusal.not_seen }
-  if @count_at_risk(plan) > limit { fail Refusal.over_limit }
+  plan = @proposal else fail ProposalRefusal.no_proposal
+  if @is_plan_newer { fail ProposalRefusal.plan_changed }
+  if seen != @proposal_serial { fail ProposalRefusal.not_seen }
+  if @count_at_risk(plan) > limit { fail ProposalRefusal.over_limit }
   @proposal = none
   @reissue(plan)
 }
