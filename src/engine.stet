@@ -6,7 +6,7 @@ import server/state_machine
 import ./area { CarrierId, CarrierRefusal, Restoration, Revocation, Revocations }
 import ./carrier { Carrier }
 import ./plan { Plan }
-import ./proposal { ProposalRefusal }
+import ./proposal { Proposal, ProposalId, ProposalRefusal }
 import ./register { Impact, Register, count_reported, reported, warned }
 import ./units { Name, Station }
 import ./warning { Risk, Risks, Warning, Warnings, brings_up_to_date, warning_for }
@@ -22,7 +22,7 @@ pub type Command =
   | cancel(engineer: Text)
   | old_enact(engineer: Text, limit: Int)  // only in a log that an earlier release wrote
   | restore(engineer: Text, station: Station)
-  | enact_seen(engineer: Text, limit: Int, seen: Size?)  // `seen` is a proposal's serial.
+  | enact_seen(engineer: Text, limit: Int, seen: ProposalId?)
 
 pub Command is Bytes { old_enact as "enact" }
 
@@ -50,7 +50,7 @@ pub type Query =
 pub type Answer =
   | declared(Warning?)
   | revoked(by_area: Map<Name, Revocations>)
-  | proposed(at_risk: Int, warnings: Map<Name, Warnings>, serial: Size)
+  | proposed(at_risk: Int, warnings: Map<Name, Warnings>, id: ProposalId)
   | canceled(warnings: Map<Name, Warnings>)
   | restored(station: Station, outcome: Restoration, risks: Risks)
 
@@ -58,7 +58,7 @@ pub type Refusal = carrier(CarrierRefusal) | proposal(ProposalRefusal)
 
 pub type QueryResult =
   | plan(Plan)
-  | proposal(plan: Plan, serial: Size)
+  | proposal(plan: Plan, id: ProposalId)
   | impact(by_area: Map<Name, Impact>)
   | at_risk(area: Name, risks: Risks)
   | no_proposal
@@ -124,8 +124,8 @@ fn execute(edit state: Register, command: Command) -> Answer fails Refusal {
   claim if command is :withdraw(_, _) { state.has_proposal_of(old state) }
 
   // Whatever the command, an outdated proposal stays so until a new one is made.
-  claim if old state.is_plan_newer and state.proposal is not none {
-    state.is_plan_newer == (command is not :propose(_, _))
+  claim if (old state).proposal?.is_outdated == true and state.proposal is some(proposal) {
+    proposal.is_outdated == (command is not :propose(_, _))
   }
 
   // A restore is never refused. It brings back all that fit of the named station's revoked
@@ -140,27 +140,29 @@ fn execute(edit state: Register, command: Command) -> Answer fails Refusal {
   }
 
   // Proposing and cancelling change nothing but the proposal.
-  claim if command is :propose(_, plan) { succeeds and state.only_proposes(old state, plan) }
+  claim if command is :propose(_, plan) {
+    succeeds and state.only_proposes(old state, Proposal { plan, id: state.last_proposal_id })
+  }
+
   claim if command is :cancel(_) {
     state.only_proposes(old state, none)
       and if old state.proposal is none { fails :proposal(:no_proposal) } else { succeeds }
   }
 
-  // Each proposal gets a serial that no earlier one had, and its engineer is given that.
-  claim state.proposal_serial >= old state.proposal_serial
+  // Each proposal gets an id that no earlier one had, and its engineer is given that.
+  claim state.last_proposal_id >= old state.last_proposal_id
   claim if command is :propose(_, _) and succeeds {
-    result is :proposed(_, _, serial)
-      and serial == state.proposal_serial
-      and serial > old state.proposal_serial
-      and not state.is_plan_newer
+    result is :proposed(_, _, id)
+      and id == state.last_proposal_id
+      and id > old state.last_proposal_id
   }
 
   // Enacting loads the proposal as a new plan, and is refused only for a true reason.
   claim if command is :enact_seen(_, limit, seen) {
-    if old state.proposal is some(plan) {
-      if old state.is_plan_newer {
+    if old state.proposal is some(Proposal { plan, id, is_outdated }) {
+      if is_outdated {
         fails :proposal(:plan_changed)
-      } else if seen != old state.proposal_serial {
+      } else if seen != id {
         fails :proposal(:not_seen)
       } else if (old state).count_at_risk(plan) > limit {
         fails :proposal(:over_limit)
@@ -246,14 +248,11 @@ fn carry_out(edit state: Register, command: Command) -> Answer {
     :withdraw(_, station) => :revoked(state.withdraw(station))
     :propose(_, plan) => {
       warnings = state.propose(plan)
-      :proposed(state.count_at_risk(plan), warnings, state.proposal_serial)
+      :proposed(state.count_at_risk(plan), warnings, state.last_proposal_id)
     }
-    :cancel(_) => {
-      if state.proposal is none { fail ProposalRefusal.no_proposal }
-      :canceled(state.propose(none))
-    }
+    :cancel(_) => :canceled(state.cancel())
     :enact_seen(_, limit, seen) => :revoked(state.enact(limit, seen))
-    :old_enact(_, limit) => :revoked(state.enact(limit, state.proposal_serial))
+    :old_enact(_, limit) => :revoked(state.enact(limit, state.proposal?.id))
     :restore(_, station) => {
       outcome = state.restore(station)
       risks = state.risks_of(station).filter((id, _) => outcome.restored.has(id))
@@ -267,9 +266,7 @@ fn look_up(state: Register, query: Query) -> QueryResult {
 
   claim if query is :proposal {
     if state.proposal is some(proposal) {
-      result is :proposal(plan, serial)
-        and identical(plan, proposal)
-        and serial == state.proposal_serial
+      result is :proposal(plan, id) and identical(plan, proposal.plan) and id == proposal.id
     } else {
       result is :no_proposal
     }
@@ -278,7 +275,7 @@ fn look_up(state: Register, query: Query) -> QueryResult {
   claim result is not :proposal(_, _) or query is :proposal
 
   // An area's risks are those under the draft, or else the proposal.
-  claim if query is :impact(some(area), draft) and (draft else state.proposal) is some(plan) {
+  claim if query is :impact(some(area), draft) and (draft else state.proposal?.plan) is some(plan) {
     result is :at_risk(listed, risks)
       and listed == area
       and every id: CarrierId { risks.get(id) == state.risk_under(plan, area, id) }
@@ -303,9 +300,12 @@ fn look_up(state: Register, query: Query) -> QueryResult {
 
   match query {
     :plan => :plan(state.plan)
-    :proposal => :proposal(state.proposal else return :no_proposal, state.proposal_serial)
+    :proposal => {
+      proposal = state.proposal else return :no_proposal
+      :proposal(proposal.plan, proposal.id)
+    }
     :impact(area, draft) => {
-      plan = draft else state.proposal else return :no_proposal
+      plan = draft else (state.proposal else return :no_proposal).plan
       if area is some(name) {
         :at_risk(name, state.at_risk(plan, name))
       } else {

@@ -10,6 +10,7 @@ import ./audit
 import ./callers { Callers }
 import ./carrier { Carrier }
 import ./engine { Engine }
+import ./proposal { ProposalId }
 import ./protocol { Ending }
 import ./session { Action, Session, may_call }
 import ./units { Name, Station }
@@ -252,8 +253,8 @@ fn Hub.deliver(edit self, id: SessionId, call: engine.Call, reply: engine.Reply)
   // A session has only seen a proposal if this is the reply to its own PROPOSE or SHOW PROPOSED.
   claim before Hub.note_seen(_, viewer, seen) {
     viewer == id
-      and reply is :answered(:proposed(_, _, serial)) | :looked_up(:proposal(_, serial))
-      and serial == seen
+      and reply is :answered(:proposed(_, _, proposal)) | :looked_up(:proposal(_, proposal))
+      and proposal == seen
   }
 
   // A station that signs in either catches up or is disconnected.
@@ -277,8 +278,8 @@ fn Hub.deliver(edit self, id: SessionId, call: engine.Call, reply: engine.Reply)
           @notify(revoked)
           @send(id, protocol.counted(revoked.map((_, each) => each.size).sum()))
         }
-        :proposed(at_risk, warnings, serial) => {
-          @note_seen(id, serial)
+        :proposed(at_risk, warnings, proposal) => {
+          @note_seen(id, proposal)
           @warn(warnings)
           @send(id, protocol.counted(at_risk))
         }
@@ -297,8 +298,8 @@ fn Hub.deliver(edit self, id: SessionId, call: engine.Call, reply: engine.Reply)
       @send(id, protocol.refused(refusal))
     }
     :looked_up(:plan(plan)) => @send(id, protocol.plan_listing(plan))
-    :looked_up(:proposal(plan, serial)) => {
-      @note_seen(id, serial)
+    :looked_up(:proposal(plan, proposal)) => {
+      @note_seen(id, proposal)
       @send(id, protocol.plan_listing(plan))
     }
     :looked_up(:impact(by_area)) => @send(id, protocol.impact_listing(by_area))
@@ -313,8 +314,8 @@ fn Hub.deliver(edit self, id: SessionId, call: engine.Call, reply: engine.Reply)
   }
 }
 
-fn Hub.note_seen(edit self, id: SessionId, proposal_serial: Size) {
-  if edit @sessions.get(id) is some(session) { session.note_seen(proposal_serial) }
+fn Hub.note_seen(edit self, id: SessionId, proposal: ProposalId) {
+  if edit @sessions.get(id) is some(session) { session.note_seen(proposal) }
 }
 
 fn Hub.report_failure(edit self, id: SessionId, call: engine.Call, cause: error.Error) {

@@ -5,25 +5,55 @@ import ./area {
 }
 import ./carrier { Carrier }
 import ./plan { Plan }
-import ./proposal { ProposalRefusal }
+import ./proposal { Proposal, ProposalId, ProposalRefusal }
 import ./units { Name, Station }
 import ./warning { Risk, Risks, Warning, Warnings, brings_up_to_date, risk_of, warnings_in }
 
 pub type Register {
   pub readonly plan: Plan = Plan {},
   pub readonly areas: Map<Name, Area> = Map(),
-  pub readonly proposal: Plan? = none,
-  // This tells the proposal from every earlier one, even of the same plan.
-  pub readonly proposal_serial: Size = 0,
-  // Whether a plan has been loaded since the proposal was made.
-  pub readonly is_plan_newer: Bool = false,
+  pub readonly proposal: Proposal? = none,
+  pub readonly last_proposal_id: ProposalId = 0,
 }
   // The current plan allows every accepted carrier.
   claim every name, area in @areas {
     every _, carrier in area.accepted { @plan.breach(name, carrier) is none }
   }
 
-pub Register is Bytes
+  claim if @proposal is some(proposal) { proposal.id <= @last_proposal_id }
+
+pub Register is Bytes {
+  is_saved = true
+  version = 2
+
+  fn upgrade(take saved: RegisterV1) -> Register {
+    RegisterV1 { plan, areas, proposal, proposal_serial: id, is_plan_newer } = take saved
+    Register {
+      plan,
+      areas,
+      proposal: proposal.map(proposed => Proposal {
+        plan: proposed,
+        id,
+        is_outdated: is_plan_newer,
+      }),
+      last_proposal_id: id,
+    }
+  }
+}
+
+// The register as earlier releases saved it.
+type RegisterV1 {
+  plan: Plan = Plan {},
+  areas: Map<Name, Area> = Map(),
+  proposal: Plan? = none,
+  proposal_serial: Size = 0,
+  is_plan_newer: Bool = false,
+}
+  claim every name, area in @areas {
+    every _, carrier in area.accepted { @plan.breach(name, carrier) is none }
+  }
+
+pub RegisterV1 is Bytes
 
 // How many of an area's accepted carriers a plan would revoke.
 pub data Impact { at_risk: Int, accepted: Int }
@@ -56,16 +86,17 @@ spec fn Register.has_just_revoked(
 
 // Whether the proposal, and all that decides who may enact it, is as it was in `before`.
 pub spec fn Register.has_proposal_of(self, before: Register) -> Bool {
-  identical(@proposal, before.proposal)
-    and @proposal_serial == before.proposal_serial
-    and @is_plan_newer == before.is_plan_newer
+  identical(@proposal, before.proposal) and @last_proposal_id == before.last_proposal_id
 }
 
-// Whether the proposal that `before` had still stands, but is now older than the plan.
+// Whether any proposal that `before` had still stands, but is now outdated.
 pub spec fn Register.has_outdated_proposal_of(self, before: Register) -> Bool {
-  identical(@proposal, before.proposal)
-    and @proposal_serial == before.proposal_serial
-    and @is_plan_newer
+  @last_proposal_id == before.last_proposal_id
+    and if before.proposal is some(proposal) {
+      identical(@proposal, Proposal { ..proposal, is_outdated: true })
+    } else {
+      @proposal is none
+    }
 }
 
 // Whether the plan, the proposal and every carrier but this one are as they were in `before`.
@@ -216,7 +247,7 @@ pub fn Register.reissue(edit self, plan: Plan) -> Map<Name, Revocations> {
 
   proof counts_add_up(SpecMap.of(revoked), SpecMap.of(old @areas), plan)
   @plan = plan
-  @is_plan_newer = true
+  if edit @proposal is some(proposal) { proposal.is_outdated = true }
   revoked
 }
 
@@ -372,7 +403,7 @@ pub fn Register.count_at_risk(self, plan: Plan) -> Int {
 }
 
 // Whether this is `before` with `proposal` in place of its own, and nothing else changed.
-pub spec fn Register.only_proposes(self, before: Register, proposal: Plan?) -> Bool {
+pub spec fn Register.only_proposes(self, before: Register, proposal: Proposal?) -> Bool {
   identical(@proposal, proposal)
     and identical(@plan, before.plan)
     and identical(@areas, before.areas)
@@ -380,7 +411,7 @@ pub spec fn Register.only_proposes(self, before: Register, proposal: Plan?) -> B
 
 // How this carrier, if it's accepted, breaks the proposal.
 pub spec fn Register.risk(self, area: Name, id: CarrierId) -> Risk? {
-  @risk_under(@proposal, area, id)
+  @risk_under(@proposal?.plan, area, id)
 }
 
 pub fn Register.risk_at(self, area: Name, id: CarrierId) -> Risk? {
@@ -407,16 +438,50 @@ pub spec fn warned(warnings: Map<Name, Warnings>, area: Name, id: CarrierId) -> 
   (try warnings.get(area)).get(id)
 }
 
-// Replaces the proposal, or discards it, and returns the warnings that this calls for in each area.
-pub fn Register.propose(edit self, proposal: Plan?) -> Map<Name, Warnings> {
-  claim @only_proposes(old self, proposal)
-  claim @proposal_serial > old @proposal_serial and not @is_plan_newer
-  claim every area: Name {
+// Whether `warnings` takes every station from the risks that it had in `before` to those it has
+// now.
+pub spec fn Register.has_warned(self, before: Register, warnings: Map<Name, Warnings>) -> Bool {
+  every area: Name {
     every id: CarrierId {
-      brings_up_to_date(warned(result, area, id), (old self).risk(area, id), @risk(area, id))
+      brings_up_to_date(warned(warnings, area, id), before.risk(area, id), @risk(area, id))
     }
   }
+}
 
+// Makes `plan` the proposal, and returns the warnings that this calls for in each area.
+pub fn Register.propose(edit self, plan: Plan) -> Map<Name, Warnings> {
+  claim @only_proposes(old self, Proposal { plan, id: @last_proposal_id })
+  claim @last_proposal_id > old @last_proposal_id
+  claim @has_warned(old self, result)
+
+  @last_proposal_id += 1
+  proposal: Proposal? = Proposal { plan, id: @last_proposal_id }
+  warnings = @warnings_for(proposal)
+  @proposal = proposal
+  warnings
+}
+
+// Discards the proposal, and returns the warnings that this clears in each area.
+pub fn Register.cancel(edit self) -> Map<Name, Warnings> {
+  claim @only_proposes(old self, none)
+  claim @last_proposal_id >= old @last_proposal_id
+  claim if old @proposal is none {
+    fails :no_proposal and identical(self, old self)
+  } else {
+    succeeds and @has_warned(old self, result)
+  }
+
+  if @proposal is none { fail ProposalRefusal.no_proposal }
+  warnings = @warnings_for(none)
+  @proposal = none
+
+  // Earlier releases used up an id here. The ENACTs in their logs only replay if this does too.
+  @last_proposal_id += 1
+  warnings
+}
+
+// The warnings that each area would need, if `next` took the proposal's place.
+fn Register.warnings_for(self, next: Proposal?) -> Map<Name, Warnings> {
   var warnings = Map<Name, Warnings>()
   for name, area in @areas {
     invariant every other: Name {
@@ -427,44 +492,41 @@ pub fn Register.propose(edit self, proposal: Plan?) -> Map<Name, Warnings> {
           brings_up_to_date(
             warned(warnings, other, id),
             @risk(other, id),
-            @risk_under(proposal, other, id),
+            @risk_under(next?.plan, other, id),
           )
         }
       }
     }
 
-    warnings[name] = warnings_in(area, name, @proposal, proposal)
+    warnings[name] = warnings_in(area, name, @proposal, next)
   }
 
-  @proposal = proposal
-  @proposal_serial += 1
-  @is_plan_newer = false
   warnings
 }
 
-// Puts the proposal in force if its serial is `seen`, unless that would undo a later plan or revoke
-// more than `limit` carriers.
-pub fn Register.enact(edit self, limit: Int, seen: Size?) -> Map<Name, Revocations> {
-  claim @proposal_serial == old @proposal_serial
+// Puts the proposal in force if it's the one that was `seen`, unless that would undo a later plan
+// or revoke more than `limit` carriers.
+pub fn Register.enact(edit self, limit: Int, seen: ProposalId?) -> Map<Name, Revocations> {
+  claim @last_proposal_id == old @last_proposal_id
   claim if succeeds { count_reported(result) <= limit } else { identical(self, old self) }
-  claim if old @proposal is some(plan) {
-    if old @is_plan_newer {
+  claim if old @proposal is some(proposal) {
+    if proposal.is_outdated {
       fails :plan_changed
-    } else if seen != old @proposal_serial {
+    } else if seen != proposal.id {
       fails :not_seen
-    } else if (old self).count_at_risk(plan) > limit {
+    } else if (old self).count_at_risk(proposal.plan) > limit {
       fails :over_limit
     } else {
-      succeeds and @is_reissued(old self, plan, result) and @proposal is none
+      succeeds and @is_reissued(old self, proposal.plan, result) and @proposal is none
     }
   } else {
     fails :no_proposal
   }
 
-  plan = @proposal else fail ProposalRefusal.no_proposal
-  if @is_plan_newer { fail ProposalRefusal.plan_changed }
-  if seen != @proposal_serial { fail ProposalRefusal.not_seen }
-  if @count_at_risk(plan) > limit { fail ProposalRefusal.over_limit }
+  proposal = @proposal else fail ProposalRefusal.no_proposal
+  if proposal.is_outdated { fail ProposalRefusal.plan_changed }
+  if seen != proposal.id { fail ProposalRefusal.not_seen }
+  if @count_at_risk(proposal.plan) > limit { fail ProposalRefusal.over_limit }
   @proposal = none
-  @reissue(plan)
+  @reissue(proposal.plan)
 }

@@ -6,6 +6,7 @@ import ./callers { Caller, Callers }
 import ./carrier { Carrier }
 import ./engine
 import ./plan { Plan }
+import ./proposal { ProposalId }
 import ./protocol { Ending, EngineerRequest, Request }
 
 const max_blocks = 10_000
@@ -24,7 +25,7 @@ pub type Session {
   has_input_ended: Bool = false,
   pub readonly is_over: Bool = false,
   draft: Draft? = none,
-  seen: Size? = none,  // the serial of the last proposal that this session made or was shown
+  seen: ProposalId? = none,  // the last proposal that this session made or was shown
 }
   // A client never becomes someone else, and a session that's over stays over.
   claim every method { old @caller is none or @caller == old @caller }
@@ -52,7 +53,7 @@ pub fn Session.receive(edit self, bytes: [u8]) { @input.extend(bytes) }
 
 pub fn Session.end_input(edit self) { @has_input_ended = true }
 
-pub fn Session.note_seen(edit self, proposal_serial: Size) { @seen = proposal_serial }
+pub fn Session.note_seen(edit self, proposal: ProposalId) { @seen = proposal }
 
 // Takes no more requests, even those that have already arrived.
 pub fn Session.stop(edit self) { @is_over = true }
@@ -185,7 +186,7 @@ fn Session.sign_in(edit self, callers: Callers, token: Str) -> Action {
 fn engineer_action(
   engineer: Str,
   edit open_draft: Draft?,
-  seen: Size?,
+  seen: ProposalId?,
   request: EngineerRequest,
 ) -> Action {
   match request {

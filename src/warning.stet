@@ -1,7 +1,8 @@
 // Carriers that are at risk, and what a station is told as a carrier's risk changes.
 import ./area { Area, CarrierId }
 import ./carrier { Carrier }
-import ./plan { Breach, Plan }
+import ./plan { Breach }
+import ./proposal { Proposal }
 import ./units { Name }
 
 // An accepted carrier that a proposal or a draft would revoke, and why.
@@ -13,8 +14,8 @@ pub type Warning = at_risk(Risk) | cleared
 
 pub type Warnings = Map<CarrierId, Warning>
 
-pub fn risk_of(carrier: Carrier, area: Name, proposal: Plan?) -> Risk? {
-  Risk { carrier, breach: try (try proposal).breach(area, carrier) }
+pub fn risk_of(carrier: Carrier, area: Name, proposal: Proposal?) -> Risk? {
+  Risk { carrier, breach: try (try proposal).plan.breach(area, carrier) }
 }
 
 // Whether a station that held `before` for a carrier holds `after` once it has read `sent`, and
@@ -35,7 +36,7 @@ pub fn warning_for(before: Risk?, after: Risk?) -> Warning? {
 }
 
 // The warnings that an area's stations need when the proposal changes. `name` is the area's.
-pub fn warnings_in(area: Area, name: Name, before: Plan?, after: Plan?) -> Warnings {
+pub fn warnings_in(area: Area, name: Name, before: Proposal?, after: Proposal?) -> Warnings {
   claim every id: CarrierId {
     if area.accepted.get(id) is some(carrier) {
       brings_up_to_date(
