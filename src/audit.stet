@@ -20,8 +20,7 @@ pub fn answered(command: Command, answer: Answer) {
     :withdraw(_, _) => logging.info("withdrawn", command_fields(command))
     :propose(_, _) => logging.info("plan proposed", command_fields(command))
     :cancel(_) => logging.info("proposal canceled", command_fields(command))
-    :enact_seen(_, _, _) | :old_enact(_, _) =>
-      logging.info("proposal enacted", command_fields(command))
+    :enact(_, _, _) | :old_enact(_, _) => logging.info("proposal enacted", command_fields(command))
     :restore(_, _) => logging.info("station restored", command_fields(command))
   }
 
@@ -81,7 +80,7 @@ fn command_fields(command: Command) -> Fields {
     // These name their request, since a refusal's or a failure's line wouldn't otherwise show it.
     :propose(engineer, plan) => plan_fields(engineer, plan) + [("request", "PROPOSE")]
     :cancel(engineer) => [("engineer", "{engineer}"), ("request", "CANCEL")]
-    :enact_seen(engineer, limit, _) | :old_enact(engineer, limit) => [
+    :enact(engineer, limit, _) | :old_enact(engineer, limit) => [
       ("engineer", "{engineer}"),
       ("limit", "{limit}"),
       ("request", "ENACT"),

@@ -20,20 +20,23 @@ pub type Command =
   | withdraw(engineer: Text, station: Station)
   | propose(engineer: Text, plan: Plan)
   | cancel(engineer: Text)
-  | old_enact(engineer: Text, limit: Int)  // only in a log that an earlier release wrote
   | restore(engineer: Text, station: Station)
-  | enact_seen(engineer: Text, limit: Int, seen: ProposalId?)
+  | enact(engineer: Text, limit: Int, seen: ProposalId?)
+  // ENACT as it was logged before it had `seen`. No session sends it. It only runs when an operator
+  // sets DATA_NEW_RULES=1 to replay the log of such a release that was killed, and it then enacts
+  // whichever proposal stands.
+  | old_enact(engineer: Text, limit: Int)
 
-pub Command is Bytes { old_enact as "enact" }
+// These are the names that they have in a log.
+pub Command is Bytes {
+  enact as "enact_seen"
+  old_enact as "enact"
+}
 
 // Whether it may give any station something to be told.
 pub fn Command.concerns_every_station(self) -> Bool {
   claim result
-    == (self is :reissue(_, _)
-      | :propose(_, _)
-      | :cancel(_)
-      | :enact_seen(_, _, _)
-      | :old_enact(_, _))
+    == (self is :reissue(_, _) | :propose(_, _) | :cancel(_) | :enact(_, _, _) | :old_enact(_, _))
 
   self is not :declare(_, _, _) | :withdraw(_, _) | :restore(_, _)
 }
@@ -158,7 +161,7 @@ fn execute(edit state: Register, command: Command) -> Answer fails Refusal {
   }
 
   // Enacting loads the proposal as a new plan, and is refused only for a true reason.
-  claim if command is :enact_seen(_, limit, seen) {
+  claim if command is :enact(_, limit, seen) {
     if old state.proposal is some(Proposal { plan, id, is_outdated }) {
       if is_outdated {
         fails :proposal(:plan_changed)
@@ -178,7 +181,7 @@ fn execute(edit state: Register, command: Command) -> Answer fails Refusal {
   }
 
   // It revokes no more than its limit, and just the carriers that were at risk.
-  claim if command is :enact_seen(_, limit, _) and succeeds and result is :revoked(revoked) {
+  claim if command is :enact(_, limit, _) and succeeds and result is :revoked(revoked) {
     count_reported(revoked) <= limit and every area: Name {
       every id: CarrierId {
         reported(revoked, area, id) == (old state).risk(area, id)
@@ -251,7 +254,7 @@ fn carry_out(edit state: Register, command: Command) -> Answer {
       :proposed(state.count_at_risk(plan), warnings, state.last_proposal_id)
     }
     :cancel(_) => :canceled(state.cancel())
-    :enact_seen(_, limit, seen) => :revoked(state.enact(limit, seen))
+    :enact(_, limit, seen) => :revoked(state.enact(limit, seen))
     :old_enact(_, limit) => :revoked(state.enact(limit, state.proposal?.id))
     :restore(_, station) => {
       outcome = state.restore(station)

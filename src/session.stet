@@ -33,17 +33,17 @@ pub type Session {
   claim if @draft is some(draft) { draft.plan.has_wide_blocks() }
 
 // Only an engineer reaches a plan, or withdraws or restores carriers. A station reaches only its
-// own carriers. Nobody brings in a block that's too narrow.
+// own carriers. Nobody brings in a block that's too narrow, or makes a call that isn't listed.
 pub spec fn may_call(caller: Caller?, call: engine.Call) -> Bool {
   match call {
     :execute(:reissue(engineer, plan) | :propose(engineer, plan)) =>
       caller == :engineer(engineer) and plan.has_wide_blocks()
     :execute(:withdraw(engineer, _) | :restore(engineer, _)) => caller == :engineer(engineer)
-    :execute(:cancel(engineer) | :enact_seen(engineer, _, _)) => caller == :engineer(engineer)
-    :execute(:old_enact(_, _)) => false
+    :execute(:cancel(engineer) | :enact(engineer, _, _)) => caller == :engineer(engineer)
     :look_up(:plan | :proposal | :impact(_, _)) => caller is some(:engineer(_))
     :execute(:declare(station, _, _)) => caller == :station(station)
     :look_up(:carriers(station) | :notices(station)) => caller == :station(station)
+    else => false
   }
 }
 
@@ -64,7 +64,7 @@ pub fn Session.next_action(edit self, callers: Callers) -> Action? {
   claim if result is some(:call(call)) { may_call(@caller, call) }
 
   // ENACT asks for just the proposal that's been seen, and no request changes which that is.
-  claim if result is some(:call(:execute(:enact_seen(_, _, seen)))) { seen == @seen }
+  claim if result is some(:call(:execute(:enact(_, _, seen)))) { seen == @seen }
   claim @seen == old @seen
 
   // The only way to become someone is by a token that's theirs.
@@ -147,7 +147,7 @@ fn Session.action_for(edit self, callers: Callers, request: Request) -> Action {
   }
 
   claim if @caller is some(:engineer(engineer)) and request is :engineer(:enact(limit)) {
-    result == :call(:execute(:enact_seen(engineer, limit, @seen))) and identical(@draft, old @draft)
+    result == :call(:execute(:enact(engineer, limit, @seen))) and identical(@draft, old @draft)
   }
 
   // Trying a plan only asks a question, which is about the draft if one is open.
@@ -217,6 +217,6 @@ fn engineer_action(
     }
     :show_proposal => :call(:look_up(:proposal))
     :cancel => :call(:execute(:cancel(engineer)))
-    :enact(limit) => :call(:execute(:enact_seen(engineer, limit, seen)))
+    :enact(limit) => :call(:execute(:enact(engineer, limit, seen)))
   }
 }
