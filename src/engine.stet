@@ -3,13 +3,14 @@
 import bytes { Bytes }
 import error
 import server/state_machine
-import ./area { CarrierId, CarrierRefusal, Restoration, Revocation, Revocations }
+import ./area { CarrierId, CarrierRefusal, Restoration, Revocations }
 import ./carrier { Carrier }
+import ./command_rules { Run, updates_warning }
 import ./plan { Plan }
-import ./proposal { Proposal, ProposalId, ProposalRefusal }
-import ./register { Impact, Register, count_reported, reported, warned }
+import ./proposal { ProposalId, ProposalRefusal }
+import ./register { Impact, Register }
 import ./units { Name, Station }
-import ./warning { Risk, Risks, Warning, Warnings, brings_up_to_date, warning_for }
+import ./warning { Risks, Warning, Warnings, warning_for }
 
 // What a station does to one of its carriers.
 pub type Change = announce(Carrier) | retune(Carrier) | drop
@@ -74,155 +75,32 @@ pub type Reply = state_machine.Reply<Answer, Refusal, QueryResult>
 pub shared port Engine =
   state_machine.Machine<Register, Command, Query, Answer, Refusal, QueryResult>
 
-// Whether `answer` tells a station just what it needs to go from holding the warning `before` for
-// a carrier to holding `after`. It forgets the warning for a carrier that's dropped or revoked.
-spec fn Answer.updates(
-  self,
-  command: Command,
-  area: Name,
-  id: CarrierId,
-  before: Risk?,
-  after: Risk?,
-) -> Bool {
-  match self {
-    :declared(warning) => if command is :declare(station, name, change)
-        and station.area == area
-        and id == CarrierId { station: station.name, name } {
-      if change is :drop {
-        warning is none and after is none
-      } else {
-        brings_up_to_date(warning, before, after)
-      }
-    } else {
-      after == before
-    }
-    :revoked(revoked) => if reported(revoked, area, id) is none {
-      after == before
-    } else {
-      after is none
-    }
-    :proposed(_, warnings, _) | :canceled(warnings) =>
-      brings_up_to_date(warned(warnings, area, id), before, after)
-    :restored(station, _, risks) => if station.area == area and risks.get(id) is some(risk) {
-      brings_up_to_date(:at_risk(risk), before, after)
-    } else {
-      after == before
-    }
-  }
-}
-
 fn execute(edit state: Register, command: Command) -> Answer fails Refusal {
-  // A new plan is never refused, and its answer lists just what it revoked.
-  claim if command is :reissue(_, plan) {
-    succeeds and result is :revoked(revoked) and state.is_reissued(old state, plan, revoked)
+  claim if succeeds {
+    Run { before: old state, after: state, outcome: :answered(result) }.obeys(command)
   }
 
-  // Nor is a withdrawal, which revokes just the named station's accepted carriers.
-  claim if command is :withdraw(_, station) {
-    succeeds and result is :revoked(revoked) and state.is_withdrawn(old state, station, revoked)
+  claim if fails refusal {
+    Run { before: old state, after: state, outcome: :refused(refusal) }.obeys(command)
   }
 
-  // Both leave the proposal standing, but a new plan outdates it.
-  claim if command is :reissue(_, _) { state.has_outdated_proposal_of(old state) }
-  claim if command is :withdraw(_, _) { state.has_proposal_of(old state) }
+  // The rest hold whatever the command. The state machine undoes nothing after a refusal.
+  claim if fails { state == old state }
 
-  // Whatever the command, an outdated proposal stays so until a new one is made.
+  // No proposal's id is used again, and an outdated proposal stays so until a new one is made.
+  claim state.last_proposal_id >= old state.last_proposal_id
   claim if (old state).proposal?.is_outdated == true and state.proposal is some(proposal) {
     proposal.is_outdated == (command is not :propose(_, _))
   }
 
-  // A restore is never refused. It brings back all that fit of the named station's revoked
-  // carriers, the most recently revoked first, says why it left the rest, and changes nothing else.
-  claim if command is :restore(_, station) {
-    succeeds
-      and result is :restored(named, outcome, _)
-      and named == station
-      and state.is_restored(old state, station, outcome.restored)
-      and state.has_nothing_to_restore(station)
-      and state.has_left_fairly(old state, station, outcome)
-  }
-
-  // Proposing and cancelling change nothing but the proposal.
-  claim if command is :propose(_, plan) {
-    succeeds and state.only_proposes(old state, Proposal { plan, id: state.last_proposal_id })
-  }
-
-  claim if command is :cancel(_) {
-    state.only_proposes(old state, none)
-      and if old state.proposal is none { fails :proposal(:no_proposal) } else { succeeds }
-  }
-
-  // Each proposal gets an id that no earlier one had, and its engineer is given that.
-  claim state.last_proposal_id >= old state.last_proposal_id
-  claim if command is :propose(_, _) and succeeds {
-    result is :proposed(_, _, id)
-      and id == state.last_proposal_id
-      and id > old state.last_proposal_id
-  }
-
-  // Enacting loads the proposal as a new plan, and is refused only for a true reason.
-  claim if command is :enact(_, limit, seen) {
-    if old state.proposal is some(Proposal { plan, id, is_outdated }) {
-      if is_outdated {
-        fails :proposal(:plan_changed)
-      } else if seen != id {
-        fails :proposal(:not_seen)
-      } else if (old state).count_at_risk(plan) > limit {
-        fails :proposal(:over_limit)
-      } else {
-        succeeds
-          and result is :revoked(revoked)
-          and state.is_reissued(old state, plan, revoked)
-          and state.proposal is none
-      }
-    } else {
-      fails :proposal(:no_proposal)
-    }
-  }
-
-  // It revokes no more than its limit, and just the carriers that were at risk.
-  claim if command is :enact(_, limit, _) and succeeds and result is :revoked(revoked) {
-    count_reported(revoked) <= limit and every area: Name {
-      every id: CarrierId {
-        reported(revoked, area, id) == (old state).risk(area, id)
-          .map(risk => Revocation { carrier: risk.carrier, reason: risk.breach })
-      }
-    }
-  }
-
-  // Whatever the command, a station whose warnings were true holds true ones after its answer.
+  // A station whose warnings were true holds true ones after the answer.
   claim if succeeds {
     every area: Name {
       every id: CarrierId {
-        result.updates(command, area, id, (old state).risk(area, id), state.risk(area, id))
+        updates_warning(result, command, area, id, (old state).risk(area, id), state.risk(area, id))
       }
     }
   }
-
-  // A declaration is about the station's own carrier in its own area, and changes nothing else.
-  claim if command is :declare(Station { area, name: station }, name, change) {
-    id = CarrierId { station, name }
-    state.differs_only_at(old state, area, id)
-      and (fails or result is :declared(_))
-      and match change {
-        :announce(carrier) => succeeds == (old state).can_announce(area, id, carrier)
-        :retune(carrier) => succeeds == (old state).can_retune(area, id, carrier)
-        :drop => succeeds == (old state).knows(area, id) and not state.knows(area, id)
-      }
-  }
-
-  claim if command
-      is :declare(Station { area, name: station }, name, :announce(carrier) | :retune(carrier)) {
-    id = CarrierId { station, name }
-    if fails refusal {
-      refusal is :carrier(cause) and (old state).justifies(cause, area, id, carrier)
-    } else {
-      state.accepted(area, id) == carrier
-    }
-  }
-
-  // The state machine undoes nothing after a refusal.
-  claim if fails { state == old state }
 
   carry_out(edit state, command) catch refusal {
     match refusal {
