@@ -5,16 +5,15 @@ import error
 import net
 import tasks
 import server/state_machine
-import ./area { CarrierId, Revocation, Revocations }
+import ./area { CarrierId, Revocations }
 import ./audit
 import ./callers { Callers }
-import ./carrier { Carrier }
-import ./engine { Engine }
+import ./engine { Answer, Engine }
 import ./proposal { ProposalId }
 import ./protocol { Ending }
 import ./session { Action, Session, may_call }
 import ./units { Name, Station }
-import ./warning { Risks, Warning, Warnings }
+import ./warning { Risks }
 
 // A client is disconnected if it leaves more than `max_unsent_bytes` unread, or reads nothing for
 // `write_timeout`. There's room for a turn's largest replies, all of a station's revocations, and
@@ -217,18 +216,7 @@ fn link_station(
 }
 
 fn Hub.deliver(edit self, id: SessionId, call: engine.Call, reply: engine.Reply) {
-  claim if reply is :answered(:revoked(revoked)) {
-    every area, revocations in revoked { @has_told_all(area, revocations) }
-  }
-
-  claim if reply is :answered(:proposed(_, by_area, _) | :canceled(by_area)) {
-    every area, warnings in by_area { @has_warned_all(area, warnings) }
-  }
-
-  claim if reply is :answered(:restored(station, outcome, risks)) {
-    @has_told_restored(station, outcome.restored, risks)
-  }
-
+  claim if reply is :answered(answer) { @has_told_stations(answer) }
   claim if call is :execute(:declare(_, name, _)) and reply is :answered(:declared(some(warning))) {
     Hub.send(id: id, text: protocol.warning_line(name, warning)) called
   }
@@ -266,6 +254,7 @@ fn Hub.deliver(edit self, id: SessionId, call: engine.Call, reply: engine.Reply)
   match reply {
     :answered(answer) => {
       if call is :execute(command) { audit.answered(command, answer) }
+      @tell_stations(answer)
       match answer {
         :declared(warning) => {
           @send(id, protocol.ok)
@@ -275,22 +264,14 @@ fn Hub.deliver(edit self, id: SessionId, call: engine.Call, reply: engine.Reply)
           }
         }
         :revoked(revoked) => {
-          @notify(revoked)
           @send(id, protocol.counted(revoked.map((_, each) => each.size).sum()))
         }
-        :proposed(at_risk, warnings, proposal) => {
+        :proposed(at_risk, _, proposal) => {
           @note_seen(id, proposal)
-          @warn(warnings)
           @send(id, protocol.counted(at_risk))
         }
-        :canceled(warnings) => {
-          @warn(warnings)
-          @send(id, protocol.ok)
-        }
-        :restored(station, outcome, risks) => {
-          @tell_restored(station, outcome.restored, risks)
-          @send(id, protocol.counted(outcome.restored.size))
-        }
+        :canceled(_) => { @send(id, protocol.ok) }
+        :restored(_, outcome, _) => { @send(id, protocol.counted(outcome.restored.size)) }
       }
     }
     :refused(refusal) => {
@@ -367,133 +348,115 @@ fn Hub.catch_up(
 ) {
   claim if @links.get(station) is some(link) and link.id == id { link.has_caught_up }
   claim every carrier_id, revocation in revocations {
-    Hub.send(id: id, text: protocol.notice(carrier_id.name, revocation)) called
+    Hub.send(id: id, text: protocol.revoked_line(carrier_id.name, revocation)) called
   }
 
   claim every carrier_id, risk in risks {
-    Hub.send(id: id, text: protocol.warning_line(carrier_id.name, :at_risk(risk))) called
+    Hub.send(id: id, text: protocol.at_risk_line(carrier_id.name, risk)) called
   }
 
   if edit @links.get(station) is some(link) and link.id == id { link.has_caught_up = true }
   @send(id, protocol.ok)
   for carrier_id, revocation in revocations {
-    @send(id, protocol.notice(carrier_id.name, revocation))
+    @send(id, protocol.revoked_line(carrier_id.name, revocation))
   }
 
-  for carrier_id, risk in risks {
-    @send(id, protocol.warning_line(carrier_id.name, :at_risk(risk)))
+  for carrier_id, risk in risks { @send(id, protocol.at_risk_line(carrier_id.name, risk)) }
+}
+
+// Whether each station that's online has been sent all that the answer has for it.
+spec fn Hub.has_told_stations(self, answer: Answer) -> Bool {
+  match answer {
+    :declared(_) => true
+    :revoked(by_area) => every area, revocations in by_area {
+      every id, revocation in revocations {
+        @has_told(area, id, protocol.revoked_line(id.name, revocation))
+      }
+    }
+    :proposed(_, by_area, _) | :canceled(by_area) => every area, warnings in by_area {
+      every id, warning in warnings { @has_told(area, id, protocol.warning_line(id.name, warning)) }
+    }
+    :restored(Station { area, .. }, outcome, risks) => (every id, carrier in outcome.restored {
+      @has_told(area, id, protocol.restored_line(id.name, carrier))
+    }) and every id, risk in risks { @has_told(area, id, protocol.at_risk_line(id.name, risk)) }
   }
 }
 
-// Whether the carrier's station has been sent this revocation, if it's online and has caught up.
-spec fn Hub.has_told(self, area: Name, carrier_id: CarrierId, revocation: Revocation) -> Bool {
-  if @links.get(Station { area, name: carrier_id.station }) is some(link) and link.has_caught_up {
-    Hub.send(id: link.id, text: protocol.notice(carrier_id.name, revocation)) called
+// Whether the answer has this line for the station, about one of its own carriers.
+spec fn has_line_for(answer: Answer, station: Station, text: Str) -> Bool {
+  match answer {
+    :declared(_) => false
+    :revoked(by_area) => by_area.get(station.area) is some(revocations)
+      and is_own_line(text, station, revocations, protocol.revoked_line)
+    :proposed(_, by_area, _) | :canceled(by_area) => by_area.get(station.area) is some(warnings)
+      and is_own_line(text, station, warnings, protocol.warning_line)
+    :restored(named, outcome, risks) => named.area == station.area
+      and (is_own_line(text, station, outcome.restored, protocol.restored_line)
+        or is_own_line(text, station, risks, protocol.at_risk_line))
   }
 }
 
-spec fn Hub.has_told_all(self, area: Name, revocations: Revocations) -> Bool {
-  every carrier_id, revocation in revocations { @has_told(area, carrier_id, revocation) }
-}
+// Tells the stations what an engineer's request has done to their carriers. One that's offline gets
+// its revocations and warnings when it next signs in, and finds restored carriers in its LIST.
+fn Hub.tell_stations(edit self, answer: Answer) {
+  claim @has_told_stations(answer)
 
-// Tells the stations that are online. The others are told when they next sign in.
-fn Hub.notify(edit self, revoked: Map<Name, Revocations>) {
-  claim every area, revocations in revoked { @has_told_all(area, revocations) }
-
-  // No session is told to switch off a carrier because of another station's revocation.
+  // No session is told anything because of another station's carrier.
   claim before Hub.send(hub, id, text) {
-    hub.sessions.get(id)?.caller is some(:station(station))
-      and revoked.get(station.area) is some(revocations)
-      and any carrier_id, revocation in revocations {
-        carrier_id.station == station.name and text == protocol.notice(carrier_id.name, revocation)
-      }
+    hub.sessions.get(id)?.caller is some(:station(station)) and has_line_for(answer, station, text)
   }
 
-  for area, revocations in revoked {
-    for carrier_id, revocation in revocations {
-      invariant every other, theirs in revocations {
-        _rest.has(other) or @has_told(area, other, theirs)
-      }
-
-      link = @links.get(Station { area, name: carrier_id.station }) else continue
-      if link.has_caught_up { @send(link.id, protocol.notice(carrier_id.name, revocation)) }
+  match answer {
+    :declared(_) => {}
+    :revoked(by_area) => for area, revocations in by_area {
+      @tell(area, revocations, protocol.revoked_line)
+    }
+    :proposed(_, by_area, _) | :canceled(by_area) => for area, warnings in by_area {
+      @tell(area, warnings, protocol.warning_line)
+    }
+    :restored(station, outcome, risks) => {
+      @tell(station.area, outcome.restored, protocol.restored_line)
+      @tell(station.area, risks, protocol.at_risk_line)
     }
   }
 }
 
-// Whether the carrier's station has been sent this warning, if it's online and has caught up.
-spec fn Hub.has_warned(self, area: Name, carrier_id: CarrierId, warning: Warning) -> Bool {
+// Whether the carrier's station has been sent this line, if it's online and has caught up.
+spec fn Hub.has_told(self, area: Name, carrier_id: CarrierId, line: Str) -> Bool {
   if @links.get(Station { area, name: carrier_id.station }) is some(link) and link.has_caught_up {
-    Hub.send(id: link.id, text: protocol.warning_line(carrier_id.name, warning)) called
+    Hub.send(id: link.id, text: line) called
   }
 }
 
-spec fn Hub.has_warned_all(self, area: Name, warnings: Warnings) -> Bool {
-  every carrier_id, warning in warnings { @has_warned(area, carrier_id, warning) }
-}
-
-// Does for warnings what `notify` does for revocations.
-fn Hub.warn(edit self, by_area: Map<Name, Warnings>) {
-  claim every area, warnings in by_area { @has_warned_all(area, warnings) }
-
-  // No session is warned or cleared because of another station's carrier.
-  claim before Hub.send(hub, id, text) {
-    hub.sessions.get(id)?.caller is some(:station(station))
-      and by_area.get(station.area) is some(warnings)
-      and any carrier_id, warning in warnings {
-        carrier_id.station == station.name
-          and text == protocol.warning_line(carrier_id.name, warning)
-      }
-  }
-
-  for area, warnings in by_area {
-    for carrier_id, warning in warnings {
-      invariant every other, theirs in warnings {
-        _rest.has(other) or @has_warned(area, other, theirs)
-      }
-
-      link = @links.get(Station { area, name: carrier_id.station }) else continue
-      if link.has_caught_up {
-        @send(link.id, protocol.warning_line(carrier_id.name, warning))
-      }
-    }
-  }
-}
-
-// Whether the station has been sent all of these lines, if it's online and has caught up.
-spec fn Hub.has_told_restored(
-  self,
+spec fn is_own_line<T>(
+  text: Str,
   station: Station,
-  carriers: Map<CarrierId, Carrier>,
-  risks: Risks,
+  notices: Map<CarrierId, T>,
+  line_for: pure fn(Name, T) -> Text,
 ) -> Bool {
-  if @links.get(station) is some(link) and link.has_caught_up {
-    (every carrier_id, carrier in carriers {
-      Hub.send(id: link.id, text: protocol.restored_line(carrier_id.name, carrier)) called
-    })
-      and every carrier_id, risk in risks {
-        Hub.send(id: link.id, text: protocol.warning_line(carrier_id.name, :at_risk(risk))) called
-      }
+  any carrier_id, notice in notices {
+    carrier_id.station == station.name and text == line_for(carrier_id.name, notice)
   }
 }
 
-// A station that's offline isn't told later, and just finds the carriers in its LIST.
-fn Hub.tell_restored(edit self, station: Station, carriers: Map<CarrierId, Carrier>, risks: Risks) {
-  claim @has_told_restored(station, carriers, risks)
-
-  // No session is told to switch on another station's carrier.
-  claim before Hub.send(_, id, _) { (old @sessions).get(id)?.caller == :station(station) }
-
-  link = @links.get(station) else return
-  if not link.has_caught_up { return }
-  for carrier_id, carrier in carriers {
-    @send(link.id, protocol.restored_line(carrier_id.name, carrier))
+// Sends each of an area's notices to its carrier's station, if that's online and has caught up.
+fn Hub.tell<T>(
+  edit self,
+  area: Name,
+  notices: Map<CarrierId, T>,
+  line_for: pure fn(Name, T) -> Text,
+) {
+  claim every carrier_id, notice in notices {
+    @has_told(area, carrier_id, line_for(carrier_id.name, notice))
   }
 
-  for carrier_id, risk in risks {
-    invariant @links.get(station) is none or @links.get(station) == link
+  for carrier_id, notice in notices {
+    invariant every other, theirs in notices {
+      _rest.has(other) or @has_told(area, other, line_for(other.name, theirs))
+    }
 
-    @send(link.id, protocol.warning_line(carrier_id.name, :at_risk(risk)))
+    link = @links.get(Station { area, name: carrier_id.station }) else continue
+    if link.has_caught_up { @send(link.id, line_for(carrier_id.name, notice)) }
   }
 }
 

@@ -123,7 +123,7 @@ pub fn refused(refusal: Refusal) -> Text { "ERR {refusal_word(refusal)}\n" }
 
 pub fn counted(count: Int) -> Text { "OK {count}\n" }
 
-pub fn notice(name: Name, revocation: Revocation) -> Text {
+pub fn revoked_line(name: Name, revocation: Revocation) -> Text {
   "REVOKED {describe_with_reason(name, revocation.carrier, revocation.reason)}\n"
 }
 
@@ -131,9 +131,13 @@ pub fn restored_line(name: Name, carrier: Carrier) -> Text {
   "RESTORED {describe(name, carrier)}\n"
 }
 
+pub fn at_risk_line(name: Name, risk: Risk) -> Text {
+  "WARNING {describe_with_reason(name, risk.carrier, risk.breach)}\n"
+}
+
 pub fn warning_line(name: Name, warning: Warning) -> Text {
   match warning {
-    :at_risk(risk) => "WARNING {describe_with_reason(name, risk.carrier, risk.breach)}\n"
+    :at_risk(risk) => at_risk_line(name, risk)
     :cleared => "CLEARED {name}\n"
   }
 }
@@ -162,10 +166,10 @@ pub fn impact_listing(by_area: Map<Name, Impact>) -> Text {
 }
 
 pub fn risk_listing(area: Name, risks: Risks) -> Text {
-  listing(risks.map((id, risk) => risk_line(area, id, risk)).sorted())
+  listing(risks.map((id, risk) => listed_risk(area, id, risk)).sorted())
 }
 
-fn risk_line(area: Name, id: CarrierId, risk: Risk) -> Text {
+fn listed_risk(area: Name, id: CarrierId, risk: Risk) -> Text {
   "RISK {area}/{id.station} {describe_with_reason(id.name, risk.carrier, risk.breach)}\n"
 }
 
