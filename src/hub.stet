@@ -136,7 +136,7 @@ fn Hub.run_round(edit self) {
   var steps = List<Step>()
   for _ in 0..min(@ready.size, max_sessions_per_round) {
     if @ready.pop_front() is some(id) { @take_turn(id, edit steps) }
-    if is_round_full(steps) { break }
+    if must_end_round(steps) { break }
   }
 
   replies = @call_engine(steps)
@@ -158,15 +158,22 @@ fn Hub.run_round(edit self) {
   }
 }
 
-// PROPOSE and CANCEL can each call for a line about every carrier, again and again, and RESTORE
-// lets a station's carriers be revoked again and again. A round ends with the first of these, so
-// that those lines don't pile up in memory, or in a station's buffer.
-//
-// It also has to end with PROPOSE or SHOW PROPOSED, since an ENACT that follows depends on the
-// reply. Ending the turn wouldn't do, as a session may be in `ready` twice.
-fn is_round_full(steps: [Step]) -> Bool {
+// Ending just the turn wouldn't do, as a session may be in `ready` twice.
+fn must_end_round(steps: [Step]) -> Bool {
   some(:call(call)) = steps.last()?.action else return false
-  call is :execute(:propose(_, _) | :cancel(_) | :restore(_, _)) | :look_up(:proposal)
+  may_flood_stations(call) or shows_proposal(call)
+}
+
+// PROPOSE and CANCEL can each call for a line about every carrier, again and again, and RESTORE
+// lets a station's carriers be revoked again and again. A round has just one of these, so that
+// those lines don't pile up in memory, or in a station's buffer.
+fn may_flood_stations(call: engine.Call) -> Bool {
+  call is :execute(:propose(_, _) | :cancel(_) | :restore(_, _))
+}
+
+// An ENACT that follows one of these depends on its reply, so it has to wait for the next round.
+fn shows_proposal(call: engine.Call) -> Bool {
+  call is :execute(:propose(_, _)) | :look_up(:proposal)
 }
 
 // Returns a reply for each step that's a call, in order.
@@ -192,7 +199,7 @@ fn Hub.take_turn(edit self, id: SessionId, edit steps: List<Step>) {
       steps.push(Step { id, action })
     }
 
-    if is_round_full(steps) { break }
+    if must_end_round(steps) { break }
   }
 
   @ready.push_back(id)
