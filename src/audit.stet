@@ -1,7 +1,7 @@
 // Logs what became of each command, once that's on disk, and why the server ended a session.
 import error
 import logging
-import ./area { Obstacle }
+import ./area { Obstacle, Restoration, Revocations }
 import ./callers { Caller }
 import ./carrier { Carrier }
 import ./engine { Answer, Call, Command, Refusal }
@@ -12,37 +12,45 @@ import ./units { Name, Station }
 type Fields = List<(LogLine, LogLine)>
 
 pub fn answered(command: Command, answer: Answer) {
+  logging.info(title(command), command_fields(command))
+  match answer {
+    :revoked(by_area) => for area, revocations in by_area { revoked(area, revocations) }
+    :restored(station, outcome, _) => restored(station, outcome)
+    :declared(_) | :proposed(_, _, _) | :canceled(_) => {}  // Warnings aren't logged.
+  }
+}
+
+fn title(command: Command) -> LogLine {
   match command {
-    :declare(_, _, :announce(_)) => logging.info("announced", command_fields(command))
-    :declare(_, _, :retune(_)) => logging.info("retuned", command_fields(command))
-    :declare(_, _, :drop) => logging.info("dropped", command_fields(command))
-    :reissue(_, _) => logging.info("plan loaded", command_fields(command))
-    :withdraw(_, _) => logging.info("withdrawn", command_fields(command))
-    :propose(_, _) => logging.info("plan proposed", command_fields(command))
-    :cancel(_) => logging.info("proposal canceled", command_fields(command))
-    :enact(_, _, _) | :old_enact(_, _) => logging.info("proposal enacted", command_fields(command))
-    :restore(_, _) => logging.info("station restored", command_fields(command))
+    :declare(_, _, :announce(_)) => "announced"
+    :declare(_, _, :retune(_)) => "retuned"
+    :declare(_, _, :drop) => "dropped"
+    :reissue(_, _) => "plan loaded"
+    :withdraw(_, _) => "withdrawn"
+    :restore(_, _) => "station restored"
+    :propose(_, _) => "plan proposed"
+    :cancel(_) => "proposal canceled"
+    :enact(_, _, _) | :old_enact(_, _) => "proposal enacted"
+  }
+}
+
+fn revoked(area: Name, revocations: Revocations) {
+  for id, revocation in revocations {
+    var fields = name_fields(Station { area, name: id.station }, id.name)
+    fields.append(tuning_fields(revocation.carrier))
+    fields.push(("reason", "{protocol.reason_word(revocation.reason)}"))
+    logging.warn("revoked", fields)
+  }
+}
+
+fn restored(station: Station, outcome: Restoration) {
+  for id, carrier in outcome.restored {
+    logging.info("restored", name_fields(station, id.name) + tuning_fields(carrier))
   }
 
-  if answer is :restored(station, outcome, _) {
-    for id, carrier in outcome.restored {
-      logging.info("restored", name_fields(station, id.name) + tuning_fields(carrier))
-    }
-
-    for id, left in outcome.left {
-      fields = name_fields(station, id.name) + tuning_fields(left.carrier)
-      logging.warn("left revoked", fields + obstacle_fields(station.area, left.obstacle))
-    }
-  }
-
-  :revoked(revoked) = answer else return
-  for area, revocations in revoked {
-    for id, revocation in revocations {
-      var fields = name_fields(Station { area, name: id.station }, id.name)
-      fields.append(tuning_fields(revocation.carrier))
-      fields.push(("reason", "{protocol.reason_word(revocation.reason)}"))
-      logging.warn("revoked", fields)
-    }
+  for id, left in outcome.left {
+    fields = name_fields(station, id.name) + tuning_fields(left.carrier)
+    logging.warn("left revoked", fields + obstacle_fields(station.area, left.obstacle))
   }
 }
 
