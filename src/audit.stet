@@ -4,14 +4,24 @@ import logging
 import ./area { Obstacle, Restoration, Revocations }
 import ./callers { Caller }
 import ./carrier { Carrier }
-import ./engine { Answer, Call, Command, Refusal }
+import ./engine { Answer, Call, Command, Refusal, Reply }
 import ./plan { Plan }
 import ./protocol
 import ./units { Name, Station }
 
 type Fields = List<(LogLine, LogLine)>
 
-pub fn answered(command: Command, answer: Answer) {
+// A query is only logged if it fails.
+pub fn record(call: Call, reply: Reply) {
+  match reply {
+    :answered(answer) => if call is :execute(command) { answered(command, answer) }
+    :refused(refusal) => if call is :execute(command) { refused(command, refusal) }
+    :looked_up(_) => {}
+    :failed(cause) => failed(call, cause)
+  }
+}
+
+fn answered(command: Command, answer: Answer) {
   logging.info(title(command), command_fields(command))
   match answer {
     :revoked(by_area) => for area, revocations in by_area { revoked(area, revocations) }
@@ -54,13 +64,13 @@ fn restored(station: Station, outcome: Restoration) {
   }
 }
 
-pub fn refused(command: Command, refusal: Refusal) {
+fn refused(command: Command, refusal: Refusal) {
   var fields = command_fields(command)
   fields.push(("reason", "{protocol.refusal_word(refusal)}"))
   logging.info("refused", fields)
 }
 
-pub fn failed(call: Call, cause: error.Error) {
+fn failed(call: Call, cause: error.Error) {
   var fields: Fields = if call is :execute(command) { command_fields(command) } else { [] }
   fields.push(("cause", "{cause}"))
   logging.error(if cause.had_no_effect() { "failed" } else { "outcome unknown" }, fields)

@@ -222,27 +222,22 @@ fn link_station(
   steps.push(Step { id, action: :call(:look_up(:notices(station))) })
 }
 
+// Acts on the engine's reply to one of this session's calls.
 fn Hub.deliver(edit self, id: SessionId, call: engine.Call, reply: engine.Reply) {
   claim if reply is :answered(answer) { @has_told_stations(answer) }
+  claim if reply is :failed(cause) and not cause.had_no_effect() { @has_ended_all_concerned(call) }
   claim if call is :execute(:declare(_, name, _)) and reply is :answered(:declared(some(warning))) {
     Hub.send(id: id, text: protocol.warning_line(name, warning)) called
   }
 
+  // A station that signs in either catches up or is disconnected.
   claim if reply is :looked_up(:notices(revocations, risks)) {
     Hub.catch_up(id: id, revocations: revocations, risks: risks) called
   }
 
-  claim if reply is :failed(cause)
-      and call is :execute(command)
-      and command.concerns_every_station()
-      and not cause.had_no_effect() {
-    every station: Station { not @links.has(station) }
-  }
-
-  claim if reply is :failed(cause)
-      and call is :execute(:withdraw(_, station) | :restore(_, station))
-      and not cause.had_no_effect() {
-    not @links.has(station)
+  claim if call is :look_up(:notices(station))
+      and reply is :looked_up(:notices(_, _)) | :failed(_) {
+    if @links.get(station) is some(link) and link.id == id { link.has_caught_up }
   }
 
   // A session has only seen a proposal if this is the reply to its own PROPOSE or SHOW PROPOSED.
@@ -252,75 +247,53 @@ fn Hub.deliver(edit self, id: SessionId, call: engine.Call, reply: engine.Reply)
       and proposal == seen
   }
 
-  // A station that signs in either catches up or is disconnected.
-  claim if call is :look_up(:notices(station))
-      and reply is :looked_up(:notices(_, _)) | :failed(_) {
-    if @links.get(station) is some(link) and link.id == id { link.has_caught_up }
-  }
-
+  audit.record(call, reply)
+  if proposal_shown_by(reply) is some(proposal) { @note_seen(id, proposal) }
   match reply {
     :answered(answer) => {
-      if call is :execute(command) { audit.answered(command, answer) }
       @tell_stations(answer)
-      match answer {
-        :declared(warning) => {
-          @send(id, protocol.ok)
-          if warning is some(due) {
-            :execute(:declare(_, name, _)) = call else panic("a reply answers its own command")
-            @send(id, protocol.warning_line(name, due))
-          }
-        }
-        :revoked(revoked) => {
-          @send(id, protocol.counted(revoked.map((_, each) => each.size).sum()))
-        }
-        :proposed(at_risk, _, proposal) => {
-          @note_seen(id, proposal)
-          @send(id, protocol.counted(at_risk))
-        }
-        :canceled(_) => { @send(id, protocol.ok) }
-        :restored(_, outcome, _) => { @send(id, protocol.counted(outcome.restored.size)) }
+      @send(id, protocol.answered(answer))
+      if answer is :declared(some(warning)) {
+        :execute(:declare(_, name, _)) = call else panic("a reply answers its own command")
+        @send(id, protocol.warning_line(name, warning))
       }
     }
-    :refused(refusal) => {
-      if call is :execute(command) { audit.refused(command, refusal) }
-      @send(id, protocol.refused(refusal))
-    }
-    :looked_up(:plan(plan)) => @send(id, protocol.plan_listing(plan))
-    :looked_up(:proposal(plan, proposal)) => {
-      @note_seen(id, proposal)
-      @send(id, protocol.plan_listing(plan))
-    }
-    :looked_up(:impact(by_area)) => @send(id, protocol.impact_listing(by_area))
-    :looked_up(:at_risk(area, risks)) => @send(id, protocol.risk_listing(area, risks))
-    :looked_up(:no_proposal) => @send(id, protocol.refused(:proposal(:no_proposal)))
-    :looked_up(:carriers(carriers)) => @send(id, protocol.carrier_listing(carriers))
-    :looked_up(:notices(revocations, risks)) => {
-      :look_up(:notices(station)) = call else panic("a result answers its own query")
-      @catch_up(id, station, revocations, risks)
+    :refused(refusal) => @send(id, protocol.refused(refusal))
+    :looked_up(found) => {
+      @send(id, protocol.looked_up(found))
+      if found is :notices(revocations, risks) {
+        :look_up(:notices(station)) = call else panic("a result answers its own query")
+        @catch_up(id, station, revocations, risks)
+      }
     }
     :failed(cause) => @report_failure(id, call, cause)
   }
+}
+
+fn proposal_shown_by(reply: engine.Reply) -> ProposalId? {
+  if reply is :answered(:proposed(_, _, id)) | :looked_up(:proposal(_, id)) { id } else { none }
 }
 
 fn Hub.note_seen(edit self, id: SessionId, proposal: ProposalId) {
   if edit @sessions.get(id) is some(session) { session.note_seen(proposal) }
 }
 
+// Whether every station that this call may have given something to be told is offline.
+spec fn Hub.has_ended_all_concerned(self, call: engine.Call) -> Bool {
+  match call {
+    :execute(:withdraw(_, station) | :restore(_, station)) => not @links.has(station)
+    :execute(command) if command.concerns_every_station() => every station: Station {
+      not @links.has(station)
+    }
+    else => true
+  }
+}
+
 fn Hub.report_failure(edit self, id: SessionId, call: engine.Call, cause: error.Error) {
   // No station stays online if it may have missed a revocation or a warning.
   claim if call is :look_up(:notices(_)) { not @sessions.has(id) }
-  claim if call is :execute(command)
-      and command.concerns_every_station()
-      and not cause.had_no_effect() {
-    every station: Station { not @links.has(station) }
-  }
+  claim cause.had_no_effect() or @has_ended_all_concerned(call)
 
-  claim if call is :execute(:withdraw(_, station) | :restore(_, station))
-      and not cause.had_no_effect() {
-    not @links.has(station)
-  }
-
-  audit.failed(call, cause)
   is_sign_in = call is :look_up(:notices(_))
   if cause.had_no_effect() and not is_sign_in { return @send(id, protocol.try_later) }
   @end(id, :unavailable)
@@ -346,6 +319,7 @@ fn Hub.end_stations(edit self) {
   }
 }
 
+// Sends a station that has just signed in its saved revocations, and then its warnings.
 fn Hub.catch_up(
   edit self,
   id: SessionId,
@@ -363,7 +337,6 @@ fn Hub.catch_up(
   }
 
   if edit @links.get(station) is some(link) and link.id == id { link.has_caught_up = true }
-  @send(id, protocol.ok)
   for carrier_id, revocation in revocations {
     @send(id, protocol.revoked_line(carrier_id.name, revocation))
   }

@@ -1,7 +1,7 @@
 // Reads requests from lines, and writes what's sent back. README.md describes the protocol.
 import ./area { CarrierId, Obstacle, Revocation }
 import ./carrier { Bandwidth, Carrier }
-import ./engine { Change, Refusal }
+import ./engine { Answer, Change, QueryResult, Refusal }
 import ./plan { Block, Plan, Reason }
 import ./register { Impact }
 import ./units { Khz, Name, Station, parse_station }
@@ -121,7 +121,29 @@ pub fn refusal_word(refusal: Refusal) -> Str {
 
 pub fn refused(refusal: Refusal) -> Text { "ERR {refusal_word(refusal)}\n" }
 
-pub fn counted(count: Int) -> Text { "OK {count}\n" }
+// The reply to a command that was carried out.
+pub fn answered(answer: Answer) -> Text {
+  match answer {
+    :declared(_) | :canceled(_) => ok
+    :revoked(by_area) => counted(by_area.map((_, revocations) => revocations.size).sum())
+    :proposed(at_risk, _, _) => counted(at_risk)
+    :restored(_, outcome, _) => counted(outcome.restored.size)
+  }
+}
+
+// The reply to a query.
+pub fn looked_up(found: QueryResult) -> Text {
+  match found {
+    :plan(plan) | :proposal(plan, _) => plan_listing(plan)
+    :impact(by_area) => impact_listing(by_area)
+    :at_risk(area, risks) => risk_listing(area, risks)
+    :no_proposal => refused(:proposal(:no_proposal))
+    :carriers(carriers) => carrier_listing(carriers)
+    :notices(_, _) => ok  // This answers HELLO, and the notices follow it.
+  }
+}
+
+fn counted(count: Int) -> Text { "OK {count}\n" }
 
 pub fn revoked_line(name: Name, revocation: Revocation) -> Text {
   "REVOKED {describe_with_reason(name, revocation.carrier, revocation.reason)}\n"
@@ -154,18 +176,18 @@ pub fn plan_listing(plan: Plan) -> Text {
   listing(lines)
 }
 
-pub fn carrier_listing(carriers: Map<CarrierId, Carrier>) -> Text {
+fn carrier_listing(carriers: Map<CarrierId, Carrier>) -> Text {
   listing(carriers.map((id, carrier) => "CARRIER {describe(id.name, carrier)}\n").sorted())
 }
 
 // Sorting the lines sorts by their names, since a space comes before any character of a name.
-pub fn impact_listing(by_area: Map<Name, Impact>) -> Text {
+fn impact_listing(by_area: Map<Name, Impact>) -> Text {
   listing(
     by_area.map((area, impact) => "AREA {area} {impact.at_risk} {impact.accepted}\n").sorted()
   )
 }
 
-pub fn risk_listing(area: Name, risks: Risks) -> Text {
+fn risk_listing(area: Name, risks: Risks) -> Text {
   listing(risks.map((id, risk) => listed_risk(area, id, risk)).sorted())
 }
 
