@@ -10,25 +10,18 @@ import sys
 import time
 
 sys.path.insert(0, os.path.join(os.path.dirname(__file__), "..", "test"))
-from harness import MAX_PER_STATION, Client, carrier, running_server, stop, timed, write_tokens
+from harness import MAX_PER_STATION, Client, fill, first_carriers, running_server, share_out, stop, timed
+from harness import write_tokens
 
 AREAS = [[f"area-{area}/s{i}" for i in range(39)] for area in range(250)]
-
-
-def carriers_of(position):
-    first = position * MAX_PER_STATION
-    return [carrier(n) for n in range(first, first + MAX_PER_STATION)]
-
+SHARES = share_out(first_carriers(39 * MAX_PER_STATION))
 
 write_tokens(name for names in AREAS for name in names)
 with running_server() as server:
     assert Client("ann").load_plan([f"BLOCK area-{i} 0 2000000" for i in range(len(AREAS))]) == "OK 0"
     with timed("fill the areas"):
         for names in AREAS:
-            stations = [Client(name) for name in names]
-            for i, station in enumerate(stations):
-                station.send(*(f"ANNOUNCE {each}" for each in carriers_of(i)))
-            assert all(set(station.read(MAX_PER_STATION)) == {"OK"} for station in stations)
+            fill(names, SHARES)
     with timed("stop"):
         stop(server)
 
@@ -42,7 +35,7 @@ with running_server():
     assert seconds < 20
     station = Client(AREAS[-1][-1])
     assert station.ask("LIST") == [f"OK {MAX_PER_STATION}"]
-    assert station.read(MAX_PER_STATION) == [f"CARRIER {each}" for each in carriers_of(38)]
+    assert station.read(MAX_PER_STATION) == [f"CARRIER {each}" for each in SHARES[-1]]
 
     ann, count = Client("ann"), len(AREAS) * 39 * MAX_PER_STATION
     with timed("try a plan"):
@@ -62,4 +55,4 @@ with running_server():
     with timed("restore every station"):
         for names in AREAS:
             assert set(ann.ask(*(f"RESTORE {name}" for name in names))) == {f"OK {MAX_PER_STATION}"}
-    assert station.read(MAX_PER_STATION) == [f"RESTORED {each}" for each in carriers_of(38)]
+    assert station.read(MAX_PER_STATION) == [f"RESTORED {each}" for each in SHARES[-1]]

@@ -16,7 +16,8 @@ MAX_BLOCKS = 10_000
 REQUESTS_PER_TURN = 8
 SPACING = 1_000_000
 
-CITY = [f"city/s{i}" for i in range(40)]
+CITY = [f"city/s{i}" for i in range(40)]  # just enough stations to fill an area
+CITY_BLOCK = "BLOCK city 0 2000000"
 RURAL = [f"rural-{i % 100}/s{i}" for i in range(MAX_CONNECTIONS - 10)]
 
 
@@ -79,6 +80,26 @@ class Client:
 def carrier(number):
     uplink = 1000 + 10 * number
     return f"{number:032} {uplink} {uplink + SPACING} 10"
+
+
+def first_carriers(count):
+    return [carrier(n) for n in range(count)]
+
+
+def share_out(carriers):
+    """Splits carriers into a share for each station. All but the last are as large as allowed."""
+    return [carriers[i : i + MAX_PER_STATION] for i in range(0, len(carriers), MAX_PER_STATION)]
+
+
+def fill(names, shares):
+    """Signs each station in and has it announce its share. Returns them, still connected."""
+    assert len(names) == len(shares)
+    stations = [Client(name) for name in names]
+    for station, share in zip(stations, shares):
+        station.send(*(f"ANNOUNCE {each}" for each in share))
+    for station, share in zip(stations, shares):
+        assert station.read(len(share)) == ["OK"] * len(share)
+    return stations
 
 
 def useless_blocks(area, count):

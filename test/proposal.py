@@ -1,7 +1,8 @@
 #!/usr/bin/env python3
 """Runs a proposal through the built server, at the largest sizes and with too little memory."""
-from harness import CITY, MAX_BLOCKS, MAX_PER_AREA, MAX_PER_STATION, REQUESTS_PER_TURN, RURAL
-from harness import SPACING, Client, carrier, fill_memory, running_server, stop, timed, useless_blocks, write_tokens
+from harness import CITY, MAX_BLOCKS, MAX_PER_AREA, MAX_PER_STATION, REQUESTS_PER_TURN, RURAL, SPACING
+from harness import Client, carrier, fill, fill_memory, running_server, share_out, stop, timed
+from harness import useless_blocks, write_tokens
 
 
 def propose_for_a_full_area():
@@ -9,8 +10,7 @@ def propose_for_a_full_area():
     area = "a" * 32
     names = [f"{area}/{i:032}" for i in range(len(CITY))]
     uplinks = [1_000_000_000 + 10 * n for n in range(MAX_PER_AREA)]
-    carriers = [f"{uplink:032} {uplink} {uplink + SPACING} 10" for uplink in uplinks]
-    shares = [carriers[i : i + MAX_PER_STATION] for i in range(0, MAX_PER_AREA, MAX_PER_STATION)]
+    shares = share_out([f"{uplink:032} {uplink} {uplink + SPACING} 10" for uplink in uplinks])
     largest = [f"PLAN {SPACING}"] + useless_blocks(area, MAX_BLOCKS)
     risks = [f"RISK {name} {each} outside-blocks" for name, share in zip(names, shares) for each in share]
 
@@ -20,10 +20,9 @@ def propose_for_a_full_area():
 
     write_tokens(names)
     with running_server():
-        ann, stations = Client("ann"), [Client(name) for name in names]
+        ann = Client("ann")
         assert ann.load_plan([f"BLOCK {area} 0 3000000000"]) == "OK 0"
-        for station, share in zip(stations, shares):
-            assert set(station.ask(*(f"ANNOUNCE {each}" for each in share))) == {"OK"}
+        stations = fill(names, shares)
 
         assert set(ann.ask(*largest)) == {"OK"}
         with timed("try the largest plan"):

@@ -3,8 +3,12 @@
 import re
 import time
 
-from harness import CITY, MAX_BLOCKS, MAX_PER_AREA, MAX_PER_STATION, RURAL
-from harness import Client, carrier, fill_memory, running_server, stop, timed, useless_blocks, write_tokens
+from harness import CITY, CITY_BLOCK, MAX_BLOCKS, MAX_PER_AREA, MAX_PER_STATION, RURAL, Client, carrier, fill
+from harness import fill_memory, first_carriers, running_server, share_out, stop, timed, useless_blocks
+from harness import write_tokens
+
+LARGEST = useless_blocks("city", MAX_BLOCKS - 1) + [CITY_BLOCK]
+SHARES = share_out(first_carriers(MAX_PER_AREA))
 
 
 def log_fields(station, words):
@@ -24,39 +28,35 @@ def left_in_log(count):
 
 def restore_a_full_area():
     """Undoes a plan that revoked a full area, under the largest plan, with everything at risk."""
-    largest = useless_blocks("city", MAX_BLOCKS - 1) + ["BLOCK city 0 2000000"]
-    carriers = [carrier(n) for n in range(MAX_PER_AREA)]
-    shares = [carriers[i : i + MAX_PER_STATION] for i in range(0, MAX_PER_AREA, MAX_PER_STATION)]
-
+    last = SHARES[-1][-1]
     write_tokens(CITY + ["city/newcomer"])
     with running_server():
-        ann, stations = Client("ann"), [Client(name) for name in CITY]
-        assert ann.load_plan(["BLOCK city 0 2000000"]) == "OK 0"
-        for station, share in zip(stations, shares):
-            assert set(station.ask(*(f"ANNOUNCE {each}" for each in share))) == {"OK"}
+        ann = Client("ann")
+        assert ann.load_plan([CITY_BLOCK]) == "OK 0"
+        stations = fill(CITY, SHARES)
         assert ann.load_plan([]) == f"OK {MAX_PER_AREA}"
-        assert ann.load_plan(largest) == "OK 0"
+        assert ann.load_plan(LARGEST) == "OK 0"
         assert ann.ask("PLAN 1", "PROPOSE") == ["OK", "OK 0"]
 
         # This takes up a place in the area, so there's none for the last carrier.
         assert Client("city/newcomer").ask(f"ANNOUNCE {carrier(MAX_PER_AREA)}") == ["OK"]
-        restored = shares[:-1] + [shares[-1][:-1]]
+        restored = SHARES[:-1] + [SHARES[-1][:-1]]
         with timed("restore a full area"):
             replies = ann.ask(*(f"RESTORE {name}" for name in CITY))
         assert replies == [f"OK {len(share)}" for share in restored]
-        for station, share, back in zip(stations, shares, restored):
+        for station, share, back in zip(stations, SHARES, restored):
             assert sorted(station.read(len(share))) == [f"REVOKED {each} unlicensed-area" for each in share]
             assert sorted(station.read(len(back))) == [f"RESTORED {each}" for each in back]
             assert sorted(station.read(len(back))) == [f"WARNING {each} unlicensed-area" for each in back]
         assert ann.ask("CANCEL") == ["OK"]
-        assert left_in_log(1) == [f'{log_fields(CITY[-1], carriers[-1])} cause="area-full"']
+        assert left_in_log(1) == [f'{log_fields(CITY[-1], last)} cause="area-full"']
 
     for source in ["a kill", "a shutdown"]:
         with running_server() as server:
             for name, back in zip(CITY, restored):
                 station = Client(name)
                 if name == CITY[-1]:
-                    assert station.read(1) == [f"REVOKED {carriers[-1]} unlicensed-area"], source
+                    assert station.read(1) == [f"REVOKED {last} unlicensed-area"], source
                 assert station.ask("LIST") == [f"OK {len(back)}"], source
                 assert station.read(len(back)) == [f"CARRIER {each}" for each in back], source
             stop(server)
@@ -64,30 +64,22 @@ def restore_a_full_area():
 
 def restore_into_a_taken_area():
     """Leaves a full area's carriers revoked, since others have their spectrum, and logs each."""
-    largest = useless_blocks("city", MAX_BLOCKS - 1) + ["BLOCK city 0 2000000"]
-    numbers = range(MAX_PER_AREA)
-    shares = [numbers[i : i + MAX_PER_STATION] for i in numbers[::MAX_PER_STATION]]
     newcomers = [f"{name}-new" for name in CITY]
-
-    def fill(names):
-        for name, share in zip(names, shares):
-            assert set(Client(name).ask(*(f"ANNOUNCE {carrier(n)}" for n in share))) == {"OK"}
-
     open("log", "w").close()
     write_tokens(CITY + newcomers)
     with running_server("--data", "taken"):
         ann = Client("ann")
-        assert ann.load_plan(["BLOCK city 0 2000000"]) == "OK 0"
-        fill(CITY)
-        assert ann.ask(*(f"WITHDRAW {name}" for name in CITY)) == [f"OK {len(share)}" for share in shares]
-        fill(newcomers)
-        assert ann.load_plan(largest) == "OK 0"
+        assert ann.load_plan([CITY_BLOCK]) == "OK 0"
+        fill(CITY, SHARES)
+        assert ann.ask(*(f"WITHDRAW {name}" for name in CITY)) == [f"OK {len(share)}" for share in SHARES]
+        fill(newcomers, SHARES)
+        assert ann.load_plan(LARGEST) == "OK 0"
         with timed("leave a full area revoked"):
             assert set(ann.ask(*(f"RESTORE {name}" for name in CITY))) == {"OK 0"}
         assert left_in_log(MAX_PER_AREA) == [
-            f'{log_fields(name, carrier(n))} cause="overlap" other_station="{other}" other_carrier="{n:032}"'
-            for name, other, share in zip(CITY, newcomers, shares)
-            for n in share
+            f'{log_fields(name, each)} cause="overlap" other_station="{other}" other_carrier="{each.split()[0]}"'
+            for name, other, share in zip(CITY, newcomers, SHARES)
+            for each in share
         ]
 
 

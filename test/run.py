@@ -3,8 +3,11 @@
 import resource
 import subprocess
 
-from harness import CITY, MAX_BLOCKS, MAX_PER_AREA, MAX_PER_STATION, REQUESTS_PER_TURN, RURAL, SPACING
-from harness import Client, carrier, command, running_server, stop, timed, useless_blocks, write_tokens
+from harness import CITY, CITY_BLOCK, MAX_BLOCKS, MAX_PER_AREA, MAX_PER_STATION, REQUESTS_PER_TURN, RURAL
+from harness import SPACING, Client, carrier, command, fill, first_carriers, running_server, share_out, stop
+from harness import timed, useless_blocks, write_tokens
+
+SHARES = share_out(first_carriers(MAX_PER_AREA))
 
 
 def full_area():
@@ -14,12 +17,9 @@ def full_area():
     with running_server():
         ann = Client("ann")
         with timed("load the largest plan"):
-            assert ann.load_plan(decoys + ["BLOCK city 0 2000000"]) == "OK 0"
+            assert ann.load_plan(decoys + [CITY_BLOCK]) == "OK 0"
         with timed("fill an area"):
-            stations = [Client(name) for name in CITY]
-            for i, station in enumerate(stations):
-                numbers = range(i * MAX_PER_STATION, min((i + 1) * MAX_PER_STATION, MAX_PER_AREA))
-                assert set(station.ask(*(f"ANNOUNCE {carrier(n)}" for n in numbers))) == {"OK"}
+            stations = fill(CITY, SHARES)
         assert stations[0].ask(f"ANNOUNCE {carrier(MAX_PER_AREA)}") == ["ERR station-full"]
         assert stations[-1].ask(f"ANNOUNCE {carrier(MAX_PER_AREA)}") == ["ERR area-full"]
         with timed("reissue the largest plan"):
@@ -44,19 +44,15 @@ def full_area():
 
 def withdraw_a_full_area():
     """Withdraws every station of a full area in one burst, with half of them offline."""
-    numbers = range(MAX_PER_AREA)
-    shares = [numbers[i : i + MAX_PER_STATION] for i in numbers[::MAX_PER_STATION]]
-    notices = [[f"REVOKED {carrier(n)} withdrawn" for n in share] for share in shares]
+    notices = [[f"REVOKED {each} withdrawn" for each in share] for share in SHARES]
     with running_server("--data", "withdrawn"):
-        ann, stations = Client("ann"), [Client(name) for name in CITY]
-        assert ann.load_plan(["BLOCK city 0 2000000"]) == "OK 0"
-        for station, share in zip(stations, shares):
-            assert set(station.ask(*(f"ANNOUNCE {carrier(n)}" for n in share))) == {"OK"}
-        del stations[len(CITY) // 2 :], station
+        ann = Client("ann")
+        assert ann.load_plan([CITY_BLOCK]) == "OK 0"
+        stations = fill(CITY, SHARES)[: len(CITY) // 2]
 
         with timed("withdraw a full area"):
             replies = ann.ask(*(f"WITHDRAW {name}" for name in CITY))
-        assert replies == [f"OK {len(share)}" for share in shares]
+        assert replies == [f"OK {len(share)}" for share in SHARES]
         for station, expected in zip(stations, notices):
             assert sorted(station.read(len(expected))) == expected
 

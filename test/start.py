@@ -2,7 +2,8 @@
 """A start and a stop cost about the same for each carrier, however they're spread over areas."""
 import resource
 
-from harness import MAX_PER_STATION, Client, carrier, running_server, stop, write_tokens
+from harness import MAX_PER_STATION, Client, fill, first_carriers, running_server, share_out, stop
+from harness import write_tokens
 
 STATIONS = 4 * 39
 
@@ -19,12 +20,7 @@ def cost_of_a_restart(stations_per_area):
     write_tokens(names)
     with running_server(*flags) as server:
         assert Client("ann").load_plan([f"BLOCK area-{i} 0 2000000" for i in range(STATIONS)]) == "OK 0"
-        stations = [Client(name) for name in names]
-        for i, station in enumerate(stations):
-            numbers = range(i * MAX_PER_STATION, (i + 1) * MAX_PER_STATION)
-            station.send(*(f"ANNOUNCE {carrier(n)}" for n in numbers))
-        assert all(set(station.read(MAX_PER_STATION)) == {"OK"} for station in stations)
-        stations.clear()
+        fill(names, share_out(first_carriers(STATIONS * MAX_PER_STATION)))
         stop(server)
 
     costs = []
