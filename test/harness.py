@@ -19,6 +19,7 @@ SPACING = 1_000_000
 CITY = [f"city/s{i}" for i in range(40)]  # just enough stations to fill an area
 CITY_BLOCK = "BLOCK city 0 2000000"
 RURAL = [f"rural-{i % 100}/s{i}" for i in range(MAX_CONNECTIONS - 10)]
+RURAL_BLOCKS = [f"BLOCK rural-{i} 0 2000000" for i in range(100)]
 
 
 def write_tokens(stations):
@@ -119,3 +120,26 @@ def fill_memory():
         if "ERR try-later" in replies:
             return accepted
     raise AssertionError("memory never ran short")
+
+
+def small_server(folder):
+    return running_server("--data", folder, STET_MEMORY="24M")
+
+
+@contextmanager
+def server_short_of_memory(folder):
+    """Fills a small server's memory with rural carriers. Yields an engineer, and their count."""
+    write_tokens(RURAL)
+    with small_server(folder):
+        ann = Client("ann")
+        assert ann.load_plan(RURAL_BLOCKS) == "OK 0"
+        with timed("fill the memory"):
+            accepted = fill_memory()
+        yield ann, accepted
+
+
+def expect_all_counted(engineer, request, accepted):
+    """Sends WITHDRAW or RESTORE for each station that filled the memory, and checks the counts."""
+    full_stations, rest = divmod(accepted, MAX_PER_STATION)
+    replies = engineer.ask(*(f"{request} {name}" for name in RURAL[: full_stations + 1]))
+    assert replies == [f"OK {MAX_PER_STATION}"] * full_stations + [f"OK {rest}"]

@@ -1,8 +1,8 @@
 #!/usr/bin/env python3
 """Runs a proposal through the built server, at the largest sizes and with too little memory."""
 from harness import CITY, MAX_BLOCKS, MAX_PER_AREA, MAX_PER_STATION, REQUESTS_PER_TURN, RURAL, SPACING
-from harness import Client, carrier, fill, fill_memory, running_server, share_out, stop, timed
-from harness import useless_blocks, write_tokens
+from harness import Client, carrier, fill, running_server, server_short_of_memory, share_out, small_server
+from harness import stop, timed, useless_blocks, write_tokens
 
 
 def propose_for_a_full_area():
@@ -59,17 +59,13 @@ def propose_for_a_full_area():
 def proposed_when_short():
     """A plan that puts everything at risk can be tried, proposed, canceled and enacted."""
     lines = [f"{carrier(n)} unlicensed-area" for n in range(MAX_PER_STATION)]
-    write_tokens(RURAL)
-    with running_server("--data", "proposed", STET_MEMORY="24M"):
-        ann = Client("ann")
-        assert ann.load_plan([f"BLOCK rural-{i} 0 2000000" for i in range(100)]) == "OK 0"
-        accepted = fill_memory()
+    with server_short_of_memory("proposed") as (ann, accepted):
         assert ann.ask("PLAN 1", "IMPACT") == ["OK", "OK 100"]
         assert sum(int(line.split()[2]) for line in ann.read(100)) == accepted
         assert ann.ask("PROPOSE", "CANCEL") == [f"OK {accepted}", "OK"]
         assert ann.ask("PLAN 1", "PROPOSE") == ["OK", f"OK {accepted}"]
 
-    with running_server("--data", "proposed", STET_MEMORY="24M"):
+    with small_server("proposed"):
         station = Client(RURAL[0])
         assert sorted(station.read(len(lines))) == [f"WARNING {line}" for line in lines]
         ann = Client("ann")

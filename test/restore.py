@@ -3,9 +3,9 @@
 import re
 import time
 
-from harness import CITY, CITY_BLOCK, MAX_BLOCKS, MAX_PER_AREA, MAX_PER_STATION, RURAL, Client, carrier, fill
-from harness import fill_memory, first_carriers, running_server, share_out, stop, timed, useless_blocks
-from harness import write_tokens
+from harness import CITY, CITY_BLOCK, MAX_BLOCKS, MAX_PER_AREA, MAX_PER_STATION, RURAL, RURAL_BLOCKS, Client
+from harness import carrier, expect_all_counted, fill, first_carriers, running_server, server_short_of_memory
+from harness import share_out, small_server, stop, timed, useless_blocks, write_tokens
 
 LARGEST = useless_blocks("city", MAX_BLOCKS - 1) + [CITY_BLOCK]
 SHARES = share_out(first_carriers(MAX_PER_AREA))
@@ -85,19 +85,12 @@ def restore_into_a_taken_area():
 
 def restored_when_short():
     """Every station can be restored once announcements are refused, and that's kept."""
-    blocks = [f"BLOCK rural-{i} 0 2000000" for i in range(100)]
-    write_tokens(RURAL)
-    with running_server("--data", "short", STET_MEMORY="24M"):
-        ann = Client("ann")
-        assert ann.load_plan(blocks) == "OK 0"
-        accepted = fill_memory()
+    with server_short_of_memory("short") as (ann, accepted):
         assert ann.load_plan([]) == f"OK {accepted}"
-        assert ann.load_plan(blocks) == "OK 0"
-        full_stations, rest = divmod(accepted, MAX_PER_STATION)
-        replies = ann.ask(*(f"RESTORE {name}" for name in RURAL[: full_stations + 1]))
-        assert replies == [f"OK {MAX_PER_STATION}"] * full_stations + [f"OK {rest}"]
+        assert ann.load_plan(RURAL_BLOCKS) == "OK 0"
+        expect_all_counted(ann, "RESTORE", accepted)
 
-    with running_server("--data", "short", STET_MEMORY="24M"):
+    with small_server("short"):
         station = Client(RURAL[0])
         assert station.ask("LIST") == [f"OK {MAX_PER_STATION}"]
         assert station.read(MAX_PER_STATION) == [f"CARRIER {carrier(n)}" for n in range(MAX_PER_STATION)]

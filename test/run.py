@@ -4,8 +4,8 @@ import resource
 import subprocess
 
 from harness import CITY, CITY_BLOCK, MAX_BLOCKS, MAX_PER_AREA, MAX_PER_STATION, REQUESTS_PER_TURN, RURAL
-from harness import SPACING, Client, carrier, command, fill, first_carriers, running_server, share_out, stop
-from harness import timed, useless_blocks, write_tokens
+from harness import RURAL_BLOCKS, SPACING, Client, carrier, command, fill, first_carriers, running_server
+from harness import share_out, stop, timed, useless_blocks, write_tokens
 
 SHARES = share_out(first_carriers(MAX_PER_AREA))
 
@@ -109,7 +109,7 @@ def many_stations():
     resource.setrlimit(resource.RLIMIT_NOFILE, (descriptors, descriptors))
     with running_server() as server:
         ann = Client("ann")
-        assert ann.load_plan([f"BLOCK rural-{i} 0 2000000" for i in range(100)]) == "OK 0"
+        assert ann.load_plan(RURAL_BLOCKS) == "OK 0"
         names = RURAL[: descriptors - 200]
         with timed(f"sign in {len(names)} stations"):
             stations = [Client(name) for name in names]
