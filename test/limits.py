@@ -1,5 +1,8 @@
 #!/usr/bin/env python3
-"""Runs the built server at the largest sizes that its limits allow."""
+"""Runs the built server at the largest sizes that its limits allow.
+
+Each check has a data folder of its own, so none depends on another.
+"""
 import resource
 import subprocess
 
@@ -14,7 +17,7 @@ def full_area():
     """Fills an area, under a plan of the most blocks, of which only the last fits a carrier."""
     decoys = useless_blocks("city", MAX_BLOCKS - 1)
     narrower = decoys + ["BLOCK city 1005 2000000"]
-    with running_server():
+    with running_server("--data", "full"):
         ann = Client("ann")
         with timed("load the largest plan"):
             assert ann.load_plan(decoys + [CITY_BLOCK]) == "OK 0"
@@ -28,11 +31,12 @@ def full_area():
 
         too_large = [f"PLAN {SPACING}"] + narrower + ["BLOCK city 1 2000000"]
         assert ann.ask(*too_large)[-1] == "BYE too-many-blocks"
-        assert subprocess.run(command(0), capture_output=True, timeout=60).returncode == 3
+        second_server = subprocess.run([*command(0), "--data", "full"], capture_output=True, timeout=60)
+        assert second_server.returncode == 3
 
     # That server was killed. The next one stops cleanly, so the last starts from a snapshot.
     for source in ["a kill", "a shutdown"]:
-        with timed(f"start, check and stop after {source}"), running_server() as server:
+        with timed(f"start, check and stop after {source}"), running_server("--data", "full") as server:
             ann, station = Client("ann"), Client(CITY[0])
             assert ann.ask("SHOW") == [f"OK {MAX_BLOCKS + 1}"]
             assert ann.read(MAX_BLOCKS + 1) == [f"PLAN {SPACING}"] + narrower
@@ -40,6 +44,12 @@ def full_area():
             assert station.ask("LIST") == ["OK 255"]
             assert station.read(255) == [f"CARRIER {carrier(n)}" for n in range(1, 256)]
             stop(server)
+
+    with running_server("--data", "full"):
+        station = Client(CITY[2])
+        with timed("revoke a full area"):
+            assert Client("ann").load_plan([]) == f"OK {MAX_PER_AREA - 1}"
+        assert station.read(MAX_PER_STATION) == [f"REVOKED {each} unlicensed-area" for each in SHARES[2]]
 
 
 def withdraw_a_full_area():
@@ -85,8 +95,10 @@ def longest_listings():
 
 
 def station_that_never_reads():
-    with running_server() as server:
-        deaf, other = Client(CITY[1]), Client(CITY[2])
+    """A station that asks for listings and never reads them is reset, while another is answered."""
+    with running_server("--data", "deaf") as server:
+        assert Client("ann").load_plan([CITY_BLOCK]) == "OK 0"
+        _, deaf, other, *_ = fill(CITY, SHARES)
         try:
             for _ in range(1000):
                 deaf.send(*["LIST"] * 50)
@@ -96,9 +108,8 @@ def station_that_never_reads():
         else:
             raise AssertionError("a station that never reads is still connected")
 
-        with timed("revoke a full area"):
-            assert Client("ann").load_plan([]) == f"OK {MAX_PER_AREA - 1}"
-        assert other.read(256) == [f"REVOKED {carrier(n)} unlicensed-area" for n in range(512, 768)]
+        assert Client("ann").load_plan([]) == f"OK {MAX_PER_AREA}"
+        assert other.read(MAX_PER_STATION) == [f"REVOKED {each} unlicensed-area" for each in SHARES[2]]
         stop(server)
     assert 'station="city/s1" reason="too-slow"' in open("log").read()
 
@@ -107,7 +118,7 @@ def many_stations():
     """Connects nearly as many stations as the server takes, if this machine has the descriptors."""
     descriptors = resource.getrlimit(resource.RLIMIT_NOFILE)[1]
     resource.setrlimit(resource.RLIMIT_NOFILE, (descriptors, descriptors))
-    with running_server() as server:
+    with running_server("--data", "many") as server:
         ann = Client("ann")
         assert ann.load_plan(RURAL_BLOCKS) == "OK 0"
         names = RURAL[: descriptors - 200]
