@@ -426,11 +426,13 @@ fn Hub.tell<T>(
   notices: Map<CarrierId, T>,
   line_for: pure fn(Name, T) -> Text,
 ) {
+  claim every station, link in @links { (old @links).get(station) == link }
   claim every carrier_id, notice in notices {
     @has_told(area, carrier_id, line_for(carrier_id.name, notice))
   }
 
   for carrier_id, notice in notices {
+    invariant every station, link in @links { (old @links).get(station) == link }
     invariant every other, theirs in notices {
       _rest.has(other) or @has_told(area, other, line_for(other.name, theirs))
     }

@@ -1,7 +1,7 @@
 // All that the server saves: the current plan, any proposed one, and each area's declarations.
 import bytes { Bytes }
 import ./area {
-  Area, CarrierId, CarrierRefusal, Restoration, Revocation, Revocations, KeptRevocation,
+  Area, CarrierId, CarrierRefusal, KeptRevocation, Restoration, Revocation, Revocations,
 }
 import ./carrier { Carrier }
 import ./plan { Plan }
