@@ -432,7 +432,6 @@ fn Hub.tell<T>(
   }
 
   for carrier_id, notice in notices {
-    invariant every station, link in @links { (old @links).get(station) == link }
     invariant every other, theirs in notices {
       _rest.has(other) or @has_told(area, other, line_for(other.name, theirs))
     }
